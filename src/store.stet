@@ -1,0 +1,40 @@
+// The battery or capacitor, and the accounts of all the energy that has passed through it.
+
+must only panic explicitly
+
+import ./units { Energy, max_energy, max_tick }
+
+pub type Store {
+  pub readonly capacity: Energy,
+  pub readonly initial_charge: Energy,
+  pub readonly charge: Energy,
+  pub readonly harvested: i128,
+  pub readonly used: i128,
+  pub readonly spilled: i128,
+}
+  claim 0 <= @charge <= @capacity
+  claim @harvested == (@charge - @initial_charge) + @used + @spilled
+  claim @used >= 0 and @spilled >= 0
+
+pub fn Store.new(capacity: Energy, charge: Energy) -> Store {
+  require charge <= capacity
+  claim result.capacity == capacity and result.charge == charge and result.initial_charge == charge
+  claim result.harvested == 0 and result.used == 0 and result.spilled == 0
+
+  Store { capacity, initial_charge: charge, charge, harvested: 0, used: 0, spilled: 0 }
+}
+
+// Books one tick. Work is paid for first, so a full store spills only what the work left over.
+internal fn Store.settle(edit self, harvest: Energy, used: Energy) {
+  require used <= @charge + harvest
+  proved require @harvested <= max_energy * max_tick
+  claim @harvested == old @harvested + harvest and @used == old @used + used
+  claim @charge == min(old @charge + harvest - used, @capacity)
+  claim @capacity == old @capacity and @initial_charge == old @initial_charge
+
+  left = @charge + harvest - used
+  @charge = min(left, @capacity)
+  @harvested += harvest
+  @used += used
+  @spilled += left - @charge
+}
