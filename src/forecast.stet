@@ -75,6 +75,29 @@ pub fn Forecast.observe(edit self, harvest: Energy) {
   }
 }
 
+pub fn Forecast.day_ticks(self) -> Tick {
+  claim result >= 1
+
+  @expected.size * @slot_ticks
+}
+
+// Splits the ticks in from..to at the ends of slots. It gives `visit` each part's length and the
+// harvest that's expected in one tick of it, in order, for as long as `visit` returns true.
+pub fn Forecast.each_part(self, from: Tick, to: Tick, visit: fn(SlotTicks, Energy) -> Bool) {
+  var slot = from / @slot_ticks % @expected.size
+  var in_slot: SlotTicks = @slot_ticks - from % @slot_ticks
+  var left = to - from
+  while left > 0 {
+    decreases left
+
+    ticks = min(in_slot, left)
+    if not visit(ticks, @expected[slot]) { return }
+    left -= ticks
+    in_slot = @slot_ticks
+    slot = if slot + 1 == @expected.size { 0 } else { slot + 1 }
+  }
+}
+
 // Moves an estimate toward a measurement. The step is rounded up, or the estimate would stall short
 // of it, and a panel under snow would be expected to give a trickle forever.
 fn blend(estimate: Energy, measured: Energy, weight: Days) -> Energy {

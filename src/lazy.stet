@@ -1,0 +1,71 @@
+// The rule of lazy scheduling (Moser, Brunelli, Thiele and Benini, 2007), in whole ticks.
+//
+// A job's *reserve* at a tick is the least charge with which the device, given the forecast
+// sunlight, could do as much work from then until the job's deadline as it could with a full store.
+// The job may only spend what's above its reserve. Charge below it loses nothing by waiting, so
+// it's kept for more urgent jobs. Going backward from 0 at the deadline,
+//
+//     reserve(tick) = clamp(reserve(tick + 1) + power - expected(tick), 0, capacity)
+//
+// The upper limit is what starts a job sooner when the store fills. Unlike the paper's formula,
+// this also holds when the panel gives more than the device can use.
+
+must only panic explicitly
+
+import ./forecast { Forecast, SlotTicks }
+import ./units { Energy, PositiveEnergy, Tick, max_energy }
+
+pub data Limits { capacity: Energy, power: PositiveEnergy }
+
+// Returns the reserve at the start of the tick `from`. It reads the table at most twice, however
+// far off the deadline is.
+pub fn reserve(limits: Limits, forecast: Forecast, from: Tick, deadline: Tick) -> Energy {
+  require from <= deadline
+  claim result <= limits.capacity
+
+  // Every day has the same forecast, so the odd ticks at the end are like those at the start.
+  day_ticks = forecast.day_ticks()
+  days = (deadline - from) / day_ticks
+  odd_ticks = (deadline - from) % day_ticks
+  after_days = span(limits, forecast, from, from + odd_ticks).apply(0)
+  if days == 0 { return after_days }
+
+  day = span(limits, forecast, from, from + day_ticks)
+  Energy((i128(days - 1) * day.shortfall + day.apply(after_days)).clamp(day.low, day.high))
+}
+
+// How the reserve at the start of some ticks follows from the one at their end. Any number of the
+// steps above make a single step of the same shape.
+data Span { shortfall: Shortfall, low: Energy, high: Energy } where low <= high
+
+// What running at full power takes beyond the harvest. More than the capacity, either way, has the
+// same effect as the capacity does.
+type Shortfall = Int where -max_energy <= it <= max_energy
+
+fn Span.apply(self, reserve: Energy) -> Energy { (reserve + @shortfall).clamp(@low, @high) }
+
+fn span(limits: Limits, forecast: Forecast, from: Tick, to: Tick) -> Span {
+  claim result.high <= limits.capacity
+
+  capacity = limits.capacity
+  var so_far = Span { shortfall: 0, low: 0, high: capacity }
+  forecast.each_part(from, to, (ticks, expected) => {
+    invariant so_far.high <= capacity
+
+    added = shortfall(limits, ticks, expected)
+    so_far = Span {
+      shortfall: (so_far.shortfall + added).clamp(-capacity, capacity),
+      low: so_far.apply(0),
+      high: so_far.apply(capacity),
+    }
+
+    // Once the two meet, later ticks make no difference.
+    so_far.low < so_far.high
+  })
+
+  so_far
+}
+
+fn shortfall(limits: Limits, ticks: Tick, expected: Energy) -> Shortfall {
+  Shortfall((i128(ticks) * (limits.power - expected)).clamp(-limits.capacity, limits.capacity))
+}
