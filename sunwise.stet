@@ -1,11 +1,172 @@
-// A deadline scheduler for a device that lives on a solar panel.
+// A deadline scheduler for a device that lives on a solar panel. It delays each job for as long as
+// the stored and forecast energy allow, so that there's charge left for urgent jobs, and starts one
+// sooner when a full store would waste sunlight.
 
 pub module
 
+must only panic explicitly
+
+import ./src/forecast { Forecast }
+import ./src/lazy { Limits }
+import ./src/queue { Pending, Queue }
 import ./src/store
-import ./src/units
+import ./src/units { max_energy, max_tick }
 
 pub type Energy = units.Energy
 pub type PositiveEnergy = units.PositiveEnergy
 pub type Tick = units.Tick
+pub type SlotCount = forecast.SlotCount
+pub type SlotTicks = forecast.SlotTicks
+pub type Days = forecast.Days
 pub type Store = store.Store
+
+pub data Config {
+  capacity: Energy,
+  initial_charge: Energy = 0,
+
+  // The most that jobs can use in one tick, all together.
+  power: PositiveEnergy,
+
+  // A day is `slots` slots of `slot_ticks` ticks each, and the forecast has an entry for each slot.
+  slot_ticks: SlotTicks,
+  slots: SlotCount = 24,
+
+  // Each day moves the forecast by one part in this many, once there have been as many days.
+  memory_days: Days = 4,
+
+  // A forecast to start from: for each slot, the harvest in one of its ticks.
+  guess: List<Energy> = [],
+} where initial_charge <= capacity and (guess.is_empty() or guess.size == slots)
+
+// A job can use the ticks before its deadline, and not that tick itself. The id is only reported
+// back, so it needn't be unique.
+pub data Job { id: Int, energy: PositiveEnergy, deadline: Tick }
+
+pub type Event = ran(Work) | missed(Miss)
+
+// A job's share of one tick.
+pub data Work { id: Int, energy: PositiveEnergy, is_finished: Bool }
+
+// A job that was dropped at its deadline, when it still needed `energy_left`.
+pub data Miss { id: Int, energy_left: PositiveEnergy }
+
+pub data TooLate { deadline: Tick, now: Tick }
+
+TooLate is Shown {
+  fn text(self) -> Text {
+    "a job that's due by tick {@deadline} can't be submitted at tick {@now}"
+  }
+}
+
+pub type Scheduler {
+  pub readonly store: Store,
+  power: PositiveEnergy,
+  forecast: Forecast,
+  ready: Queue,
+  submitted: Int,
+}
+  claim @store.harvested <= @forecast.now * max_energy
+
+pub fn Scheduler.new(config: Config) -> Scheduler {
+  claim result.now() == 0 and result.backlog() == 0
+  claim result.store.capacity == config.capacity and result.power == config.power
+  claim result.store.charge == config.initial_charge
+  claim result.store.initial_charge == config.initial_charge
+  claim result.store.harvested == 0 and result.store.used == 0 and result.store.spilled == 0
+
+  Scheduler {
+    store: Store.new(config.capacity, config.initial_charge),
+    power: config.power,
+    forecast: Forecast.new(config.slots, config.slot_ticks, config.memory_days, config.guess),
+    ready: Queue.new(),
+    submitted: 0,
+  }
+}
+
+// The tick that runs next.
+pub fn Scheduler.now(self) -> Tick { @forecast.now }
+
+// How many jobs have neither finished nor been missed.
+pub fn Scheduler.pending(self) -> Size { @ready.size() }
+
+// What has been learned so far: for each slot of the day, the harvest in one of its ticks.
+pub fn Scheduler.expected_harvest(self) -> [Energy] { @forecast.expected }
+
+// Adds a job that's ready from now on.
+pub fn Scheduler.submit(edit self, job: Job) fails TooLate {
+  claim fails == (job.deadline <= @now())
+  claim if fails { identical(self, old self) }
+  claim if succeeds { @backlog() == (old self).backlog() + job.energy }
+  claim @now() == (old self).now() and identical(@store, old @store)
+
+  if job.deadline <= @now() { fail TooLate { deadline: job.deadline, now: @now() } }
+  @ready.add(Pending { deadline: job.deadline, serial: @submitted, id: job.id, left: job.energy })
+  @submitted += 1
+}
+
+// Runs one tick, in which the panel gave `harvest`. It reports each job that ran, and then each one
+// that has run out of ticks.
+pub fn Scheduler.tick(edit self, harvest: Energy, report: fn(Event)) {
+  require @now() < max_tick
+
+  spec could_use = min(old @power, (old self).backlog())
+
+  claim never allocates
+  claim terminates
+  claim @now() == (old self).now() + 1 and @store.harvested == old @store.harvested + harvest
+  claim @store.capacity == old @store.capacity and @power == old @power
+  claim @store.initial_charge == old @store.initial_charge
+  claim 0 <= @store.used - old @store.used <= could_use
+
+  // Sunlight is spilled only if the store is full, and the jobs have had all that they could use.
+  claim if @store.spilled != old @store.spilled {
+    @store.charge == @store.capacity and @store.used - old @store.used == could_use
+  }
+
+  // No job outlives its deadline.
+  claim @ready.all_due_after(@now())
+
+  @store.settle(harvest, @run_jobs(harvest, report))
+
+  // This comes after the work, so that the reserves came from earlier ticks alone.
+  @forecast.observe(harvest)
+  @drop_missed(report)
+}
+
+// Gives each job in turn the energy that's above its reserve, and returns the total.
+fn Scheduler.run_jobs(edit self, harvest: Energy, report: fn(Event)) -> Energy {
+  require @now() < max_tick
+  claim result <= @store.charge + harvest
+
+  available = @store.charge + harvest
+  limits = Limits { capacity: @store.capacity, power: @power }
+  var used: Energy = 0
+  while @ready.first() is some(job) {
+    invariant used <= min(available, @power) and @backlog() == (old self).backlog() - used
+    decreases @power - used
+
+    reserve = lazy.reserve(limits, @forecast, @now() + 1, job.deadline)
+    energy = min(min(available - reserve, @power) - used, job.left)
+    if energy <= 0 { break }
+
+    @ready.work(energy)
+    used += energy
+    report(:ran(Work { id: job.id, energy, is_finished: energy == job.left }))
+
+    // A later deadline never has a smaller reserve, so no other job could run either.
+    if energy < job.left { break }
+  }
+
+  used
+}
+
+fn Scheduler.drop_missed(edit self, report: fn(Event)) {
+  while @ready.pop_due(@now()) is some(job) {
+    decreases @ready.size()
+
+    report(:missed(Miss { id: job.id, energy_left: job.left }))
+  }
+}
+
+// The energy that the pending jobs still need.
+pub spec fn Scheduler.backlog(self) -> Int { @ready.backlog() }

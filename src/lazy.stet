@@ -20,8 +20,9 @@ pub data Limits { capacity: Energy, power: PositiveEnergy }
 // Returns the reserve at the start of the tick `from`. It reads the table at most twice, however
 // far off the deadline is.
 pub fn reserve(limits: Limits, forecast: Forecast, from: Tick, deadline: Tick) -> Energy {
-  require from <= deadline
   claim result <= limits.capacity
+
+  if from >= deadline { return 0 }
 
   // Every day has the same forecast, so the odd ticks at the end are like those at the start.
   day_ticks = forecast.day_ticks()

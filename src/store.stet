@@ -25,7 +25,7 @@ pub fn Store.new(capacity: Energy, charge: Energy) -> Store {
 }
 
 // Books one tick. Work is paid for first, so a full store spills only what the work left over.
-internal fn Store.settle(edit self, harvest: Energy, used: Energy) {
+pub fn Store.settle(edit self, harvest: Energy, used: Energy) {
   require used <= @charge + harvest
   proved require @harvested <= max_energy * max_tick
   claim @harvested == old @harvested + harvest and @used == old @used + used

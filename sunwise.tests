@@ -1,0 +1,89 @@
+// Runs a tick for each harvest, and returns the events with their ticks.
+fn Scheduler.run(edit self, trace: [Energy]) -> List<(Int, Event)> {
+  var events = List<(Int, Event)>()
+  for harvest in trace {
+    now = @now()
+    @tick(harvest, event => events.push((now, event)))
+  }
+
+  events
+}
+
+fn ran(id: Int, energy: PositiveEnergy) -> Event { :ran(Work { id, energy, is_finished: false }) }
+
+fn finished(id: Int, energy: PositiveEnergy) -> Event {
+  :ran(Work { id, energy, is_finished: true })
+}
+
+// A device that can use 10 in a tick, and expects the same harvest all day.
+fn device(capacity: Energy, charge: Energy, expected: Energy = 0) -> Scheduler {
+  Scheduler.new(Config {
+    capacity,
+    initial_charge: charge,
+    power: 10,
+    slots: 1,
+    slot_ticks: 1000,
+    guess: [expected],
+  })
+}
+
+test "in the dark, a job waits until there's just time to spend the charge" {
+  var scheduler = device(100, 25)
+  scheduler.submit(Job { id: 1, energy: 20, deadline: 8 })
+  expect scheduler.run([0; 8]) == [(5, ran(1, 5)), (6, ran(1, 10)), (7, finished(1, 5))]
+  expect scheduler.store.charge == 5 and scheduler.pending() == 0
+}
+
+test "waiting keeps the charge for an alarm that comes later" {
+  var scheduler = device(100, 20, expected: 1)
+  scheduler.submit(Job { id: 1, energy: 20, deadline: 30 })
+  expect scheduler.run([1; 5]) == []
+
+  scheduler.submit(Job { id: 2, energy: 20, deadline: 7 })
+  expect scheduler.run([1; 25])
+    == [(5, ran(2, 10)), (6, finished(2, 10)), (27, ran(1, 10)), (28, finished(1, 10))]
+}
+
+test "a full store starts a job early, on just the sunlight that it would spill" {
+  var scheduler = device(20, 18)
+  scheduler.submit(Job { id: 1, energy: 7, deadline: 900 })
+  expect scheduler.run([1, 4, 0, 6]) == [(1, ran(1, 3)), (3, finished(1, 4))]
+  expect scheduler.store.charge == 20 and scheduler.store.spilled == 2
+}
+
+test "what one job leaves of a tick goes to the next, until the power is used up" {
+  var scheduler = device(0, 0)
+  for id in 0..4 { scheduler.submit(Job { id, energy: 4, deadline: 900 }) }
+  expect scheduler.run([25]) == [(0, finished(0, 4)), (0, finished(1, 4)), (0, ran(2, 2))]
+  expect scheduler.store.spilled == 15
+}
+
+test "an unfinished job is dropped at its deadline" {
+  var scheduler = device(100, 4)
+  scheduler.submit(Job { id: 1, energy: 9, deadline: 2 })
+  expect scheduler.run([0, 0, 50]) == [(1, ran(1, 4)), (1, :missed(Miss { id: 1, energy_left: 5 }))]
+}
+
+test "a job is refused once its deadline has come" {
+  var scheduler = device(100, 100)
+  _ = scheduler.run([0, 0])
+  expect scheduler.submit(Job { id: 1, energy: 1, deadline: 2 }) fails TooLate {
+    deadline: 2,
+    now: 2,
+  }
+
+  expect scheduler.pending() == 0
+}
+
+test "having learned that the morning is sunny, it runs a job in the night" {
+  var scheduler =
+    Scheduler.new(Config { capacity: 100, initial_charge: 10, power: 10, slots: 2, slot_ticks: 2 })
+
+  scheduler.submit(Job { id: 1, energy: 10, deadline: 4 })
+  expect scheduler.run([0, 0, 10, 10]) == [(2, finished(1, 10))]
+  expect scheduler.expected_harvest() == [0, 10]
+
+  scheduler.submit(Job { id: 2, energy: 40, deadline: 8 })
+  expect scheduler.run([0, 0, 10, 10])
+    == [(4, ran(2, 10)), (5, ran(2, 10)), (6, ran(2, 10)), (7, finished(2, 10))]
+}
