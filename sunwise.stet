@@ -48,7 +48,11 @@ pub type Event = ran(Work) | missed(Miss)
 pub data Work { id: Int, energy: PositiveEnergy, is_finished: Bool }
 
 // A job that was dropped at its deadline, when it still needed `energy_left`.
-pub data Miss { id: Int, energy_left: PositiveEnergy }
+pub data Miss { id: Int, energy_left: PositiveEnergy, lacked: Lack }
+
+// A job lacked time if it would also have been missed with unlimited energy, so that only more
+// power or less work could help. Otherwise it lacked energy, and a larger panel and store would do.
+pub type Lack = time | energy
 
 pub data TooLate { deadline: Tick, now: Tick }
 
@@ -63,6 +67,10 @@ pub type Scheduler {
   power: PositiveEnergy,
   forecast: Forecast,
   ready: Queue,
+
+  // The same jobs on a device that always has full power. That's never behind the real one, so it
+  // has no job that `ready` doesn't.
+  with_full_power: Queue,
   submitted: Int,
 }
   claim @store.harvested <= @forecast.now * max_energy
@@ -79,6 +87,7 @@ pub fn Scheduler.new(config: Config) -> Scheduler {
     power: config.power,
     forecast: Forecast.new(config.slots, config.slot_ticks, config.memory_days, config.guess),
     ready: Queue.new(),
+    with_full_power: Queue.new(),
     submitted: 0,
   }
 }
@@ -100,7 +109,9 @@ pub fn Scheduler.submit(edit self, job: Job) fails TooLate {
   claim @now() == (old self).now() and identical(@store, old @store)
 
   if job.deadline <= @now() { fail TooLate { deadline: job.deadline, now: @now() } }
-  @ready.add(Pending { deadline: job.deadline, serial: @submitted, id: job.id, left: job.energy })
+  pending = Pending { deadline: job.deadline, serial: @submitted, id: job.id, left: job.energy }
+  @ready.add(pending)
+  @with_full_power.add(pending)
   @submitted += 1
 }
 
@@ -127,6 +138,7 @@ pub fn Scheduler.tick(edit self, harvest: Energy, report: fn(Event)) {
   claim @ready.all_due_after(@now())
 
   @store.settle(harvest, @run_jobs(harvest, report))
+  @with_full_power.work_through(@power)
 
   // This comes after the work, so that the reserves came from earlier ticks alone.
   @forecast.observe(harvest)
@@ -164,7 +176,10 @@ fn Scheduler.drop_missed(edit self, report: fn(Event)) {
   while @ready.pop_due(@now()) is some(job) {
     decreases @ready.size()
 
-    report(:missed(Miss { id: job.id, energy_left: job.left }))
+    is_late_anyway = @with_full_power.first()?.serial == job.serial
+    if is_late_anyway { _ = @with_full_power.pop_due(@now()) }
+    lacked = if is_late_anyway { Lack.time } else { Lack.energy }
+    report(:missed(Miss { id: job.id, energy_left: job.left, lacked }))
   }
 }
 

@@ -15,6 +15,10 @@ fn finished(id: Int, energy: PositiveEnergy) -> Event {
   :ran(Work { id, energy, is_finished: true })
 }
 
+fn missed(id: Int, energy_left: PositiveEnergy, lacked: Lack) -> Event {
+  :missed(Miss { id, energy_left, lacked })
+}
+
 // A device that can use 10 in a tick, and expects the same harvest all day.
 fn device(capacity: Energy, charge: Energy, expected: Energy = 0) -> Scheduler {
   Scheduler.new(Config {
@@ -61,7 +65,7 @@ test "what one job leaves of a tick goes to the next, until the power is used up
 test "an unfinished job is dropped at its deadline" {
   var scheduler = device(100, 4)
   scheduler.submit(Job { id: 1, energy: 9, deadline: 2 })
-  expect scheduler.run([0, 0, 50]) == [(1, ran(1, 4)), (1, :missed(Miss { id: 1, energy_left: 5 }))]
+  expect scheduler.run([0, 0, 50]) == [(1, ran(1, 4)), (1, missed(1, 5, :energy))]
 }
 
 test "a job is refused once its deadline has come" {
@@ -86,4 +90,23 @@ test "having learned that the morning is sunny, it runs a job in the night" {
   scheduler.submit(Job { id: 2, energy: 40, deadline: 8 })
   expect scheduler.run([0, 0, 10, 10])
     == [(4, ran(2, 10)), (5, ran(2, 10)), (6, ran(2, 10)), (7, finished(2, 10))]
+}
+
+test "a job that others crowd out lacked time, whether or not there was charge" {
+  var scheduler = device(100, each(0, 100))
+  for id in 1..=2 { scheduler.submit(Job { id, energy: 15, deadline: 2 }) }
+  expect scheduler.run([0, 0]).last() is some((1, :missed(Miss { id: 2, lacked: :time, .. })))
+}
+
+test "two misses in one tick each get their own cause, even with the same id" {
+  var scheduler = device(100, 0)
+  for _ in 0..2 { scheduler.submit(Job { id: 7, energy: 10, deadline: 1 }) }
+  expect scheduler.run([0]) == [(0, missed(7, 10, :energy)), (0, missed(7, 10, :time))]
+}
+
+test "a job that starved all night lacked energy, even if the store is full at its deadline" {
+  var scheduler = device(100, 0)
+  scheduler.submit(Job { id: 1, energy: 30, deadline: 4 })
+  expect scheduler.run([0, 0, 0, 500]) == [(3, ran(1, 10)), (3, missed(1, 20, :energy))]
+  expect scheduler.store.charge == 100
 }

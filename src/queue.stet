@@ -44,6 +44,18 @@ pub fn Queue.work(edit self, energy: Energy) {
   }
 }
 
+// Spends energy on each job in turn, until either runs out.
+pub fn Queue.work_through(edit self, energy: Energy) {
+  var left = energy
+  while left > 0 and @first() is some(job) {
+    decreases left
+
+    share = min(left, job.left)
+    @work(share)
+    left -= share
+  }
+}
+
 // Removes and returns the first job if its deadline has come.
 pub fn Queue.pop_due(edit self, now: Tick) -> Pending? {
   claim if result is some(job) {
