@@ -101,6 +101,19 @@ pub fn Scheduler.pending(self) -> Size { @ready.size() }
 // What has been learned so far: for each slot of the day, the harvest in one of its ticks.
 pub fn Scheduler.expected_harvest(self) -> [Energy] { @forecast.expected }
 
+// When a job with this deadline would start, if the forecast came true and no other job ran first.
+// It's none if no energy is expected by then. Each tick decides afresh, so a job starts sooner or
+// later than this if the sunlight is more or less than expected.
+pub fn Scheduler.start_time(self, deadline: Tick) -> Tick? {
+  claim if result is some(start) { @now() <= start < deadline }
+  claim never allocates
+
+  lazy.start_time(@limits(), @forecast, @store.charge, deadline)
+}
+
+// The start time of the most urgent job, or none if there's no job, or no energy expected for it.
+pub fn Scheduler.next_start(self) -> Tick? { @start_time((try @ready.first()).deadline) }
+
 // Adds a job that's ready from now on.
 pub fn Scheduler.submit(edit self, job: Job) fails TooLate {
   claim fails == (job.deadline <= @now())
@@ -151,13 +164,12 @@ fn Scheduler.run_jobs(edit self, harvest: Energy, report: fn(Event)) -> Energy {
   claim result <= @store.charge + harvest
 
   available = @store.charge + harvest
-  limits = Limits { capacity: @store.capacity, power: @power }
   var used: Energy = 0
   while @ready.first() is some(job) {
     invariant used <= min(available, @power) and @backlog() == (old self).backlog() - used
     decreases @power - used
 
-    reserve = lazy.reserve(limits, @forecast, @now() + 1, job.deadline)
+    reserve = lazy.reserve(@limits(), @forecast, @now() + 1, job.deadline)
     energy = min(min(available - reserve, @power) - used, job.left)
     if energy <= 0 { break }
 
@@ -182,6 +194,8 @@ fn Scheduler.drop_missed(edit self, report: fn(Event)) {
     report(:missed(Miss { id: job.id, energy_left: job.left, lacked }))
   }
 }
+
+fn Scheduler.limits(self) -> Limits { Limits { capacity: @store.capacity, power: @power } }
 
 // The energy that the pending jobs still need.
 pub spec fn Scheduler.backlog(self) -> Int { @ready.backlog() }

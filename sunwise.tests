@@ -1,3 +1,5 @@
+import random
+
 // Runs a tick for each harvest, and returns the events with their ticks.
 fn Scheduler.run(edit self, trace: [Energy]) -> List<(Int, Event)> {
   var events = List<(Int, Event)>()
@@ -109,4 +111,56 @@ test "a job that starved all night lacked energy, even if the store is full at i
   scheduler.submit(Job { id: 1, energy: 30, deadline: 4 })
   expect scheduler.run([0, 0, 0, 500]) == [(3, ran(1, 10)), (3, missed(1, 20, :energy))]
   expect scheduler.store.charge == 100
+}
+
+test "the start time leaves just enough ticks for the stored and forecast energy" {
+  expect device(1000, 50).start_time(20) == 15
+  expect device(1000, 50, expected: 2).start_time(20) == 11
+}
+
+test "the start time comes forward to when the store would overflow" {
+  expect device(60, 50, expected: 2).start_time(20) == 5
+}
+
+test "there's no start time without energy, or without ticks" {
+  expect device(100, 0).start_time(20) is none
+  expect device(100, 100).start_time(0) is none
+}
+
+test "a start time is found at once for the farthest deadline" {
+  expect device(100, 20).start_time(max_tick) == max_tick - 2
+  expect device(max_energy, 0, expected: 1).start_time(max_tick) == max_energy
+  expect device(max_energy, 0, expected: max_energy).start_time(max_tick) == 0
+}
+
+test "the next start is that of the most urgent job" {
+  var scheduler = device(100, 20)
+  expect scheduler.next_start() is none
+  for deadline in [50, 30, 40] { scheduler.submit(Job { id: 0, energy: 1, deadline }) }
+  expect scheduler.next_start() == 28
+}
+
+test "when the forecast comes true, a job first runs at its start time" {
+  var rng = random.new(1)
+  for _ in 0..3000 {
+    guess = List<Energy>.filled_by(1 + rng.below(4), _ => max(rng.below(12) - 4, 0))
+    capacity = rng.below(80)
+    config = Config {
+      capacity,
+      initial_charge: rng.below(capacity + 1),
+      power: 1 + rng.below(8),
+      slots: guess.size,
+      slot_ticks: 1 + rng.below(3),
+      guess,
+    }
+
+    trace = List<Energy>.filled_by(60, tick => guess[tick / config.slot_ticks % guess.size])
+    var scheduler = Scheduler.new(config)
+    release = rng.below(10)
+    _ = scheduler.run(trace[..release])
+    scheduler.submit(Job { id: 0, energy: 1, deadline: release + 1 + rng.below(50) })
+
+    start = scheduler.next_start()
+    expect scheduler.run(trace[release..]).first_where(entry => entry.1 is :ran(_))?.0 == start
+  }
 }

@@ -81,6 +81,30 @@ pub fn Forecast.day_ticks(self) -> Tick {
   @expected.size * @slot_ticks
 }
 
+// The harvest that the table, as it is now, gives for the ticks 0..end.
+pub fn Forecast.total_before(self, end: Tick) -> i128 {
+  claim 0 <= result <= i128(end) * max_energy
+
+  whole_slots = end / @slot_ticks
+  days = whole_slots / @expected.size
+  slot = whole_slots % @expected.size
+  by_slot = sum_of(@expected) * days + sum_of(@expected[..slot])
+  by_slot * @slot_ticks + i128(@expected[slot]) * (end % @slot_ticks)
+}
+
+fn sum_of(amounts: [Energy]) -> i128 {
+  claim 0 <= result <= i128(amounts.size) * max_energy
+
+  var total: i128 = 0
+  for at, amount in amounts {
+    invariant 0 <= total <= i128(at) * max_energy
+
+    total += amount
+  }
+
+  total
+}
+
 // Splits the ticks in from..to at the ends of slots. It gives `visit` each part's length and the
 // harvest that's expected in one tick of it, in order, for as long as `visit` returns true.
 pub fn Forecast.each_part(self, from: Tick, to: Tick, visit: fn(SlotTicks, Energy) -> Bool) {

@@ -35,6 +35,31 @@ pub fn reserve(limits: Limits, forecast: Forecast, from: Tick, deadline: Tick) -
   Energy((i128(days - 1) * day.shortfall + day.apply(after_days)).clamp(day.low, day.high))
 }
 
+// Returns the first tick in which there would be energy above the reserve, if the forecast came
+// true and nothing were spent until then. Returns none if there'd be no energy by the deadline.
+pub fn start_time(limits: Limits, forecast: Forecast, charge: Energy, deadline: Tick) -> Tick? {
+  claim if result is some(start) { forecast.now <= start < deadline }
+
+  total_so_far = forecast.total_before(forecast.now)
+
+  // What's above the reserve never shrinks as time passes, so bisection finds where it begins.
+  var low: Tick = forecast.now, high: Tick = deadline
+  while low < high {
+    invariant forecast.now <= low and high <= deadline
+    decreases high - low
+
+    tick = low + (high - low) / 2
+    available = forecast.total_before(tick + 1) - total_so_far + charge
+    if available > reserve(limits, forecast, tick + 1, deadline) {
+      high = tick
+    } else {
+      low = tick + 1
+    }
+  }
+
+  if low < deadline { low } else { none }
+}
+
 // How the reserve at the start of some ticks follows from the one at their end. Any number of the
 // steps above make a single step of the same shape.
 data Span { shortfall: Shortfall, low: Energy, high: Energy } where low <= high
