@@ -4,6 +4,8 @@
 
 pub module
 
+part src/replay
+
 must only panic explicitly
 
 import ./src/forecast { Forecast }
