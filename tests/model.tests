@@ -1,0 +1,121 @@
+// A slow, plain scheduler to compare with. It calls nothing of the package's.
+
+import random
+import sunwise { Config, Event, Lack, Miss, Outcome, Work, replay }
+import ./worlds { Step, World, random_world }
+
+// The forecast for a tick, from the slots that ended within `past`.
+fn expected_at(config: Config, past: [Int], tick: Int) -> Int {
+  slot = tick / config.slot_ticks % config.slots
+  var estimate = if config.guess.is_empty() { 0 } else { config.guess[slot] }
+  var days = if config.guess.is_empty() { 0 } else { 1 }
+  for index in slot..past.size / config.slot_ticks by config.slots {
+    start = index * config.slot_ticks
+    error = past[start..start + config.slot_ticks].sum() / config.slot_ticks - estimate
+    days += 1
+    estimate += error.sign() * error.abs().ceil_div(min(days, config.memory_days))
+  }
+
+  estimate
+}
+
+// The least charge that allows as much work as a full store, from the next tick to the deadline.
+// It has no formula for that, and just tries each charge.
+fn reserve_for(config: Config, past: [Int], deadline: Int) -> Int {
+  expected =
+    List.filled_by(deadline - past.size - 1, i => expected_at(config, past, past.size + 1 + i))
+  most = most_work(config, config.capacity, expected)
+  var charge = 0
+  while most_work(config, charge, expected) < most { charge += 1 }
+  charge
+}
+
+fn most_work(config: Config, first_charge: Int, sunlight: [Int]) -> Int {
+  var charge = first_charge, work = 0
+  for harvest in sunlight {
+    used = min(charge + harvest, config.power)
+    work += used
+    charge = min(charge + harvest - used, config.capacity)
+  }
+
+  work
+}
+
+fn by_urgency(world: World, now: Int) -> List<Int> {
+  List
+    .filled_by(world.jobs.size, id => id)
+    .filter(id => world.jobs[id].release <= now < world.jobs[id].deadline)
+    .sorted_by(id => (world.jobs[id].deadline, world.jobs[id].release, id))
+}
+
+// The energy that each job would still need at its deadline, if there were always enough.
+fn left_with_unlimited_energy(world: World) -> List<Int> {
+  var left = world.jobs.map(job => Int(job.energy))
+  for now in 0..world.trace.size {
+    for _ in 0..world.config.power {
+      if by_urgency(world, now).first_where(id => left[id] > 0) is some(id) { left[id] -= 1 }
+    }
+  }
+
+  left
+}
+
+fn plain_steps(world: World) -> List<Step> {
+  config = world.config
+  trace = world.trace.map(harvest => Int(harvest))
+  left_anyway = left_with_unlimited_energy(world)
+  var left = world.jobs.map(job => Int(job.energy))
+  var charge: Int = config.initial_charge, steps = List<Step>()
+  for now, harvest in trace {
+    var events = List<Event>(), power: Int = config.power
+    charge += harvest
+    ready = by_urgency(world, now).filter(id => left[id] > 0)
+    for id in ready {
+      spare = charge - reserve_for(config, trace[..now], world.jobs[id].deadline)
+      energy = min(left[id], min(spare, power))
+      if energy <= 0 { continue }
+
+      left[id] -= energy
+      charge -= energy
+      power -= energy
+      events.push(:ran(Work { id, energy, is_finished: left[id] == 0 }))
+    }
+
+    for id in ready {
+      if world.jobs[id].deadline == now + 1 and left[id] > 0 {
+        lacked = if left_anyway[id] > 0 { Lack.time } else { Lack.energy }
+        events.push(:missed(Miss { id, energy_left: left[id], lacked }))
+      }
+    }
+
+    spilled = max(charge - config.capacity, 0)
+    charge -= spilled
+    steps.push(Step { events, charge, spilled })
+  }
+
+  steps
+}
+
+fn outcomes_of(world: World, steps: [Step]) -> List<Outcome> {
+  var outcomes = List.filled(world.jobs.size, Outcome.open)
+  for now, step in steps {
+    for event in step.events {
+      match event {
+        :ran(work) => if work.is_finished { outcomes[work.id] = :finished(now) }
+        :missed(miss) => outcomes[miss.id] = :missed(miss.lacked)
+      }
+    }
+  }
+
+  outcomes
+}
+
+test "every tick, and every outcome of a replay, agrees with the plain scheduler" {
+  var rng = random.new(2)
+  for _ in 0..1500 {
+    world = random_world(edit rng, 1 + rng.below(40), 12)
+    steps = plain_steps(world)
+    expect world.steps() == steps
+    expect replay(world.config, world.jobs, world.trace).outcomes == outcomes_of(world, steps)
+  }
+}

@@ -1,0 +1,58 @@
+// Small random devices, jobs and weather, with amounts that are close enough to tie.
+
+import random { Rng }
+import sunwise { Config, Energy, Event, Job, PlannedJob, Scheduler }
+
+pub data World { config: Config, jobs: List<PlannedJob>, trace: List<Energy> }
+
+// Every job is due within the trace. The weather has nothing to do with the forecast.
+pub fn random_world(edit rng: Rng, ticks: Int, most_jobs: Int) -> World {
+  capacity = rng.below(1 << rng.below(7))
+  slots = 1 + rng.below(5)
+  config = Config {
+    capacity,
+    initial_charge: rng.below(capacity + 1),
+    power: 1 + rng.below(6),
+    slots,
+    slot_ticks: 1 + rng.below(4),
+    memory_days: 1 + rng.below(4),
+    guess: if rng.chance(0.3) { [] } else { random_sunlight(edit rng, slots) },
+  }
+
+  var jobs = List<PlannedJob>()
+  for _ in 0..rng.below(most_jobs + 1) {
+    release = rng.below(ticks)
+    deadline = release + 1 + rng.below(ticks - release)
+    jobs.push(PlannedJob { release, deadline, energy: 1 + rng.below(1 << rng.below(5)) })
+  }
+
+  World { config, jobs, trace: random_sunlight(edit rng, ticks) }
+}
+
+// It's often dark, and sometimes brighter than any of the devices can use.
+pub fn random_sunlight(edit rng: Rng, size: Size) -> List<Energy> {
+  brightest = 1 + rng.below(12)
+  List<Energy>.filled_by(size, _ => if rng.chance(0.35) { 0 } else { rng.below(brightest + 1) })
+}
+
+// What could be seen of one tick. A job's id is its position in the world's list.
+pub data Step { events: List<Event>, charge: Int, spilled: Int }
+
+pub fn World.steps(self) -> List<Step> {
+  var scheduler = Scheduler.new(@config), steps = List<Step>()
+  for now, harvest in @trace {
+    for id, job in @jobs {
+      if job.release == now {
+        scheduler.submit(Job { id, energy: job.energy, deadline: job.deadline })
+      }
+    }
+
+    var events = List<Event>()
+    spilled_before = scheduler.store.spilled
+    scheduler.tick(harvest, event => events.push(event))
+    spilled = Int(scheduler.store.spilled - spilled_before)
+    steps.push(Step { events, charge: scheduler.store.charge, spilled })
+  }
+
+  steps
+}
