@@ -1,0 +1,153 @@
+// What an owner relies on, stated without the rule that the scheduler uses.
+
+import random
+import sunwise { Config, Energy, Outcome, PlannedJob, PositiveEnergy, replay }
+import ./worlds { World, random_sunlight, random_world }
+
+fn outcomes_of(world: World) -> List<Outcome> {
+  replay(world.config, world.jobs, world.trace).outcomes
+}
+
+fn misses_none(world: World) -> Bool { outcomes_of(world).all(outcome => outcome is :finished(_)) }
+
+// Whether any schedule at all meets every deadline, even one that knows the future. That's a
+// maximum flow: from the sun, through the store at each tick and that tick's power, to the jobs.
+fn is_feasible(world: World) -> Bool {
+  ticks = world.trace.size
+  sun = 2 * ticks + world.jobs.size
+  done = sun + 1
+  var room = List.filled(done + 1, List.filled(done + 1, 0))
+  for tick, harvest in world.trace {
+    room[sun][tick] = harvest
+    room[tick][ticks + tick] = world.config.power
+    if tick + 1 < ticks { room[tick][tick + 1] = world.config.capacity }
+  }
+
+  room[sun][0] += world.config.initial_charge
+  for id, job in world.jobs {
+    for tick in job.release..job.deadline { room[ticks + tick][2 * ticks + id] = job.energy }
+    room[2 * ticks + id][done] = job.energy
+  }
+
+  for _ in 0..world.jobs.sum(job => job.energy) {
+    var seen = List.filled(room.size, false)
+    if not send_one(edit room, edit seen, sun, done) { return false }
+  }
+
+  true
+}
+
+fn send_one(edit room: List<List<Int>>, edit seen: List<Bool>, from: Int, to: Int) -> Bool {
+  if from == to { return true }
+  seen[from] = true
+  for next in reverse 0..room.size {
+    if room[from][next] > 0 and not seen[next] and send_one(edit room, edit seen, next, to) {
+      room[from][next] -= 1
+      room[next][from] += 1
+      return true
+    }
+  }
+
+  false
+}
+
+test "when the forecast is right, it misses a deadline only if every schedule would" {
+  var rng = random.new(3), feasible = 0
+  for _ in 0..6000 {
+    var world = random_world(edit rng, 1 + rng.below(24), 6)
+    guess = random_sunlight(edit rng, world.config.slots)
+    slot_ticks = world.config.slot_ticks
+    world.config = Config { ..world.config, guess }
+    world.trace = List.filled_by(world.trace.size, tick => guess[tick / slot_ticks % guess.size])
+
+    // Growing one job until it's too much finds the hardest set that can still be met.
+    while not world.jobs.is_empty() and is_feasible(world) {
+      expect misses_none(world)
+      feasible += 1
+      world.jobs[rng.below(world.jobs.size)].energy += 1
+    }
+
+    expect world.jobs.is_empty() or not misses_none(world)
+  }
+
+  expect feasible > 10_000
+}
+
+test "jobs that the store can already pay for are never lost to waiting, whatever the forecast" {
+  var rng = random.new(4), feasible = 0
+  for _ in 0..3000 {
+    var world = random_world(edit rng, 1 + rng.below(24), 5)
+    cost = world.jobs.sum(job => job.energy)
+    world.config = Config { ..world.config, capacity: cost + rng.below(9), initial_charge: cost }
+    expect misses_none(world) == is_feasible(world)
+    feasible += Int(is_feasible(world))
+  }
+
+  expect feasible > 1000
+}
+
+test "other sunlight or other jobs later on change nothing that came before" {
+  var rng = random.new(5)
+  for _ in 0..2000 {
+    world = random_world(edit rng, 40, 10)
+    split = rng.below(40)
+    other = World {
+      config: world.config,
+      jobs: world.jobs + random_world(edit rng, 40, 10).jobs.filter(job => job.release >= split),
+      trace: world.trace[..split] + random_sunlight(edit rng, 40 - split),
+    }
+
+    expect world.steps()[..split] == other.steps()[..split]
+  }
+}
+
+test "ample energy cures exactly the misses that lacked energy" {
+  var rng = random.new(6), cured = 0
+  for _ in 0..3000 {
+    world = random_world(edit rng, 30, 10)
+    ample = outcomes_of(World { ..world, trace: List.filled(30, 1000) })
+    for id, outcome in outcomes_of(world) {
+      expect (outcome == :missed(:time)) == (ample[id] is :missed(_))
+      cured += Int(outcome == :missed(:energy))
+    }
+  }
+
+  expect cured > 1000
+}
+
+test "the events account for every job and every unit of energy, at any size" (
+  config: Config,
+  costs: List<(PositiveEnergy, u8)>,
+  trace: List<Energy>,
+) {
+  jobs = costs.map(((energy, ticks)) => {
+    PlannedJob { release: 0, deadline: Int(ticks) % 16 + 1, energy }
+  })
+
+  world = World { config, jobs, trace: trace + List.filled(16, 0) }
+  var left = jobs.map(job => Int(job.energy)), endings = List.filled(jobs.size, 0)
+  var charge: Int = config.initial_charge
+  for now, step in world.steps() {
+    var used = 0
+    for event in step.events {
+      match event {
+        :ran(work) => {
+          used += work.energy
+          left[work.id] -= work.energy
+          endings[work.id] += Int(work.is_finished)
+          expect now < jobs[work.id].deadline and work.is_finished == (left[work.id] == 0)
+        }
+        :missed(miss) => {
+          endings[miss.id] += 1
+          expect now + 1 == jobs[miss.id].deadline and miss.energy_left == left[miss.id]
+        }
+      }
+    }
+
+    expect used <= config.power
+    expect world.trace[now] == (step.charge - charge) + used + step.spilled
+    charge = step.charge
+  }
+
+  expect endings.all(count => count == 1)
+}
