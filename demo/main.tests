@@ -1,0 +1,12 @@
+import system { FakeLog, FakeStdout }
+
+test "the sensor raises its alarm under snow, and recovers after the thaw" {
+  var stdout = FakeStdout.new()
+  code = with Console = edit stdout, Log = FakeLog.new() { main() }
+  expect code == 0
+
+  lines = stdout.out.utf8_lossy().lines()
+  expect lines[7] == "  7    0%       0     46/48  alarm done at 05:04, upload lacked energy"
+  expect lines[12] == " 12   90%   19440     48/48  upload done at 12:59"
+  expect lines[13] == "144747 harvested = 7440 stored + 109411 used + 27896 spilled"
+}
