@@ -9,7 +9,7 @@ part src/replay
 must only panic explicitly
 
 import ./src/forecast { Forecast }
-import ./src/lazy { Limits }
+import ./src/lazy { Limits, ReserveCache }
 import ./src/queue { Pending, Queue }
 import ./src/store
 import ./src/units { max_energy, max_tick }
@@ -68,6 +68,7 @@ pub type Scheduler {
   pub readonly store: Store,
   power: PositiveEnergy,
   forecast: Forecast,
+  reserves: ReserveCache,
   ready: Queue,
 
   // The same jobs on a device that always has full power. That's never behind the real one, so it
@@ -88,6 +89,7 @@ pub fn Scheduler.new(config: Config) -> Scheduler {
     store: Store.new(config.capacity, config.initial_charge),
     power: config.power,
     forecast: Forecast.new(config.slots, config.slot_ticks, config.memory_days, config.guess),
+    reserves: ReserveCache.new(),
     ready: Queue.new(),
     with_full_power: Queue.new(),
     submitted: 0,
@@ -162,7 +164,6 @@ pub fn Scheduler.tick(edit self, harvest: Energy, report: fn(Event)) {
 
 // Gives each job in turn the energy that's above its reserve, and returns the total.
 fn Scheduler.run_jobs(edit self, harvest: Energy, report: fn(Event)) -> Energy {
-  require @now() < max_tick
   claim result <= @store.charge + harvest
 
   available = @store.charge + harvest
@@ -171,7 +172,7 @@ fn Scheduler.run_jobs(edit self, harvest: Energy, report: fn(Event)) -> Energy {
     invariant used <= min(available, @power) and @backlog() == (old self).backlog() - used
     decreases @power - used
 
-    reserve = lazy.reserve(@limits(), @forecast, @now() + 1, job.deadline)
+    reserve = @reserves.after_this_tick(@limits(), @forecast, job.deadline)
     energy = min(min(available - reserve, @power) - used, job.left)
     if energy <= 0 { break }
 

@@ -35,6 +35,34 @@ pub fn reserve(limits: Limits, forecast: Forecast, from: Tick, deadline: Tick) -
   Energy((i128(days - 1) * day.shortfall + day.apply(after_days)).clamp(day.low, day.high))
 }
 
+// The reserve at the end of the current slot, for the deadline that was last asked about. The table
+// only changes when a slot ends, and `from` then changes too, so this can't go stale. Use each
+// cache with just one forecast and one set of limits.
+pub type ReserveCache { from: Tick = 0, deadline: Tick = 0, reserve: Energy = 0 }
+
+pub fn ReserveCache.new() -> ReserveCache { ReserveCache {} }
+
+// Returns the reserve at the end of the current tick, usually without reading the whole table.
+pub fn ReserveCache.after_this_tick(
+  edit self,
+  limits: Limits,
+  forecast: Forecast,
+  deadline: Tick,
+) -> Energy {
+  claim result <= limits.capacity
+
+  next = forecast.now + 1
+  if next >= deadline { return 0 }
+
+  from = min(forecast.now + forecast.ticks_left, deadline)
+  if from != @from or deadline != @deadline {
+    self = ReserveCache { from, deadline, reserve: reserve(limits, forecast, from, deadline) }
+  }
+
+  in_slot = shortfall(limits, from - next, forecast.expected[forecast.slot])
+  (@reserve + in_slot).clamp(0, limits.capacity)
+}
+
 // Returns the first tick in which there would be energy above the reserve, if the forecast came
 // true and nothing were spent until then. Returns none if there'd be no energy by the deadline.
 pub fn start_time(limits: Limits, forecast: Forecast, charge: Energy, deadline: Tick) -> Tick? {

@@ -1,3 +1,4 @@
+import random
 import ./units { max_tick }
 
 fn table_of(expected: [Energy], slot_ticks: SlotTicks = 1) -> Forecast {
@@ -66,4 +67,19 @@ test "it agrees with the definition on amounts of any size" (
   deadline = Int(from) + ticks
   expect reserve(limits, forecast, from, deadline)
     == plain_reserve(limits, forecast, from, deadline)
+}
+
+test "the cache stays right as the table learns and the deadline changes" {
+  var rng = random.new(1)
+  for _ in 0..300 {
+    limits = Limits { capacity: rng.below(60), power: 1 + rng.below(6) }
+    var forecast = Forecast.new(1 + rng.below(4), 1 + rng.below(5), 2, [])
+    var cache = ReserveCache.new(), deadline = 0
+    for now in 0..80 {
+      if deadline <= now or rng.chance(0.1) { deadline = now + 1 + rng.below(50) }
+      expect cache.after_this_tick(limits, forecast, deadline)
+        == plain_reserve(limits, forecast, now + 1, deadline)
+      forecast.observe(rng.below(10))
+    }
+  }
 }
