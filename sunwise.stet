@@ -133,14 +133,12 @@ pub fn Scheduler.submit(edit self, job: Job) fails TooLate {
 }
 
 // Runs one tick, in which the panel gave `harvest`. It reports each job that ran, and then each one
-// that has run out of ticks.
+// that has run out of ticks. It allocates nothing, unless `report` does.
 pub fn Scheduler.tick(edit self, harvest: Energy, report: fn(Event)) {
   require @now() < max_tick
 
   spec could_use = min(old @power, (old self).backlog())
 
-  claim never allocates
-  claim terminates
   claim @now() == (old self).now() + 1 and @store.harvested == old @store.harvested + harvest
   claim @store.capacity == old @store.capacity and @power == old @power
   claim @store.initial_charge == old @store.initial_charge

@@ -1,0 +1,19 @@
+// This file is only here for its proofs, and the package's users can't import it. On `tick` itself,
+// these claims would cover each user's closure too, and stop it from allocating or printing.
+
+import ./src/units { max_tick }
+import ./sunwise { Energy, Scheduler }
+
+// Runs a tick, and returns the energy that its events gave to jobs.
+pub fn energy_reported(edit scheduler: Scheduler, harvest: Energy) -> i128 {
+  require scheduler.now() < max_tick
+  claim never allocates
+  claim terminates
+
+  // A device that does as the events say uses exactly what the store has booked.
+  claim result == scheduler.store.used - old scheduler.store.used
+
+  var total: i128 = 0
+  scheduler.tick(harvest, event => if event is :ran(work) { total += work.energy })
+  total
+}
