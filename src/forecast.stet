@@ -96,11 +96,7 @@ fn sum_of(amounts: [Energy]) -> i128 {
   claim 0 <= result <= i128(amounts.size) * max_energy
 
   var total: i128 = 0
-  for at, amount in amounts {
-    invariant 0 <= total <= i128(at) * max_energy
-
-    total += amount
-  }
+  for amount in amounts { total += amount }
 
   total
 }

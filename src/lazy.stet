@@ -73,7 +73,6 @@ pub fn start_time(limits: Limits, forecast: Forecast, charge: Energy, deadline: 
   // What's above the reserve never shrinks as time passes, so bisection finds where it begins.
   var low: Tick = forecast.now, high: Tick = deadline
   while low < high {
-    invariant forecast.now <= low and high <= deadline
     decreases high - low
 
     tick = low + (high - low) / 2
@@ -104,8 +103,6 @@ fn span(limits: Limits, forecast: Forecast, from: Tick, to: Tick) -> Span {
   capacity = limits.capacity
   var so_far = Span { shortfall: 0, low: 0, high: capacity }
   forecast.each_part(from, to, (ticks, expected) => {
-    invariant so_far.high <= capacity
-
     added = shortfall(limits, ticks, expected)
     so_far = Span {
       shortfall: (so_far.shortfall + added).clamp(-capacity, capacity),

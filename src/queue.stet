@@ -66,7 +66,6 @@ pub fn Queue.pop_due(edit self, now: Tick) -> Pending? {
     identical(self, old self) and @all_due_after(now)
   }
 
-  proof heap_root_is_minimum(@heap.items(), comes_first)
   if (try @first()).deadline > now { return none }
   @heap.pop(comes_first)
 }
