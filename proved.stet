@@ -17,3 +17,19 @@ pub fn energy_reported(edit scheduler: Scheduler, harvest: Energy) -> i128 {
   scheduler.tick(harvest, event => if event is :ran(work) { total += work.energy })
   total
 }
+
+// Runs a tick, and returns the energy that its events took off the jobs, as done or as missed.
+pub fn work_accounted_for(edit scheduler: Scheduler, harvest: Energy) -> i128 {
+  require scheduler.now() < max_tick
+
+  // No work leaves the queue unreported, so spilling can't be excused by a job that was forgotten.
+  claim scheduler.backlog() == (old scheduler).backlog() - result
+
+  var total: i128 = 0
+  scheduler.tick(harvest, event => match event {
+    :ran(work) => total += work.energy
+    :missed(miss) => total += miss.energy_left
+  })
+
+  total
+}
