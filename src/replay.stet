@@ -37,6 +37,8 @@ pub fn replay(config: Config, jobs: [PlannedJob], trace: [Energy]) -> Report use
     invariant scheduler.now() == now and scheduler.store.harvested == trace[..now].sum()
 
     while order.get(released) is some(id) and jobs[id].release <= now {
+      decreases order.size - released
+
       released += 1
       scheduler.submit(Job { id, energy: jobs[id].energy, deadline: jobs[id].deadline }) catch _ {
         outcomes[id] = :missed(:time)
