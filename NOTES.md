@@ -21,3 +21,19 @@
    no deadline is missed unless no schedule could have met them all.
 6. Every job ends exactly once, as finished by its deadline or as missed, and a miss says truly
    whether it lacked time or energy.
+
+## Other rules
+- A job can use the ticks before its deadline, and not that tick itself. It needs at least one unit
+  of energy.
+- Jobs with the same deadline run in the order they were submitted. In a replay that's by release,
+  and then by position in the list.
+- A job that can no longer finish still runs until its deadline, and is then dropped. The energy
+  that it got counts as used.
+- A slot of the forecast expects nothing until it has been seen, unless there's a guess, which
+  counts as one day. Its mean is rounded down. The first days count equally, and after that each
+  day moves it by one part in `memory_days`, and by at least one unit if they differ.
+- Slot 0 begins at tick 0, whatever the time of day. A saved table is a good guess only for a run
+  that starts at the same time of day.
+- The store has no leak and no charging loss.
+- In a replay, a job that's due by its release is missed for lack of time, and a job that the trace
+  doesn't settle is `open`.
