@@ -164,3 +164,22 @@ test "when the forecast comes true, a job first runs at its start time" {
     expect scheduler.run(trace[release..]).first_where(entry => entry.1 is :ran(_))?.0 == start
   }
 }
+
+test "by default the store starts empty, and a day has 24 slots that expect nothing" {
+  scheduler = Scheduler.new(Config { capacity: 100, power: 10, slot_ticks: 60 })
+  expect scheduler.store.charge == 0
+  expect scheduler.expected_harvest() == [0; 24]
+}
+
+test "by default the first four days count equally, and each later one for a quarter" {
+  var scheduler = Scheduler.new(Config { capacity: 100, power: 10, slots: 1, slot_ticks: 1 })
+  _ = scheduler.run([1600, 0, 800, 4000])
+  expect scheduler.expected_harvest() == [1600]
+  _ = scheduler.run([0])
+  expect scheduler.expected_harvest() == [1200]
+}
+
+test "a refusal names the deadline and the time" {
+  expect "{TooLate { deadline: 2, now: 5 }}"
+    == "a job that's due by tick 2 can't be submitted at tick 5"
+}
