@@ -2,7 +2,7 @@
 
 import random
 import sunwise { Config, Event, Lack, Miss, Outcome, Work, replay }
-import ./worlds { Step, World, random_world }
+import ./worlds { Step, World, random_large_world, random_world }
 
 // The forecast for a tick, from the slots that ended within `past`.
 fn expected_at(config: Config, past: [Int], tick: Int) -> Int {
@@ -11,7 +11,7 @@ fn expected_at(config: Config, past: [Int], tick: Int) -> Int {
   var days = if config.guess.is_empty() { 0 } else { 1 }
   for index in slot..past.size / config.slot_ticks by config.slots {
     start = index * config.slot_ticks
-    error = past[start..start + config.slot_ticks].sum() / config.slot_ticks - estimate
+    error = mean_of(past[start..start + config.slot_ticks]) - estimate
     days += 1
     estimate += error.sign() * error.abs().ceil_div(min(days, config.memory_days))
   }
@@ -19,19 +19,29 @@ fn expected_at(config: Config, past: [Int], tick: Int) -> Int {
   estimate
 }
 
+fn mean_of(amounts: [Int]) -> Int {
+  var total: i128 = 0
+  for amount in amounts { total += amount }
+  Int(total / amounts.size)
+}
+
 // The least charge that allows as much work as a full store, from the next tick to the deadline.
-// It has no formula for that, and just tries each charge.
+// It has no formula for that, and searches by halves, since more charge never allows less work.
 fn reserve_for(config: Config, past: [Int], deadline: Int) -> Int {
   expected =
     List.filled_by(deadline - past.size - 1, i => expected_at(config, past, past.size + 1 + i))
   most = most_work(config, config.capacity, expected)
-  var charge = 0
-  while most_work(config, charge, expected) < most { charge += 1 }
-  charge
+  var low = 0, high: Int = config.capacity
+  while low < high {
+    charge = (low + high) / 2
+    if most_work(config, charge, expected) < most { low = charge + 1 } else { high = charge }
+  }
+
+  low
 }
 
-fn most_work(config: Config, first_charge: Int, sunlight: [Int]) -> Int {
-  var charge = first_charge, work = 0
+fn most_work(config: Config, first_charge: Int, sunlight: [Int]) -> i128 {
+  var charge = first_charge, work: i128 = 0
   for harvest in sunlight {
     used = min(charge + harvest, config.power)
     work += used
@@ -52,8 +62,11 @@ fn by_urgency(world: World, now: Int) -> List<Int> {
 fn left_with_unlimited_energy(world: World) -> List<Int> {
   var left = world.jobs.map(job => Int(job.energy))
   for now in 0..world.trace.size {
-    for _ in 0..world.config.power {
-      if by_urgency(world, now).first_where(id => left[id] > 0) is some(id) { left[id] -= 1 }
+    var power: Int = world.config.power
+    for id in by_urgency(world, now) {
+      energy = min(left[id], power)
+      left[id] -= energy
+      power -= energy
     }
   }
 
@@ -110,12 +123,30 @@ fn outcomes_of(world: World, steps: [Step]) -> List<Outcome> {
   outcomes
 }
 
+// Returns the outcomes, once the package has agreed on them and on every tick.
+fn agreed_outcomes(world: World) -> List<Outcome> {
+  steps = plain_steps(world)
+  expect world.steps() == steps
+
+  outcomes = outcomes_of(world, steps)
+  expect replay(world.config, world.jobs, world.trace).outcomes == outcomes
+  outcomes
+}
+
 test "every tick, and every outcome of a replay, agrees with the plain scheduler" {
   var rng = random.new(2)
   for _ in 0..1500 {
-    world = random_world(edit rng, 1 + rng.below(40), 12)
-    steps = plain_steps(world)
-    expect world.steps() == steps
-    expect replay(world.config, world.jobs, world.trace).outcomes == outcomes_of(world, steps)
+    _ = agreed_outcomes(random_world(edit rng, 1 + rng.below(40), 12))
   }
+}
+
+test "it agrees with the plain scheduler on amounts of any size" {
+  var rng = random.new(7), outcomes = List<Outcome>()
+  for _ in 0..1000 {
+    outcomes.append(agreed_outcomes(random_large_world(edit rng, 1 + rng.below(40), 12)))
+  }
+
+  expect outcomes.count(outcome => outcome is :finished(_)) > 500
+  expect outcomes.count(outcome => outcome == :missed(:energy)) > 500
+  expect outcomes.count(outcome => outcome == :missed(:time)) > 500
 }

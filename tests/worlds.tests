@@ -1,4 +1,4 @@
-// Small random devices, jobs and weather, with amounts that are close enough to tie.
+// Random devices, jobs and weather, with amounts that are close enough to tie.
 
 import random { Rng }
 import sunwise { Config, Energy, Event, Job, PlannedJob, Scheduler }
@@ -33,6 +33,40 @@ pub fn random_world(edit rng: Rng, ticks: Int, most_jobs: Int) -> World {
 pub fn random_sunlight(edit rng: Rng, size: Size) -> List<Energy> {
   brightest = 1 + rng.below(12)
   List<Energy>.filled_by(size, _ => if rng.chance(0.35) { 0 } else { rng.below(brightest + 1) })
+}
+
+const largest_energy = 1 << 60
+
+// A random world in a much finer unit of energy, so that its amounts have any size up to the
+// largest. Sometimes the store or the sun is also out of all proportion to the jobs.
+pub fn random_large_world(edit rng: Rng, ticks: Int, most_jobs: Int) -> World {
+  small = random_world(edit rng, ticks, most_jobs)
+  unit = if rng.chance(0.4) { largest_energy >> rng.below(7) } else { random_unit(edit rng) }
+  store_unit = if rng.chance(0.1) { random_unit(edit rng) } else { unit }
+  sun_unit = if rng.chance(0.1) { random_unit(edit rng) } else { unit }
+
+  capacity = enlarged(edit rng, small.config.capacity, store_unit)
+  config = Config {
+    ..small.config,
+    capacity,
+    initial_charge: min(enlarged(edit rng, small.config.initial_charge, store_unit), capacity),
+    power: enlarged(edit rng, small.config.power, unit),
+    guess: small.config.guess.map(harvest => enlarged(edit rng, harvest, sun_unit)),
+  }
+
+  World {
+    config,
+    jobs: small.jobs.map(job => PlannedJob { ..job, energy: enlarged(edit rng, job.energy, unit) }),
+    trace: small.trace.map(harvest => enlarged(edit rng, harvest, sun_unit)),
+  }
+}
+
+fn random_unit(edit rng: Rng) -> Int { 1 + rng.below(1 << rng.below(61)) }
+
+// Most amounts still tie, or miss a tie by one.
+fn enlarged(edit rng: Rng, amount: Int, unit: Int) -> Energy {
+  extra = if rng.chance(0.2) { rng.below(unit) } else { rng.below(2) }
+  Energy(min(i128(amount) * unit + extra, largest_energy))
 }
 
 // What could be seen of one tick. A job's id is its position in the world's list.
