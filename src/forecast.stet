@@ -1,6 +1,8 @@
 // Learns how much sunlight to expect at each time of day. It also keeps the time, since each tick
 // gives it exactly one measurement.
 
+part proofs/forecast
+
 must only panic explicitly
 
 import ./units { Energy, Tick, max_energy, max_tick }
@@ -25,9 +27,15 @@ pub type Forecast {
   // Today counts for one part in `weight`, which grows by one each day until it's `memory_days`.
   weight: Days,
   memory_days: Days,
+
+  // The harvest of each tick so far.
+  pub readonly past: ProofOnly<List<Energy>>,
 }
   claim @slot < @expected.size <= 1 << 20 and @ticks_left <= @slot_ticks
   claim 0 <= @slot_harvest <= (@slot_ticks - @ticks_left) * max_energy
+  claim @slot == slot_of(@now, @slot_ticks, @expected.size)
+  claim @ticks_left == @slot_ticks - @now % @slot_ticks
+  claim @past.size == @now and @slot_harvest == @past[@now - @now % @slot_ticks..].sum()
 
 // With no `guess`, a slot expects nothing until it has been seen. A guess counts as one day's
 // measurements.
@@ -38,7 +46,8 @@ pub fn Forecast.new(
   guess: [Energy],
 ) -> Forecast {
   require guess.is_empty() or guess.size == slots
-  claim result.now == 0
+  claim result.now == 0 and result.slot_ticks == slot_ticks and result.expected.size == slots
+  claim every slot, expected in result.expected { expected == (guess.get(slot) else 0) }
 
   Forecast {
     expected: if guess.is_empty() { List<Energy>.filled(slots, 0) } else { copy guess },
@@ -49,6 +58,7 @@ pub fn Forecast.new(
     slot_harvest: 0,
     weight: if guess.is_empty() { 1 } else { min(2, memory_days) },
     memory_days,
+    past: proof_only([]),
   }
 }
 
@@ -56,9 +66,11 @@ pub fn Forecast.new(
 // ends.
 pub fn Forecast.observe(edit self, harvest: Energy) {
   require @now < max_tick
-  claim @now == old @now + 1
+  claim @follows(old self, harvest)
 
+  proof next_tick(@now, @slot_ticks, @expected.size)
   @now += 1
+  @past = proof_only(@past + [harvest])
   @slot_harvest += harvest
   if @ticks_left > 1 {
     @ticks_left -= 1
@@ -75,8 +87,38 @@ pub fn Forecast.observe(edit self, harvest: Energy) {
   }
 }
 
+// This is `earlier`, one tick on. If that ended a slot, the slot's entry has moved toward the mean
+// of what was just measured in it. No other entry has changed.
+pub spec fn Forecast.follows(self, earlier: Forecast, harvest: Energy) -> Bool {
+  if @now != earlier.now + 1 or @past != earlier.past + [harvest] { return false }
+  if @slot_ticks != earlier.slot_ticks or @expected.size != earlier.expected.size { return false }
+  if earlier.ticks_left > 1 { return @expected == earlier.expected }
+
+  slot = earlier.slot
+  mean = @past[@now - @slot_ticks..].sum() / @slot_ticks
+  moves_toward(earlier.expected[slot], @expected[slot], mean)
+    and @expected == earlier.expected.with_item_at(slot, @expected[slot])
+}
+
+spec fn slot_of(tick: Int, slot_ticks: Int, slots: Int) -> Int {
+  if slot_ticks < 1 or slots < 1 { 0 } else { tick / slot_ticks % slots }
+}
+
+spec fn moves_toward(from: Int, to: Int, goal: Int) -> Bool {
+  from < to <= goal or goal <= to < from or from == to == goal
+}
+
+pub spec fn Forecast.slot_at(self, tick: Int) -> Int { slot_of(tick, @slot_ticks, @expected.size) }
+
+// The harvest that the table, as it is now, gives for one tick.
+pub spec fn Forecast.expected_at(self, tick: Int) -> Int { @expected.get(@slot_at(tick)) else 0 }
+
+pub spec fn Forecast.expected_between(self, from: Int, to: Int) -> Int {
+  range_list(from, to).sum(tick => @expected_at(tick))
+}
+
 pub fn Forecast.day_ticks(self) -> Tick {
-  claim result >= 1
+  claim result >= 1 and result == @expected.size * @slot_ticks
 
   @expected.size * @slot_ticks
 }
@@ -84,7 +126,9 @@ pub fn Forecast.day_ticks(self) -> Tick {
 // The harvest that the table, as it is now, gives for the ticks 0..end.
 pub fn Forecast.total_before(self, end: Tick) -> i128 {
   claim 0 <= result <= i128(end) * max_energy
+  claim result == @expected_between(0, end)
 
+  proof total_by_slots(self, end)
   whole_slots = end / @slot_ticks
   days = whole_slots / @expected.size
   slot = whole_slots % @expected.size
@@ -94,6 +138,7 @@ pub fn Forecast.total_before(self, end: Tick) -> i128 {
 
 fn sum_of(amounts: [Energy]) -> i128 {
   claim 0 <= result <= i128(amounts.size) * max_energy
+  claim result == amounts.sum()
 
   var total: i128 = 0
   for amount in amounts { total += amount }

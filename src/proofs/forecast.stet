@@ -1,0 +1,57 @@
+// Lemmas about slots and days.
+
+part of forecast
+
+proof fn next_tick(tick: Int, slot_ticks: Int, slots: Int) {
+  require tick >= 0, slot_ticks >= 1, slots >= 1
+
+  spec slot = slot_of(tick, slot_ticks, slots)
+  claim if tick % slot_ticks + 1 < slot_ticks {
+    (tick + 1) % slot_ticks == tick % slot_ticks + 1
+      and slot_of(tick + 1, slot_ticks, slots) == slot
+  } else {
+    (tick + 1) % slot_ticks == 0
+      and slot_of(tick + 1, slot_ticks, slots) == if slot + 1 == slots { 0 } else { slot + 1 }
+  }
+}
+
+// The sum of one tick from each of the first `count` slots, going round the table.
+spec fn slots_total(entries: [Energy], count: Int) -> Int {
+  if entries.size == 0 or count < 0 { return 0 }
+  entries.sum() * (count / entries.size) + entries[..count % entries.size].sum()
+}
+
+proof fn one_more_slot(entries: [Energy], count: Int) {
+  require entries.size >= 1, count >= 0
+  claim slots_total(entries, count + 1)
+    == slots_total(entries, count) + entries[count % entries.size]
+
+  if count % entries.size + 1 < entries.size {
+    division_is_unique(count + 1, entries.size, count / entries.size, count % entries.size + 1)
+  } else {
+    division_is_unique(count + 1, entries.size, count / entries.size + 1, 0)
+  }
+}
+
+proof fn total_by_slots(forecast: Forecast, end: Int) {
+  require end >= 0
+  decreases end
+
+  spec length = forecast.slot_ticks
+  claim forecast.expected_between(0, end)
+    == slots_total(forecast.expected, end / length) * length
+      + forecast.expected_at(end) * (end % length)
+
+  if end > 0 {
+    spec last = end - 1
+    total_by_slots(forecast, last)
+    prove forecast.expected_between(0, end)
+      == forecast.expected_between(0, last) + forecast.expected_at(last)
+    if last % length + 1 < length {
+      division_is_unique(end, length, last / length, last % length + 1)
+    } else {
+      division_is_unique(end, length, last / length + 1, 0)
+      one_more_slot(forecast.expected, last / length)
+    }
+  }
+}
