@@ -117,6 +117,11 @@ pub spec fn Forecast.expected_between(self, from: Int, to: Int) -> Int {
   range_list(from, to).sum(tick => @expected_at(tick))
 }
 
+// Every tick in from..to expects the same harvest.
+pub spec fn Forecast.is_steady(self, from: Int, to: Int, harvest: Int) -> Bool {
+  every tick in from..to { @expected_at(tick) == harvest }
+}
+
 pub fn Forecast.day_ticks(self) -> Tick {
   claim result >= 1 and result == @expected.size * @slot_ticks
 
@@ -153,8 +158,14 @@ pub fn Forecast.each_part(self, from: Tick, to: Tick, visit: fn(SlotTicks, Energ
   var in_slot: SlotTicks = @slot_ticks - from % @slot_ticks
   var left = to - from
   while left > 0 {
+    invariant left <= to - from
+    invariant if left > 0 {
+      slot == @slot_at(to - left) and in_slot == @slot_ticks - (to - left) % @slot_ticks
+    }
+
     decreases left
 
+    proof rest_of_slot(self, to - left)
     ticks = min(in_slot, left)
     if not visit(ticks, @expected[slot]) { return }
     left -= ticks

@@ -10,17 +10,81 @@
 // The upper limit is what starts a job sooner when the store fills. Unlike the paper's formula,
 // this also holds when the panel gives more than the device can use.
 
+part proofs/lazy
+
 must only panic explicitly
 
-import ./forecast { Forecast, SlotTicks }
+import ./forecast { Forecast, SlotTicks, rest_of_slot, same_next_day }
 import ./units { Energy, PositiveEnergy, Tick, max_energy }
 
 pub data Limits { capacity: Energy, power: PositiveEnergy }
+
+// The formula above, one tick at a time.
+pub spec fn reserve_at(limits: Limits, forecast: Forecast, tick: Int, deadline: Int) -> Int {
+  carried_back(limits, forecast, tick, deadline, 0)
+}
+
+// The reserve at `from`, if the one at `to` is `later`.
+spec fn carried_back(limits: Limits, forecast: Forecast, from: Int, to: Int, later: Int) -> Int {
+  decreases to - from
+  claim if 0 <= later <= limits.capacity { 0 <= result <= limits.capacity }
+
+  if from >= to { return later }
+  next = carried_back(limits, forecast, from + 1, to, later)
+  within(next + limits.power - forecast.expected_at(from), 0, limits.capacity)
+}
+
+spec fn within(n: Int, low: Int, high: Int) -> Int { max(low, min(n, high)) }
+
+// The work that a device which never holds back would get done in the ticks from..to.
+spec fn most_work(limits: Limits, forecast: Forecast, charge: Int, from: Int, to: Int) -> Int {
+  decreases to - from
+
+  if from >= to { return 0 }
+  available = charge + forecast.expected_at(from)
+  used = min(available, limits.power)
+  used + most_work(limits, forecast, min(available - used, limits.capacity), from + 1, to)
+}
+
+// The formula gives the right reserve. Charge above it allows no more work by the deadline, and
+// each unit that's missing below it loses a unit of work.
+pub proof fn reserve_is_just_enough(
+  limits: Limits,
+  forecast: Forecast,
+  charge: Int,
+  from: Int,
+  deadline: Int,
+) {
+  require 0 <= charge <= limits.capacity
+  decreases deadline - from
+  claim most_work(limits, forecast, limits.capacity, from, deadline)
+      - most_work(limits, forecast, charge, from, deadline)
+    == max(reserve_at(limits, forecast, from, deadline) - charge, 0)
+
+  if from < deadline {
+    spec gain = forecast.expected_at(from) - limits.power
+    reserve_is_just_enough(
+      limits,
+      forecast,
+      within(charge + gain, 0, limits.capacity),
+      from + 1,
+      deadline,
+    )
+    reserve_is_just_enough(
+      limits,
+      forecast,
+      within(limits.capacity + gain, 0, limits.capacity),
+      from + 1,
+      deadline,
+    )
+  }
+}
 
 // Returns the reserve at the start of the tick `from`. It reads the table at most twice, however
 // far off the deadline is.
 pub fn reserve(limits: Limits, forecast: Forecast, from: Tick, deadline: Tick) -> Energy {
   claim result <= limits.capacity
+  claim result == reserve_at(limits, forecast, from, deadline)
 
   if from >= deadline { return 0 }
 
@@ -32,6 +96,7 @@ pub fn reserve(limits: Limits, forecast: Forecast, from: Tick, deadline: Tick) -
   if days == 0 { return after_days }
 
   day = span(limits, forecast, from, from + day_ticks)
+  proof whole_days(limits, forecast, day, from, days, odd_ticks)
   Energy((i128(days - 1) * day.shortfall + day.apply(after_days)).clamp(day.low, day.high))
 }
 
@@ -97,12 +162,25 @@ type Shortfall = Int where -max_energy <= it <= max_energy
 
 fn Span.apply(self, reserve: Energy) -> Energy { (reserve + @shortfall).clamp(@low, @high) }
 
+spec fn Span.stands_for(self, limits: Limits, forecast: Forecast, from: Int, to: Int) -> Bool {
+  @high <= limits.capacity and every later in 0..=limits.capacity {
+    carried_back(limits, forecast, from, to, later) == within(later + @shortfall, @low, @high)
+  }
+}
+
 fn span(limits: Limits, forecast: Forecast, from: Tick, to: Tick) -> Span {
-  claim result.high <= limits.capacity
+  require from <= to
+  claim result.stands_for(limits, forecast, from, to)
 
   capacity = limits.capacity
   var so_far = Span { shortfall: 0, low: 0, high: capacity }
+  spec var left: Int = to - from
   forecast.each_part(from, to, (ticks, expected) => {
+    invariant so_far.stands_for(limits, forecast, from, to - left)
+
+    spec done = to - left
+    spec earlier = so_far
+    prove done + ticks <= to and forecast.is_steady(done, done + ticks, expected)
     added = shortfall(limits, ticks, expected)
     so_far = Span {
       shortfall: (so_far.shortfall + added).clamp(-capacity, capacity),
@@ -110,9 +188,16 @@ fn span(limits: Limits, forecast: Forecast, from: Tick, to: Tick) -> Span {
       high: so_far.apply(capacity),
     }
 
+    proof span_grows(limits, forecast, earlier, so_far, from, done, ticks, expected)
+    spec left -= ticks
+
     // Once the two meet, later ticks make no difference.
     so_far.low < so_far.high
   })
+
+  proof if so_far.low == so_far.high {
+    span_is_settled(limits, forecast, so_far, from, to - left, to)
+  }
 
   so_far
 }
