@@ -77,6 +77,7 @@ pub type Scheduler {
   submitted: Int,
 }
   claim @store.harvested <= @forecast.now * max_energy
+  claim @reserves.is_right(Limits { capacity: @store.capacity, power: @power }, @forecast)
 
 pub fn Scheduler.new(config: Config) -> Scheduler {
   claim result.now() == 0 and result.backlog() == 0
@@ -157,6 +158,7 @@ pub fn Scheduler.tick(edit self, harvest: Energy, report: fn(Event)) {
 
   // This comes after the work, so that the reserves came from earlier ticks alone.
   @forecast.observe(harvest)
+  proof lazy.cache_stays_right(@reserves, (old self).limits(), old @forecast, @forecast, harvest)
   @drop_missed(report)
 }
 

@@ -92,7 +92,9 @@ pub fn Forecast.observe(edit self, harvest: Energy) {
 pub spec fn Forecast.follows(self, earlier: Forecast, harvest: Energy) -> Bool {
   if @now != earlier.now + 1 or @past != earlier.past + [harvest] { return false }
   if @slot_ticks != earlier.slot_ticks or @expected.size != earlier.expected.size { return false }
-  if earlier.ticks_left > 1 { return @expected == earlier.expected }
+  if earlier.ticks_left > 1 {
+    return @ticks_left == earlier.ticks_left - 1 and @expected == earlier.expected
+  }
 
   slot = earlier.slot
   mean = @past[@now - @slot_ticks..].sum() / @slot_ticks

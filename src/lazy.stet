@@ -107,6 +107,12 @@ pub type ReserveCache { from: Tick = 0, deadline: Tick = 0, reserve: Energy = 0 
 
 pub fn ReserveCache.new() -> ReserveCache { ReserveCache {} }
 
+// What's saved is either right, or for a slot that has ended and so can't be asked about again.
+pub spec fn ReserveCache.is_right(self, limits: Limits, forecast: Forecast) -> Bool {
+  @from <= forecast.now + forecast.ticks_left
+    and (@from <= forecast.now or @reserve == reserve_at(limits, forecast, @from, @deadline))
+}
+
 // Returns the reserve at the end of the current tick, usually without reading the whole table.
 pub fn ReserveCache.after_this_tick(
   edit self,
@@ -114,7 +120,10 @@ pub fn ReserveCache.after_this_tick(
   forecast: Forecast,
   deadline: Tick,
 ) -> Energy {
+  proved require @is_right(limits, forecast)
   claim result <= limits.capacity
+  claim result == reserve_at(limits, forecast, forecast.now + 1, deadline)
+  claim @is_right(limits, forecast)
 
   next = forecast.now + 1
   if next >= deadline { return 0 }
@@ -122,6 +131,19 @@ pub fn ReserveCache.after_this_tick(
   from = min(forecast.now + forecast.ticks_left, deadline)
   if from != @from or deadline != @deadline {
     self = ReserveCache { from, deadline, reserve: reserve(limits, forecast, from, deadline) }
+  }
+
+  proof {
+    rest_of_slot(forecast, forecast.now)
+    carried_in_two(limits, forecast, next, from, deadline, 0)
+    carried_steadily(
+      limits,
+      forecast,
+      next,
+      from - next,
+      forecast.expected[forecast.slot],
+      @reserve,
+    )
   }
 
   in_slot = shortfall(limits, from - next, forecast.expected[forecast.slot])

@@ -130,3 +130,23 @@ proof fn whole_days(
   carried_a_day_later(limits, forecast, from, sooner)
   if days > 1 { whole_days(limits, forecast, day, from, days - 1, odd_ticks) }
 }
+
+proof fn carried_by_same_table(limits: Limits, a: Forecast, b: Forecast, from: Int, to: Int) {
+  require a.expected == b.expected, a.slot_ticks == b.slot_ticks
+  claim reserve_at(limits, a, from, to) == reserve_at(limits, b, from, to)
+}
+
+pub proof fn cache_stays_right(
+  cache: ReserveCache,
+  limits: Limits,
+  before: Forecast,
+  after: Forecast,
+  harvest: Energy,
+) {
+  require cache.is_right(limits, before), after.follows(before, harvest)
+  claim cache.is_right(limits, after)
+
+  if before.ticks_left > 1 {
+    carried_by_same_table(limits, before, after, cache.from, cache.deadline)
+  }
+}
