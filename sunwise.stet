@@ -111,6 +111,13 @@ pub fn Scheduler.expected_harvest(self) -> [Energy] { @forecast.expected }
 // later than this if the sunlight is more or less than expected.
 pub fn Scheduler.start_time(self, deadline: Tick) -> Tick? {
   claim if result is some(start) { @now() <= start < deadline }
+  claim lazy.is_start_time(result, @limits(), @forecast, @store.charge, deadline)
+  claim (result is none)
+    == (deadline <= @now() or lazy.charge_by(@forecast, @store.charge, deadline) == 0)
+  claim if result is some(start) {
+    lazy.waiting_is_free(@limits(), @forecast, @store.charge, start, deadline)
+  }
+
   claim never allocates
 
   lazy.start_time(@limits(), @forecast, @store.charge, deadline)
@@ -198,7 +205,11 @@ fn Scheduler.drop_missed(edit self, report: fn(Event)) {
   }
 }
 
-fn Scheduler.limits(self) -> Limits { Limits { capacity: @store.capacity, power: @power } }
+fn Scheduler.limits(self) -> Limits {
+  claim result.capacity == @store.capacity and result.power == @power
+
+  Limits { capacity: @store.capacity, power: @power }
+}
 
 // The energy that the pending jobs still need.
 pub spec fn Scheduler.backlog(self) -> Int { @ready.backlog() }

@@ -154,24 +154,92 @@ pub fn ReserveCache.after_this_tick(
 // true and nothing were spent until then. Returns none if there'd be no energy by the deadline.
 pub fn start_time(limits: Limits, forecast: Forecast, charge: Energy, deadline: Tick) -> Tick? {
   claim if result is some(start) { forecast.now <= start < deadline }
+  claim is_start_time(result, limits, forecast, charge, deadline)
+  claim (result is none) == (deadline <= forecast.now or charge_by(forecast, charge, deadline) == 0)
+
+  // Waiting until then spills nothing, and allows as much work as starting now would.
+  claim if result is some(start) and charge <= limits.capacity {
+    waiting_is_free(limits, forecast, charge, start, deadline)
+  }
 
   total_so_far = forecast.total_before(forecast.now)
 
   // What's above the reserve never shrinks as time passes, so bisection finds where it begins.
   var low: Tick = forecast.now, high: Tick = deadline
   while low < high {
+    invariant forecast.now <= low and high <= deadline
+    invariant every tick in forecast.now..low {
+      not has_spare(limits, forecast, charge, tick, deadline)
+    }
+
+    invariant high == deadline or has_spare(limits, forecast, charge, high, deadline)
     decreases high - low
 
     tick = low + (high - low) / 2
     available = forecast.total_before(tick + 1) - total_so_far + charge
+    prove available == charge_by(forecast, charge, tick + 1)
     if available > reserve(limits, forecast, tick + 1, deadline) {
       high = tick
     } else {
+      proof no_spare_earlier(limits, forecast, charge, tick, deadline)
       low = tick + 1
     }
   }
 
+  proof if low < deadline {
+    spare_needs_energy(limits, forecast, charge, low, deadline)
+    if charge <= limits.capacity { waits_for_free(limits, forecast, charge, low, deadline) }
+  } else if forecast.now < deadline {
+    spare_needs_energy(limits, forecast, charge, deadline - 1, deadline)
+  }
+
   if low < deadline { low } else { none }
+}
+
+// It's the first tick with energy to spare, or none if there's no such tick.
+pub spec fn is_start_time(
+  start: Tick?,
+  limits: Limits,
+  forecast: Forecast,
+  charge: Int,
+  deadline: Int,
+) -> Bool {
+  if start is some(tick) and not has_spare(limits, forecast, charge, tick, deadline) {
+    return false
+  }
+
+  every tick in forecast.now..(start else deadline) {
+    not has_spare(limits, forecast, charge, tick, deadline)
+  }
+}
+
+// The charge at the start of a tick, if the forecast came true and nothing were spent or spilled.
+pub spec fn charge_by(forecast: Forecast, charge: Int, tick: Int) -> Int {
+  charge + forecast.expected_between(forecast.now, tick)
+}
+
+// By the end of this tick, that charge would be above the reserve.
+pub spec fn has_spare(
+  limits: Limits,
+  forecast: Forecast,
+  charge: Int,
+  tick: Int,
+  deadline: Int,
+) -> Bool {
+  charge_by(forecast, charge, tick + 1) > reserve_at(limits, forecast, tick + 1, deadline)
+}
+
+pub spec fn waiting_is_free(
+  limits: Limits,
+  forecast: Forecast,
+  charge: Int,
+  start: Int,
+  deadline: Int,
+) -> Bool {
+  saved = charge_by(forecast, charge, start)
+  saved <= limits.capacity
+    and most_work(limits, forecast, saved, start, deadline)
+      == most_work(limits, forecast, charge, forecast.now, deadline)
 }
 
 // How the reserve at the start of some ticks follows from the one at their end. Any number of the

@@ -150,3 +150,71 @@ pub proof fn cache_stays_right(
     carried_by_same_table(limits, before, after, cache.from, cache.deadline)
   }
 }
+
+proof fn charge_grows(forecast: Forecast, charge: Energy, tick: Int) {
+  require tick >= forecast.now
+  claim charge_by(forecast, charge, tick) >= 0
+  claim charge_by(forecast, charge, tick + 1)
+    == charge_by(forecast, charge, tick) + forecast.expected_at(tick)
+}
+
+proof fn no_spare_earlier(
+  limits: Limits,
+  forecast: Forecast,
+  charge: Energy,
+  tick: Int,
+  deadline: Int,
+) {
+  require forecast.now <= tick < deadline, not has_spare(limits, forecast, charge, tick, deadline)
+  decreases tick
+  claim every earlier in forecast.now..=tick {
+    not has_spare(limits, forecast, charge, earlier, deadline)
+  }
+
+  if tick > forecast.now {
+    charge_grows(forecast, charge, tick)
+    no_spare_earlier(limits, forecast, charge, tick - 1, deadline)
+  }
+}
+
+proof fn spare_needs_energy(
+  limits: Limits,
+  forecast: Forecast,
+  charge: Energy,
+  tick: Int,
+  deadline: Int,
+) {
+  require forecast.now <= tick < deadline
+  claim if has_spare(limits, forecast, charge, tick, deadline) {
+    charge_by(forecast, charge, deadline) > 0
+  }
+
+  claim if not has_spare(limits, forecast, charge, deadline - 1, deadline) {
+    charge_by(forecast, charge, deadline) == 0
+  }
+}
+
+proof fn waits_for_free(
+  limits: Limits,
+  forecast: Forecast,
+  charge: Energy,
+  start: Int,
+  deadline: Int,
+) {
+  require forecast.now <= start < deadline, charge <= limits.capacity
+  require every tick in forecast.now..start {
+    not has_spare(limits, forecast, charge, tick, deadline)
+  }
+
+  decreases start
+  claim waiting_is_free(limits, forecast, charge, start, deadline)
+
+  if start > forecast.now {
+    waits_for_free(limits, forecast, charge, start - 1, deadline)
+    charge_grows(forecast, charge, start - 1)
+    prove not has_spare(limits, forecast, charge, start - 1, deadline)
+    spec saved = charge_by(forecast, charge, start)
+    reserve_is_just_enough(limits, forecast, saved, start, deadline)
+    reserve_is_just_enough(limits, forecast, max(saved - limits.power, 0), start, deadline)
+  }
+}
