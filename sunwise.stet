@@ -10,7 +10,7 @@ must only panic explicitly
 
 import ./src/forecast { Forecast }
 import ./src/lazy { Limits, ReserveCache }
-import ./src/queue { Pending, Queue }
+import ./src/queue { Pending, Queue, with_job }
 import ./src/store
 import ./src/units { max_energy, max_tick }
 
@@ -78,6 +78,7 @@ pub type Scheduler {
 }
   claim @store.harvested <= @forecast.now * max_energy
   claim @reserves.is_right(Limits { capacity: @store.capacity, power: @power }, @forecast)
+  claim every job in @ready.jobs + @with_full_power.jobs { job.serial < @submitted }
 
 pub fn Scheduler.new(config: Config) -> Scheduler {
   claim result.now() == 0 and result.backlog() == 0
@@ -101,7 +102,11 @@ pub fn Scheduler.new(config: Config) -> Scheduler {
 pub fn Scheduler.now(self) -> Tick { @forecast.now }
 
 // How many jobs have neither finished nor been missed.
-pub fn Scheduler.pending(self) -> Size { @ready.size() }
+pub fn Scheduler.pending(self) -> Size {
+  claim result == @ready.jobs.size
+
+  @ready.size()
+}
 
 // What has been learned so far: for each slot of the day, the harvest in one of its ticks.
 pub fn Scheduler.expected_harvest(self) -> [Energy] { @forecast.expected }
@@ -124,13 +129,21 @@ pub fn Scheduler.start_time(self, deadline: Tick) -> Tick? {
 }
 
 // The start time of the most urgent job, or none if there's no job, or no energy expected for it.
-pub fn Scheduler.next_start(self) -> Tick? { @start_time((try @ready.first()).deadline) }
+pub fn Scheduler.next_start(self) -> Tick? {
+  claim result == if @ready.jobs.first() is some(job) { @start_time(job.deadline) } else { none }
+
+  @start_time((try @ready.first()).deadline)
+}
 
 // Adds a job that's ready from now on.
 pub fn Scheduler.submit(edit self, job: Job) fails TooLate {
   claim fails == (job.deadline <= @now())
   claim if fails { identical(self, old self) }
   claim if succeeds { @backlog() == (old self).backlog() + job.energy }
+  claim if succeeds {
+    @ready.jobs == with_job(old @ready.jobs, job.as_pending(old @submitted))
+  }
+
   claim @now() == (old self).now() and identical(@store, old @store)
 
   if job.deadline <= @now() { fail TooLate { deadline: job.deadline, now: @now() } }
@@ -213,3 +226,7 @@ fn Scheduler.limits(self) -> Limits {
 
 // The energy that the pending jobs still need.
 pub spec fn Scheduler.backlog(self) -> Int { @ready.backlog() }
+
+spec fn Job.as_pending(self, serial: Int) -> Pending {
+  Pending { deadline: @deadline, serial, id: @id, left: @energy }
+}

@@ -1,5 +1,7 @@
 // Unfinished jobs, earliest deadline first.
 
+part proofs/queue
+
 must only panic explicitly
 
 import ./units { Energy, PositiveEnergy, Tick }
@@ -8,46 +10,72 @@ import ./units { Energy, PositiveEnergy, Tick }
 // ties between deadlines.
 pub data Pending { deadline: Tick, serial: Int, id: Int, left: PositiveEnergy }
 
-pub type Queue { heap: Heap<Pending> = Heap() }
+pub type Queue {
+  heap: Heap<Pending> = Heap(),
+
+  // The same jobs as a plain list, in the order that they run.
+  pub readonly jobs: ProofOnly<List<Pending>> = proof_only([]),
+}
   claim is_heap(@heap.items(), comes_first)
+  claim is_permutation(@heap.items(), @jobs) and in_order(@jobs)
 
 fn comes_first(a: Pending, b: Pending) -> Bool {
   a.deadline < b.deadline or (a.deadline == b.deadline and a.serial < b.serial)
 }
 
 pub fn Queue.new() -> Queue {
-  claim result.size() == 0 and result.backlog() == 0
+  claim result.size() == 0 and result.backlog() == 0 and result.jobs.size == 0
 
   Queue {}
 }
 
-pub fn Queue.size(self) -> Size { @heap.size }
+pub fn Queue.size(self) -> Size {
+  claim result == @jobs.size
 
-pub fn Queue.first(self) -> Pending? { @heap.unordered().first() }
+  @heap.size
+}
+
+pub fn Queue.first(self) -> Pending? {
+  claim result == @jobs.first()
+
+  proof root_is_first(self)
+  @heap.unordered().first()
+}
 
 pub fn Queue.add(edit self, job: Pending) {
+  proved require every other in @jobs { other.serial < job.serial }
   claim @size() == (old self).size() + 1 and @backlog() == (old self).backlog() + job.left
+  claim @jobs == with_job(old @jobs, job)
 
+  proof adding_keeps_order(@jobs, job)
   @heap.push(job, comes_first)
+  @jobs = proof_only(with_job(@jobs, job))
 }
 
 // Spends energy on the first job, and removes the job if that finishes it.
 pub fn Queue.work(edit self, energy: Energy) {
   require @first() is some(job) and energy <= job.left
   claim @backlog() == (old self).backlog() - energy
+  claim @jobs == after_work(old @jobs, energy)
 
+  proof root_is_first(self)
   job = @heap.unordered()[0]
   if energy == job.left {
     _ = @heap.pop(comes_first)
   } else {
     _ = @heap.replace_first(Pending { ..job, left: job.left - energy }, comes_first)
   }
+
+  @jobs = proof_only(after_work(@jobs, energy))
 }
 
 // Spends energy on each job in turn, until either runs out.
 pub fn Queue.work_through(edit self, energy: Energy) {
+  claim @jobs == after_work(old @jobs, energy)
+
   var left = energy
   while left > 0 and @first() is some(job) {
+    invariant after_work(@jobs, left) == after_work(old @jobs, energy)
     decreases left
 
     share = min(left, job.left)
@@ -60,6 +88,7 @@ pub fn Queue.work_through(edit self, energy: Energy) {
 pub fn Queue.pop_due(edit self, now: Tick) -> Pending? {
   claim if result is some(job) {
     job.deadline <= now
+      and old @jobs == [job] + @jobs
       and @size() == (old self).size() - 1
       and @backlog() == (old self).backlog() - job.left
   } else {
@@ -67,12 +96,44 @@ pub fn Queue.pop_due(edit self, now: Tick) -> Pending? {
   }
 
   if (try @first()).deadline > now { return none }
+  proof root_is_first(self)
+  @jobs = proof_only(@jobs[1..])
   @heap.pop(comes_first)
 }
 
 // The energy that the jobs still need.
-pub spec fn Queue.backlog(self) -> Int { @heap.items().sum(job => job.left) }
+pub spec fn Queue.backlog(self) -> Int { @jobs.sum(job => job.left) }
 
 pub spec fn Queue.all_due_after(self, now: Int) -> Bool {
-  every job in @heap.items() { job.deadline > now }
+  every job in @jobs { job.deadline > now }
+}
+
+// They're ordered by deadline and then by arrival, and none is there twice.
+pub spec fn in_order(jobs: [Pending]) -> Bool {
+  opaque
+  every j in 0..jobs.size {
+    every i in 0..j { runs_before(jobs[i], jobs[j]) }
+  }
+}
+
+pub spec fn runs_before(a: Pending, b: Pending) -> Bool {
+  if a.deadline == b.deadline {
+    a.serial < b.serial
+  } else {
+    a.deadline < b.deadline and a.serial != b.serial
+  }
+}
+
+// A new job goes behind all those that are due no later.
+pub spec fn with_job(jobs: [Pending], job: Pending) -> [Pending] {
+  at = jobs.find_where(other => other.deadline > job.deadline) else jobs.size
+  jobs[..at] + [job] + jobs[at..]
+}
+
+// What's left of the jobs once `energy` has been spent on each in turn.
+pub spec fn after_work(jobs: [Pending], energy: Int) -> [Pending] {
+  if jobs.size == 0 or energy <= 0 { return jobs }
+  job = jobs[0]
+  if energy >= job.left { return after_work(jobs[1..], energy - job.left) }
+  [Pending { ..job, left: job.left - energy }] + jobs[1..]
 }
