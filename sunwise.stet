@@ -4,13 +4,13 @@
 
 pub module
 
-part src/replay
+part src/replay, src/rules, src/proofs/sunwise
 
 must only panic explicitly
 
 import ./src/forecast { Forecast }
 import ./src/lazy { Limits, ReserveCache }
-import ./src/queue { Pending, Queue, with_job }
+import ./src/queue { Pending, Queue, after_work, in_order, with_job }
 import ./src/store
 import ./src/units { max_energy, max_tick }
 
@@ -165,6 +165,17 @@ pub fn Scheduler.tick(edit self, harvest: Energy, report: fn(Event)) {
   claim @store.initial_charge == old @store.initial_charge
   claim 0 <= @store.used - old @store.used <= could_use
 
+  // The reserves come from the forecast as it was before this tick. The tick's own harvest counts
+  // only as energy to spend, and it's all that the forecast then learns from.
+  claim @store.used - old @store.used == lazy_energy(
+    old @ready.jobs,
+    (old self).limits(),
+    old @forecast,
+    old @store.charge + harvest,
+    @power,
+  )
+  claim @forecast.follows(old @forecast, harvest)
+
   // Sunlight is spilled only if the store is full, and the jobs have had all that they could use.
   claim if @store.spilled != old @store.spilled {
     @store.charge == @store.capacity and @store.used - old @store.used == could_use
@@ -184,18 +195,32 @@ pub fn Scheduler.tick(edit self, harvest: Energy, report: fn(Event)) {
 
 // Gives each job in turn the energy that's above its reserve, and returns the total.
 fn Scheduler.run_jobs(edit self, harvest: Energy, report: fn(Event)) -> Energy {
+  spec lazily = lazy_energy(
+    old @ready.jobs,
+    (old self).limits(),
+    old @forecast,
+    old @store.charge + harvest,
+    old @power,
+  )
+
   claim result <= @store.charge + harvest
+  claim result == lazily and @ready.jobs == after_work(old @ready.jobs, result)
 
   available = @store.charge + harvest
   var used: Energy = 0
   while @ready.first() is some(job) {
     invariant used <= min(available, @power) and @backlog() == (old self).backlog() - used
+    invariant @ready.jobs == after_work(old @ready.jobs, used)
+    invariant lazily
+      == used + lazy_energy(@ready.jobs, @limits(), @forecast, available - used, @power - used)
     decreases @power - used
 
     reserve = @reserves.after_this_tick(@limits(), @forecast, job.deadline)
     energy = min(min(available - reserve, @power) - used, job.left)
+    proof first_job_runs(@ready.jobs, @limits(), @forecast, available - used, @power - used, energy)
     if energy <= 0 { break }
 
+    proof queue.work_adds_up(old @ready.jobs, used, energy)
     @ready.work(energy)
     used += energy
     report(:ran(Work { id: job.id, energy, is_finished: energy == job.left }))
@@ -226,7 +251,3 @@ fn Scheduler.limits(self) -> Limits {
 
 // The energy that the pending jobs still need.
 pub spec fn Scheduler.backlog(self) -> Int { @ready.backlog() }
-
-spec fn Job.as_pending(self, serial: Int) -> Pending {
-  Pending { deadline: @deadline, serial, id: @id, left: @energy }
-}

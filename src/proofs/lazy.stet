@@ -218,3 +218,12 @@ proof fn waits_for_free(
     reserve_is_just_enough(limits, forecast, max(saved - limits.power, 0), start, deadline)
   }
 }
+
+// A later deadline never has a smaller reserve.
+pub proof fn reserve_grows(limits: Limits, forecast: Forecast, from: Int, sooner: Int, later: Int) {
+  require sooner <= later
+  decreases sooner - from
+  claim reserve_at(limits, forecast, from, sooner) <= reserve_at(limits, forecast, from, later)
+
+  if from < sooner { reserve_grows(limits, forecast, from + 1, sooner, later) }
+}

@@ -17,3 +17,8 @@ pub proof fn adding_keeps_order(jobs: [Pending], job: Pending) {
   claim in_order(with_job(jobs, job))
   claim is_permutation(with_job(jobs, job), jobs + [job])
 }
+
+pub proof fn work_adds_up(jobs: [Pending], first: Int, second: Int) {
+  require first >= 0, second >= 0
+  claim after_work(after_work(jobs, first), second) == after_work(jobs, first + second)
+}
