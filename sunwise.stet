@@ -10,7 +10,7 @@ must only panic explicitly
 
 import ./src/forecast { Forecast }
 import ./src/lazy { Limits, ReserveCache }
-import ./src/queue { Pending, Queue, after_work, in_order, with_job }
+import ./src/queue { Pending, Queue, after_work, due_after, in_order, is_no_more_than, with_job }
 import ./src/store
 import ./src/units { max_energy, max_tick }
 
@@ -78,7 +78,9 @@ pub type Scheduler {
 }
   claim @store.harvested <= @forecast.now * max_energy
   claim @reserves.is_right(Limits { capacity: @store.capacity, power: @power }, @forecast)
-  claim every job in @ready.jobs + @with_full_power.jobs { job.serial < @submitted }
+  claim every job in @ready.jobs { job.serial < @submitted }
+  claim is_no_more_than(@with_full_power.jobs, @ready.jobs)
+  claim @ready.all_due_after(@forecast.now)
 
 pub fn Scheduler.new(config: Config) -> Scheduler {
   claim result.now() == 0 and result.backlog() == 0
@@ -142,12 +144,15 @@ pub fn Scheduler.submit(edit self, job: Job) fails TooLate {
   claim if succeeds { @backlog() == (old self).backlog() + job.energy }
   claim if succeeds {
     @ready.jobs == with_job(old @ready.jobs, job.as_pending(old @submitted))
+      and @with_full_power.jobs
+        == with_job(old @with_full_power.jobs, job.as_pending(old @submitted))
   }
 
   claim @now() == (old self).now() and identical(@store, old @store)
 
   if job.deadline <= @now() { fail TooLate { deadline: job.deadline, now: @now() } }
   pending = Pending { deadline: job.deadline, serial: @submitted, id: job.id, left: job.energy }
+  proof queue.adding_to_both(@with_full_power.jobs, @ready.jobs, pending)
   @ready.add(pending)
   @with_full_power.add(pending)
   @submitted += 1
@@ -181,19 +186,23 @@ pub fn Scheduler.tick(edit self, harvest: Energy, report: fn(Event)) {
     @store.charge == @store.capacity and @store.used - old @store.used == could_use
   }
 
-  // No job outlives its deadline.
+  // No job outlives its deadline, and one that isn't finished stays until then.
   claim @ready.all_due_after(@now())
+  claim @ready.jobs == due_after(after_work(old @ready.jobs, @store.used - old @store.used), @now())
+
+  // The other device always works at full power, whatever the sunlight.
+  claim @with_full_power.jobs == due_after(after_work(old @with_full_power.jobs, @power), @now())
 
   @store.settle(harvest, @run_jobs(harvest, report))
-  @with_full_power.work_through(@power)
 
   // This comes after the work, so that the reserves came from earlier ticks alone.
   @forecast.observe(harvest)
   proof lazy.cache_stays_right(@reserves, (old self).limits(), old @forecast, @forecast, harvest)
-  @drop_missed(report)
+  drop_missed(edit @ready, edit @with_full_power, @forecast.now, report)
 }
 
-// Gives each job in turn the energy that's above its reserve, and returns the total.
+// Gives each job in turn the energy that's above its reserve, and returns the total. The device
+// with full power does its work too.
 fn Scheduler.run_jobs(edit self, harvest: Energy, report: fn(Event)) -> Energy {
   spec lazily = lazy_energy(
     old @ready.jobs,
@@ -203,21 +212,26 @@ fn Scheduler.run_jobs(edit self, harvest: Energy, report: fn(Event)) -> Energy {
     old @power,
   )
 
-  claim result <= @store.charge + harvest
+  spec could_use = min(old @power, old @ready.backlog())
+
+  claim result <= @store.charge + harvest and result <= could_use
+  claim result == could_use or @store.charge + harvest - result <= @store.capacity
+  claim @with_full_power.jobs == after_work(old @with_full_power.jobs, @power)
   claim result == lazily and @ready.jobs == after_work(old @ready.jobs, result)
 
+  limits = @limits()
   available = @store.charge + harvest
   var used: Energy = 0
   while @ready.first() is some(job) {
-    invariant used <= min(available, @power) and @backlog() == (old self).backlog() - used
+    invariant used <= min(available, @power) and @ready.backlog() == old @ready.backlog() - used
     invariant @ready.jobs == after_work(old @ready.jobs, used)
     invariant lazily
-      == used + lazy_energy(@ready.jobs, @limits(), @forecast, available - used, @power - used)
+      == used + lazy_energy(@ready.jobs, limits, @forecast, available - used, @power - used)
     decreases @power - used
 
-    reserve = @reserves.after_this_tick(@limits(), @forecast, job.deadline)
+    reserve = @reserves.after_this_tick(limits, @forecast, job.deadline)
     energy = min(min(available - reserve, @power) - used, job.left)
-    proof first_job_runs(@ready.jobs, @limits(), @forecast, available - used, @power - used, energy)
+    proof first_job_runs(@ready.jobs, limits, @forecast, available - used, @power - used, energy)
     if energy <= 0 { break }
 
     proof queue.work_adds_up(old @ready.jobs, used, energy)
@@ -229,15 +243,27 @@ fn Scheduler.run_jobs(edit self, harvest: Energy, report: fn(Event)) -> Energy {
     if energy < job.left { break }
   }
 
+  proof queue.more_work_leaves_less(@with_full_power.jobs, old @ready.jobs, @power, used)
+  @with_full_power.work_through(@power)
   used
 }
 
-fn Scheduler.drop_missed(edit self, report: fn(Event)) {
-  while @ready.pop_due(@now()) is some(job) {
-    decreases @ready.size()
+// This takes only the queues, since a Scheduler isn't valid while it has jobs that are due.
+fn drop_missed(edit ready: Queue, edit with_full_power: Queue, now: Tick, report: fn(Event)) {
+  proved require is_no_more_than(with_full_power.jobs, ready.jobs)
+  claim is_no_more_than(with_full_power.jobs, ready.jobs)
+  claim ready.jobs == due_after(old ready.jobs, now)
+  claim with_full_power.jobs == due_after(old with_full_power.jobs, now)
 
-    is_late_anyway = @with_full_power.first()?.serial == job.serial
-    if is_late_anyway { _ = @with_full_power.pop_due(@now()) }
+  while ready.pop_due(now) is some(job) {
+    invariant due_after(ready.jobs, now) == due_after(old ready.jobs, now)
+    invariant due_after(with_full_power.jobs, now) == due_after(old with_full_power.jobs, now)
+    invariant is_no_more_than(with_full_power.jobs, ready.jobs)
+    decreases ready.size()
+
+    proof queue.first_of_both(with_full_power.jobs, [job] + ready.jobs)
+    is_late_anyway = with_full_power.first()?.serial == job.serial
+    if is_late_anyway { _ = with_full_power.pop_due(now) }
     lacked = if is_late_anyway { Lack.time } else { Lack.energy }
     report(:missed(Miss { id: job.id, energy_left: job.left, lacked }))
   }

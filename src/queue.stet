@@ -132,8 +132,23 @@ pub spec fn with_job(jobs: [Pending], job: Pending) -> [Pending] {
 
 // What's left of the jobs once `energy` has been spent on each in turn.
 pub spec fn after_work(jobs: [Pending], energy: Int) -> [Pending] {
+  claim is_no_more_than(result, jobs)
+
   if jobs.size == 0 or energy <= 0 { return jobs }
   job = jobs[0]
   if energy >= job.left { return after_work(jobs[1..], energy - job.left) }
   [Pending { ..job, left: job.left - energy }] + jobs[1..]
+}
+
+pub spec fn due_after(jobs: [Pending], now: Int) -> [Pending] {
+  jobs.filter(job => job.deadline > now)
+}
+
+// Each of `jobs` is also one of the `others`, where it has at least as much left to do.
+pub spec fn is_no_more_than(jobs: [Pending], others: [Pending]) -> Bool {
+  every job in jobs {
+    any other in others {
+      other.serial == job.serial and other.deadline == job.deadline and job.left <= other.left
+    }
+  }
 }
