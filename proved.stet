@@ -2,7 +2,7 @@
 // these claims would cover each user's closure too, and stop it from allocating or printing.
 
 import ./src/units { max_tick }
-import ./sunwise { Energy, Scheduler }
+import ./sunwise { Energy, Event, Scheduler, energy_given, energy_missed }
 
 // Runs a tick, and returns the energy that its events gave to jobs.
 pub fn energy_reported(edit scheduler: Scheduler, harvest: Energy) -> i128 {
@@ -14,7 +14,15 @@ pub fn energy_reported(edit scheduler: Scheduler, harvest: Energy) -> i128 {
   claim result == scheduler.store.used - old scheduler.store.used
 
   var total: i128 = 0
-  scheduler.tick(harvest, event => if event is :ran(work) { total += work.energy })
+  spec earlier = scheduler.events()
+  spec var seen = earlier
+  scheduler.tick(harvest, event => {
+    invariant total == energy_given(seen) - energy_given(earlier)
+
+    if event is :ran(work) { total += work.energy }
+    spec seen = seen + [event]
+  })
+
   total
 }
 
@@ -26,10 +34,38 @@ pub fn work_accounted_for(edit scheduler: Scheduler, harvest: Energy) -> i128 {
   claim scheduler.backlog() == (old scheduler).backlog() - result
 
   var total: i128 = 0
-  scheduler.tick(harvest, event => match event {
-    :ran(work) => total += work.energy
-    :missed(miss) => total += miss.energy_left
+  spec earlier = energy_given(scheduler.events()) + energy_missed(scheduler.events())
+  spec var seen = scheduler.events()
+  scheduler.tick(harvest, event => {
+    invariant total == energy_given(seen) + energy_missed(seen) - earlier
+
+    match event {
+      :ran(work) => total += work.energy
+      :missed(miss) => total += miss.energy_left
+    }
+
+    spec seen = seen + [event]
   })
 
   total
+}
+
+// Runs a tick, and returns the events that its closure was given.
+pub fn events_reported(edit scheduler: Scheduler, harvest: Energy) -> List<Event> {
+  require scheduler.now() < max_tick
+
+  // The closure gets exactly the events that the scheduler's claims describe, once and in order.
+  claim scheduler.events() == (old scheduler).events() + result
+
+  var events = List<Event>()
+  spec earlier = scheduler.events()
+  spec var seen = earlier
+  scheduler.tick(harvest, event => {
+    invariant seen == earlier + events
+
+    events.push(event)
+    spec seen = seen + [event]
+  })
+
+  events
 }

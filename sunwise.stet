@@ -10,7 +10,9 @@ must only panic explicitly
 
 import ./src/forecast { Forecast }
 import ./src/lazy { Limits, ReserveCache }
-import ./src/queue { Pending, Queue, after_work, due_after, in_order, is_no_more_than, with_job }
+import ./src/queue {
+  Pending, Queue, after_work, backlog_of, due_after, in_order, is_no_more_than, with_job,
+}
 import ./src/store
 import ./src/units { max_energy, max_tick }
 
@@ -75,6 +77,9 @@ pub type Scheduler {
   // has no job that `ready` doesn't.
   with_full_power: Queue,
   submitted: Int,
+
+  // Every event so far, for the proofs. It takes no memory.
+  history: ProofOnly<List<Event>>,
 }
   claim @store.harvested <= @forecast.now * max_energy
   claim @reserves.is_right(Limits { capacity: @store.capacity, power: @power }, @forecast)
@@ -83,7 +88,7 @@ pub type Scheduler {
   claim @ready.all_due_after(@forecast.now)
 
 pub fn Scheduler.new(config: Config) -> Scheduler {
-  claim result.now() == 0 and result.backlog() == 0
+  claim result.now() == 0 and result.backlog() == 0 and result.events().size == 0
   claim result.store.capacity == config.capacity and result.power == config.power
   claim result.store.charge == config.initial_charge
   claim result.store.initial_charge == config.initial_charge
@@ -97,6 +102,7 @@ pub fn Scheduler.new(config: Config) -> Scheduler {
     ready: Queue.new(),
     with_full_power: Queue.new(),
     submitted: 0,
+    history: proof_only([]),
   }
 }
 
@@ -149,6 +155,7 @@ pub fn Scheduler.submit(edit self, job: Job) fails TooLate {
   }
 
   claim @now() == (old self).now() and identical(@store, old @store)
+  claim @events() == (old self).events()
 
   if job.deadline <= @now() { fail TooLate { deadline: job.deadline, now: @now() } }
   pending = Pending { deadline: job.deadline, serial: @submitted, id: job.id, left: job.energy }
@@ -164,6 +171,9 @@ pub fn Scheduler.tick(edit self, harvest: Energy, report: fn(Event)) {
   require @now() < max_tick
 
   spec could_use = min(old @power, (old self).backlog())
+  spec used = (old self).energy_to_use(harvest)
+  spec unfinished = after_work(old @ready.jobs, used)
+  spec unfinished_anyway = after_work(old @with_full_power.jobs, old @power)
 
   claim @now() == (old self).now() + 1 and @store.harvested == old @store.harvested + harvest
   claim @store.capacity == old @store.capacity and @power == old @power
@@ -172,13 +182,7 @@ pub fn Scheduler.tick(edit self, harvest: Energy, report: fn(Event)) {
 
   // The reserves come from the forecast as it was before this tick. The tick's own harvest counts
   // only as energy to spend, and it's all that the forecast then learns from.
-  claim @store.used - old @store.used == lazy_energy(
-    old @ready.jobs,
-    (old self).limits(),
-    old @forecast,
-    old @store.charge + harvest,
-    @power,
-  )
+  claim @store.used == old @store.used + used
   claim @forecast.follows(old @forecast, harvest)
 
   // Sunlight is spilled only if the store is full, and the jobs have had all that they could use.
@@ -188,36 +192,42 @@ pub fn Scheduler.tick(edit self, harvest: Energy, report: fn(Event)) {
 
   // No job outlives its deadline, and one that isn't finished stays until then.
   claim @ready.all_due_after(@now())
-  claim @ready.jobs == due_after(after_work(old @ready.jobs, @store.used - old @store.used), @now())
+  claim @ready.jobs == due_after(unfinished, @now())
 
   // The other device always works at full power, whatever the sunlight.
-  claim @with_full_power.jobs == due_after(after_work(old @with_full_power.jobs, @power), @now())
+  claim @with_full_power.jobs == due_after(unfinished_anyway, @now())
 
+  // A miss lacked time if that device leaves the job unfinished too, and otherwise energy.
+  claim @events()
+    == (old self).events()
+      + work_events(old @ready.jobs, used)
+      + miss_events(unfinished, unfinished_anyway, @now())
+
+  // The events add up to the store's accounts, and to the work that left the queue.
+  claim energy_given(@events()) == energy_given((old self).events()) + used
+  claim @backlog() + energy_missed(@events())
+    == (old self).backlog() + energy_missed((old self).events()) - used
+
+  proof events_add_up(@history, @ready.jobs, unfinished_anyway, used, @now() + 1)
   @store.settle(harvest, @run_jobs(harvest, report))
 
   // This comes after the work, so that the reserves came from earlier ticks alone.
   @forecast.observe(harvest)
   proof lazy.cache_stays_right(@reserves, (old self).limits(), old @forecast, @forecast, harvest)
-  drop_missed(edit @ready, edit @with_full_power, @forecast.now, report)
+  drop_missed(edit @ready, edit @with_full_power, @forecast.now, edit @history, report)
 }
 
 // Gives each job in turn the energy that's above its reserve, and returns the total. The device
 // with full power does its work too.
 fn Scheduler.run_jobs(edit self, harvest: Energy, report: fn(Event)) -> Energy {
-  spec lazily = lazy_energy(
-    old @ready.jobs,
-    (old self).limits(),
-    old @forecast,
-    old @store.charge + harvest,
-    old @power,
-  )
-
+  spec lazily = (old self).energy_to_use(harvest)
   spec could_use = min(old @power, old @ready.backlog())
 
   claim result <= @store.charge + harvest and result <= could_use
   claim result == could_use or @store.charge + harvest - result <= @store.capacity
   claim @with_full_power.jobs == after_work(old @with_full_power.jobs, @power)
   claim result == lazily and @ready.jobs == after_work(old @ready.jobs, result)
+  claim @history == old @history + work_events(old @ready.jobs, result)
 
   limits = @limits()
   available = @store.charge + harvest
@@ -225,6 +235,8 @@ fn Scheduler.run_jobs(edit self, harvest: Energy, report: fn(Event)) -> Energy {
   while @ready.first() is some(job) {
     invariant used <= min(available, @power) and @ready.backlog() == old @ready.backlog() - used
     invariant @ready.jobs == after_work(old @ready.jobs, used)
+    invariant @history + work_events(@ready.jobs, lazily - used)
+      == old @history + work_events(old @ready.jobs, lazily)
     invariant lazily
       == used + lazy_energy(@ready.jobs, limits, @forecast, available - used, @power - used)
     decreases @power - used
@@ -237,7 +249,7 @@ fn Scheduler.run_jobs(edit self, harvest: Energy, report: fn(Event)) -> Energy {
     proof queue.work_adds_up(old @ready.jobs, used, energy)
     @ready.work(energy)
     used += energy
-    report(:ran(Work { id: job.id, energy, is_finished: energy == job.left }))
+    tell(:ran(Work { id: job.id, energy, is_finished: energy == job.left }), edit @history, report)
 
     // A later deadline never has a smaller reserve, so no other job could run either.
     if energy < job.left { break }
@@ -249,24 +261,41 @@ fn Scheduler.run_jobs(edit self, harvest: Energy, report: fn(Event)) -> Energy {
 }
 
 // This takes only the queues, since a Scheduler isn't valid while it has jobs that are due.
-fn drop_missed(edit ready: Queue, edit with_full_power: Queue, now: Tick, report: fn(Event)) {
+fn drop_missed(
+  edit ready: Queue,
+  edit with_full_power: Queue,
+  now: Tick,
+  edit history: ProofOnly<List<Event>>,
+  report: fn(Event),
+) {
   proved require is_no_more_than(with_full_power.jobs, ready.jobs)
   claim is_no_more_than(with_full_power.jobs, ready.jobs)
   claim ready.jobs == due_after(old ready.jobs, now)
   claim with_full_power.jobs == due_after(old with_full_power.jobs, now)
+  claim history == old history + miss_events(old ready.jobs, old with_full_power.jobs, now)
 
   while ready.pop_due(now) is some(job) {
     invariant due_after(ready.jobs, now) == due_after(old ready.jobs, now)
     invariant due_after(with_full_power.jobs, now) == due_after(old with_full_power.jobs, now)
     invariant is_no_more_than(with_full_power.jobs, ready.jobs)
+    invariant history + miss_events(ready.jobs, with_full_power.jobs, now)
+      == old history + miss_events(old ready.jobs, old with_full_power.jobs, now)
     decreases ready.size()
 
     proof queue.first_of_both(with_full_power.jobs, [job] + ready.jobs)
+    proof first_is_missed([job] + ready.jobs, with_full_power.jobs, now)
     is_late_anyway = with_full_power.first()?.serial == job.serial
     if is_late_anyway { _ = with_full_power.pop_due(now) }
     lacked = if is_late_anyway { Lack.time } else { Lack.energy }
-    report(:missed(Miss { id: job.id, energy_left: job.left, lacked }))
+    tell(:missed(Miss { id: job.id, energy_left: job.left, lacked }), edit history, report)
   }
+
+  proof no_misses(ready.jobs, with_full_power.jobs, now)
+}
+
+inline fn tell(event: Event, edit history: ProofOnly<List<Event>>, report: fn(Event)) {
+  history = proof_only(history + [event])
+  report(event)
 }
 
 fn Scheduler.limits(self) -> Limits {
@@ -277,3 +306,14 @@ fn Scheduler.limits(self) -> Limits {
 
 // The energy that the pending jobs still need.
 pub spec fn Scheduler.backlog(self) -> Int { @ready.backlog() }
+
+// All the events that ticks have reported so far, in order.
+pub spec fn Scheduler.events(self) -> [Event] { @history }
+
+pub spec fn energy_given(events: [Event]) -> Int {
+  events.sum(event => if event is :ran(work) { Int(work.energy) } else { 0 })
+}
+
+pub spec fn energy_missed(events: [Event]) -> Int {
+  events.sum(event => if event is :missed(miss) { Int(miss.energy_left) } else { 0 })
+}

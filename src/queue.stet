@@ -58,6 +58,8 @@ pub fn Queue.work(edit self, energy: Energy) {
   claim @backlog() == (old self).backlog() - energy
   claim @jobs == after_work(old @jobs, energy)
 
+  // Without this step the proof only just passes.
+  proof work_keeps_order(@jobs, energy)
   proof root_is_first(self)
   job = @heap.unordered()[0]
   if energy == job.left {
@@ -102,7 +104,9 @@ pub fn Queue.pop_due(edit self, now: Tick) -> Pending? {
 }
 
 // The energy that the jobs still need.
-pub spec fn Queue.backlog(self) -> Int { @jobs.sum(job => job.left) }
+pub spec fn Queue.backlog(self) -> Int { backlog_of(@jobs) }
+
+pub spec fn backlog_of(jobs: [Pending]) -> Int { jobs.sum(job => job.left) }
 
 pub spec fn Queue.all_due_after(self, now: Int) -> Bool {
   every job in @jobs { job.deadline > now }

@@ -7,8 +7,13 @@ spec fn Job.as_pending(self, serial: Int) -> Pending {
   Pending { deadline: @deadline, serial, id: @id, left: @energy }
 }
 
-// What the jobs get in the forecast's next tick, all together. Each in turn takes what it needs of
-// the power that's left, and of the energy that's above its reserve.
+// What the jobs get in the next tick, all together.
+spec fn Scheduler.energy_to_use(self, harvest: Energy) -> Int {
+  lazy_energy(@ready.jobs, @limits(), @forecast, @store.charge + harvest, @power)
+}
+
+// Each job in turn takes what it needs of the power that's left, and of the energy that's above its
+// reserve.
 spec fn lazy_energy(
   jobs: [Pending],
   limits: Limits,
@@ -16,8 +21,33 @@ spec fn lazy_energy(
   available: Int,
   power: Int,
 ) -> Int {
+  claim 0 <= result <= backlog_of(jobs)
+
   if jobs.size == 0 { return 0 }
   spare = available - lazy.reserve_at(limits, forecast, forecast.now + 1, jobs[0].deadline)
   share = max(min(min(spare, power), jobs[0].left), 0)
   share + lazy_energy(jobs[1..], limits, forecast, available - share, power - share)
+}
+
+// What's reported as `energy` is spent on each job in turn.
+spec fn work_events(jobs: [Pending], energy: Int) -> [Event] {
+  if jobs.size == 0 or energy <= 0 { return [] }
+  job = jobs[0]
+  if energy < job.left {
+    return [:ran(Work { id: job.id, energy, is_finished: false })]
+  }
+
+  [Event.ran(Work { id: job.id, energy: job.left, is_finished: true })]
+    + work_events(jobs[1..], energy - job.left)
+}
+
+// What's reported of the unfinished jobs whose deadline has come. `anyway` has the ones that would
+// be unfinished with unlimited energy too.
+spec fn miss_events(jobs: [Pending], anyway: [Pending], now: Int) -> [Event] {
+  if jobs.size == 0 { return [] }
+  job = jobs[0]
+  rest = miss_events(jobs[1..], anyway, now)
+  if job.deadline > now { return rest }
+  lacked = if anyway.any(other => other.serial == job.serial) { Lack.time } else { Lack.energy }
+  [Event.missed(Miss { id: job.id, energy_left: job.left, lacked })] + rest
 }

@@ -55,3 +55,10 @@ pub proof fn more_work_leaves_less(jobs: [Pending], others: [Pending], more: Int
     }
   }
 }
+
+pub proof fn work_keeps_order(jobs: [Pending], energy: Int) {
+  require in_order(jobs)
+  claim in_order(after_work(jobs, energy))
+
+  if jobs.size > 0 and energy >= jobs[0].left { work_keeps_order(jobs[1..], energy - jobs[0].left) }
+}

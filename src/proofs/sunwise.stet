@@ -61,3 +61,63 @@ proof fn first_job_runs(
     )
   }
 }
+
+proof fn no_misses(jobs: [Pending], anyway: [Pending], now: Int) {
+  require every job in jobs { job.deadline > now }
+  claim miss_events(jobs, anyway, now).size == 0
+}
+
+// The causes of the later misses don't depend on the first job.
+proof fn first_is_missed(jobs: [Pending], anyway: [Pending], now: Int) {
+  require jobs.size > 0, in_order(jobs)
+  claim if anyway.size > 0 and anyway[0].serial == jobs[0].serial {
+    miss_events(jobs[1..], anyway, now) == miss_events(jobs[1..], anyway[1..], now)
+  }
+
+  if anyway.size > 0 and anyway[0].serial == jobs[0].serial {
+    causes_ignore_first(jobs[1..], anyway, now)
+  }
+}
+
+proof fn causes_ignore_first(jobs: [Pending], anyway: [Pending], now: Int) {
+  require anyway.size > 0, every job in jobs { job.serial != anyway[0].serial }
+  claim miss_events(jobs, anyway, now) == miss_events(jobs, anyway[1..], now)
+}
+
+proof fn work_events_add_up(jobs: [Pending], energy: Int) {
+  require 0 <= energy <= backlog_of(jobs)
+  claim energy_given(work_events(jobs, energy)) == energy
+    and energy_missed(work_events(jobs, energy)) == 0
+  claim backlog_of(after_work(jobs, energy)) == backlog_of(jobs) - energy
+
+  if jobs.size > 0 and energy >= jobs[0].left {
+    work_events_add_up(jobs[1..], energy - jobs[0].left)
+  }
+}
+
+proof fn miss_events_add_up(jobs: [Pending], anyway: [Pending], now: Int) {
+  claim energy_given(miss_events(jobs, anyway, now)) == 0
+  claim energy_missed(miss_events(jobs, anyway, now))
+    == backlog_of(jobs) - backlog_of(due_after(jobs, now))
+
+  if jobs.size > 0 { miss_events_add_up(jobs[1..], anyway, now) }
+}
+
+proof fn events_add_up(
+  earlier: [Event],
+  jobs: [Pending],
+  anyway: [Pending],
+  energy: Int,
+  now: Int,
+) {
+  require 0 <= energy <= backlog_of(jobs)
+
+  spec unfinished = after_work(jobs, energy)
+  spec events = earlier + work_events(jobs, energy) + miss_events(unfinished, anyway, now)
+  claim energy_given(events) == energy_given(earlier) + energy
+  claim backlog_of(due_after(unfinished, now)) + energy_missed(events)
+    == backlog_of(jobs) + energy_missed(earlier) - energy
+
+  work_events_add_up(jobs, energy)
+  miss_events_add_up(unfinished, anyway, now)
+}
