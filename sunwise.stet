@@ -78,7 +78,8 @@ pub type Scheduler {
   with_full_power: Queue,
   submitted: Int,
 
-  // Every event so far, for the proofs. It takes no memory.
+  // Every job and every event so far, for the proofs. They take no memory.
+  accepted: ProofOnly<List<Job>>,
   history: ProofOnly<List<Event>>,
 }
   claim @store.harvested <= @forecast.now * max_energy
@@ -86,9 +87,12 @@ pub type Scheduler {
   claim every job in @ready.jobs { job.serial < @submitted }
   claim is_no_more_than(@with_full_power.jobs, @ready.jobs)
   claim @ready.all_due_after(@forecast.now)
+  // Each job is either pending or has ended exactly once, and its energy adds up.
+  claim accounts_for(@accepted, @history, @ready.jobs)
 
 pub fn Scheduler.new(config: Config) -> Scheduler {
   claim result.now() == 0 and result.backlog() == 0 and result.events().size == 0
+  claim result.jobs().size == 0
   claim result.store.capacity == config.capacity and result.power == config.power
   claim result.store.charge == config.initial_charge
   claim result.store.initial_charge == config.initial_charge
@@ -102,6 +106,7 @@ pub fn Scheduler.new(config: Config) -> Scheduler {
     ready: Queue.new(),
     with_full_power: Queue.new(),
     submitted: 0,
+    accepted: proof_only([]),
     history: proof_only([]),
   }
 }
@@ -156,10 +161,13 @@ pub fn Scheduler.submit(edit self, job: Job) fails TooLate {
 
   claim @now() == (old self).now() and identical(@store, old @store)
   claim @events() == (old self).events()
+  claim if succeeds { @jobs() == (old self).jobs() + [job] }
 
   if job.deadline <= @now() { fail TooLate { deadline: job.deadline, now: @now() } }
   pending = Pending { deadline: job.deadline, serial: @submitted, id: job.id, left: job.energy }
   proof queue.adding_to_both(@with_full_power.jobs, @ready.jobs, pending)
+  proof accounts_after_adding(@accepted, @history, @ready.jobs, job, pending)
+  @accepted = proof_only(@accepted + [job])
   @ready.add(pending)
   @with_full_power.add(pending)
   @submitted += 1
@@ -177,7 +185,7 @@ pub fn Scheduler.tick(edit self, harvest: Energy, report: fn(Event)) {
 
   claim @now() == (old self).now() + 1 and @store.harvested == old @store.harvested + harvest
   claim @store.capacity == old @store.capacity and @power == old @power
-  claim @store.initial_charge == old @store.initial_charge
+  claim @store.initial_charge == old @store.initial_charge and @jobs() == (old self).jobs()
   claim 0 <= @store.used - old @store.used <= could_use
 
   // The reserves come from the forecast as it was before this tick. The tick's own harvest counts
@@ -214,6 +222,9 @@ pub fn Scheduler.tick(edit self, harvest: Energy, report: fn(Event)) {
   // This comes after the work, so that the reserves came from earlier ticks alone.
   @forecast.observe(harvest)
   proof lazy.cache_stays_right(@reserves, (old self).limits(), old @forecast, @forecast, harvest)
+  proof accounts_after_misses(
+    @accepted, @history, @ready.jobs, @with_full_power.jobs, @forecast.now,
+  )
   drop_missed(edit @ready, edit @with_full_power, @forecast.now, edit @history, report)
 }
 
@@ -255,6 +266,7 @@ fn Scheduler.run_jobs(edit self, harvest: Energy, report: fn(Event)) -> Energy {
     if energy < job.left { break }
   }
 
+  proof accounts_after_work(@accepted, old @history, old @ready.jobs, used)
   proof queue.more_work_leaves_less(@with_full_power.jobs, old @ready.jobs, @power, used)
   @with_full_power.work_through(@power)
   used
@@ -306,6 +318,9 @@ fn Scheduler.limits(self) -> Limits {
 
 // The energy that the pending jobs still need.
 pub spec fn Scheduler.backlog(self) -> Int { @ready.backlog() }
+
+// All the jobs that `submit` has accepted so far, in order.
+pub spec fn Scheduler.jobs(self) -> [Job] { @accepted }
 
 // All the events that ticks have reported so far, in order.
 pub spec fn Scheduler.events(self) -> [Event] { @history }

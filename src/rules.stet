@@ -51,3 +51,45 @@ spec fn miss_events(jobs: [Pending], anyway: [Pending], now: Int) -> [Event] {
   lacked = if anyway.any(other => other.serial == job.serial) { Lack.time } else { Lack.energy }
   [Event.missed(Miss { id: job.id, energy_left: job.left, lacked })] + rest
 }
+
+// For each id, the jobs that were accepted are those that have ended and those that are pending,
+// and their energy is what they were given, what they missed and what they still need.
+spec fn accounts_for(accepted: [Job], events: [Event], pending: [Pending]) -> Bool {
+  opaque
+
+  every id: Int {
+    accepted.count(job => job.id == id) == job_count(id, events, pending)
+      and accepted.sum(job => if job.id == id { Int(job.energy) } else { 0 })
+        == job_energy(id, events, pending)
+  }
+}
+
+spec fn job_count(id: Int, events: [Event], pending: [Pending]) -> Int {
+  events.count(event => event.id() == id and event.is_ending()) + pending.count(job => job.id == id)
+}
+
+spec fn job_energy(id: Int, events: [Event], pending: [Pending]) -> Int {
+  events.sum(event => if event.id() == id { event.amount() } else { 0 })
+    + pending.sum(job => if job.id == id { Int(job.left) } else { 0 })
+}
+
+spec fn Event.id(self) -> Int {
+  match self {
+    :ran(work) => work.id
+    :missed(miss) => miss.id
+  }
+}
+
+spec fn Event.amount(self) -> Int {
+  match self {
+    :ran(work) => work.energy
+    :missed(miss) => miss.energy_left
+  }
+}
+
+spec fn Event.is_ending(self) -> Bool {
+  match self {
+    :ran(work) => work.is_finished
+    :missed(_) => true
+  }
+}

@@ -121,3 +121,78 @@ proof fn events_add_up(
   work_events_add_up(jobs, energy)
   miss_events_add_up(unfinished, anyway, now)
 }
+
+proof fn accounts_after_adding(
+  accepted: [Job],
+  events: [Event],
+  jobs: [Pending],
+  job: Job,
+  added: Pending,
+) {
+  require accounts_for(accepted, events, jobs), added.id == job.id, added.left == job.energy
+  claim accounts_for(accepted + [job], events, with_job(jobs, added))
+}
+
+proof fn work_keeps_account(id: Int, events: [Event], jobs: [Pending], energy: Int) {
+  spec later = events + work_events(jobs, energy)
+
+  decreases jobs.size
+
+  claim job_count(id, later, after_work(jobs, energy)) == job_count(id, events, jobs)
+  claim job_energy(id, later, after_work(jobs, energy)) == job_energy(id, events, jobs)
+
+  if jobs.size > 0 and energy >= jobs[0].left {
+    work_keeps_account(id, events, jobs[1..], energy - jobs[0].left)
+  }
+}
+
+proof fn accounts_after_work(accepted: [Job], events: [Event], jobs: [Pending], energy: Int) {
+  require accounts_for(accepted, events, jobs)
+
+  spec later = events + work_events(jobs, energy)
+  claim accounts_for(accepted, later, after_work(jobs, energy))
+
+  prove every id: Int {
+    job_count(id, later, after_work(jobs, energy)) == job_count(id, events, jobs)
+      and job_energy(id, later, after_work(jobs, energy)) == job_energy(id, events, jobs)
+  } by {
+    work_keeps_account(id, events, jobs, energy)
+  }
+}
+
+proof fn misses_keep_account(
+  id: Int,
+  events: [Event],
+  jobs: [Pending],
+  anyway: [Pending],
+  now: Int,
+) {
+  spec later = events + miss_events(jobs, anyway, now)
+
+  decreases jobs.size
+
+  claim job_count(id, later, due_after(jobs, now)) == job_count(id, events, jobs)
+  claim job_energy(id, later, due_after(jobs, now)) == job_energy(id, events, jobs)
+
+  if jobs.size > 0 { misses_keep_account(id, events, jobs[1..], anyway, now) }
+}
+
+proof fn accounts_after_misses(
+  accepted: [Job],
+  events: [Event],
+  jobs: [Pending],
+  anyway: [Pending],
+  now: Int,
+) {
+  require accounts_for(accepted, events, jobs)
+
+  spec later = events + miss_events(jobs, anyway, now)
+  claim accounts_for(accepted, later, due_after(jobs, now))
+
+  prove every id: Int {
+    job_count(id, later, due_after(jobs, now)) == job_count(id, events, jobs)
+      and job_energy(id, later, due_after(jobs, now)) == job_energy(id, events, jobs)
+  } by {
+    misses_keep_account(id, events, jobs, anyway, now)
+  }
+}
