@@ -4,7 +4,7 @@
 
 pub module
 
-part src/replay, src/rules, src/proofs/sunwise
+part src/replay, src/rules, src/promises, src/proofs/sunwise
 
 must only panic explicitly
 
@@ -86,7 +86,7 @@ pub type Scheduler {
   claim @reserves.is_right(Limits { capacity: @store.capacity, power: @power }, @forecast)
   claim every job in @ready.jobs { job.serial < @submitted }
   claim is_no_more_than(@with_full_power.jobs, @ready.jobs)
-  claim @ready.all_due_after(@forecast.now)
+  claim @ready.all_due_after(@forecast.now) and come_from(@ready.jobs, @accepted)
   // Each job is either pending or has ended exactly once, and its energy adds up.
   claim accounts_for(@accepted, @history, @ready.jobs)
 
@@ -167,6 +167,7 @@ pub fn Scheduler.submit(edit self, job: Job) fails TooLate {
   pending = Pending { deadline: job.deadline, serial: @submitted, id: job.id, left: job.energy }
   proof queue.adding_to_both(@with_full_power.jobs, @ready.jobs, pending)
   proof accounts_after_adding(@accepted, @history, @ready.jobs, job, pending)
+  proof sources_after_adding(@ready.jobs, @accepted, job, pending)
   @accepted = proof_only(@accepted + [job])
   @ready.add(pending)
   @with_full_power.add(pending)
@@ -205,11 +206,7 @@ pub fn Scheduler.tick(edit self, harvest: Energy, report: fn(Event)) {
   // The other device always works at full power, whatever the sunlight.
   claim @with_full_power.jobs == due_after(unfinished_anyway, @now())
 
-  // A miss lacked time if that device leaves the job unfinished too, and otherwise energy.
-  claim @events()
-    == (old self).events()
-      + work_events(old @ready.jobs, used)
-      + miss_events(unfinished, unfinished_anyway, @now())
+  claim @events() == (old self).events() + (old self).next_events(harvest)
 
   // The events add up to the store's accounts, and to the work that left the queue.
   claim energy_given(@events()) == energy_given((old self).events()) + used
@@ -266,6 +263,7 @@ fn Scheduler.run_jobs(edit self, harvest: Energy, report: fn(Event)) -> Energy {
     if energy < job.left { break }
   }
 
+  proof sources_after_work(old @ready.jobs, @accepted, used)
   proof accounts_after_work(@accepted, old @history, old @ready.jobs, used)
   proof queue.more_work_leaves_less(@with_full_power.jobs, old @ready.jobs, @power, used)
   @with_full_power.work_through(@power)

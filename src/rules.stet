@@ -29,6 +29,14 @@ spec fn lazy_energy(
   share + lazy_energy(jobs[1..], limits, forecast, available - share, power - share)
 }
 
+// What the next tick reports. A miss lacks time if the device with full power leaves that job
+// unfinished too, and otherwise energy.
+pub spec fn Scheduler.next_events(self, harvest: Energy) -> [Event] {
+  used = @energy_to_use(harvest)
+  anyway = after_work(@with_full_power.jobs, @power)
+  work_events(@ready.jobs, used) + miss_events(after_work(@ready.jobs, used), anyway, @now() + 1)
+}
+
 // What's reported as `energy` is spent on each job in turn.
 spec fn work_events(jobs: [Pending], energy: Int) -> [Event] {
   if jobs.size == 0 or energy <= 0 { return [] }
@@ -50,6 +58,12 @@ spec fn miss_events(jobs: [Pending], anyway: [Pending], now: Int) -> [Event] {
   if job.deadline > now { return rest }
   lacked = if anyway.any(other => other.serial == job.serial) { Lack.time } else { Lack.energy }
   [Event.missed(Miss { id: job.id, energy_left: job.left, lacked })] + rest
+}
+
+spec fn come_from(pending: [Pending], accepted: [Job]) -> Bool {
+  every job in pending {
+    any source in accepted { source.id == job.id and source.deadline == job.deadline }
+  }
 }
 
 // For each id, the jobs that were accepted are those that have ended and those that are pending,

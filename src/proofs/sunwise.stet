@@ -196,3 +196,56 @@ proof fn accounts_after_misses(
     misses_keep_account(id, events, jobs, anyway, now)
   }
 }
+
+proof fn sources_after_adding(jobs: [Pending], accepted: [Job], job: Job, added: Pending) {
+  require come_from(jobs, accepted), added.id == job.id, added.deadline == job.deadline
+  claim come_from(with_job(jobs, added), accepted + [job])
+}
+
+proof fn sources_after_work(jobs: [Pending], accepted: [Job], energy: Int) {
+  require come_from(jobs, accepted)
+  claim come_from(after_work(jobs, energy), accepted)
+
+  if jobs.size > 0 and energy >= jobs[0].left {
+    sources_after_work(jobs[1..], accepted, energy - jobs[0].left)
+  }
+}
+
+proof fn work_is_for_jobs(jobs: [Pending], energy: Int) {
+  claim every event in work_events(jobs, energy) {
+    event is :ran(work) and any job in jobs { job.id == work.id }
+  }
+
+  if jobs.size > 0 and energy >= jobs[0].left { work_is_for_jobs(jobs[1..], energy - jobs[0].left) }
+}
+
+proof fn misses_are_due(jobs: [Pending], anyway: [Pending], now: Int) {
+  claim every event in miss_events(jobs, anyway, now) {
+    event is :missed(miss) and any job in jobs {
+      job.id == miss.id and job.deadline <= now and (miss.lacked == :time or not anyway.has(job))
+    }
+  }
+
+  if jobs.size > 0 { misses_are_due(jobs[1..], anyway, now) }
+}
+
+proof fn nothing_is_held_back(
+  jobs: [Pending],
+  limits: Limits,
+  forecast: Forecast,
+  available: Int,
+  power: Int,
+) {
+  require power >= 0, available >= limits.capacity + power
+  claim after_work(jobs, lazy_energy(jobs, limits, forecast, available, power))
+    == after_work(jobs, power)
+
+  if jobs.size > 0 {
+    spec share = min(power, jobs[0].left)
+    if share < jobs[0].left {
+      nothing_for_later_jobs(jobs[1..], limits, forecast, available - share, 0, 0)
+    }
+
+    nothing_is_held_back(jobs[1..], limits, forecast, available - share, power - share)
+  }
+}
