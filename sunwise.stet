@@ -93,6 +93,12 @@ pub type Scheduler {
 pub fn Scheduler.new(config: Config) -> Scheduler {
   claim result.now() == 0 and result.backlog() == 0 and result.events().size == 0
   claim result.jobs().size == 0
+  claim result.forecast.slot_ticks == config.slot_ticks
+    and result.forecast.expected.size == config.slots
+  claim every slot, expected in result.forecast.expected {
+    expected == (config.guess.get(slot) else 0)
+  }
+
   claim result.store.capacity == config.capacity and result.power == config.power
   claim result.store.charge == config.initial_charge
   claim result.store.initial_charge == config.initial_charge
@@ -160,6 +166,7 @@ pub fn Scheduler.submit(edit self, job: Job) fails TooLate {
   }
 
   claim @now() == (old self).now() and identical(@store, old @store)
+  claim identical(@forecast, old @forecast) and @power == old @power
   claim @events() == (old self).events()
   claim if succeeds { @jobs() == (old self).jobs() + [job] }
 
