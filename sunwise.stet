@@ -4,7 +4,7 @@
 
 pub module
 
-part src/replay, src/rules, src/promises, src/proofs/sunwise
+part src/replay, src/rules, src/promises, src/proofs/sunwise, src/proofs/replay
 
 must only panic explicitly
 

@@ -25,6 +25,8 @@ pub fn replay(config: Config, jobs: [PlannedJob], trace: [Energy]) -> Report use
   claim trace.sum()
     == (result.store.charge - config.initial_charge) + result.store.used + result.store.spilled
 
+  claim every id, outcome in result.outcomes { outcome.is_timely(jobs[id], trace.size) }
+
   // The scheduler is given a tick's sunlight only when it has reached that tick.
   claim before Scheduler.tick(scheduler, harvest, _) { harvest == trace[scheduler.now()] }
 
@@ -51,23 +53,14 @@ pub fn replay(config: Config, jobs: [PlannedJob], trace: [Energy]) -> Report use
   for now, harvest in trace {
     invariant scheduler.now() == now and scheduler.store.harvested == trace[..now].sum()
     invariant scheduler.forecast.past == trace[..now]
-    invariant released <= order.size
-      and every at, id in order { (at < released) == (jobs[id].release < now) }
-    invariant every at, id in order {
-      times_accepted(scheduler.jobs(), id)
-        == Int(at < released and jobs[id].release < jobs[id].deadline)
-    }
+    invariant splits_at(jobs, order, released, now - 1, now)
+    invariant are_released(jobs, order, released, scheduler.jobs(), outcomes)
+    invariant are_reported(jobs, outcomes, scheduler.events(), now)
 
     while order.get(released) is some(id) and jobs[id].release <= now {
-      invariant released <= order.size and every at, index in order {
-        if at < released { jobs[index].release <= now } else { jobs[index].release >= now }
-      }
-
-      invariant every at, index in order {
-        times_accepted(scheduler.jobs(), index)
-          == Int(at < released and jobs[index].release < jobs[index].deadline)
-      }
-
+      invariant splits_at(jobs, order, released, now, now)
+      invariant are_released(jobs, order, released, scheduler.jobs(), outcomes)
+      invariant are_reported(jobs, outcomes, scheduler.events(), now)
       decreases order.size - released
 
       released += 1
@@ -80,24 +73,53 @@ pub fn replay(config: Config, jobs: [PlannedJob], trace: [Energy]) -> Report use
       jobs[order[at]].release >= jobs[order[released]].release > now
     }
 
-    scheduler.tick(harvest, event => match event {
-      :ran(work) => if work.is_finished { outcome_of(edit outcomes, work.id) = :finished(now) }
-      :missed(miss) => outcome_of(edit outcomes, miss.id) = :missed(miss.lacked)
-    })
+    proof tick_is_recorded(jobs, order, released, scheduler, harvest, outcomes)
+    record_tick(edit scheduler, harvest, edit outcomes)
   }
 
+  // Each outcome is the ending that the scheduler reported for that job, with the same cause.
+  prove are_reported(jobs, outcomes, scheduler.events(), trace.size)
+  proof outcomes_are_timely(jobs, order, released, scheduler, outcomes)
   Report { outcomes, store: scheduler.store, expected_harvest: scheduler.expected_harvest() }
+}
+
+// Runs a tick, and notes the outcome of each job that ends in it.
+fn record_tick(edit scheduler: Scheduler, harvest: Energy, edit outcomes: List<Outcome>) {
+  require scheduler.now() < max_tick
+  spec events = (old scheduler).next_events(harvest)
+  claim outcomes == recorded(old outcomes, events, (old scheduler).now())
+  claim before Scheduler.tick(ticked, given, _) {
+    identical(ticked, old scheduler) and given == harvest
+  }
+
+  claim Scheduler.submit never called
+  claim scheduler.events() == (old scheduler).events() + events
+    and scheduler.jobs() == (old scheduler).jobs()
+  claim scheduler.forecast.follows(old scheduler.forecast, harvest)
+  claim scheduler.store.harvested == old scheduler.store.harvested + harvest
+  claim scheduler.store.capacity == old scheduler.store.capacity
+  claim scheduler.store.initial_charge == old scheduler.store.initial_charge
+
+  now = scheduler.now()
+  spec earlier = scheduler.events()
+  spec var seen = earlier
+  spec var fresh = earlier[..0]
+  scheduler.tick(harvest, event => {
+    invariant seen == earlier + fresh and outcomes == recorded(old outcomes, fresh, now)
+
+    match event {
+      :ran(work) => if work.is_finished { outcome_of(edit outcomes, work.id) = :finished(now) }
+      :missed(miss) => outcome_of(edit outcomes, miss.id) = :missed(miss.lacked)
+    }
+
+    spec seen = seen + [event]
+    spec fresh = fresh + [event]
+  })
 }
 
 // The jobs' positions, each once, in order of release.
 fn by_release(jobs: [PlannedJob]) -> List<Size> {
-  claim result.size == jobs.size and every id in result { id < jobs.size }
-  claim every id in 0..jobs.size { result.has(id) }
-  claim every j in 0..result.size {
-    every i in 0..j {
-      result[i] != result[j] and jobs[result[i]].release <= jobs[result[j]].release
-    }
-  }
+  claim is_by_release(jobs, result)
 
   var order = List<Size>.filled_by(jobs.size, id => id)
   order.sort_by_int(id => jobs[id].release)
@@ -113,3 +135,43 @@ spec fn Job.is_one_of(self, jobs: [PlannedJob]) -> Bool {
 }
 
 spec fn times_accepted(accepted: [Job], id: Int) -> Int { accepted.count(job => job.id == id) }
+
+// A job finishes between its release and its deadline, is missed only once both have come, and is
+// open only if one of them hasn't.
+spec fn Outcome.is_timely(self, job: PlannedJob, ticks: Int) -> Bool {
+  is_over = job.release < ticks and job.deadline <= ticks
+  match self {
+    :finished(tick) => job.release <= tick < min(job.deadline, ticks)
+    :missed(lacked) => is_over and (job.release < job.deadline or lacked == :time)
+    :open => not is_over
+  }
+}
+
+// For each job that could be submitted, the outcome is its ending, or open if it hasn't had one.
+spec fn are_reported(jobs: [PlannedJob], outcomes: [Outcome], events: [Event], ticks: Int) -> Bool {
+  outcomes.size == jobs.size and every id, job in jobs {
+    job.deadline <= job.release or is_reported(id, job, outcomes[id], events, ticks)
+  }
+}
+
+spec fn is_reported(
+  id: Int,
+  job: PlannedJob,
+  outcome: Outcome,
+  events: [Event],
+  ticks: Int,
+) -> Bool {
+  if outcome is :open {
+    return every event in events { not event.ends(id) }
+  }
+
+  outcome.is_timely(job, ticks)
+    and any event in events { event.ends(id) and event.agrees_with(outcome) }
+}
+
+spec fn Event.agrees_with(self, outcome: Outcome) -> Bool {
+  match self {
+    :ran(_) => outcome is :finished(_)
+    :missed(miss) => outcome == :missed(miss.lacked)
+  }
+}

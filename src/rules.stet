@@ -79,7 +79,7 @@ spec fn accounts_for(accepted: [Job], events: [Event], pending: [Pending]) -> Bo
 }
 
 spec fn job_count(id: Int, events: [Event], pending: [Pending]) -> Int {
-  events.count(event => event.id() == id and event.is_ending()) + pending.count(job => job.id == id)
+  events.count(event => event.ends(id)) + pending.count(job => job.id == id)
 }
 
 spec fn job_energy(id: Int, events: [Event], pending: [Pending]) -> Int {
@@ -101,9 +101,9 @@ spec fn Event.amount(self) -> Int {
   }
 }
 
-spec fn Event.is_ending(self) -> Bool {
+spec fn Event.ends(self, id: Int) -> Bool {
   match self {
-    :ran(work) => work.is_finished
-    :missed(_) => true
+    :ran(work) => work.id == id and work.is_finished
+    :missed(miss) => miss.id == id
   }
 }
