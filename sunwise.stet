@@ -238,7 +238,10 @@ fn Scheduler.run_jobs(edit self, harvest: Energy, report: fn(Event)) -> Energy {
   spec lazily = (old self).energy_to_use(harvest)
   spec could_use = min(old @power, old @ready.backlog())
 
-  claim result <= @store.charge + harvest and result <= could_use
+  // This has its own line, since `stet add` only uses a short claim to remove a guard.
+  claim result <= @store.charge + harvest
+
+  claim result <= could_use
   claim result == could_use or @store.charge + harvest - result <= @store.capacity
   claim @with_full_power.jobs == after_work(old @with_full_power.jobs, @power)
   claim result == lazily and @ready.jobs == after_work(old @ready.jobs, result)
@@ -247,21 +250,17 @@ fn Scheduler.run_jobs(edit self, harvest: Energy, report: fn(Event)) -> Energy {
   limits = @limits()
   available = @store.charge + harvest
   var used: Energy = 0
+  proof work_starts(old self, harvest)
   while @ready.first() is some(job) {
-    invariant used <= min(available, @power) and @ready.backlog() == old @ready.backlog() - used
-    invariant @ready.jobs == after_work(old @ready.jobs, used)
-    invariant @history + work_events(@ready.jobs, lazily - used)
-      == old @history + work_events(old @ready.jobs, lazily)
-    invariant lazily
-      == used + lazy_energy(@ready.jobs, limits, @forecast, available - used, @power - used)
+    invariant used <= min(available, @power)
+    invariant is_partway_through_work(old self, harvest, used, @ready.jobs, @history)
     decreases @power - used
 
     reserve = @reserves.after_this_tick(limits, @forecast, job.deadline)
     energy = min(min(available - reserve, @power) - used, job.left)
-    proof first_job_runs(@ready.jobs, limits, @forecast, available - used, @power - used, energy)
+    proof work_goes_on(old self, harvest, used, @ready.jobs, @history, energy)
     if energy <= 0 { break }
 
-    proof queue.work_adds_up(old @ready.jobs, used, energy)
     @ready.work(energy)
     used += energy
     tell(:ran(Work { id: job.id, energy, is_finished: energy == job.left }), edit @history, report)
@@ -270,9 +269,7 @@ fn Scheduler.run_jobs(edit self, harvest: Energy, report: fn(Event)) -> Energy {
     if energy < job.left { break }
   }
 
-  proof sources_after_work(old @ready.jobs, @accepted, used)
-  proof accounts_after_work(@accepted, old @history, old @ready.jobs, used)
-  proof queue.more_work_leaves_less(@with_full_power.jobs, old @ready.jobs, @power, used)
+  proof work_ends(old self, harvest, used, @ready.jobs, @history)
   @with_full_power.work_through(@power)
   used
 }
@@ -291,23 +288,22 @@ fn drop_missed(
   claim with_full_power.jobs == due_after(old with_full_power.jobs, now)
   claim history == old history + miss_events(old ready.jobs, old with_full_power.jobs, now)
 
+  spec start = Dropping { ready: ready.jobs, anyway: with_full_power.jobs, history }
+  proof dropping_starts(start, now)
   while ready.pop_due(now) is some(job) {
-    invariant due_after(ready.jobs, now) == due_after(old ready.jobs, now)
-    invariant due_after(with_full_power.jobs, now) == due_after(old with_full_power.jobs, now)
-    invariant is_no_more_than(with_full_power.jobs, ready.jobs)
-    invariant history + miss_events(ready.jobs, with_full_power.jobs, now)
-      == old history + miss_events(old ready.jobs, old with_full_power.jobs, now)
+    invariant Dropping { ready: ready.jobs, anyway: with_full_power.jobs, history }.ends_as(
+      start, now,
+    )
     decreases ready.size()
 
-    proof queue.first_of_both(with_full_power.jobs, [job] + ready.jobs)
-    proof first_is_missed([job] + ready.jobs, with_full_power.jobs, now)
+    proof dropping_goes_on(start, now, job, ready.jobs, with_full_power.jobs, history)
     is_late_anyway = with_full_power.first()?.serial == job.serial
     if is_late_anyway { _ = with_full_power.pop_due(now) }
     lacked = if is_late_anyway { Lack.time } else { Lack.energy }
     tell(:missed(Miss { id: job.id, energy_left: job.left, lacked }), edit history, report)
   }
 
-  proof no_misses(ready.jobs, with_full_power.jobs, now)
+  proof dropping_ends(start, now, ready.jobs, with_full_power.jobs, history)
 }
 
 inline fn tell(event: Event, edit history: ProofOnly<List<Event>>, report: fn(Event)) {

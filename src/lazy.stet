@@ -26,6 +26,8 @@ pub spec fn reserve_at(limits: Limits, forecast: Forecast, tick: Int, deadline: 
 
 // The reserve at `from`, if the one at `to` is `later`.
 spec fn carried_back(limits: Limits, forecast: Forecast, from: Int, to: Int, later: Int) -> Int {
+  opaque
+
   decreases to - from
   claim if 0 <= later <= limits.capacity { 0 <= result <= limits.capacity }
 
@@ -109,6 +111,7 @@ pub fn ReserveCache.new() -> ReserveCache { ReserveCache {} }
 
 // What's saved is either right, or for a slot that has ended and so can't be asked about again.
 pub spec fn ReserveCache.is_right(self, limits: Limits, forecast: Forecast) -> Bool {
+  opaque
   @from <= forecast.now + forecast.ticks_left
     and (@from <= forecast.now or @reserve == reserve_at(limits, forecast, @from, @deadline))
 }

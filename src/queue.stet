@@ -130,12 +130,15 @@ pub spec fn runs_before(a: Pending, b: Pending) -> Bool {
 
 // A new job goes behind all those that are due no later.
 pub spec fn with_job(jobs: [Pending], job: Pending) -> [Pending] {
+  opaque
   at = jobs.find_where(other => other.deadline > job.deadline) else jobs.size
   jobs[..at] + [job] + jobs[at..]
 }
 
 // What's left of the jobs once `energy` has been spent on each in turn.
 pub spec fn after_work(jobs: [Pending], energy: Int) -> [Pending] {
+  opaque
+
   claim is_no_more_than(result, jobs)
 
   if jobs.size == 0 or energy <= 0 { return jobs }
@@ -150,6 +153,7 @@ pub spec fn due_after(jobs: [Pending], now: Int) -> [Pending] {
 
 // Each of `jobs` is also one of the `others`, where it has at least as much left to do.
 pub spec fn is_no_more_than(jobs: [Pending], others: [Pending]) -> Bool {
+  opaque
   every job in jobs {
     any other in others {
       other.serial == job.serial and other.deadline == job.deadline and job.left <= other.left

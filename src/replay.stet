@@ -103,18 +103,20 @@ fn record_tick(edit scheduler: Scheduler, harvest: Energy, edit outcomes: List<O
   now = scheduler.now()
   spec earlier = scheduler.events()
   spec var seen = earlier
-  spec var fresh = earlier[..0]
   scheduler.tick(harvest, event => {
-    invariant seen == earlier + fresh and outcomes == recorded(old outcomes, fresh, now)
+    invariant has_recorded(old outcomes, outcomes, earlier, seen, now)
 
+    proof recording_goes_on(old outcomes, outcomes, earlier, seen, now, event)
     match event {
       :ran(work) => if work.is_finished { outcome_of(edit outcomes, work.id) = :finished(now) }
       :missed(miss) => outcome_of(edit outcomes, miss.id) = :missed(miss.lacked)
     }
 
     spec seen = seen + [event]
-    spec fresh = fresh + [event]
   })
+
+  prove seen == scheduler.events()
+  proof recording_ends(old outcomes, outcomes, earlier, events, now)
 }
 
 // The jobs' positions, each once, in order of release.

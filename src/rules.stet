@@ -21,6 +21,8 @@ spec fn lazy_energy(
   available: Int,
   power: Int,
 ) -> Int {
+  opaque
+
   claim 0 <= result <= backlog_of(jobs)
 
   if jobs.size == 0 { return 0 }
@@ -39,6 +41,7 @@ pub spec fn Scheduler.next_events(self, harvest: Energy) -> [Event] {
 
 // What's reported as `energy` is spent on each job in turn.
 spec fn work_events(jobs: [Pending], energy: Int) -> [Event] {
+  opaque
   if jobs.size == 0 or energy <= 0 { return [] }
   job = jobs[0]
   if energy < job.left {
@@ -52,6 +55,7 @@ spec fn work_events(jobs: [Pending], energy: Int) -> [Event] {
 // What's reported of the unfinished jobs whose deadline has come. `anyway` has the ones that would
 // be unfinished with unlimited energy too.
 spec fn miss_events(jobs: [Pending], anyway: [Pending], now: Int) -> [Event] {
+  opaque
   if jobs.size == 0 { return [] }
   job = jobs[0]
   rest = miss_events(jobs[1..], anyway, now)
@@ -61,6 +65,7 @@ spec fn miss_events(jobs: [Pending], anyway: [Pending], now: Int) -> [Event] {
 }
 
 spec fn come_from(pending: [Pending], accepted: [Job]) -> Bool {
+  opaque
   every job in pending {
     any source in accepted { source.id == job.id and source.deadline == job.deadline }
   }

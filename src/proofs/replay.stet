@@ -60,6 +60,43 @@ spec fn recorded(outcomes: [Outcome], events: [Event], now: Tick) -> [Outcome] {
   }
 }
 
+spec fn has_recorded(
+  before: [Outcome],
+  after: [Outcome],
+  earlier: [Event],
+  seen: [Event],
+  now: Tick,
+) -> Bool {
+  opaque
+
+  claim if seen == earlier and after == before { result }
+
+  earlier.is_prefix_of(seen) and after == recorded(before, seen[earlier.size..], now)
+}
+
+proof fn recording_goes_on(
+  before: [Outcome],
+  after: [Outcome],
+  earlier: [Event],
+  seen: [Event],
+  now: Tick,
+  event: Event,
+) {
+  require has_recorded(before, after, earlier, seen, now)
+  claim has_recorded(before, recorded(after, [event], now), earlier, seen + [event], now)
+}
+
+proof fn recording_ends(
+  before: [Outcome],
+  after: [Outcome],
+  earlier: [Event],
+  events: [Event],
+  now: Tick,
+) {
+  require has_recorded(before, after, earlier, earlier + events, now)
+  claim after == recorded(before, events, now)
+}
+
 spec fn Event.outcome_at(self, now: Tick) -> Outcome {
   if self is :missed(miss) { :missed(miss.lacked) } else { :finished(now) }
 }

@@ -249,3 +249,159 @@ proof fn nothing_is_held_back(
     nothing_is_held_back(jobs[1..], limits, forecast, available - share, power - share)
   }
 }
+
+// The invariants of a tick's two loops. They're proved again for each closure that has claims about
+// its events, even when the package is imported, so they're opaque and each step is one lemma.
+
+// From `start`, the jobs have had `used` so far, which left `jobs` and `events`.
+spec fn is_partway_through_work(
+  start: Scheduler,
+  harvest: Energy,
+  used: Int,
+  jobs: [Pending],
+  events: [Event],
+) -> Bool {
+  opaque
+
+  total = start.energy_to_use(harvest)
+  available = start.store.charge + harvest - used
+  used >= 0
+    and jobs == after_work(start.ready.jobs, used)
+    and backlog_of(jobs) == start.backlog() - used
+    and total
+      == used + lazy_energy(jobs, start.limits(), start.forecast, available, start.power - used)
+    and events + work_events(jobs, total - used)
+      == start.history + work_events(start.ready.jobs, total)
+}
+
+proof fn work_starts(start: Scheduler, harvest: Energy) {
+  claim is_partway_through_work(start, harvest, 0, start.ready.jobs, start.history)
+}
+
+proof fn work_goes_on(
+  start: Scheduler,
+  harvest: Energy,
+  used: Int,
+  jobs: [Pending],
+  events: [Event],
+  energy: Int,
+) {
+  require is_partway_through_work(start, harvest, used, jobs, events), jobs.size > 0
+
+  spec job = jobs[0]
+  spec reserve =
+    lazy.reserve_at(start.limits(), start.forecast, start.forecast.now + 1, job.deadline)
+  spec available = start.store.charge + harvest
+
+  require energy == min(min(available - reserve, start.power) - used, job.left)
+
+  claim if energy > 0 {
+    is_partway_through_work(
+      start,
+      harvest,
+      used + energy,
+      after_work(jobs, energy),
+      events + [Event.ran(Work { id: job.id, energy, is_finished: energy == job.left })],
+    )
+  }
+
+  claim if energy < job.left { start.energy_to_use(harvest) == used + max(energy, 0) }
+
+  queue.work_keeps_order(start.ready.jobs, used)
+  first_job_runs(jobs, start.limits(), start.forecast, available - used, start.power - used, energy)
+  if energy > 0 {
+    queue.work_adds_up(start.ready.jobs, used, energy)
+    work_events_add_up(jobs, energy)
+    if energy < job.left {
+      prove in_order(after_work(jobs, energy)) by { queue.work_keeps_order(jobs, energy) }
+      nothing_for_later_jobs(
+        after_work(jobs, energy),
+        start.limits(),
+        start.forecast,
+        available - used - energy,
+        start.power - used - energy,
+        job.deadline,
+      )
+    }
+  }
+}
+
+proof fn work_ends(start: Scheduler, harvest: Energy, used: Int, jobs: [Pending], events: [Event]) {
+  require is_partway_through_work(start, harvest, used, jobs, events), used <= start.power
+  require jobs.size == 0 or used == start.energy_to_use(harvest)
+  claim used == start.energy_to_use(harvest) and jobs == after_work(start.ready.jobs, used)
+  claim used <= start.backlog() and (jobs.size > 0 or used == start.backlog())
+  claim events == start.history + work_events(start.ready.jobs, used)
+  claim come_from(jobs, start.accepted) and accounts_for(start.accepted, events, jobs)
+  claim is_no_more_than(after_work(start.with_full_power.jobs, start.power), jobs)
+  claim every job in jobs {
+    job.serial < start.submitted and job.deadline > start.forecast.now
+  }
+
+  sources_after_work(start.ready.jobs, start.accepted, used)
+  accounts_after_work(start.accepted, start.history, start.ready.jobs, used)
+  queue.more_work_leaves_less(start.with_full_power.jobs, start.ready.jobs, start.power, used)
+}
+
+spec data Dropping { ready: List<Pending>, anyway: List<Pending>, history: List<Event> }
+
+// Dropping the rest of the jobs that are due gives the same as dropping them all from `start`.
+spec fn Dropping.ends_as(self, start: Dropping, now: Int) -> Bool {
+  opaque
+
+  is_no_more_than(@anyway, @ready)
+    and due_after(@ready, now) == due_after(start.ready, now)
+    and due_after(@anyway, now) == due_after(start.anyway, now)
+    and @history + miss_events(@ready, @anyway, now)
+      == start.history + miss_events(start.ready, start.anyway, now)
+}
+
+proof fn dropping_starts(start: Dropping, now: Int) {
+  require is_no_more_than(start.anyway, start.ready)
+  claim start.ends_as(start, now)
+}
+
+proof fn dropping_goes_on(
+  start: Dropping,
+  now: Int,
+  job: Pending,
+  rest: [Pending],
+  anyway: [Pending],
+  history: [Event],
+) {
+  require Dropping { ready: [job] + rest, anyway, history }.ends_as(start, now)
+  require in_order([job] + rest), in_order(anyway), job.deadline <= now
+
+  spec is_late_anyway = anyway.size > 0 and anyway[0].serial == job.serial
+  spec miss = Miss {
+    id: job.id,
+    energy_left: job.left,
+    lacked: if is_late_anyway { :time } else { :energy },
+  }
+
+  claim if is_late_anyway { anyway[0].deadline <= now }
+  claim Dropping {
+    ready: rest,
+    anyway: if is_late_anyway { anyway[1..] } else { anyway },
+    history: history + [Event.missed(miss)],
+  }.ends_as(start, now)
+
+  queue.first_of_both(anyway, [job] + rest)
+  first_is_missed([job] + rest, anyway, now)
+}
+
+proof fn dropping_ends(
+  start: Dropping,
+  now: Int,
+  ready: [Pending],
+  anyway: [Pending],
+  history: [Event],
+) {
+  require Dropping { ready, anyway, history }.ends_as(start, now),
+    every job in ready { job.deadline > now }
+  claim is_no_more_than(anyway, ready)
+  claim ready == due_after(start.ready, now) and anyway == due_after(start.anyway, now)
+  claim history == start.history + miss_events(start.ready, start.anyway, now)
+
+  no_misses(ready, anyway, now)
+}
