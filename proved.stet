@@ -17,6 +17,7 @@ pub fn energy_reported(edit scheduler: Scheduler, harvest: Energy) -> i128 {
   spec earlier = scheduler.events()
   spec var seen = earlier
   scheduler.tick(harvest, event => {
+    // The total covers the events so far.
     invariant total == energy_given(seen) - energy_given(earlier)
 
     if event is :ran(work) { total += work.energy }
@@ -61,6 +62,7 @@ pub fn events_reported(edit scheduler: Scheduler, harvest: Energy) -> List<Event
   spec earlier = scheduler.events()
   spec var seen = earlier
   scheduler.tick(harvest, event => {
+    // The list has the events so far.
     invariant seen == earlier + events
 
     events.push(event)

@@ -172,7 +172,6 @@ pub fn Scheduler.submit(edit self, job: Job) fails TooLate {
 
   if job.deadline <= @now() { fail TooLate { deadline: job.deadline, now: @now() } }
   pending = Pending { deadline: job.deadline, serial: @submitted, id: job.id, left: job.energy }
-  proof queue.adding_to_both(@with_full_power.jobs, @ready.jobs, pending)
   proof accounts_after_adding(@accepted, @history, @ready.jobs, job, pending)
   proof sources_after_adding(@ready.jobs, @accepted, job, pending)
   @accepted = proof_only(@accepted + [job])
@@ -250,9 +249,10 @@ fn Scheduler.run_jobs(edit self, harvest: Energy, report: fn(Event)) -> Energy {
   limits = @limits()
   available = @store.charge + harvest
   var used: Energy = 0
-  proof work_starts(old self, harvest)
   while @ready.first() is some(job) {
     invariant used <= min(available, @power)
+
+    // The queue and the events are those of the plain rules, as far as `used` has got.
     invariant is_partway_through_work(old self, harvest, used, @ready.jobs, @history)
     decreases @power - used
 
@@ -289,7 +289,6 @@ fn drop_missed(
   claim history == old history + miss_events(old ready.jobs, old with_full_power.jobs, now)
 
   spec start = Dropping { ready: ready.jobs, anyway: with_full_power.jobs, history }
-  proof dropping_starts(start, now)
   while ready.pop_due(now) is some(job) {
     invariant Dropping { ready: ready.jobs, anyway: with_full_power.jobs, history }.ends_as(
       start, now,

@@ -160,14 +160,12 @@ pub fn Forecast.each_part(self, from: Tick, to: Tick, visit: fn(SlotTicks, Energ
   var in_slot: SlotTicks = @slot_ticks - from % @slot_ticks
   var left = to - from
   while left > 0 {
-    invariant left <= to - from
     invariant if left > 0 {
       slot == @slot_at(to - left) and in_slot == @slot_ticks - (to - left) % @slot_ticks
     }
 
     decreases left
 
-    proof rest_of_slot(self, to - left)
     ticks = min(in_slot, left)
     if not visit(ticks, @expected[slot]) { return }
     left -= ticks

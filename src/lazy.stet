@@ -14,7 +14,7 @@ part proofs/lazy
 
 must only panic explicitly
 
-import ./forecast { Forecast, SlotTicks, rest_of_slot, same_next_day }
+import ./forecast { Forecast, SlotTicks, same_next_day }
 import ./units { Energy, PositiveEnergy, Tick, max_energy }
 
 pub data Limits { capacity: Energy, power: PositiveEnergy }
@@ -137,7 +137,6 @@ pub fn ReserveCache.after_this_tick(
   }
 
   proof {
-    rest_of_slot(forecast, forecast.now)
     carried_in_two(limits, forecast, next, from, deadline, 0)
     carried_steadily(
       limits,
@@ -180,7 +179,6 @@ pub fn start_time(limits: Limits, forecast: Forecast, charge: Energy, deadline: 
 
     tick = low + (high - low) / 2
     available = forecast.total_before(tick + 1) - total_so_far + charge
-    prove available == charge_by(forecast, charge, tick + 1)
     if available > reserve(limits, forecast, tick + 1, deadline) {
       high = tick
     } else {

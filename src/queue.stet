@@ -38,7 +38,6 @@ pub fn Queue.size(self) -> Size {
 pub fn Queue.first(self) -> Pending? {
   claim result == @jobs.first()
 
-  proof root_is_first(self)
   @heap.unordered().first()
 }
 

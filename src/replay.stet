@@ -55,7 +55,6 @@ pub fn replay(config: Config, jobs: [PlannedJob], trace: [Energy]) -> Report use
     invariant scheduler.forecast.past == trace[..now]
     invariant splits_at(jobs, order, released, now - 1, now)
     invariant are_released(jobs, order, released, scheduler.jobs(), outcomes)
-    invariant are_reported(jobs, outcomes, scheduler.events(), now)
 
     while order.get(released) is some(id) and jobs[id].release <= now {
       invariant splits_at(jobs, order, released, now, now)
@@ -104,6 +103,7 @@ fn record_tick(edit scheduler: Scheduler, harvest: Energy, edit outcomes: List<O
   spec earlier = scheduler.events()
   spec var seen = earlier
   scheduler.tick(harvest, event => {
+    // The outcomes have each ending that this tick has reported so far.
     invariant has_recorded(old outcomes, outcomes, earlier, seen, now)
 
     proof recording_goes_on(old outcomes, outcomes, earlier, seen, now, event)
@@ -116,7 +116,6 @@ fn record_tick(edit scheduler: Scheduler, harvest: Energy, edit outcomes: List<O
   })
 
   prove seen == scheduler.events()
-  proof recording_ends(old outcomes, outcomes, earlier, events, now)
 }
 
 // The jobs' positions, each once, in order of release.

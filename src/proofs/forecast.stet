@@ -28,8 +28,6 @@ proof fn one_more_slot(entries: [Energy], count: Int) {
 
   if count % entries.size + 1 < entries.size {
     division_is_unique(count + 1, entries.size, count / entries.size, count % entries.size + 1)
-  } else {
-    division_is_unique(count + 1, entries.size, count / entries.size + 1, 0)
   }
 }
 
@@ -47,33 +45,8 @@ proof fn total_by_slots(forecast: Forecast, end: Int) {
     total_by_slots(forecast, last)
     prove forecast.expected_between(0, end)
       == forecast.expected_between(0, last) + forecast.expected_at(last)
-    if last % length + 1 < length {
-      division_is_unique(end, length, last / length, last % length + 1)
-    } else {
-      division_is_unique(end, length, last / length + 1, 0)
-      one_more_slot(forecast.expected, last / length)
-    }
+    if last % length + 1 == length { one_more_slot(forecast.expected, last / length) }
   }
-}
-
-// The expected harvest stays the same until the slot ends, and then the next slot begins.
-pub proof fn rest_of_slot(forecast: Forecast, tick: Int) {
-  require tick >= 0
-
-  spec end = tick + forecast.slot_ticks - tick % forecast.slot_ticks
-  spec slot = forecast.slot_at(tick)
-  claim 0 <= slot < forecast.expected.size
-  claim forecast.is_steady(tick, end, forecast.expected[slot])
-  claim end % forecast.slot_ticks == 0
-  claim forecast.slot_at(end) == if slot + 1 == forecast.expected.size { 0 } else { slot + 1 }
-
-  spec length = forecast.slot_ticks
-  prove every later in tick..end { later / length == tick / length } by {
-    division_is_unique(later, length, tick / length, tick % length + later - tick)
-  }
-
-  division_is_unique(end, length, tick / length + 1, 0)
-  next_tick(tick / length, forecast.expected.size, 1)
 }
 
 pub proof fn same_next_day(forecast: Forecast, tick: Int) {
@@ -83,6 +56,5 @@ pub proof fn same_next_day(forecast: Forecast, tick: Int) {
   spec length = forecast.slot_ticks
   claim forecast.expected_at(tick + slots * length) == forecast.expected_at(tick)
 
-  division_is_unique(tick + slots * length, length, tick / length + slots, tick % length)
   division_is_unique(tick / length + slots, slots, tick / length / slots + 1, tick / length % slots)
 }

@@ -131,11 +131,6 @@ proof fn whole_days(
   if days > 1 { whole_days(limits, forecast, day, from, days - 1, odd_ticks) }
 }
 
-proof fn carried_by_same_table(limits: Limits, a: Forecast, b: Forecast, from: Int, to: Int) {
-  require a.expected == b.expected, a.slot_ticks == b.slot_ticks
-  claim reserve_at(limits, a, from, to) == reserve_at(limits, b, from, to)
-}
-
 pub proof fn cache_stays_right(
   cache: ReserveCache,
   limits: Limits,
@@ -145,10 +140,6 @@ pub proof fn cache_stays_right(
 ) {
   require cache.is_right(limits, before), after.follows(before, harvest)
   claim cache.is_right(limits, after)
-
-  if before.ticks_left > 1 {
-    carried_by_same_table(limits, before, after, cache.from, cache.deadline)
-  }
 }
 
 proof fn charge_grows(forecast: Forecast, charge: Energy, tick: Int) {
@@ -172,7 +163,6 @@ proof fn no_spare_earlier(
   }
 
   if tick > forecast.now {
-    charge_grows(forecast, charge, tick)
     no_spare_earlier(limits, forecast, charge, tick - 1, deadline)
   }
 }
@@ -212,10 +202,8 @@ proof fn waits_for_free(
   if start > forecast.now {
     waits_for_free(limits, forecast, charge, start - 1, deadline)
     charge_grows(forecast, charge, start - 1)
-    prove not has_spare(limits, forecast, charge, start - 1, deadline)
     spec saved = charge_by(forecast, charge, start)
     reserve_is_just_enough(limits, forecast, saved, start, deadline)
-    reserve_is_just_enough(limits, forecast, max(saved - limits.power, 0), start, deadline)
   }
 }
 

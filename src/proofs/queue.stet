@@ -2,15 +2,7 @@
 
 part of queue
 
-proof fn root_is_first(queue: Queue) {
-  claim queue.heap.items().first() == queue.jobs.first()
-
-  heap_root_is_minimum(queue.heap.items(), comes_first)
-  if queue.jobs.size > 0 {
-    prove queue.heap.items().has(queue.jobs[0])
-    prove queue.jobs.has(queue.heap.items()[0])
-  }
-}
+proof fn root_is_first(queue: Queue) { claim queue.heap.items().first() == queue.jobs.first() }
 
 pub proof fn adding_keeps_order(jobs: [Pending], job: Pending) {
   require in_order(jobs), every other in jobs { other.serial < job.serial }
@@ -21,11 +13,6 @@ pub proof fn adding_keeps_order(jobs: [Pending], job: Pending) {
 pub proof fn work_adds_up(jobs: [Pending], first: Int, second: Int) {
   require first >= 0, second >= 0
   claim after_work(after_work(jobs, first), second) == after_work(jobs, first + second)
-}
-
-pub proof fn adding_to_both(jobs: [Pending], others: [Pending], job: Pending) {
-  require is_no_more_than(jobs, others)
-  claim is_no_more_than(with_job(jobs, job), with_job(others, job))
 }
 
 // The first of the longer list is either the first of the shorter one too, or not in it at all.
@@ -46,7 +33,6 @@ pub proof fn more_work_leaves_less(jobs: [Pending], others: [Pending], more: Int
   claim is_no_more_than(after_work(jobs, more), after_work(others, less))
 
   if others.size > 0 and less > 0 {
-    first_of_both(jobs, others)
     spec rest = max(less - others[0].left, 0)
     if jobs.size == 0 or jobs[0].serial != others[0].serial {
       more_work_leaves_less(jobs, others[1..], more, rest)

@@ -86,17 +86,6 @@ proof fn recording_goes_on(
   claim has_recorded(before, recorded(after, [event], now), earlier, seen + [event], now)
 }
 
-proof fn recording_ends(
-  before: [Outcome],
-  after: [Outcome],
-  earlier: [Event],
-  events: [Event],
-  now: Tick,
-) {
-  require has_recorded(before, after, earlier, earlier + events, now)
-  claim after == recorded(before, events, now)
-}
-
 spec fn Event.outcome_at(self, now: Tick) -> Outcome {
   if self is :missed(miss) { :missed(miss.lacked) } else { :finished(now) }
 }

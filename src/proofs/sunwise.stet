@@ -16,6 +16,7 @@ proof fn nothing_for_later_jobs(
   claim lazy_energy(jobs, limits, forecast, available, power) == 0
 
   if jobs.size > 0 {
+    // Its reserve is at least as large.
     lazy.reserve_grows(limits, forecast, forecast.now + 1, deadline, jobs[0].deadline)
     nothing_for_later_jobs(jobs[1..], limits, forecast, available, power, deadline)
   }
@@ -73,15 +74,6 @@ proof fn first_is_missed(jobs: [Pending], anyway: [Pending], now: Int) {
   claim if anyway.size > 0 and anyway[0].serial == jobs[0].serial {
     miss_events(jobs[1..], anyway, now) == miss_events(jobs[1..], anyway[1..], now)
   }
-
-  if anyway.size > 0 and anyway[0].serial == jobs[0].serial {
-    causes_ignore_first(jobs[1..], anyway, now)
-  }
-}
-
-proof fn causes_ignore_first(jobs: [Pending], anyway: [Pending], now: Int) {
-  require anyway.size > 0, every job in jobs { job.serial != anyway[0].serial }
-  claim miss_events(jobs, anyway, now) == miss_events(jobs, anyway[1..], now)
 }
 
 proof fn work_events_add_up(jobs: [Pending], energy: Int) {
@@ -274,10 +266,6 @@ spec fn is_partway_through_work(
       == start.history + work_events(start.ready.jobs, total)
 }
 
-proof fn work_starts(start: Scheduler, harvest: Energy) {
-  claim is_partway_through_work(start, harvest, 0, start.ready.jobs, start.history)
-}
-
 proof fn work_goes_on(
   start: Scheduler,
   harvest: Energy,
@@ -311,7 +299,6 @@ proof fn work_goes_on(
   first_job_runs(jobs, start.limits(), start.forecast, available - used, start.power - used, energy)
   if energy > 0 {
     queue.work_adds_up(start.ready.jobs, used, energy)
-    work_events_add_up(jobs, energy)
     if energy < job.left {
       prove in_order(after_work(jobs, energy)) by { queue.work_keeps_order(jobs, energy) }
       nothing_for_later_jobs(
@@ -354,11 +341,6 @@ spec fn Dropping.ends_as(self, start: Dropping, now: Int) -> Bool {
     and due_after(@anyway, now) == due_after(start.anyway, now)
     and @history + miss_events(@ready, @anyway, now)
       == start.history + miss_events(start.ready, start.anyway, now)
-}
-
-proof fn dropping_starts(start: Dropping, now: Int) {
-  require is_no_more_than(start.anyway, start.ready)
-  claim start.ends_as(start, now)
 }
 
 proof fn dropping_goes_on(
