@@ -1,8 +1,8 @@
 // A slow, plain scheduler to compare with. It calls nothing of the package's.
 
 import random
-import sunwise { Config, Event, Lack, Miss, Outcome, Work, replay }
-import ./worlds { Step, World, random_large_world, random_world }
+import sunwise { Config, Energy, Event, Lack, Miss, Outcome, Work, replay }
+import ./worlds { Step, World, random_large_world, random_sunlight, random_world }
 
 // The forecast for a tick, from the slots that ended within `past`.
 fn expected_at(config: Config, past: [Int], tick: Int) -> Int {
@@ -123,13 +123,22 @@ fn outcomes_of(world: World, steps: [Step]) -> List<Outcome> {
   outcomes
 }
 
-// Returns the outcomes, once the package has agreed on them and on every tick.
+fn learned_table(config: Config, trace: [Energy]) -> List<Energy> {
+  past = trace.map(harvest => Int(harvest))
+  List.filled_by(config.slots, slot => Energy(expected_at(config, past, slot * config.slot_ticks)))
+}
+
+// Returns the outcomes, once the package has agreed on every tick and on a replay's whole report.
 fn agreed_outcomes(world: World) -> List<Outcome> {
   steps = plain_steps(world)
   expect world.steps() == steps
 
   outcomes = outcomes_of(world, steps)
-  expect replay(world.config, world.jobs, world.trace).outcomes == outcomes
+  report = replay(world.config, world.jobs, world.trace)
+  expect report.outcomes == outcomes
+  expect report.expected_harvest == learned_table(world.config, world.trace)
+  expect report.store.charge == steps[steps.size - 1].charge
+  expect report.store.spilled == steps.sum(step => i128(step.spilled))
   outcomes
 }
 
@@ -149,4 +158,24 @@ test "it agrees with the plain scheduler on amounts of any size" {
   expect outcomes.count(outcome => outcome is :finished(_)) > 500
   expect outcomes.count(outcome => outcome == :missed(:energy)) > 500
   expect outcomes.count(outcome => outcome == :missed(:time)) > 500
+}
+
+test "it learns the same table as the plain scheduler, with many slots or a long memory" {
+  var rng = random.new(8)
+  for _ in 0..300 {
+    slots = 1 + rng.below(1 << rng.below(9))
+    config = Config {
+      capacity: 100,
+      power: 10,
+      slots,
+      slot_ticks: 1 + rng.below(3),
+      memory_days: if rng.chance(0.1) { 1 << 61 } else { 1 + rng.below(40) },
+      guess: if rng.chance(0.5) { [] } else { random_sunlight(edit rng, slots) },
+    }
+
+    // In a coarse unit, every long memory would move an entry by the same one unit.
+    ticks = rng.below(50 * slots * config.slot_ticks)
+    trace = random_sunlight(edit rng, ticks).map(harvest => Energy(harvest * 1000))
+    expect replay(config, [], trace).expected_harvest == learned_table(config, trace)
+  }
 }
