@@ -157,6 +157,7 @@ pub fn Scheduler.next_start(self) -> Tick? {
 // Adds a job that's ready from now on.
 pub fn Scheduler.submit(edit self, job: Job) fails TooLate {
   claim fails == (job.deadline <= @now())
+  claim if fails TooLate { deadline, now } { deadline == job.deadline and now == @now() }
   claim if fails { identical(self, old self) }
   claim if succeeds { @backlog() == (old self).backlog() + job.energy }
   claim if succeeds {

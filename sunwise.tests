@@ -73,11 +73,9 @@ test "an unfinished job is dropped at its deadline" {
 test "a job is refused once its deadline has come" {
   var scheduler = device(100, 100)
   _ = scheduler.run([0, 0])
-  expect scheduler.submit(Job { id: 1, energy: 1, deadline: 2 }) fails TooLate {
-    deadline: 2,
-    now: 2,
-  }
-
+  job = Job { id: 1, energy: 1, deadline: 2 }
+  expect scheduler.submit(job) fails TooLate { deadline: 2, now: 2 }
+  expect scheduler.submit(Job { ..job, deadline: 1 }) fails TooLate { deadline: 1, now: 2 }
   expect scheduler.pending() == 0
 }
 
