@@ -27,6 +27,9 @@ pub fn replay(config: Config, jobs: [PlannedJob], trace: [Energy]) -> Report use
 
   claim every id, outcome in result.outcomes { outcome.is_timely(jobs[id], trace.size) }
 
+  // It's the caller's device that's tried, and the trace can't reach it by way of the guess.
+  claim before Scheduler.new(given) { identical(given, config) }
+
   // The scheduler is given a tick's sunlight only when it has reached that tick.
   claim before Scheduler.tick(scheduler, harvest, _) { harvest == trace[scheduler.now()] }
 
@@ -76,10 +79,20 @@ pub fn replay(config: Config, jobs: [PlannedJob], trace: [Energy]) -> Report use
     record_tick(edit scheduler, harvest, edit outcomes)
   }
 
-  // Each outcome is the ending that the scheduler reported for that job, with the same cause.
-  prove are_reported(jobs, outcomes, scheduler.events(), trace.size)
   proof outcomes_are_timely(jobs, order, released, scheduler, outcomes)
-  Report { outcomes, store: scheduler.store, expected_harvest: scheduler.expected_harvest() }
+  report = Report {
+    outcomes,
+    store: scheduler.store,
+    expected_harvest: scheduler.expected_harvest(),
+  }
+
+  // Each outcome is the ending that the scheduler reported for that job, with the same cause.
+  prove are_reported(jobs, report.outcomes, scheduler.events(), trace.size)
+
+  // The accounts and the table are the scheduler's too.
+  prove identical(report.store, scheduler.store)
+    and report.expected_harvest == scheduler.forecast.expected
+  report
 }
 
 // Runs a tick, and notes the outcome of each job that ends in it.
