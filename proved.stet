@@ -9,6 +9,7 @@ pub fn energy_reported(edit scheduler: Scheduler, harvest: Energy) -> i128 {
   require scheduler.now() < max_tick
   claim never allocates
   claim terminates
+  claim scheduler.now() == (old scheduler).now() + 1
 
   // A device that does as the events say uses exactly what the store has booked.
   claim result == scheduler.store.used - old scheduler.store.used
@@ -30,6 +31,7 @@ pub fn energy_reported(edit scheduler: Scheduler, harvest: Energy) -> i128 {
 // Runs a tick, and returns the energy that its events took off the jobs, as done or as missed.
 pub fn work_accounted_for(edit scheduler: Scheduler, harvest: Energy) -> i128 {
   require scheduler.now() < max_tick
+  claim scheduler.now() == (old scheduler).now() + 1
 
   // No work leaves the queue unreported, so spilling can't be excused by a job that was forgotten.
   claim scheduler.backlog() == (old scheduler).backlog() - result
@@ -57,6 +59,7 @@ pub fn events_reported(edit scheduler: Scheduler, harvest: Energy) -> List<Event
 
   // The closure gets exactly the events that the scheduler's claims describe, once and in order.
   claim scheduler.events() == (old scheduler).events() + result
+  claim result == (old scheduler).next_events(harvest)
 
   var events = List<Event>()
   spec earlier = scheduler.events()

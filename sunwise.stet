@@ -143,6 +143,7 @@ pub fn Scheduler.start_time(self, deadline: Tick) -> Tick? {
   }
 
   claim never allocates
+  claim terminates
 
   lazy.start_time(@limits(), @forecast, @store.charge, deadline)
 }

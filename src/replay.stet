@@ -20,6 +20,7 @@ pub data Report {
 
 // `trace` has the harvest of each tick, from tick 0. The jobs may be in any order.
 pub fn replay(config: Config, jobs: [PlannedJob], trace: [Energy]) -> Report uses nothing {
+  claim terminates
   claim result.outcomes.size == jobs.size
   claim result.store.charge <= config.capacity
   claim trace.sum()
