@@ -1,15 +1,26 @@
 # Notes
 
 ## Open questions
-- **Is a tick's own sunlight "past"?** Nothing could keep a full store from spilling without
-  reacting to the light as it comes. So the decision for a tick, which is how much charge to hold
-  back, is made from earlier ticks alone. The tick's own harvest only pays for work, and is learned
-  from afterward.
-- **Can a job be paused and slowed?** Lazy scheduling needs that, so it's assumed. A job that has to
-  run in one burst can't be declared.
+tests/tradeoffs.tests has a small case of each of the first four.
+- **Should a job that can no longer finish get stored charge?** It does, until its deadline, as in
+  plain lazy scheduling. That suits a job whose partial work is worth something, but it can empty
+  the store before an alarm. On the demo's day 7, a hopeless upload takes the last 2,291 mJ, which
+  would have paid for 57 of the 108 missed readings. The alternative is to give such a job only
+  sunlight that would be spilled.
 - **Which did a miss lack, if it lacked both, or if the forecast was wrong?** It lacked time if it
   would also have been missed with unlimited energy. Every other miss lacked energy, even one that
-  waited because more sun came than was forecast.
+  waited too long because more sun came than was forecast, as it can on a first day with no guess.
+  So a job can "lack energy" by 5 units with 20 in the store. The alternatives are to say that it
+  lacked time whenever charge is left, or to add a third cause.
+- **Should some charge be kept in case the forecast is too high?** None is. Before a morning that's
+  expected to fill the store, a job with days to spare may empty it, and if snow has fallen, an
+  alarm is then missed. The alternative is a floor in `Config` that only urgent jobs may go below.
+- **Is a tick's own sunlight "past"?** Nothing could keep a full store from spilling without
+  reacting to the light as it comes. So how much charge to hold back is decided from earlier ticks
+  alone, but the tick's own harvest pays for work, and can start a job even if the store isn't full.
+  The alternative is to spend it only from the next tick, unless it would be spilled.
+- **Can a job be paused and slowed?** Lazy scheduling needs that, so it's assumed, and a job may get
+  as little as one unit in a tick. A job that has to run in one burst can't be declared.
 
 ## Rules that must always hold
 1. The store is never below empty or above full.
@@ -17,8 +28,8 @@
    jobs used, plus what was spilled.
 3. No decision depends on sunlight that hasn't come yet.
 4. Sunlight is never spilled while one of my ready jobs could be using it.
-5. A job that can wait doesn't take charge that an urgent one may need. When the forecast is right,
-   no deadline is missed unless no schedule could have met them all.
+5. When the forecast is right about every tick, a job that can wait doesn't take charge that an
+   urgent one may need: no deadline is missed unless no schedule could have met them all.
 6. Every job ends exactly once, as finished by its deadline or as missed, and a miss says truly
    whether it lacked time or energy.
 

@@ -55,7 +55,8 @@ pub data Work { id: Int, energy: PositiveEnergy, is_finished: Bool }
 pub data Miss { id: Int, energy_left: PositiveEnergy, lacked: Lack }
 
 // A job lacked time if it would also have been missed with unlimited energy, so that only more
-// power or less work could help. Otherwise it lacked energy, and a larger panel and store would do.
+// power or less work could help. Otherwise it lacked energy, and enough sunlight would have saved
+// it. That includes a job that waited too long on a low forecast, so there may be charge left.
 pub type Lack = time | energy
 
 pub data TooLate { deadline: Tick, now: Tick }

@@ -1,0 +1,51 @@
+// What lazy scheduling costs. These are the cases behind the open questions in NOTES.md, and an
+// answer to one of those may change them.
+
+import sunwise { Config, PlannedJob, replay }
+
+const device = Config { capacity: 100, initial_charge: 20, power: 10, slots: 1, slot_ticks: 60 }
+
+test "a job that can't finish still spends the charge that a later alarm needs" {
+  too_large = PlannedJob { release: 0, deadline: 2, energy: 1000 }
+  alarm = PlannedJob { release: 3, deadline: 5, energy: 20 }
+  expect replay(device, [alarm], [0; 5]).outcomes == [:finished(4)]
+  expect replay(device, [too_large, alarm], [0; 5]).outcomes == [:missed(:time), :missed(:energy)]
+}
+
+test "with more sun than was forecast, a job can wait too long, and be missed with charge left" {
+  config = Config { ..device, initial_charge: 30 }
+  jobs = [PlannedJob { release: 0, deadline: 8, energy: 55 }]
+  report = replay(config, jobs, [5; 8])
+  expect report.outcomes == [:missed(:energy)]
+  expect report.store.used == 50 and report.store.charge == 20
+
+  // A right forecast starts it in time, and so does a smaller store.
+  expect replay(Config { ..config, guess: [5] }, jobs, [5; 8]).outcomes == [:finished(6)]
+  expect replay(Config { ..config, capacity: 30 }, jobs, [5; 8]).outcomes == [:finished(7)]
+}
+
+test "with less sun than was forecast, a job that could have waited takes an alarm's charge" {
+  jobs = [
+    PlannedJob { release: 0, deadline: 100, energy: 20 },
+    PlannedJob { release: 3, deadline: 5, energy: 20 },
+  ]
+  expect replay(device, jobs, [0; 5]).outcomes == [:open, :finished(4)]
+
+  expecting_sun = Config { ..device, slots: 2, slot_ticks: 2, guess: [0, 200] }
+  expect replay(expecting_sun, jobs, [0; 5]).outcomes == [:finished(1), :missed(:energy)]
+}
+
+test "a forecast that's right only about a slot's mean can lose a job" {
+  config = Config { ..device, initial_charge: 10, slot_ticks: 4, guess: [5] }
+  jobs = [PlannedJob { release: 0, deadline: 4, energy: 20 }]
+  expect replay(config, jobs, [0, 0, 0, 20]).outcomes == [:missed(:energy)]
+
+  exact = Config { ..config, slots: 4, slot_ticks: 1, guess: [0, 0, 0, 20] }
+  expect replay(exact, jobs, [0, 0, 0, 20]).outcomes == [:finished(3)]
+}
+
+test "a tick's own sunlight can start a job, even if the store is far from full" {
+  jobs = [PlannedJob { release: 0, deadline: 3, energy: 1 }]
+  expect replay(device, jobs, [0]).outcomes == [:open]
+  expect replay(device, jobs, [1]).outcomes == [:finished(0)]
+}
