@@ -253,6 +253,7 @@ fn Scheduler.run_jobs(edit self, harvest: Energy, report: fn(Event)) -> Energy {
   available = @store.charge + harvest
   var used: Energy = 0
   while @ready.first() is some(job) {
+    // The jobs have kept within both the energy and the power.
     invariant used <= min(available, @power)
 
     // The queue and the events are those of the plain rules, as far as `used` has got.

@@ -267,6 +267,7 @@ fn span(limits: Limits, forecast: Forecast, from: Tick, to: Tick) -> Span {
   var so_far = Span { shortfall: 0, low: 0, high: capacity }
   spec var left: Int = to - from
   forecast.each_part(from, to, (ticks, expected) => {
+    // The span covers the parts that have been visited.
     invariant so_far.stands_for(limits, forecast, from, to - left)
 
     spec done = to - left

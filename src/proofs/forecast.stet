@@ -26,6 +26,7 @@ proof fn one_more_slot(entries: [Energy], count: Int) {
   claim slots_total(entries, count + 1)
     == slots_total(entries, count) + entries[count % entries.size]
 
+  // Unless this is the table's last slot, the next one is in the same day.
   if count % entries.size + 1 < entries.size {
     division_is_unique(count + 1, entries.size, count / entries.size, count % entries.size + 1)
   }
@@ -56,5 +57,6 @@ pub proof fn same_next_day(forecast: Forecast, tick: Int) {
   spec length = forecast.slot_ticks
   claim forecast.expected_at(tick + slots * length) == forecast.expected_at(tick)
 
+  // That's one more whole day, and the same slot.
   division_is_unique(tick / length + slots, slots, tick / length / slots + 1, tick / length % slots)
 }

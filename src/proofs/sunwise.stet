@@ -300,7 +300,7 @@ proof fn work_goes_on(
   if energy > 0 {
     queue.work_adds_up(start.ready.jobs, used, energy)
     if energy < job.left {
-      prove in_order(after_work(jobs, energy)) by { queue.work_keeps_order(jobs, energy) }
+      prove in_order(after_work(jobs, energy))
       nothing_for_later_jobs(
         after_work(jobs, energy),
         start.limits(),
