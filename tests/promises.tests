@@ -115,6 +115,22 @@ test "ample energy cures exactly the misses that lacked energy" {
   expect cured > 1000
 }
 
+test "no miss lacks energy if the store could pay for the rest of it" {
+  var rng = random.new(9), affordable = 0
+  for _ in 0..3000 {
+    for step in random_world(edit rng, 30, 10).steps() {
+      for event in step.events {
+        if event is :missed(miss) and miss.energy_left <= step.charge {
+          expect miss.lacked == :time
+          affordable += 1
+        }
+      }
+    }
+  }
+
+  expect affordable > 1000
+}
+
 test "the events account for every job and every unit of energy, at any size" (
   config: Config,
   costs: List<(PositiveEnergy, u8)>,
