@@ -1,17 +1,12 @@
 # Notes
 
 ## Open questions
-tests/tradeoffs.tests has a small case of each of the first four.
+tests/tradeoffs.tests has a small case of each of the first three.
 - **Should a job that can no longer finish get stored charge?** It does, until its deadline, as in
   plain lazy scheduling. That suits a job whose partial work is worth something, but it can empty
   the store before an alarm. On the demo's day 7, a hopeless upload takes the last 2,291 mJ, which
   would have paid for 57 of the 108 missed readings. The alternative is to give such a job only
   sunlight that would be spilled.
-- **Which did a miss lack, if it lacked both, or if the forecast was wrong?** It lacked time if it
-  would also have been missed with unlimited energy. Every other miss lacked energy, even one that
-  waited too long because more sun came than was forecast, as it can on a first day with no guess.
-  So a job can "lack energy" by 5 units with 20 in the store. The alternatives are to say that it
-  lacked time whenever charge is left, or to add a third cause.
 - **Should some charge be kept in case the forecast is too high?** None is. Before a morning that's
   expected to fill the store, a job with days to spare may empty it, and if snow has fallen, an
   alarm is then missed. The alternative is a floor in `Config` that only urgent jobs may go below.
@@ -32,6 +27,8 @@ tests/tradeoffs.tests has a small case of each of the first four.
    urgent one may need: no deadline is missed unless no schedule could have met them all.
 6. Every job ends exactly once, as finished by its deadline or as missed, and a miss says truly
    whether it lacked time or energy.
+7. No miss lacks energy if the store could pay for the rest of it, or if no amount of sunlight would
+   have saved it.
 
 ## Other rules
 - A job can use the ticks before its deadline, and not that tick itself. It needs at least one unit

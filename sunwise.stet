@@ -54,9 +54,9 @@ pub data Work { id: Int, energy: PositiveEnergy, is_finished: Bool }
 // A job that was dropped at its deadline, when it still needed `energy_left`.
 pub data Miss { id: Int, energy_left: PositiveEnergy, lacked: Lack }
 
-// A job lacked time if it would also have been missed with unlimited energy, so that only more
-// power or less work could help. Otherwise it lacked energy, and enough sunlight would have saved
-// it. That includes a job that waited too long on a low forecast, so there may be charge left.
+// A job lacked time if it would also have been missed with unlimited sunlight, or if the store ends
+// its last tick with enough for the rest of it, as when it waited too long on a low forecast.
+// Otherwise it lacked energy, and enough sunlight would have saved it.
 pub type Lack = time | energy
 
 pub data TooLate { deadline: Tick, now: Tick }
@@ -190,6 +190,7 @@ pub fn Scheduler.tick(edit self, harvest: Energy, report: fn(Event)) {
 
   spec could_use = min(old @power, (old self).backlog())
   spec used = (old self).energy_to_use(harvest)
+  spec charge = (old self).next_charge(harvest)
   spec unfinished = after_work(old @ready.jobs, used)
   spec unfinished_anyway = after_work(old @with_full_power.jobs, old @power)
 
@@ -200,7 +201,7 @@ pub fn Scheduler.tick(edit self, harvest: Energy, report: fn(Event)) {
 
   // The reserves come from the forecast as it was before this tick. The tick's own harvest counts
   // only as energy to spend, and it's all that the forecast then learns from.
-  claim @store.used == old @store.used + used
+  claim @store.used == old @store.used + used and @store.charge == charge
   claim @forecast.follows(old @forecast, harvest)
 
   // Sunlight is spilled only if the store is full, and the jobs have had all that they could use.
@@ -222,16 +223,23 @@ pub fn Scheduler.tick(edit self, harvest: Energy, report: fn(Event)) {
   claim @backlog() + energy_missed(@events())
     == (old self).backlog() + energy_missed((old self).events()) - used
 
-  proof events_add_up(@history, @ready.jobs, unfinished_anyway, used, @now() + 1)
+  proof events_add_up(@history, @ready.jobs, unfinished_anyway, used, charge, @now() + 1)
   @store.settle(harvest, @run_jobs(harvest, report))
 
   // This comes after the work, so that the reserves came from earlier ticks alone.
   @forecast.observe(harvest)
   proof lazy.cache_stays_right(@reserves, (old self).limits(), old @forecast, @forecast, harvest)
   proof accounts_after_misses(
-    @accepted, @history, @ready.jobs, @with_full_power.jobs, @forecast.now,
+    @accepted, @history, @ready.jobs, @with_full_power.jobs, @store.charge, @forecast.now,
   )
-  drop_missed(edit @ready, edit @with_full_power, @forecast.now, edit @history, report)
+  drop_missed(
+    edit @ready,
+    edit @with_full_power,
+    @store.charge,
+    @forecast.now,
+    edit @history,
+    report,
+  )
 }
 
 // Gives each job in turn the energy that's above its reserve, and returns the total. The device
@@ -282,6 +290,7 @@ fn Scheduler.run_jobs(edit self, harvest: Energy, report: fn(Event)) -> Energy {
 fn drop_missed(
   edit ready: Queue,
   edit with_full_power: Queue,
+  charge: Energy,
   now: Tick,
   edit history: ProofOnly<List<Event>>,
   report: fn(Event),
@@ -290,23 +299,23 @@ fn drop_missed(
   claim is_no_more_than(with_full_power.jobs, ready.jobs)
   claim ready.jobs == due_after(old ready.jobs, now)
   claim with_full_power.jobs == due_after(old with_full_power.jobs, now)
-  claim history == old history + miss_events(old ready.jobs, old with_full_power.jobs, now)
+  claim history == old history + miss_events(old ready.jobs, old with_full_power.jobs, charge, now)
 
   spec start = Dropping { ready: ready.jobs, anyway: with_full_power.jobs, history }
   while ready.pop_due(now) is some(job) {
     invariant Dropping { ready: ready.jobs, anyway: with_full_power.jobs, history }.ends_as(
-      start, now,
+      start, charge, now,
     )
     decreases ready.size()
 
-    proof dropping_goes_on(start, now, job, ready.jobs, with_full_power.jobs, history)
+    proof dropping_goes_on(start, charge, now, job, ready.jobs, with_full_power.jobs, history)
     is_late_anyway = with_full_power.first()?.serial == job.serial
     if is_late_anyway { _ = with_full_power.pop_due(now) }
-    lacked = if is_late_anyway { Lack.time } else { Lack.energy }
+    lacked = if is_late_anyway or job.left <= charge { Lack.time } else { Lack.energy }
     tell(:missed(Miss { id: job.id, energy_left: job.left, lacked }), edit history, report)
   }
 
-  proof dropping_ends(start, now, ready.jobs, with_full_power.jobs, history)
+  proof dropping_ends(start, charge, now, ready.jobs, with_full_power.jobs, history)
 }
 
 inline fn tell(event: Event, edit history: ProofOnly<List<Event>>, report: fn(Event)) {

@@ -104,10 +104,10 @@ test "two misses in one tick each get their own cause, even with the same id" {
   expect scheduler.run([0]) == [(0, missed(7, 10, :energy)), (0, missed(7, 10, :time))]
 }
 
-test "a job that starved all night lacked energy, even if the store is full at its deadline" {
+test "a job that starved all night lacked time, if the store is full at its deadline" {
   var scheduler = device(100, 0)
   scheduler.submit(Job { id: 1, energy: 30, deadline: 4 })
-  expect scheduler.run([0, 0, 0, 500]) == [(3, ran(1, 10)), (3, missed(1, 20, :energy))]
+  expect scheduler.run([0, 0, 0, 500]) == [(3, ran(1, 10)), (3, missed(1, 20, :time))]
   expect scheduler.store.charge == 100
 }
 

@@ -19,6 +19,7 @@ pub proof fn deadlines_are_kept(scheduler: Scheduler, harvest: Energy) {
   misses_are_due(
     after_work(scheduler.ready.jobs, used),
     after_work(scheduler.with_full_power.jobs, scheduler.power),
+    scheduler.next_charge(harvest),
     scheduler.now() + 1,
   )
 }
@@ -44,5 +45,5 @@ pub proof fn ample_sunlight_is_enough(scheduler: Scheduler, harvest: Energy) {
   )
   work_is_for_jobs(jobs, scheduler.energy_to_use(harvest))
   spec unfinished = after_work(jobs, scheduler.power)
-  misses_are_due(unfinished, unfinished, scheduler.now() + 1)
+  misses_are_due(unfinished, unfinished, scheduler.next_charge(harvest), scheduler.now() + 1)
 }

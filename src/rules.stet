@@ -31,12 +31,17 @@ spec fn lazy_energy(
   share + lazy_energy(jobs[1..], limits, forecast, available - share, power - share)
 }
 
-// What the next tick reports. A miss lacks time if the device with full power leaves that job
-// unfinished too, and otherwise energy.
+// What the store holds at the end of the next tick.
+spec fn Scheduler.next_charge(self, harvest: Energy) -> Int {
+  min(@store.charge + harvest - @energy_to_use(harvest), @store.capacity)
+}
+
+// What the next tick reports.
 pub spec fn Scheduler.next_events(self, harvest: Energy) -> [Event] {
   used = @energy_to_use(harvest)
   anyway = after_work(@with_full_power.jobs, @power)
-  work_events(@ready.jobs, used) + miss_events(after_work(@ready.jobs, used), anyway, @now() + 1)
+  work_events(@ready.jobs, used)
+    + miss_events(after_work(@ready.jobs, used), anyway, @next_charge(harvest), @now() + 1)
 }
 
 // What's reported as `energy` is spent on each job in turn.
@@ -52,15 +57,16 @@ spec fn work_events(jobs: [Pending], energy: Int) -> [Event] {
     + work_events(jobs[1..], energy - job.left)
 }
 
-// What's reported of the unfinished jobs whose deadline has come. `anyway` has the ones that would
-// be unfinished with unlimited energy too.
-spec fn miss_events(jobs: [Pending], anyway: [Pending], now: Int) -> [Event] {
+// What's reported of the unfinished jobs whose deadline has come. A miss lacks time if the device
+// with full power leaves that job unfinished `anyway`, or if the charge covers the rest of it.
+spec fn miss_events(jobs: [Pending], anyway: [Pending], charge: Int, now: Int) -> [Event] {
   opaque
   if jobs.size == 0 { return [] }
   job = jobs[0]
-  rest = miss_events(jobs[1..], anyway, now)
+  rest = miss_events(jobs[1..], anyway, charge, now)
   if job.deadline > now { return rest }
-  lacked = if anyway.any(other => other.serial == job.serial) { Lack.time } else { Lack.energy }
+  is_late_anyway = anyway.any(other => other.serial == job.serial)
+  lacked = if is_late_anyway or job.left <= charge { Lack.time } else { Lack.energy }
   [Event.missed(Miss { id: job.id, energy_left: job.left, lacked })] + rest
 }
 

@@ -8,3 +8,20 @@ test "a job that waited too long while the store filled lacked time" {
   jobs = [PlannedJob { release: 0, deadline: 10, energy: 80 }]
   expect replay(device, jobs, [10; 10]).outcomes == [:missed(:time)]
 }
+
+test "a miss lacked time if its last tick leaves the store with all that it needed" {
+  jobs = [PlannedJob { release: 0, deadline: 4, energy: 30 }]
+  expect replay(device, jobs, [0, 0, 0, 30]).outcomes == [:missed(:time)]
+  expect replay(device, jobs, [0, 0, 0, 29]).outcomes == [:missed(:energy)]
+}
+
+test "sunlight that was spilled isn't in the store" {
+  jobs = [PlannedJob { release: 0, deadline: 4, energy: 30 }]
+  expect replay(Config { ..device, capacity: 19 }, jobs, [0, 0, 0, 500]).outcomes
+    == [:missed(:energy)]
+}
+
+test "each miss is compared with the whole charge" {
+  job = PlannedJob { release: 0, deadline: 4, energy: 20 }
+  expect replay(device, [job, job], [0, 0, 0, 30]).outcomes == [:missed(:time), :missed(:time)]
+}

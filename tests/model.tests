@@ -94,15 +94,15 @@ fn plain_steps(world: World) -> List<Step> {
       events.push(:ran(Work { id, energy, is_finished: left[id] == 0 }))
     }
 
+    spilled = max(charge - config.capacity, 0)
+    charge -= spilled
     for id in ready {
       if world.jobs[id].deadline == now + 1 and left[id] > 0 {
-        lacked = if left_anyway[id] > 0 { Lack.time } else { Lack.energy }
+        lacked = if left_anyway[id] > 0 or charge >= left[id] { Lack.time } else { Lack.energy }
         events.push(:missed(Miss { id, energy_left: left[id], lacked }))
       }
     }
 
-    spilled = max(charge - config.capacity, 0)
-    charge -= spilled
     steps.push(Step { events, charge, spilled })
   }
 

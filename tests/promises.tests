@@ -101,14 +101,18 @@ test "other sunlight or other jobs later on change nothing that came before" {
   }
 }
 
-test "ample energy cures exactly the misses that lacked energy" {
+test "of the misses that the store couldn't pay for, ample sun cures just those that lacked energy" {
   var rng = random.new(6), cured = 0
   for _ in 0..3000 {
     world = random_world(edit rng, 30, 10)
     ample = outcomes_of(World { ..world, trace: List.filled(30, 1000) })
-    for id, outcome in outcomes_of(world) {
-      expect (outcome == :missed(:time)) == (ample[id] is :missed(_))
-      cured += Int(outcome == :missed(:energy))
+    for step in world.steps() {
+      for event in step.events {
+        if event is :missed(miss) and miss.energy_left > step.charge {
+          expect (miss.lacked == :time) == (ample[miss.id] is :missed(_))
+          cured += Int(miss.lacked == :energy)
+        }
+      }
     }
   }
 
@@ -117,7 +121,7 @@ test "ample energy cures exactly the misses that lacked energy" {
 
 test "no miss lacks energy if the store could pay for the rest of it" {
   var rng = random.new(9), affordable = 0
-  for _ in 0..3000 {
+  for _ in 0..6000 {
     for step in random_world(edit rng, 30, 10).steps() {
       for event in step.events {
         if event is :missed(miss) and miss.energy_left <= step.charge {

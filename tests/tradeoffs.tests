@@ -16,7 +16,7 @@ test "with more sun than was forecast, a job can wait too long, and be missed wi
   config = Config { ..device, initial_charge: 30 }
   jobs = [PlannedJob { release: 0, deadline: 8, energy: 55 }]
   report = replay(config, jobs, [5; 8])
-  expect report.outcomes == [:missed(:energy)]
+  expect report.outcomes == [:missed(:time)]
   expect report.store.used == 50 and report.store.charge == 20
 
   // A right forecast starts it in time, and so does a smaller store.
@@ -38,7 +38,7 @@ test "with less sun than was forecast, a job that could have waited takes an ala
 test "a forecast that's right only about a slot's mean can lose a job" {
   config = Config { ..device, initial_charge: 10, slot_ticks: 4, guess: [5] }
   jobs = [PlannedJob { release: 0, deadline: 4, energy: 20 }]
-  expect replay(config, jobs, [0, 0, 0, 20]).outcomes == [:missed(:energy)]
+  expect replay(config, jobs, [0, 0, 0, 20]).outcomes == [:missed(:time)]
 
   exact = Config { ..config, slots: 4, slot_ticks: 1, guess: [0, 0, 0, 20] }
   expect replay(exact, jobs, [0, 0, 0, 20]).outcomes == [:finished(3)]

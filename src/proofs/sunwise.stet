@@ -63,16 +63,16 @@ proof fn first_job_runs(
   }
 }
 
-proof fn no_misses(jobs: [Pending], anyway: [Pending], now: Int) {
+proof fn no_misses(jobs: [Pending], anyway: [Pending], charge: Int, now: Int) {
   require every job in jobs { job.deadline > now }
-  claim miss_events(jobs, anyway, now).size == 0
+  claim miss_events(jobs, anyway, charge, now).size == 0
 }
 
 // The causes of the later misses don't depend on the first job.
-proof fn first_is_missed(jobs: [Pending], anyway: [Pending], now: Int) {
+proof fn first_is_missed(jobs: [Pending], anyway: [Pending], charge: Int, now: Int) {
   require jobs.size > 0, in_order(jobs)
   claim if anyway.size > 0 and anyway[0].serial == jobs[0].serial {
-    miss_events(jobs[1..], anyway, now) == miss_events(jobs[1..], anyway[1..], now)
+    miss_events(jobs[1..], anyway, charge, now) == miss_events(jobs[1..], anyway[1..], charge, now)
   }
 }
 
@@ -87,12 +87,12 @@ proof fn work_events_add_up(jobs: [Pending], energy: Int) {
   }
 }
 
-proof fn miss_events_add_up(jobs: [Pending], anyway: [Pending], now: Int) {
-  claim energy_given(miss_events(jobs, anyway, now)) == 0
-  claim energy_missed(miss_events(jobs, anyway, now))
+proof fn miss_events_add_up(jobs: [Pending], anyway: [Pending], charge: Int, now: Int) {
+  claim energy_given(miss_events(jobs, anyway, charge, now)) == 0
+  claim energy_missed(miss_events(jobs, anyway, charge, now))
     == backlog_of(jobs) - backlog_of(due_after(jobs, now))
 
-  if jobs.size > 0 { miss_events_add_up(jobs[1..], anyway, now) }
+  if jobs.size > 0 { miss_events_add_up(jobs[1..], anyway, charge, now) }
 }
 
 proof fn events_add_up(
@@ -100,18 +100,19 @@ proof fn events_add_up(
   jobs: [Pending],
   anyway: [Pending],
   energy: Int,
+  charge: Int,
   now: Int,
 ) {
   require 0 <= energy <= backlog_of(jobs)
 
   spec unfinished = after_work(jobs, energy)
-  spec events = earlier + work_events(jobs, energy) + miss_events(unfinished, anyway, now)
+  spec events = earlier + work_events(jobs, energy) + miss_events(unfinished, anyway, charge, now)
   claim energy_given(events) == energy_given(earlier) + energy
   claim backlog_of(due_after(unfinished, now)) + energy_missed(events)
     == backlog_of(jobs) + energy_missed(earlier) - energy
 
   work_events_add_up(jobs, energy)
-  miss_events_add_up(unfinished, anyway, now)
+  miss_events_add_up(unfinished, anyway, charge, now)
 }
 
 proof fn accounts_after_adding(
@@ -157,16 +158,19 @@ proof fn misses_keep_account(
   events: [Event],
   jobs: [Pending],
   anyway: [Pending],
+  charge: Int,
   now: Int,
 ) {
-  spec later = events + miss_events(jobs, anyway, now)
+  spec later = events + miss_events(jobs, anyway, charge, now)
 
   decreases jobs.size
 
   claim job_count(id, later, due_after(jobs, now)) == job_count(id, events, jobs)
   claim job_energy(id, later, due_after(jobs, now)) == job_energy(id, events, jobs)
 
-  if jobs.size > 0 { misses_keep_account(id, events, jobs[1..], anyway, now) }
+  if jobs.size > 0 {
+    misses_keep_account(id, events, jobs[1..], anyway, charge, now)
+  }
 }
 
 proof fn accounts_after_misses(
@@ -174,18 +178,19 @@ proof fn accounts_after_misses(
   events: [Event],
   jobs: [Pending],
   anyway: [Pending],
+  charge: Int,
   now: Int,
 ) {
   require accounts_for(accepted, events, jobs)
 
-  spec later = events + miss_events(jobs, anyway, now)
+  spec later = events + miss_events(jobs, anyway, charge, now)
   claim accounts_for(accepted, later, due_after(jobs, now))
 
   prove every id: Int {
     job_count(id, later, due_after(jobs, now)) == job_count(id, events, jobs)
       and job_energy(id, later, due_after(jobs, now)) == job_energy(id, events, jobs)
   } by {
-    misses_keep_account(id, events, jobs, anyway, now)
+    misses_keep_account(id, events, jobs, anyway, charge, now)
   }
 }
 
@@ -211,14 +216,14 @@ proof fn work_is_for_jobs(jobs: [Pending], energy: Int) {
   if jobs.size > 0 and energy >= jobs[0].left { work_is_for_jobs(jobs[1..], energy - jobs[0].left) }
 }
 
-proof fn misses_are_due(jobs: [Pending], anyway: [Pending], now: Int) {
-  claim every event in miss_events(jobs, anyway, now) {
+proof fn misses_are_due(jobs: [Pending], anyway: [Pending], charge: Int, now: Int) {
+  claim every event in miss_events(jobs, anyway, charge, now) {
     event is :missed(miss) and any job in jobs {
       job.id == miss.id and job.deadline <= now and (miss.lacked == :time or not anyway.has(job))
     }
   }
 
-  if jobs.size > 0 { misses_are_due(jobs[1..], anyway, now) }
+  if jobs.size > 0 { misses_are_due(jobs[1..], anyway, charge, now) }
 }
 
 proof fn nothing_is_held_back(
@@ -333,32 +338,33 @@ proof fn work_ends(start: Scheduler, harvest: Energy, used: Int, jobs: [Pending]
 spec data Dropping { ready: List<Pending>, anyway: List<Pending>, history: List<Event> }
 
 // Dropping the rest of the jobs that are due gives the same as dropping them all from `start`.
-spec fn Dropping.ends_as(self, start: Dropping, now: Int) -> Bool {
+spec fn Dropping.ends_as(self, start: Dropping, charge: Int, now: Int) -> Bool {
   opaque
 
   is_no_more_than(@anyway, @ready)
     and due_after(@ready, now) == due_after(start.ready, now)
     and due_after(@anyway, now) == due_after(start.anyway, now)
-    and @history + miss_events(@ready, @anyway, now)
-      == start.history + miss_events(start.ready, start.anyway, now)
+    and @history + miss_events(@ready, @anyway, charge, now)
+      == start.history + miss_events(start.ready, start.anyway, charge, now)
 }
 
 proof fn dropping_goes_on(
   start: Dropping,
+  charge: Int,
   now: Int,
   job: Pending,
   rest: [Pending],
   anyway: [Pending],
   history: [Event],
 ) {
-  require Dropping { ready: [job] + rest, anyway, history }.ends_as(start, now)
+  require Dropping { ready: [job] + rest, anyway, history }.ends_as(start, charge, now)
   require in_order([job] + rest), in_order(anyway), job.deadline <= now
 
   spec is_late_anyway = anyway.size > 0 and anyway[0].serial == job.serial
   spec miss = Miss {
     id: job.id,
     energy_left: job.left,
-    lacked: if is_late_anyway { :time } else { :energy },
+    lacked: if is_late_anyway or job.left <= charge { :time } else { :energy },
   }
 
   claim if is_late_anyway { anyway[0].deadline <= now }
@@ -366,24 +372,25 @@ proof fn dropping_goes_on(
     ready: rest,
     anyway: if is_late_anyway { anyway[1..] } else { anyway },
     history: history + [Event.missed(miss)],
-  }.ends_as(start, now)
+  }.ends_as(start, charge, now)
 
   queue.first_of_both(anyway, [job] + rest)
-  first_is_missed([job] + rest, anyway, now)
+  first_is_missed([job] + rest, anyway, charge, now)
 }
 
 proof fn dropping_ends(
   start: Dropping,
+  charge: Int,
   now: Int,
   ready: [Pending],
   anyway: [Pending],
   history: [Event],
 ) {
-  require Dropping { ready, anyway, history }.ends_as(start, now),
+  require Dropping { ready, anyway, history }.ends_as(start, charge, now),
     every job in ready { job.deadline > now }
   claim is_no_more_than(anyway, ready)
   claim ready == due_after(start.ready, now) and anyway == due_after(start.anyway, now)
-  claim history == start.history + miss_events(start.ready, start.anyway, now)
+  claim history == start.history + miss_events(start.ready, start.anyway, charge, now)
 
-  no_misses(ready, anyway, now)
+  no_misses(ready, anyway, charge, now)
 }
