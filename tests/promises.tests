@@ -2,7 +2,7 @@
 
 import random
 import sunwise { Config, Energy, Outcome, PlannedJob, PositiveEnergy, replay }
-import ./worlds { World, random_sunlight, random_world }
+import ./worlds { Step, World, random_sunlight, random_world }
 
 fn outcomes_of(world: World) -> List<Outcome> {
   replay(world.config, world.jobs, world.trace).outcomes
@@ -133,6 +133,57 @@ test "no miss lacks energy if the store could pay for the rest of it" {
   }
 
   expect affordable > 1000
+}
+
+// The same tick, as the other jobs and the store see it.
+fn without_job(step: Step, id: Int) -> Step {
+  events = step.events.filter(event => match event {
+    :ran(work) => work.id != id
+    :missed(miss) => miss.id != id
+  })
+
+  Step { events, charge: step.charge, spilled: 0 }
+}
+
+test "a job that could never finish changes nothing for the other jobs, or for the store" {
+  var rng = random.new(10)
+  for _ in 0..3000 {
+    world = random_world(edit rng, 30, 10)
+    release = rng.below(30)
+    ticks = 1 + rng.below(30 - release)
+    energy = world.config.power * ticks + 1 + rng.below(3)
+    job = PlannedJob { release, deadline: release + ticks, energy }
+
+    id = world.jobs.size
+    expect World { ..world, jobs: world.jobs + [job] }.steps().map(step => without_job(step, id))
+      == world.steps().map(step => without_job(step, id))
+  }
+}
+
+test "a job that can no longer finish runs only on a full store, when no other job is waiting" {
+  var rng = random.new(11), runs = 0
+  for _ in 0..3000 {
+    world = random_world(edit rng, 30, 10)
+    var left = world.jobs.map(job => Int(job.energy))
+    for now, step in world.steps() {
+      can_finish = List.filled_by(left.size, id => {
+        job = world.jobs[id]
+        job.release <= now and left[id] <= world.config.power * (job.deadline - now)
+      })
+
+      for event in step.events {
+        :ran(work) = event else continue
+        left[work.id] -= work.energy
+        if can_finish[work.id] { continue }
+
+        expect step.charge == world.config.capacity
+        for id, energy in left { expect energy == 0 or not can_finish[id] }
+        runs += 1
+      }
+    }
+  }
+
+  expect runs > 1000
 }
 
 test "the events account for every job and every unit of energy, at any size" (
