@@ -19,7 +19,7 @@ pub type Queue {
   claim is_heap(@heap.items(), comes_first)
   claim is_permutation(@heap.items(), @jobs) and in_order(@jobs)
 
-fn comes_first(a: Pending, b: Pending) -> Bool {
+pub fn comes_first(a: Pending, b: Pending) -> Bool {
   a.deadline < b.deadline or (a.deadline == b.deadline and a.serial < b.serial)
 }
 
