@@ -11,7 +11,8 @@ must only panic explicitly
 import ./src/forecast { Forecast }
 import ./src/lazy { Limits, ReserveCache }
 import ./src/queue {
-  Pending, Queue, after_work, backlog_of, due_after, in_order, is_no_more_than, with_job,
+  Pace, Pending, Queue, after_full_power, after_hopeful_work, after_work, backlog_of, due_after,
+  has_job, hopeful, hopeless, in_order, is_hopeless, with_job,
 }
 import ./src/store
 import ./src/units { max_energy, max_tick }
@@ -42,8 +43,9 @@ pub data Config {
   guess: List<Energy> = [],
 } where initial_charge <= capacity and (guess.is_empty() or guess.size == slots)
 
-// A job can use the ticks before its deadline, and not that tick itself. The id is only reported
-// back, so it needn't be unique.
+// A job can use the ticks before its deadline, and not that tick itself. It's *hopeless* once it
+// needs more than full power could give it in those. The id is only reported back, so it needn't be
+// unique.
 pub data Job { id: Int, energy: PositiveEnergy, deadline: Tick }
 
 pub type Event = ran(Work) | missed(Miss)
@@ -74,8 +76,8 @@ pub type Scheduler {
   reserves: ReserveCache,
   ready: Queue,
 
-  // The same jobs on a device that always has full power. That's never behind the real one, so it
-  // has no job that `ready` doesn't.
+  // The same jobs on a device that always has full power. It can still have a job that the real one
+  // has finished, if it served another that the real one had found hopeless.
   with_full_power: Queue,
   submitted: Int,
 
@@ -86,7 +88,9 @@ pub type Scheduler {
   claim @store.harvested <= @forecast.now * max_energy
   claim @reserves.is_right(Limits { capacity: @store.capacity, power: @power }, @forecast)
   claim every job in @ready.jobs { job.serial < @submitted }
-  claim is_no_more_than(@with_full_power.jobs, @ready.jobs)
+  claim every job in @with_full_power.jobs { job.serial < @submitted }
+  claim @ready.pace == Pace { now: @forecast.now, power: @power }
+  claim @with_full_power.pace == @ready.pace and @with_full_power.all_due_after(@forecast.now)
   claim @ready.all_due_after(@forecast.now) and come_from(@ready.jobs, @accepted)
   // Each job is either pending or has ended exactly once, and its energy adds up.
   claim accounts_for(@accepted, @history, @ready.jobs)
@@ -110,8 +114,8 @@ pub fn Scheduler.new(config: Config) -> Scheduler {
     power: config.power,
     forecast: Forecast.new(config.slots, config.slot_ticks, config.memory_days, config.guess),
     reserves: ReserveCache.new(),
-    ready: Queue.new(),
-    with_full_power: Queue.new(),
+    ready: Queue.new(config.power),
+    with_full_power: Queue.new(config.power),
     submitted: 0,
     accepted: proof_only([]),
     history: proof_only([]),
@@ -149,11 +153,12 @@ pub fn Scheduler.start_time(self, deadline: Tick) -> Tick? {
   lazy.start_time(@limits(), @forecast, @store.charge, deadline)
 }
 
-// The start time of the most urgent job, or none if there's no job, or no energy expected for it.
+// The start time of the most urgent job that isn't hopeless. It's none if there's no such job, or
+// no energy is expected for it.
 pub fn Scheduler.next_start(self) -> Tick? {
-  claim result == if @ready.jobs.first() is some(job) { @start_time(job.deadline) } else { none }
+  claim result == if @hopeful().first() is some(job) { @start_time(job.deadline) } else { none }
 
-  @start_time((try @ready.first()).deadline)
+  @start_time((try @ready.first_hopeful()).deadline)
 }
 
 // Adds a job that's ready from now on.
@@ -183,16 +188,14 @@ pub fn Scheduler.submit(edit self, job: Job) fails TooLate {
   @submitted += 1
 }
 
-// Runs one tick, in which the panel gave `harvest`. It reports each job that ran, and then each one
-// that has run out of ticks. It allocates nothing, unless `report` does.
+// Runs one tick, in which the panel gave `harvest`. It reports each job that ran, with a hopeless
+// one last, and then each one that has run out of ticks. It allocates nothing, unless `report`
+// does.
 pub fn Scheduler.tick(edit self, harvest: Energy, report: fn(Event)) {
   require @now() < max_tick
 
   spec could_use = min(old @power, (old self).backlog())
-  spec used = (old self).energy_to_use(harvest)
-  spec charge = (old self).next_charge(harvest)
-  spec unfinished = after_work(old @ready.jobs, used)
-  spec unfinished_anyway = after_work(old @with_full_power.jobs, old @power)
+  spec total = (old self).energy_to_use(harvest) + (old self).energy_to_spare(harvest)
 
   claim @now() == (old self).now() + 1 and @store.harvested == old @store.harvested + harvest
   claim @store.capacity == old @store.capacity and @power == old @power
@@ -201,8 +204,11 @@ pub fn Scheduler.tick(edit self, harvest: Energy, report: fn(Event)) {
 
   // The reserves come from the forecast as it was before this tick. The tick's own harvest counts
   // only as energy to spend, and it's all that the forecast then learns from.
-  claim @store.used == old @store.used + used and @store.charge == charge
+  claim @store.used == old @store.used + total
   claim @forecast.follows(old @forecast, harvest)
+
+  // The store ends up as it would have without the hopeless jobs.
+  claim @store.charge == (old self).next_charge(harvest)
 
   // Sunlight is spilled only if the store is full, and the jobs have had all that they could use.
   claim if @store.spilled != old @store.spilled {
@@ -211,56 +217,51 @@ pub fn Scheduler.tick(edit self, harvest: Energy, report: fn(Event)) {
 
   // No job outlives its deadline, and one that isn't finished stays until then.
   claim @ready.all_due_after(@now())
-  claim @ready.jobs == due_after(unfinished, @now())
+  claim @ready.jobs == due_after((old self).unfinished(harvest), @now())
 
   // The other device always works at full power, whatever the sunlight.
-  claim @with_full_power.jobs == due_after(unfinished_anyway, @now())
+  claim @with_full_power.jobs == due_after((old self).unfinished_anyway(), @now())
 
   claim @events() == (old self).events() + (old self).next_events(harvest)
 
   // The events add up to the store's accounts, and to the work that left the queue.
-  claim energy_given(@events()) == energy_given((old self).events()) + used
+  claim energy_given(@events()) == energy_given((old self).events()) + total
   claim @backlog() + energy_missed(@events())
-    == (old self).backlog() + energy_missed((old self).events()) - used
+    == (old self).backlog() + energy_missed((old self).events()) - total
 
-  proof events_add_up(@history, @ready.jobs, unfinished_anyway, used, charge, @now() + 1)
-  @store.settle(harvest, @run_jobs(harvest, report))
+  var used = @run_jobs(harvest, report)
+
+  // A hopeless job gets only the sunlight that would be spilled, within the power that's left.
+  would_spill = max(@store.charge + harvest - used - @store.capacity, 0)
+  leftover = min(would_spill, @power - used)
+  if @ready.end_tick(leftover) is some(job) {
+    used += leftover
+    tell(:ran(Work { id: job.id, energy: leftover, is_finished: false }), edit @history, report)
+  }
+
+  @with_full_power.tick_at_full_power()
+  @store.settle(harvest, used)
 
   // This comes after the work, so that the reserves came from earlier ticks alone.
   @forecast.observe(harvest)
   proof lazy.cache_stays_right(@reserves, (old self).limits(), old @forecast, @forecast, harvest)
-  proof accounts_after_misses(
-    @accepted, @history, @ready.jobs, @with_full_power.jobs, @store.charge, @forecast.now,
-  )
-  drop_missed(
-    edit @ready,
-    edit @with_full_power,
-    @store.charge,
-    @forecast.now,
-    edit @history,
-    report,
-  )
+  drop_missed(edit @ready, edit @with_full_power, @store.charge, edit @history, report)
 }
 
-// Gives each job in turn the energy that's above its reserve, and returns the total. The device
-// with full power does its work too.
+// Gives each hopeful job in turn the energy that's above its reserve, and returns the total.
 fn Scheduler.run_jobs(edit self, harvest: Energy, report: fn(Event)) -> Energy {
-  spec lazily = (old self).energy_to_use(harvest)
-  spec could_use = min(old @power, old @ready.backlog())
-
-  // This has its own line, since `stet add` only uses a short claim to remove a guard.
+  // These have their own lines, since `stet add` only uses a short claim to remove a guard.
   claim result <= @store.charge + harvest
+  claim result <= @power
 
-  claim result <= could_use
-  claim result == could_use or @store.charge + harvest - result <= @store.capacity
-  claim @with_full_power.jobs == after_work(old @with_full_power.jobs, @power)
-  claim result == lazily and @ready.jobs == after_work(old @ready.jobs, result)
-  claim @history == old @history + work_events(old @ready.jobs, result)
+  claim result == (old self).energy_to_use(harvest)
+  claim @ready.jobs == after_hopeful_work(old @ready.jobs, old @ready.pace, result)
+  claim @history == old @history + work_events((old self).hopeful(), result)
 
   limits = @limits()
   available = @store.charge + harvest
   var used: Energy = 0
-  while @ready.first() is some(job) {
+  while @ready.first_hopeful() is some(job) {
     // The jobs have kept within both the energy and the power.
     invariant used <= min(available, @power)
 
@@ -282,7 +283,6 @@ fn Scheduler.run_jobs(edit self, harvest: Energy, report: fn(Event)) -> Energy {
   }
 
   proof work_ends(old self, harvest, used, @ready.jobs, @history)
-  @with_full_power.work_through(@power)
   used
 }
 
@@ -291,31 +291,32 @@ fn drop_missed(
   edit ready: Queue,
   edit with_full_power: Queue,
   charge: Energy,
-  now: Tick,
   edit history: ProofOnly<List<Event>>,
   report: fn(Event),
 ) {
-  proved require is_no_more_than(with_full_power.jobs, ready.jobs)
-  claim is_no_more_than(with_full_power.jobs, ready.jobs)
+  spec now = old ready.pace.now
+
+  proved require with_full_power.pace == ready.pace
+  claim ready.pace == old ready.pace and with_full_power.pace == ready.pace
   claim ready.jobs == due_after(old ready.jobs, now)
   claim with_full_power.jobs == due_after(old with_full_power.jobs, now)
   claim history == old history + miss_events(old ready.jobs, old with_full_power.jobs, charge, now)
 
   spec start = Dropping { ready: ready.jobs, anyway: with_full_power.jobs, history }
-  while ready.pop_due(now) is some(job) {
+  while ready.pop_due() is some(job) {
     invariant Dropping { ready: ready.jobs, anyway: with_full_power.jobs, history }.ends_as(
       start, charge, now,
     )
     decreases ready.size()
 
     proof dropping_goes_on(start, charge, now, job, ready.jobs, with_full_power.jobs, history)
-    is_late_anyway = with_full_power.first()?.serial == job.serial
-    if is_late_anyway { _ = with_full_power.pop_due(now) }
+    is_late_anyway = with_full_power.skip_to(job)
     lacked = if is_late_anyway or job.left <= charge { Lack.time } else { Lack.energy }
     tell(:missed(Miss { id: job.id, energy_left: job.left, lacked }), edit history, report)
   }
 
   proof dropping_ends(start, charge, now, ready.jobs, with_full_power.jobs, history)
+  with_full_power.drop_due()
 }
 
 inline fn tell(event: Event, edit history: ProofOnly<List<Event>>, report: fn(Event)) {

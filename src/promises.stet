@@ -29,8 +29,7 @@ pub proof fn deadlines_are_kept(scheduler: Scheduler, harvest: Energy) {
 pub proof fn ample_sunlight_is_enough(scheduler: Scheduler, harvest: Energy) {
   require harvest >= scheduler.store.capacity + scheduler.power
   require scheduler.ready.jobs == scheduler.with_full_power.jobs
-  claim after_work(scheduler.ready.jobs, scheduler.energy_to_use(harvest))
-    == after_work(scheduler.with_full_power.jobs, scheduler.power)
+  claim scheduler.unfinished(harvest) == scheduler.unfinished_anyway()
   claim every event in scheduler.next_events(harvest) {
     event is not :missed(Miss { lacked: :energy, .. })
   }

@@ -1,105 +1,199 @@
-// Unfinished jobs, earliest deadline first.
+// Unfinished jobs, earliest deadline first, with those that can no longer finish kept out of the
+// others' way.
 
 part proofs/queue
 
 must only panic explicitly
 
-import ./units { Energy, PositiveEnergy, Tick }
+import ./fixed_heap { FixedHeap }
+import ./units { Energy, PositiveEnergy, Tick, max_tick }
 
 // `id` is the caller's, and may repeat. `serial` counts the jobs as they're submitted, and settles
 // ties between deadlines.
 pub data Pending { deadline: Tick, serial: Int, id: Int, left: PositiveEnergy }
 
-pub type Queue {
-  heap: Heap<Pending> = Heap(),
+// The tick that's beginning, and the most that jobs can use in a tick.
+pub data Pace { now: Tick, power: PositiveEnergy }
 
-  // The same jobs as a plain list, in the order that they run.
+pub type Queue {
+  pub readonly pace: Pace,
+
+  // A job that becomes hopeless stays in `waiting` until it comes first there, so that no tick has
+  // to look at the jobs behind. It's then set aside for good.
+  waiting: Heap<Pending> = Heap(),
+  aside: FixedHeap,
+
+  // The jobs of both as a plain list, by deadline and then by arrival.
   pub readonly jobs: ProofOnly<List<Pending>> = proof_only([]),
 }
-  claim is_heap(@heap.items(), comes_first)
-  claim is_permutation(@heap.items(), @jobs) and in_order(@jobs)
+  claim is_heap(@waiting.items(), comes_first)
+  claim is_permutation(@waiting.items() + @aside.items(), @jobs) and in_order(@jobs)
+  claim if @waiting.items().first() is some(job) { not is_hopeless(job, @pace) }
+  claim every job in @aside.items() { is_hopeless(job, @pace) }
+  claim @aside.room() >= @jobs.size
 
 pub fn comes_first(a: Pending, b: Pending) -> Bool {
   a.deadline < b.deadline or (a.deadline == b.deadline and a.serial < b.serial)
 }
 
-pub fn Queue.new() -> Queue {
-  claim result.size() == 0 and result.backlog() == 0 and result.jobs.size == 0
+fn can_finish(job: Pending, pace: Pace) -> Bool {
+  claim result == not is_hopeless(job, pace)
 
-  Queue {}
+  job.left <= i128(pace.power) * (job.deadline - pace.now)
+}
+
+pub fn Queue.new(power: PositiveEnergy) -> Queue {
+  claim result.size() == 0 and result.backlog() == 0 and result.jobs.size == 0
+  claim result.pace == Pace { now: 0, power }
+
+  Queue { pace: Pace { now: 0, power }, aside: FixedHeap.new() }
 }
 
 pub fn Queue.size(self) -> Size {
   claim result == @jobs.size
 
-  @heap.size
+  @waiting.size + @aside.size
 }
 
-pub fn Queue.first(self) -> Pending? {
-  claim result == @jobs.first()
+pub fn Queue.first_hopeful(self) -> Pending? {
+  claim result == hopeful(@jobs, @pace).first()
 
-  @heap.unordered().first()
+  @waiting.unordered().first()
 }
 
 pub fn Queue.add(edit self, job: Pending) {
   proved require every other in @jobs { other.serial < job.serial }
   claim @size() == (old self).size() + 1 and @backlog() == (old self).backlog() + job.left
-  claim @jobs == with_job(old @jobs, job)
+  claim @jobs == with_job(old @jobs, job) and @pace == old @pace
 
   proof adding_keeps_order(@jobs, job)
-  @heap.push(job, comes_first)
+  @aside.make_room(@size() + 1)
+  if can_finish(job, @pace) { @waiting.push(job, comes_first) } else { @aside.push(job) }
   @jobs = proof_only(with_job(@jobs, job))
 }
 
-// Spends energy on the first job, and removes the job if that finishes it.
+// Spends energy on the first hopeful job, and removes the job if that finishes it.
 pub fn Queue.work(edit self, energy: Energy) {
-  require @first() is some(job) and energy <= job.left
+  require @first_hopeful() is some(job) and energy <= job.left
   claim @backlog() == (old self).backlog() - energy
-  claim @jobs == after_work(old @jobs, energy)
+  claim @jobs == after_hopeful_work(old @jobs, @pace, energy) and @pace == old @pace
 
-  // Without this step the proof only just passes.
-  proof work_keeps_order(@jobs, energy)
-  proof root_is_first(self)
-  job = @heap.unordered()[0]
+  job = @waiting.unordered()[0]
   if energy == job.left {
-    _ = @heap.pop(comes_first)
+    _ = @waiting.pop(comes_first)
   } else {
-    _ = @heap.replace_first(Pending { ..job, left: job.left - energy }, comes_first)
+    _ = @waiting.replace_first(Pending { ..job, left: job.left - energy }, comes_first)
   }
 
-  @jobs = proof_only(after_work(@jobs, energy))
+  set_aside(edit @waiting, edit @aside, @pace)
+  @jobs = proof_only(after_hopeful_work(@jobs, @pace, energy))
 }
 
-// Spends energy on each job in turn, until either runs out.
-pub fn Queue.work_through(edit self, energy: Energy) {
-  claim @jobs == after_work(old @jobs, energy)
+// Runs a whole tick in which there's energy for all of the power.
+pub fn Queue.tick_at_full_power(edit self) {
+  require @pace.now < max_tick
+  claim @jobs == after_full_power(old @jobs, old @pace) and @pace.follows(old @pace)
 
-  var left = energy
-  while left > 0 and @first() is some(job) {
-    invariant after_work(@jobs, left) == after_work(old @jobs, energy)
+  var left: Energy = @pace.power
+  while left > 0 and @first_hopeful() is some(job) {
     decreases left
 
     share = min(left, job.left)
     @work(share)
     left -= share
   }
+
+  _ = @end_tick(left)
 }
 
-// Removes and returns the first job if its deadline has come.
-pub fn Queue.pop_due(edit self, now: Tick) -> Pending? {
+// Moves on to the next tick. Any energy that the hopeful jobs had no use for goes to the first
+// hopeless one, which is returned. That needs more than a tick's power, so it takes it all.
+pub fn Queue.end_tick(edit self, leftover: Energy) -> Pending? {
+  require @pace.now < max_tick
+  proved require leftover <= @pace.power and @all_due_after(@pace.now)
+  proved require leftover == 0 or hopeful(@jobs, @pace).size == 0
+  claim result == if leftover > 0 { (old @jobs).first() } else { none }
+  claim @jobs == after_work(old @jobs, leftover) and @pace.follows(old @pace)
+
+  served = if leftover > 0 { @aside.first() } else { none }
+  if served is some(job) {
+    @aside.replace_first(Pending { ..job, left: job.left - leftover })
+  }
+
+  @jobs = proof_only(after_work(@jobs, leftover))
+  @pace.now += 1
+  set_aside(edit @waiting, edit @aside, @pace)
+  served
+}
+
+// Moves jobs aside until the first waiting one is hopeful.
+fn set_aside(edit waiting: Heap<Pending>, edit aside: FixedHeap, pace: Pace) {
+  while waiting.unordered().first() is some(job) and not can_finish(job, pace) {
+    decreases waiting.size
+
+    aside.push(job)
+    _ = waiting.pop(comes_first)
+  }
+}
+
+// Removes and returns the first job if its deadline has come. Such a job is hopeless.
+pub fn Queue.pop_due(edit self) -> Pending? {
+  claim @pace == old @pace
   claim if result is some(job) {
-    job.deadline <= now
+    job.deadline <= @pace.now
       and old @jobs == [job] + @jobs
       and @size() == (old self).size() - 1
       and @backlog() == (old self).backlog() - job.left
   } else {
-    identical(self, old self) and @all_due_after(now)
+    identical(self, old self) and @all_due_after(@pace.now)
   }
 
-  if (try @first()).deadline > now { return none }
-  proof root_is_first(self)
+  job = try @aside.first()
+  if job.deadline > @pace.now { return none }
+  @aside.pop()
   @jobs = proof_only(@jobs[1..])
-  @heap.pop(comes_first)
+  job
+}
+
+// Drops the jobs that come before one that's due, and returns whether that one is here too.
+pub fn Queue.skip_to(edit self, job: Pending) -> Bool {
+  proved require job.deadline <= @pace.now
+  claim result == has_job(old @jobs, job)
+  claim @jobs == not_before(old @jobs, job) and @pace == old @pace
+
+  while @aside.first() is some(other) and comes_first(other, job) {
+    decreases @size()
+
+    _ = @pop_due()
+  }
+
+  @aside.first() is some(other) and not comes_first(job, other)
+}
+
+pub fn Queue.drop_due(edit self) {
+  claim @jobs == due_after(old @jobs, @pace.now) and @pace == old @pace
+
+  while @pop_due() is not none {
+    decreases @size()
+  }
+}
+
+pub spec fn Pace.follows(self, earlier: Pace) -> Bool {
+  @now == earlier.now + 1 and @power == earlier.power
+}
+
+// The job needs more than the power could give it in the ticks that it has left, this one included.
+pub spec fn is_hopeless(job: Pending, pace: Pace) -> Bool {
+  opaque
+  job.left > pace.power * (job.deadline - pace.now)
+}
+
+pub spec fn hopeful(jobs: [Pending], pace: Pace) -> [Pending] {
+  jobs.filter(job => not is_hopeless(job, pace))
+}
+
+pub spec fn hopeless(jobs: [Pending], pace: Pace) -> [Pending] {
+  jobs.filter(job => is_hopeless(job, pace))
 }
 
 // The energy that the jobs still need.
@@ -144,6 +238,39 @@ pub spec fn after_work(jobs: [Pending], energy: Int) -> [Pending] {
   job = jobs[0]
   if energy >= job.left { return after_work(jobs[1..], energy - job.left) }
   [Pending { ..job, left: job.left - energy }] + jobs[1..]
+}
+
+// The same, passing over the hopeless jobs.
+pub spec fn after_hopeful_work(jobs: [Pending], pace: Pace, energy: Int) -> [Pending] {
+  opaque
+
+  claim is_no_more_than(result, jobs)
+
+  if jobs.size == 0 or energy <= 0 { return jobs }
+  job = jobs[0]
+  if is_hopeless(job, pace) { return [job] + after_hopeful_work(jobs[1..], pace, energy) }
+  if energy >= job.left {
+    return after_hopeful_work(jobs[1..], pace, energy - job.left)
+  }
+
+  [Pending { ..job, left: job.left - energy }] + jobs[1..]
+}
+
+// The hopeful jobs get all the power that they can use, and the others get the rest.
+pub spec fn after_full_power(jobs: [Pending], pace: Pace) -> [Pending] {
+  used = min(pace.power, backlog_of(hopeful(jobs, pace)))
+  after_work(after_hopeful_work(jobs, pace, used), pace.power - used)
+}
+
+// It's among them, however much it has left there.
+pub spec fn has_job(jobs: [Pending], job: Pending) -> Bool {
+  any other in jobs {
+    other.serial == job.serial and other.deadline == job.deadline
+  }
+}
+
+pub spec fn not_before(jobs: [Pending], job: Pending) -> [Pending] {
+  jobs.filter(other => not comes_first(other, job))
 }
 
 pub spec fn due_after(jobs: [Pending], now: Int) -> [Pending] {

@@ -7,9 +7,21 @@ spec fn Job.as_pending(self, serial: Int) -> Pending {
   Pending { deadline: @deadline, serial, id: @id, left: @energy }
 }
 
-// What the jobs get in the next tick, all together.
+spec fn Scheduler.hopeful(self) -> [Pending] { hopeful(@ready.jobs, @ready.pace) }
+
+spec fn Scheduler.hopeless(self) -> [Pending] { hopeless(@ready.jobs, @ready.pace) }
+
+// What the hopeful jobs get in the next tick, all together.
 spec fn Scheduler.energy_to_use(self, harvest: Energy) -> Int {
-  lazy_energy(@ready.jobs, @limits(), @forecast, @store.charge + harvest, @power)
+  lazy_energy(@hopeful(), @limits(), @forecast, @store.charge + harvest, @power)
+}
+
+// What the hopeless jobs then get: the sunlight that would be spilled, within the power that's
+// left.
+spec fn Scheduler.energy_to_spare(self, harvest: Energy) -> Int {
+  used = @energy_to_use(harvest)
+  would_spill = max(@store.charge + harvest - used - @store.capacity, 0)
+  min(min(would_spill, @power - used), backlog_of(@hopeless()))
 }
 
 // Each job in turn takes what it needs of the power that's left, and of the energy that's above its
@@ -36,12 +48,22 @@ spec fn Scheduler.next_charge(self, harvest: Energy) -> Int {
   min(@store.charge + harvest - @energy_to_use(harvest), @store.capacity)
 }
 
+// What's left of the jobs after the next tick's work. There's only energy to spare once the hopeful
+// ones have all finished.
+spec fn Scheduler.unfinished(self, harvest: Energy) -> [Pending] {
+  rest = after_hopeful_work(@ready.jobs, @ready.pace, @energy_to_use(harvest))
+  after_work(rest, @energy_to_spare(harvest))
+}
+
+spec fn Scheduler.unfinished_anyway(self) -> [Pending] {
+  after_full_power(@with_full_power.jobs, @with_full_power.pace)
+}
+
 // What the next tick reports.
 pub spec fn Scheduler.next_events(self, harvest: Energy) -> [Event] {
-  used = @energy_to_use(harvest)
-  anyway = after_work(@with_full_power.jobs, @power)
-  work_events(@ready.jobs, used)
-    + miss_events(after_work(@ready.jobs, used), anyway, @next_charge(harvest), @now() + 1)
+  work_events(@hopeful(), @energy_to_use(harvest))
+    + work_events(@hopeless(), @energy_to_spare(harvest))
+    + miss_events(@unfinished(harvest), @unfinished_anyway(), @next_charge(harvest), @now() + 1)
 }
 
 // What's reported as `energy` is spent on each job in turn.
@@ -65,8 +87,7 @@ spec fn miss_events(jobs: [Pending], anyway: [Pending], charge: Int, now: Int) -
   job = jobs[0]
   rest = miss_events(jobs[1..], anyway, charge, now)
   if job.deadline > now { return rest }
-  is_late_anyway = anyway.any(other => other.serial == job.serial)
-  lacked = if is_late_anyway or job.left <= charge { Lack.time } else { Lack.energy }
+  lacked = if has_job(anyway, job) or job.left <= charge { Lack.time } else { Lack.energy }
   [Event.missed(Miss { id: job.id, energy_left: job.left, lacked })] + rest
 }
 

@@ -58,12 +58,24 @@ fn by_urgency(world: World, now: Int) -> List<Int> {
     .sorted_by(id => (world.jobs[id].deadline, world.jobs[id].release, id))
 }
 
+// The ready jobs that aren't hopeless as this tick begins, and then those that are.
+fn by_hope(world: World, left: [Int], now: Int) -> (List<Int>, List<Int>) {
+  var hopeful = List<Int>(), hopeless = List<Int>()
+  for id in by_urgency(world, now).filter(id => left[id] > 0) {
+    ticks_needed = left[id].ceil_div(world.config.power)
+    if now + ticks_needed > world.jobs[id].deadline { hopeless.push(id) } else { hopeful.push(id) }
+  }
+
+  (hopeful, hopeless)
+}
+
 // The energy that each job would still need at its deadline, if there were always enough.
 fn left_with_unlimited_energy(world: World) -> List<Int> {
   var left = world.jobs.map(job => Int(job.energy))
   for now in 0..world.trace.size {
     var power: Int = world.config.power
-    for id in by_urgency(world, now) {
+    (hopeful, hopeless) = by_hope(world, left, now)
+    for id in hopeful + hopeless {
       energy = min(left[id], power)
       left[id] -= energy
       power -= energy
@@ -82,10 +94,15 @@ fn plain_steps(world: World) -> List<Step> {
   for now, harvest in trace {
     var events = List<Event>(), power: Int = config.power
     charge += harvest
-    ready = by_urgency(world, now).filter(id => left[id] > 0)
-    for id in ready {
-      spare = charge - reserve_for(config, trace[..now], world.jobs[id].deadline)
-      energy = min(left[id], min(spare, power))
+    (hopeful, hopeless) = by_hope(world, left, now)
+    for id in hopeful + hopeless {
+      kept = if hopeless.has(id) {
+        config.capacity
+      } else {
+        reserve_for(config, trace[..now], world.jobs[id].deadline)
+      }
+
+      energy = min(left[id], min(charge - kept, power))
       if energy <= 0 { continue }
 
       left[id] -= energy
@@ -96,7 +113,7 @@ fn plain_steps(world: World) -> List<Step> {
 
     spilled = max(charge - config.capacity, 0)
     charge -= spilled
-    for id in ready {
+    for id in by_urgency(world, now) {
       if world.jobs[id].deadline == now + 1 and left[id] > 0 {
         lacked = if left_anyway[id] > 0 or charge >= left[id] { Lack.time } else { Lack.energy }
         events.push(:missed(Miss { id, energy_left: left[id], lacked }))

@@ -1,7 +1,7 @@
 // What an owner relies on, stated without the rule that the scheduler uses.
 
 import random
-import sunwise { Config, Energy, Outcome, PlannedJob, PositiveEnergy, replay }
+import sunwise { Config, Energy, Event, Miss, Outcome, PlannedJob, PositiveEnergy, replay }
 import ./worlds { Step, World, random_sunlight, random_world }
 
 fn outcomes_of(world: World) -> List<Outcome> {
@@ -135,17 +135,42 @@ test "no miss lacks energy if the store could pay for the rest of it" {
   expect affordable > 1000
 }
 
-// The same tick, as the other jobs and the store see it.
-fn without_job(step: Step, id: Int) -> Step {
-  events = step.events.filter(event => match event {
-    :ran(work) => work.id != id
-    :missed(miss) => miss.id != id
-  })
+// For each tick, the ready jobs that could still finish as it begins.
+fn can_finish(world: World, steps: [Step]) -> List<List<Bool>> {
+  var left = world.jobs.map(job => Int(job.energy)), ticks = List<List<Bool>>()
+  for now, step in steps {
+    ticks.push(List.filled_by(left.size, id => {
+      job = world.jobs[id]
+      job.release <= now and 0 < left[id] <= world.config.power * (job.deadline - now)
+    }))
+
+    for event in step.events {
+      if event is :ran(work) { left[work.id] -= work.energy }
+    }
+  }
+
+  ticks
+}
+
+// The same tick, with nothing of one job. For the `rivals`, it leaves out the work that came too
+// late to save them, and how that changed their misses.
+fn without_job(step: Step, id: Int, rivals: Set<Int>, is_hopeful: [Bool]) -> Step {
+  var events = List<Event>()
+  for event in step.events {
+    match event {
+      :ran(work) if work.id == id or (rivals.has(work.id) and not is_hopeful[work.id]) => {}
+      :missed(miss) if miss.id == id => {}
+      :missed(miss) if rivals.has(miss.id) => {
+        events.push(:missed(Miss { id: miss.id, energy_left: 1, lacked: :time }))
+      }
+      else => events.push(event)
+    }
+  }
 
   Step { events, charge: step.charge, spilled: 0 }
 }
 
-test "a job that could never finish changes nothing for the other jobs, or for the store" {
+test "a job that could never finish costs the store nothing, and others only their spare sunlight" {
   var rng = random.new(10)
   for _ in 0..3000 {
     world = random_world(edit rng, 30, 10)
@@ -155,8 +180,21 @@ test "a job that could never finish changes nothing for the other jobs, or for t
     job = PlannedJob { release, deadline: release + ticks, energy }
 
     id = world.jobs.size
-    expect World { ..world, jobs: world.jobs + [job] }.steps().map(step => without_job(step, id))
-      == world.steps().map(step => without_job(step, id))
+    steps = world.steps()
+    with_job = World { ..world, jobs: world.jobs + [job] }.steps()
+
+    // Other jobs that can't finish either share the spare sunlight with this one, by deadline.
+    var rivals = Set<Int>()
+    for now, is_hopeful in can_finish(world, steps) {
+      for event in steps[now].events {
+        if event is :ran(work) and not is_hopeful[work.id] and release <= now < job.deadline {
+          rivals.add(work.id)
+        }
+      }
+
+      expect without_job(with_job[now], id, rivals, is_hopeful)
+        == without_job(steps[now], id, rivals, is_hopeful)
+    }
   }
 }
 

@@ -1,15 +1,14 @@
-// What lazy scheduling costs. These are the cases behind the open questions in NOTES.md, and an
-// answer to one of those may change them.
+// What lazy scheduling costs when the forecast is wrong.
 
 import sunwise { Config, PlannedJob, replay }
 
 const device = Config { capacity: 100, initial_charge: 20, power: 10, slots: 1, slot_ticks: 60 }
 
-test "a job that can't finish still spends the charge that a later alarm needs" {
-  too_large = PlannedJob { release: 0, deadline: 2, energy: 1000 }
+test "a job that isn't hopeless yet can spend the charge that an alarm needs, and then be missed" {
+  upload = PlannedJob { release: 0, deadline: 3, energy: 30 }
   alarm = PlannedJob { release: 3, deadline: 5, energy: 20 }
-  expect replay(device, [alarm], [0; 5]).outcomes == [:finished(4)]
-  expect replay(device, [too_large, alarm], [0; 5]).outcomes == [:missed(:time), :missed(:energy)]
+  expect replay(Config { ..device, guess: [10] }, [upload, alarm], [0; 5]).outcomes
+    == [:missed(:energy), :missed(:energy)]
 }
 
 test "with more sun than was forecast, a job can wait too long, and be missed with charge left" {
@@ -17,7 +16,7 @@ test "with more sun than was forecast, a job can wait too long, and be missed wi
   jobs = [PlannedJob { release: 0, deadline: 8, energy: 55 }]
   report = replay(config, jobs, [5; 8])
   expect report.outcomes == [:missed(:time)]
-  expect report.store.used == 50 and report.store.charge == 20
+  expect report.store.used == 0 and report.store.charge == 70
 
   // A right forecast starts it in time, and so does a smaller store.
   expect replay(Config { ..config, guess: [5] }, jobs, [5; 8]).outcomes == [:finished(6)]

@@ -325,14 +325,12 @@ proof fn work_ends(start: Scheduler, harvest: Energy, used: Int, jobs: [Pending]
   claim used <= start.backlog() and (jobs.size > 0 or used == start.backlog())
   claim events == start.history + work_events(start.ready.jobs, used)
   claim come_from(jobs, start.accepted) and accounts_for(start.accepted, events, jobs)
-  claim is_no_more_than(after_work(start.with_full_power.jobs, start.power), jobs)
   claim every job in jobs {
     job.serial < start.submitted and job.deadline > start.forecast.now
   }
 
   sources_after_work(start.ready.jobs, start.accepted, used)
   accounts_after_work(start.accepted, start.history, start.ready.jobs, used)
-  queue.more_work_leaves_less(start.with_full_power.jobs, start.ready.jobs, start.power, used)
 }
 
 spec data Dropping { ready: List<Pending>, anyway: List<Pending>, history: List<Event> }
@@ -341,8 +339,7 @@ spec data Dropping { ready: List<Pending>, anyway: List<Pending>, history: List<
 spec fn Dropping.ends_as(self, start: Dropping, charge: Int, now: Int) -> Bool {
   opaque
 
-  is_no_more_than(@anyway, @ready)
-    and due_after(@ready, now) == due_after(start.ready, now)
+  due_after(@ready, now) == due_after(start.ready, now)
     and due_after(@anyway, now) == due_after(start.anyway, now)
     and @history + miss_events(@ready, @anyway, charge, now)
       == start.history + miss_events(start.ready, start.anyway, charge, now)
@@ -374,7 +371,6 @@ proof fn dropping_goes_on(
     history: history + [Event.missed(miss)],
   }.ends_as(start, charge, now)
 
-  queue.first_of_both(anyway, [job] + rest)
   first_is_missed([job] + rest, anyway, charge, now)
 }
 
@@ -388,7 +384,6 @@ proof fn dropping_ends(
 ) {
   require Dropping { ready, anyway, history }.ends_as(start, charge, now),
     every job in ready { job.deadline > now }
-  claim is_no_more_than(anyway, ready)
   claim ready == due_after(start.ready, now) and anyway == due_after(start.anyway, now)
   claim history == start.history + miss_events(start.ready, start.anyway, charge, now)
 
