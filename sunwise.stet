@@ -191,7 +191,7 @@ pub fn Scheduler.submit(edit self, job: Job) fails TooLate {
 // Runs one tick, in which the panel gave `harvest`. It reports each job that ran, with a hopeless
 // one last, and then each one that has run out of ticks. It allocates nothing, unless `report`
 // does.
-pub fn Scheduler.tick(edit self, harvest: Energy, report: fn(Event)) {
+pub inline fn Scheduler.tick(edit self, harvest: Energy, report: fn(Event)) {
   require @now() < max_tick
 
   spec could_use = min(old @power, (old self).backlog())

@@ -108,7 +108,7 @@ pub fn Queue.tick_at_full_power(edit self) {
 
 // Moves on to the next tick. Any energy that the hopeful jobs had no use for goes to the first
 // hopeless one, which is returned. That needs more than a tick's power, so it takes it all.
-pub fn Queue.end_tick(edit self, leftover: Energy) -> Pending? {
+pub inline fn Queue.end_tick(edit self, leftover: Energy) -> Pending? {
   require @pace.now < max_tick
   proved require leftover <= @pace.power and @all_due_after(@pace.now)
   proved require leftover == 0 or hopeful(@jobs, @pace).size == 0
@@ -127,7 +127,7 @@ pub fn Queue.end_tick(edit self, leftover: Energy) -> Pending? {
 }
 
 // Moves jobs aside until the first waiting one is hopeful.
-fn set_aside(edit waiting: Heap<Pending>, edit aside: FixedHeap, pace: Pace) {
+inline fn set_aside(edit waiting: Heap<Pending>, edit aside: FixedHeap, pace: Pace) {
   while waiting.unordered().first() is some(job) and not can_finish(job, pace) {
     decreases waiting.size
 

@@ -97,7 +97,7 @@ pub fn replay(config: Config, jobs: [PlannedJob], trace: [Energy]) -> Report use
 }
 
 // Runs a tick, and notes the outcome of each job that ends in it.
-fn record_tick(edit scheduler: Scheduler, harvest: Energy, edit outcomes: List<Outcome>) {
+inline fn record_tick(edit scheduler: Scheduler, harvest: Energy, edit outcomes: List<Outcome>) {
   require scheduler.now() < max_tick
   spec events = (old scheduler).next_events(harvest)
   claim outcomes == recorded(old outcomes, events, (old scheduler).now())

@@ -132,3 +132,16 @@ test "sunlight that comes too late for a job is stored" {
   expect run(empty, [needs(30, 4)], [0, 0, 0, 30]).events == [(3, missed(0, 30, :time))]
   expect run(empty, [needs(30, 4)], [0, 0, 0, 29]).events == [(3, missed(0, 30, :energy))]
 }
+
+// If each tick looked at each job, this would take billions of steps, and run out of time.
+test "ticks don't slow down for jobs that are merely waiting, hopeless or not" {
+  count = 100_000
+  jobs = List.filled_by(count, id => {
+    // A third can always finish, a third never could, and the rest become hopeless one by one.
+    deadline = 2 * count + id
+    needs([1, 1 << 40, 20 * count][id % 3], deadline)
+  })
+
+  report = replay(Config { ..device, initial_charge: 0 }, jobs, List<Energy>.filled(3 * count, 0))
+  expect report.outcomes.all(outcome => outcome is :missed(_))
+}
