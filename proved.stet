@@ -50,6 +50,7 @@ pub fn work_accounted_for(edit scheduler: Scheduler, harvest: Energy) -> i128 {
     spec seen = seen + [event]
   })
 
+  prove seen == scheduler.events()
   total
 }
 

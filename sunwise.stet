@@ -234,11 +234,13 @@ pub inline fn Scheduler.tick(edit self, harvest: Energy, report: fn(Event)) {
   // A hopeless job gets only the sunlight that would be spilled, within the power that's left.
   would_spill = max(@store.charge + harvest - used - @store.capacity, 0)
   leftover = min(would_spill, @power - used)
+  proof leftover_is_spent(old self, harvest, used, @ready.jobs, leftover)
   if @ready.end_tick(leftover) is some(job) {
     used += leftover
     tell(:ran(Work { id: job.id, energy: leftover, is_finished: false }), edit @history, report)
   }
 
+  prove @history == old @history + (old self).next_work(harvest)
   @with_full_power.tick_at_full_power()
   @store.settle(harvest, used)
 
@@ -246,6 +248,7 @@ pub inline fn Scheduler.tick(edit self, harvest: Energy, report: fn(Event)) {
   @forecast.observe(harvest)
   proof lazy.cache_stays_right(@reserves, (old self).limits(), old @forecast, @forecast, harvest)
   drop_missed(edit @ready, edit @with_full_power, @store.charge, edit @history, report)
+  proof tick_adds_up(old self, harvest, @ready.jobs, @with_full_power.jobs, @history)
 }
 
 // Gives each hopeful job in turn the energy that's above its reserve, and returns the total.

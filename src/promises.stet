@@ -14,11 +14,15 @@ pub proof fn deadlines_are_kept(scheduler: Scheduler, harvest: Energy) {
   }
 
   spec used = scheduler.energy_to_use(harvest)
-  work_is_for_jobs(scheduler.ready.jobs, used)
-  sources_after_work(scheduler.ready.jobs, scheduler.accepted, used)
+  spec rest = after_hopeful_work(scheduler.ready.jobs, scheduler.ready.pace, used)
+  work_is_for_jobs(scheduler.hopeful(), used)
+  work_is_for_jobs(scheduler.hopeless(), scheduler.energy_to_spare(harvest))
+  sources_after_work(scheduler.ready.jobs, rest, scheduler.accepted)
+  sources_after_work(rest, scheduler.unfinished(harvest), scheduler.accepted)
+  prove every job in scheduler.unfinished(harvest) { job.deadline > scheduler.now() }
   misses_are_due(
-    after_work(scheduler.ready.jobs, used),
-    after_work(scheduler.with_full_power.jobs, scheduler.power),
+    scheduler.unfinished(harvest),
+    scheduler.unfinished_anyway(),
     scheduler.next_charge(harvest),
     scheduler.now() + 1,
   )
@@ -34,15 +38,17 @@ pub proof fn ample_sunlight_is_enough(scheduler: Scheduler, harvest: Energy) {
     event is not :missed(Miss { lacked: :energy, .. })
   }
 
-  spec jobs = scheduler.ready.jobs
   nothing_is_held_back(
-    jobs,
+    scheduler.hopeful(),
     scheduler.limits(),
     scheduler.forecast,
     scheduler.store.charge + harvest,
     scheduler.power,
   )
-  work_is_for_jobs(jobs, scheduler.energy_to_use(harvest))
-  spec unfinished = after_work(jobs, scheduler.power)
+  leftover_goes_to_first(scheduler, harvest)
+  prove scheduler.energy_to_use(harvest) == min(scheduler.power, backlog_of(scheduler.hopeful()))
+  work_is_for_jobs(scheduler.hopeful(), scheduler.energy_to_use(harvest))
+  work_is_for_jobs(scheduler.hopeless(), scheduler.energy_to_spare(harvest))
+  spec unfinished = scheduler.unfinished(harvest)
   misses_are_due(unfinished, unfinished, scheduler.next_charge(harvest), scheduler.now() + 1)
 }

@@ -78,6 +78,7 @@ pub fn Queue.work(edit self, energy: Energy) {
   claim @backlog() == (old self).backlog() - energy
   claim @jobs == after_hopeful_work(old @jobs, @pace, energy) and @pace == old @pace
 
+  proof root_works(self, energy)
   job = @waiting.unordered()[0]
   if energy == job.left {
     _ = @waiting.pop(comes_first)
@@ -85,42 +86,60 @@ pub fn Queue.work(edit self, energy: Energy) {
     _ = @waiting.replace_first(Pending { ..job, left: job.left - energy }, comes_first)
   }
 
-  set_aside(edit @waiting, edit @aside, @pace)
+  prove is_permutation(@waiting.items(), after_work([job], energy) + (old @waiting).items()[1..])
   @jobs = proof_only(after_hopeful_work(@jobs, @pace, energy))
+  prove is_permutation(@waiting.items() + @aside.items(), @jobs)
+  set_aside(edit @waiting, edit @aside, @pace)
 }
 
 // Runs a whole tick in which there's energy for all of the power.
 pub fn Queue.tick_at_full_power(edit self) {
-  require @pace.now < max_tick
+  proved require @pace.now < max_tick
+  proved require @all_due_after(@pace.now)
   claim @jobs == after_full_power(old @jobs, old @pace) and @pace.follows(old @pace)
 
   var left: Energy = @pace.power
   while left > 0 and @first_hopeful() is some(job) {
+    invariant left <= @pace.power and @pace == old @pace
+    invariant @jobs == after_hopeful_work(old @jobs, @pace, @pace.power - left)
+    invariant @backlog() == (old self).backlog() - (@pace.power - left)
     decreases left
 
     share = min(left, job.left)
+    proof work_adds_up(old @jobs, @pace, @pace.power - left, share)
     @work(share)
     left -= share
   }
 
+  proof {
+    work_passes_over_hopeless(old @jobs, @pace, @pace.power - left)
+    backlog_splits(old @jobs, @pace)
+    backlog_splits(@jobs, @pace)
+  }
+
+  prove @pace.power - left == min(@pace.power, backlog_of(hopeful(old @jobs, @pace)))
   _ = @end_tick(left)
 }
 
 // Moves on to the next tick. Any energy that the hopeful jobs had no use for goes to the first
 // hopeless one, which is returned. That needs more than a tick's power, so it takes it all.
 pub inline fn Queue.end_tick(edit self, leftover: Energy) -> Pending? {
-  require @pace.now < max_tick
+  proved require @pace.now < max_tick
   proved require leftover <= @pace.power and @all_due_after(@pace.now)
   proved require leftover == 0 or hopeful(@jobs, @pace).size == 0
   claim result == if leftover > 0 { (old @jobs).first() } else { none }
   claim @jobs == after_work(old @jobs, leftover) and @pace.follows(old @pace)
 
+  proof root_is_first(self)
+  proof aside_is_first(self)
   served = if leftover > 0 { @aside.first() } else { none }
   if served is some(job) {
     @aside.replace_first(Pending { ..job, left: job.left - leftover })
   }
 
+  proof work_keeps_order(@jobs, leftover)
   @jobs = proof_only(after_work(@jobs, leftover))
+  prove is_permutation(@waiting.items() + @aside.items(), @jobs)
   @pace.now += 1
   set_aside(edit @waiting, edit @aside, @pace)
   served
@@ -128,7 +147,19 @@ pub inline fn Queue.end_tick(edit self, leftover: Energy) -> Pending? {
 
 // Moves jobs aside until the first waiting one is hopeful.
 inline fn set_aside(edit waiting: Heap<Pending>, edit aside: FixedHeap, pace: Pace) {
+  spec jobs = (old waiting).items() + (old aside).items()
+
+  proved require is_heap(waiting.items(), comes_first) and waiting.size + aside.size <= aside.room()
+  proved require every job in aside.items() { is_hopeless(job, pace) }
+  claim is_heap(waiting.items(), comes_first) and aside.room() == (old aside).room()
+  claim is_permutation(waiting.items() + aside.items(), jobs)
+  claim if waiting.items().first() is some(job) { not is_hopeless(job, pace) }
+  claim every job in aside.items() { is_hopeless(job, pace) }
+
   while waiting.unordered().first() is some(job) and not can_finish(job, pace) {
+    invariant is_heap(waiting.items(), comes_first) and aside.room() == (old aside).room()
+    invariant is_permutation(waiting.items() + aside.items(), jobs)
+    invariant every other in aside.items() { is_hopeless(other, pace) }
     decreases waiting.size
 
     aside.push(job)
@@ -148,6 +179,7 @@ pub fn Queue.pop_due(edit self) -> Pending? {
     identical(self, old self) and @all_due_after(@pace.now)
   }
 
+  proof aside_is_first(self)
   job = try @aside.first()
   if job.deadline > @pace.now { return none }
   @aside.pop()
@@ -162,11 +194,17 @@ pub fn Queue.skip_to(edit self, job: Pending) -> Bool {
   claim @jobs == not_before(old @jobs, job) and @pace == old @pace
 
   while @aside.first() is some(other) and comes_first(other, job) {
+    invariant @pace == old @pace and not_before(@jobs, job) == not_before(old @jobs, job)
+    invariant has_job(@jobs, job) == has_job(old @jobs, job)
     decreases @size()
 
+    proof aside_is_first(self)
     _ = @pop_due()
   }
 
+  proof aside_is_first(self)
+  prove every other in @jobs { not comes_first(other, job) }
+  prove not_before(@jobs, job) == @jobs
   @aside.first() is some(other) and not comes_first(job, other)
 }
 
@@ -174,6 +212,7 @@ pub fn Queue.drop_due(edit self) {
   claim @jobs == due_after(old @jobs, @pace.now) and @pace == old @pace
 
   while @pop_due() is not none {
+    invariant @pace == old @pace and due_after(@jobs, @pace.now) == due_after(old @jobs, @pace.now)
     decreases @size()
   }
 }
@@ -282,7 +321,7 @@ pub spec fn is_no_more_than(jobs: [Pending], others: [Pending]) -> Bool {
   opaque
   every job in jobs {
     any other in others {
-      other.serial == job.serial and other.deadline == job.deadline and job.left <= other.left
+      other == Pending { ..job, left: other.left } and job.left <= other.left
     }
   }
 }

@@ -59,10 +59,14 @@ spec fn Scheduler.unfinished_anyway(self) -> [Pending] {
   after_full_power(@with_full_power.jobs, @with_full_power.pace)
 }
 
-// What the next tick reports.
-pub spec fn Scheduler.next_events(self, harvest: Energy) -> [Event] {
+spec fn Scheduler.next_work(self, harvest: Energy) -> [Event] {
   work_events(@hopeful(), @energy_to_use(harvest))
     + work_events(@hopeless(), @energy_to_spare(harvest))
+}
+
+// What the next tick reports.
+pub spec fn Scheduler.next_events(self, harvest: Energy) -> [Event] {
+  @next_work(harvest)
     + miss_events(@unfinished(harvest), @unfinished_anyway(), @next_charge(harvest), @now() + 1)
 }
 

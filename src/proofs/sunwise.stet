@@ -68,11 +68,21 @@ proof fn no_misses(jobs: [Pending], anyway: [Pending], charge: Int, now: Int) {
   claim miss_events(jobs, anyway, charge, now).size == 0
 }
 
-// The causes of the later misses don't depend on the first job.
-proof fn first_is_missed(jobs: [Pending], anyway: [Pending], charge: Int, now: Int) {
-  require jobs.size > 0, in_order(jobs)
-  claim if anyway.size > 0 and anyway[0].serial == jobs[0].serial {
-    miss_events(jobs[1..], anyway, charge, now) == miss_events(jobs[1..], anyway[1..], charge, now)
+// The causes of later misses don't depend on the jobs before `first`.
+proof fn first_is_missed(
+  first: Pending,
+  later: [Pending],
+  anyway: [Pending],
+  charge: Int,
+  now: Int,
+) {
+  require every job in later { queue.runs_before(first, job) }
+  claim miss_events(later, anyway, charge, now)
+    == miss_events(later, queue.not_before(anyway, first), charge, now)
+
+  if later.size > 0 {
+    prove has_job(anyway, later[0]) == has_job(queue.not_before(anyway, first), later[0])
+    first_is_missed(first, later[1..], anyway, charge, now)
   }
 }
 
@@ -80,7 +90,6 @@ proof fn work_events_add_up(jobs: [Pending], energy: Int) {
   require 0 <= energy <= backlog_of(jobs)
   claim energy_given(work_events(jobs, energy)) == energy
     and energy_missed(work_events(jobs, energy)) == 0
-  claim backlog_of(after_work(jobs, energy)) == backlog_of(jobs) - energy
 
   if jobs.size > 0 and energy >= jobs[0].left {
     work_events_add_up(jobs[1..], energy - jobs[0].left)
@@ -112,6 +121,7 @@ proof fn events_add_up(
     == backlog_of(jobs) + energy_missed(earlier) - energy
 
   work_events_add_up(jobs, energy)
+  queue.work_shrinks_backlog(jobs, energy)
   miss_events_add_up(unfinished, anyway, charge, now)
 }
 
@@ -150,6 +160,39 @@ proof fn accounts_after_work(accepted: [Job], events: [Event], jobs: [Pending], 
       and job_energy(id, later, after_work(jobs, energy)) == job_energy(id, events, jobs)
   } by {
     work_keeps_account(id, events, jobs, energy)
+  }
+}
+
+proof fn account_splits(id: Int, events: [Event], jobs: [Pending], pace: Pace) {
+  claim job_count(id, events, jobs)
+    == job_count(id, events, hopeful(jobs, pace)) + job_count(id, [], hopeless(jobs, pace))
+  claim job_energy(id, events, jobs)
+    == job_energy(id, events, hopeful(jobs, pace)) + job_energy(id, [], hopeless(jobs, pace))
+
+  if jobs.size > 0 { account_splits(id, events, jobs[1..], pace) }
+}
+
+proof fn accounts_after_hopeful_work(
+  accepted: [Job],
+  events: [Event],
+  jobs: [Pending],
+  pace: Pace,
+  energy: Int,
+) {
+  require accounts_for(accepted, events, jobs)
+
+  spec later = events + work_events(hopeful(jobs, pace), energy)
+  spec rest = after_hopeful_work(jobs, pace, energy)
+  claim accounts_for(accepted, later, rest)
+
+  queue.work_passes_over_hopeless(jobs, pace, energy)
+  prove every id: Int {
+    job_count(id, later, rest) == job_count(id, events, jobs)
+      and job_energy(id, later, rest) == job_energy(id, events, jobs)
+  } by {
+    work_keeps_account(id, events, hopeful(jobs, pace), energy)
+    account_splits(id, events, jobs, pace)
+    account_splits(id, later, rest, pace)
   }
 }
 
@@ -199,13 +242,9 @@ proof fn sources_after_adding(jobs: [Pending], accepted: [Job], job: Job, added:
   claim come_from(with_job(jobs, added), accepted + [job])
 }
 
-proof fn sources_after_work(jobs: [Pending], accepted: [Job], energy: Int) {
-  require come_from(jobs, accepted)
-  claim come_from(after_work(jobs, energy), accepted)
-
-  if jobs.size > 0 and energy >= jobs[0].left {
-    sources_after_work(jobs[1..], accepted, energy - jobs[0].left)
-  }
+proof fn sources_after_work(jobs: [Pending], rest: [Pending], accepted: [Job]) {
+  require come_from(jobs, accepted), queue.is_no_more_than(rest, jobs)
+  claim come_from(rest, accepted)
 }
 
 proof fn work_is_for_jobs(jobs: [Pending], energy: Int) {
@@ -226,6 +265,7 @@ proof fn misses_are_due(jobs: [Pending], anyway: [Pending], charge: Int, now: In
   if jobs.size > 0 { misses_are_due(jobs[1..], anyway, charge, now) }
 }
 
+// The jobs get all that they can use, unless what's left fits in the store.
 proof fn nothing_is_held_back(
   jobs: [Pending],
   limits: Limits,
@@ -233,18 +273,103 @@ proof fn nothing_is_held_back(
   available: Int,
   power: Int,
 ) {
-  require power >= 0, available >= limits.capacity + power
-  claim after_work(jobs, lazy_energy(jobs, limits, forecast, available, power))
-    == after_work(jobs, power)
+  require power >= 0
+
+  spec used = lazy_energy(jobs, limits, forecast, available, power)
+  claim used <= power
+  claim used == min(power, backlog_of(jobs)) or available - used <= limits.capacity
 
   if jobs.size > 0 {
-    spec share = min(power, jobs[0].left)
-    if share < jobs[0].left {
-      nothing_for_later_jobs(jobs[1..], limits, forecast, available - share, 0, 0)
-    }
-
+    spec spare = available - lazy.reserve_at(limits, forecast, forecast.now + 1, jobs[0].deadline)
+    spec share = max(min(min(spare, power), jobs[0].left), 0)
     nothing_is_held_back(jobs[1..], limits, forecast, available - share, power - share)
   }
+}
+
+// Sunlight is only left over once all the jobs are hopeless, and then the first can use it all.
+proof fn leftover_goes_to_first(start: Scheduler, harvest: Energy) {
+  spec used = start.energy_to_use(harvest)
+  spec spare = start.energy_to_spare(harvest)
+  spec rest = after_hopeful_work(start.ready.jobs, start.ready.pace, used)
+  spec leftover =
+    min(start.store.charge + harvest - used - start.store.capacity, start.power - used)
+
+  claim if leftover > 0 {
+    hopeful(rest, start.ready.pace).size == 0 and rest == start.hopeless()
+  }
+
+  claim if leftover > 0 and rest.size > 0 { spare == leftover < rest[0].left } else { spare == 0 }
+  claim backlog_of(rest) == start.backlog() - used and used <= start.power
+
+  nothing_is_held_back(
+    start.hopeful(),
+    start.limits(),
+    start.forecast,
+    start.store.charge + harvest,
+    start.power,
+  )
+  queue.work_passes_over_hopeless(start.ready.jobs, start.ready.pace, used)
+  queue.work_shrinks_backlog(start.hopeful(), used)
+  queue.backlog_splits(start.ready.jobs, start.ready.pace)
+  queue.backlog_splits(rest, start.ready.pace)
+  if leftover > 0 {
+    prove hopeful(rest, start.ready.pace).size == 0
+    prove rest == hopeless(rest, start.ready.pace)
+    if rest.size > 0 {
+      prove is_hopeless(rest[0], start.ready.pace) and rest[0].deadline > start.ready.pace.now
+      prove rest[0].left > start.power
+    }
+  }
+}
+
+// The plain rules for a whole tick keep the accounts.
+proof fn tick_adds_up(
+  start: Scheduler,
+  harvest: Energy,
+  jobs: [Pending],
+  others: [Pending],
+  events: [Event],
+) {
+  require jobs == due_after(start.unfinished(harvest), start.now() + 1)
+  require others == due_after(start.unfinished_anyway(), start.now() + 1)
+  require events == start.history + start.next_events(harvest)
+
+  spec used = start.energy_to_use(harvest)
+  spec spare = start.energy_to_spare(harvest)
+
+  claim energy_given(events) == energy_given(start.history) + used + spare
+  claim backlog_of(jobs) + energy_missed(events)
+    == start.backlog() + energy_missed(start.history) - used - spare
+  claim accounts_for(start.accepted, events, jobs) and come_from(jobs, start.accepted)
+  claim every job in jobs { job.serial < start.submitted }
+  claim every job in others { job.serial < start.submitted }
+
+  spec rest = after_hopeful_work(start.ready.jobs, start.ready.pace, used)
+  spec worked = start.history + work_events(start.hopeful(), used)
+  spec unfinished = start.unfinished(harvest)
+  spec anyway = start.unfinished_anyway()
+  spec charge = start.next_charge(harvest)
+  leftover_goes_to_first(start, harvest)
+  prove work_events(start.hopeless(), spare) == work_events(rest, spare)
+  prove events
+    == worked + work_events(rest, spare) + miss_events(unfinished, anyway, charge, start.now() + 1)
+  work_events_add_up(start.hopeful(), used)
+  events_add_up(worked, rest, anyway, spare, charge, start.now() + 1)
+
+  accounts_after_hopeful_work(
+    start.accepted, start.history, start.ready.jobs, start.ready.pace, used,
+  )
+  accounts_after_work(start.accepted, worked, rest, spare)
+  accounts_after_misses(
+    start.accepted,
+    worked + work_events(rest, spare),
+    unfinished,
+    anyway,
+    charge,
+    start.now() + 1,
+  )
+  sources_after_work(start.ready.jobs, rest, start.accepted)
+  sources_after_work(rest, unfinished, start.accepted)
 }
 
 // The invariants of a tick's two loops. They're proved again for each closure that has claims about
@@ -262,13 +387,13 @@ spec fn is_partway_through_work(
 
   total = start.energy_to_use(harvest)
   available = start.store.charge + harvest - used
+  rest = hopeful(jobs, start.ready.pace)
   used >= 0
-    and jobs == after_work(start.ready.jobs, used)
-    and backlog_of(jobs) == start.backlog() - used
+    and jobs == after_hopeful_work(start.ready.jobs, start.ready.pace, used)
     and total
-      == used + lazy_energy(jobs, start.limits(), start.forecast, available, start.power - used)
-    and events + work_events(jobs, total - used)
-      == start.history + work_events(start.ready.jobs, total)
+      == used + lazy_energy(rest, start.limits(), start.forecast, available, start.power - used)
+    and events + work_events(rest, total - used)
+      == start.history + work_events(start.hopeful(), total)
 }
 
 proof fn work_goes_on(
@@ -279,9 +404,12 @@ proof fn work_goes_on(
   events: [Event],
   energy: Int,
 ) {
-  require is_partway_through_work(start, harvest, used, jobs, events), jobs.size > 0
+  spec pace = start.ready.pace
+  spec rest = hopeful(jobs, pace)
 
-  spec job = jobs[0]
+  require is_partway_through_work(start, harvest, used, jobs, events), rest.size > 0
+
+  spec job = rest[0]
   spec reserve =
     lazy.reserve_at(start.limits(), start.forecast, start.forecast.now + 1, job.deadline)
   spec available = start.store.charge + harvest
@@ -293,21 +421,23 @@ proof fn work_goes_on(
       start,
       harvest,
       used + energy,
-      after_work(jobs, energy),
+      after_hopeful_work(jobs, pace, energy),
       events + [Event.ran(Work { id: job.id, energy, is_finished: energy == job.left })],
     )
   }
 
   claim if energy < job.left { start.energy_to_use(harvest) == used + max(energy, 0) }
 
-  queue.work_keeps_order(start.ready.jobs, used)
-  first_job_runs(jobs, start.limits(), start.forecast, available - used, start.power - used, energy)
+  queue.hopeful_work_keeps_order(start.ready.jobs, pace, used)
+  queue.hopeful_are_in_order(jobs, pace)
+  first_job_runs(rest, start.limits(), start.forecast, available - used, start.power - used, energy)
   if energy > 0 {
-    queue.work_adds_up(start.ready.jobs, used, energy)
+    queue.work_adds_up(start.ready.jobs, pace, used, energy)
+    queue.work_passes_over_hopeless(jobs, pace, energy)
     if energy < job.left {
-      prove in_order(after_work(jobs, energy))
+      prove in_order(after_work(rest, energy))
       nothing_for_later_jobs(
-        after_work(jobs, energy),
+        after_work(rest, energy),
         start.limits(),
         start.forecast,
         available - used - energy,
@@ -319,18 +449,53 @@ proof fn work_goes_on(
 }
 
 proof fn work_ends(start: Scheduler, harvest: Energy, used: Int, jobs: [Pending], events: [Event]) {
-  require is_partway_through_work(start, harvest, used, jobs, events), used <= start.power
-  require jobs.size == 0 or used == start.energy_to_use(harvest)
-  claim used == start.energy_to_use(harvest) and jobs == after_work(start.ready.jobs, used)
-  claim used <= start.backlog() and (jobs.size > 0 or used == start.backlog())
-  claim events == start.history + work_events(start.ready.jobs, used)
+  spec pace = start.ready.pace
+
+  require is_partway_through_work(start, harvest, used, jobs, events)
+  require hopeful(jobs, pace).size == 0 or used == start.energy_to_use(harvest)
+
+  claim used == start.energy_to_use(harvest)
+  claim jobs == after_hopeful_work(start.ready.jobs, pace, used)
+  claim events == start.history + work_events(start.hopeful(), used)
   claim come_from(jobs, start.accepted) and accounts_for(start.accepted, events, jobs)
   claim every job in jobs {
     job.serial < start.submitted and job.deadline > start.forecast.now
   }
 
-  sources_after_work(start.ready.jobs, start.accepted, used)
-  accounts_after_work(start.accepted, start.history, start.ready.jobs, used)
+  sources_after_work(start.ready.jobs, jobs, start.accepted)
+  accounts_after_hopeful_work(start.accepted, start.history, start.ready.jobs, pace, used)
+}
+
+// What `end_tick` does with the leftover sunlight is the hopeless jobs' work by the plain rules.
+proof fn leftover_is_spent(
+  start: Scheduler,
+  harvest: Energy,
+  used: Int,
+  jobs: [Pending],
+  leftover: Int,
+) {
+  require used == start.energy_to_use(harvest)
+  require jobs == after_hopeful_work(start.ready.jobs, start.ready.pace, used)
+  require leftover
+    == min(max(start.store.charge + harvest - used - start.store.capacity, 0), start.power - used)
+
+  spec spare = start.energy_to_spare(harvest)
+  spec events = work_events(start.hopeless(), spare)
+  spec could_use = min(start.power, start.backlog())
+  claim leftover == 0 or hopeful(jobs, start.ready.pace).size == 0
+  claim after_work(jobs, leftover) == start.unfinished(harvest)
+  claim if leftover > 0 and jobs.first() is some(job) {
+    spare == leftover
+      and events == [Event.ran(Work { id: job.id, energy: leftover, is_finished: false })]
+  } else {
+    spare == 0 and events.size == 0
+  }
+
+  claim used + spare <= could_use
+  claim used + spare == could_use
+    or start.store.charge + harvest - used - spare <= start.store.capacity
+
+  leftover_goes_to_first(start, harvest)
 }
 
 spec data Dropping { ready: List<Pending>, anyway: List<Pending>, history: List<Event> }
@@ -355,23 +520,22 @@ proof fn dropping_goes_on(
   history: [Event],
 ) {
   require Dropping { ready: [job] + rest, anyway, history }.ends_as(start, charge, now)
-  require in_order([job] + rest), in_order(anyway), job.deadline <= now
+  require in_order([job] + rest), job.deadline <= now
 
-  spec is_late_anyway = anyway.size > 0 and anyway[0].serial == job.serial
   spec miss = Miss {
     id: job.id,
     energy_left: job.left,
-    lacked: if is_late_anyway or job.left <= charge { :time } else { :energy },
+    lacked: if has_job(anyway, job) or job.left <= charge { :time } else { :energy },
   }
 
-  claim if is_late_anyway { anyway[0].deadline <= now }
   claim Dropping {
     ready: rest,
-    anyway: if is_late_anyway { anyway[1..] } else { anyway },
+    anyway: queue.not_before(anyway, job),
     history: history + [Event.missed(miss)],
   }.ends_as(start, charge, now)
 
-  first_is_missed([job] + rest, anyway, charge, now)
+  queue.skipped_jobs_are_due(anyway, job, now)
+  first_is_missed(job, rest, anyway, charge, now)
 }
 
 proof fn dropping_ends(
@@ -384,7 +548,8 @@ proof fn dropping_ends(
 ) {
   require Dropping { ready, anyway, history }.ends_as(start, charge, now),
     every job in ready { job.deadline > now }
-  claim ready == due_after(start.ready, now) and anyway == due_after(start.anyway, now)
+  claim ready == due_after(start.ready, now)
+  claim due_after(anyway, now) == due_after(start.anyway, now)
   claim history == start.history + miss_events(start.ready, start.anyway, charge, now)
 
   no_misses(ready, anyway, charge, now)
