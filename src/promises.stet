@@ -1,4 +1,5 @@
-// What must never happen, stated without the rules. `tick` is proved to report `next_events`.
+// What must never happen, stated without the rules. `tick` is proved to report `next_events`, and
+// to leave `next_charge` in the store.
 
 part of sunwise
 
@@ -51,4 +52,46 @@ pub proof fn ample_sunlight_is_enough(scheduler: Scheduler, harvest: Energy) {
   work_is_for_jobs(scheduler.hopeless(), scheduler.energy_to_spare(harvest))
   spec unfinished = scheduler.unfinished(harvest)
   misses_are_due(unfinished, unfinished, scheduler.next_charge(harvest), scheduler.now() + 1)
+}
+
+// Take away the jobs that can no longer finish, and the store and the others fare just the same.
+pub proof fn hopeless_jobs_cost_nothing(scheduler: Scheduler, without: Scheduler, harvest: Energy) {
+  require identical(without.store, scheduler.store) and without.power == scheduler.power
+  require identical(without.forecast, scheduler.forecast)
+  require without.ready.jobs == scheduler.ready.jobs.filter(job => {
+    job.left <= scheduler.power * (job.deadline - scheduler.now())
+  })
+
+  claim scheduler.next_charge(harvest) == without.next_charge(harvest)
+  claim without.next_work(harvest).is_prefix_of(scheduler.next_work(harvest))
+
+  // Any more work comes from sunlight that neither the store nor another job had a use for.
+  claim if scheduler.next_work(harvest) != without.next_work(harvest) {
+    scheduler.next_charge(harvest) == scheduler.store.capacity
+      and without.unfinished(harvest).size == 0
+  }
+
+  queue.hopeful_can_finish(scheduler.ready.jobs, scheduler.ready.pace)
+  prove without.ready.jobs == scheduler.hopeful()
+  prove without.hopeful() == scheduler.hopeful() and without.hopeless().size == 0
+  prove without.energy_to_use(harvest) == scheduler.energy_to_use(harvest)
+  leftover_goes_to_first(without, harvest)
+}
+
+// Nobody is sent to buy a larger panel by a miss that the store could have paid for.
+pub proof fn stored_energy_is_never_blamed(scheduler: Scheduler, harvest: Energy) {
+  claim every event in scheduler.next_events(harvest) {
+    if event is :missed(miss) and miss.lacked == :energy {
+      miss.energy_left > scheduler.next_charge(harvest)
+    }
+  }
+
+  work_is_for_jobs(scheduler.hopeful(), scheduler.energy_to_use(harvest))
+  work_is_for_jobs(scheduler.hopeless(), scheduler.energy_to_spare(harvest))
+  misses_are_due(
+    scheduler.unfinished(harvest),
+    scheduler.unfinished_anyway(),
+    scheduler.next_charge(harvest),
+    scheduler.now() + 1,
+  )
 }

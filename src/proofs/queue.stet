@@ -129,3 +129,11 @@ pub proof fn skipped_jobs_are_due(jobs: [Pending], job: Pending, now: Int) {
 
   if jobs.size > 0 { skipped_jobs_are_due(jobs[1..], job, now) }
 }
+
+pub proof fn hopeful_can_finish(jobs: [Pending], pace: Pace) {
+  spec kept = hopeful(jobs, pace)
+  claim kept == jobs.filter(job => job.left <= pace.power * (job.deadline - pace.now))
+  claim hopeful(kept, pace) == kept and hopeless(kept, pace).size == 0
+
+  if jobs.size > 0 { hopeful_can_finish(jobs[1..], pace) }
+}

@@ -262,6 +262,10 @@ proof fn misses_are_due(jobs: [Pending], anyway: [Pending], charge: Int, now: In
     }
   }
 
+  claim every event in miss_events(jobs, anyway, charge, now) {
+    if event is :missed(miss) and miss.lacked == :energy { miss.energy_left > charge }
+  }
+
   if jobs.size > 0 { misses_are_due(jobs[1..], anyway, charge, now) }
 }
 
