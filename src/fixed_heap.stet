@@ -72,7 +72,6 @@ fn raise_last(edit jobs: [Pending]) {
 
   var at = jobs.size - 1
   while at > 0 and comes_first(jobs[at], jobs[parent(at)]) {
-    invariant 0 <= at < jobs.size and is_permutation(jobs, old jobs)
     invariant every i in 1..jobs.size { i == at or not comes_first(jobs[i], jobs[parent(i)]) }
     invariant is_heap_without(jobs, at)
     decreases at
@@ -89,7 +88,6 @@ fn lower_first(edit jobs: [Pending]) {
 
   var at = 0
   while 2 * at + 1 < jobs.size {
-    invariant 0 <= at <= jobs.size and is_permutation(jobs, old jobs)
     invariant every i in 1..jobs.size {
       parent(i) == at or not comes_first(jobs[i], jobs[parent(i)])
     }

@@ -47,9 +47,7 @@ pub proof fn ample_sunlight_is_enough(scheduler: Scheduler, harvest: Energy) {
     scheduler.power,
   )
   leftover_goes_to_first(scheduler, harvest)
-  prove scheduler.energy_to_use(harvest) == min(scheduler.power, backlog_of(scheduler.hopeful()))
   work_is_for_jobs(scheduler.hopeful(), scheduler.energy_to_use(harvest))
-  work_is_for_jobs(scheduler.hopeless(), scheduler.energy_to_spare(harvest))
   spec unfinished = scheduler.unfinished(harvest)
   misses_are_due(unfinished, unfinished, scheduler.next_charge(harvest), scheduler.now() + 1)
 }
@@ -72,7 +70,6 @@ pub proof fn hopeless_jobs_cost_nothing(scheduler: Scheduler, without: Scheduler
   }
 
   queue.hopeful_can_finish(scheduler.ready.jobs, scheduler.ready.pace)
-  prove without.ready.jobs == scheduler.hopeful()
   prove without.hopeful() == scheduler.hopeful() and without.hopeless().size == 0
   prove without.energy_to_use(harvest) == scheduler.energy_to_use(harvest)
   leftover_goes_to_first(without, harvest)
@@ -87,7 +84,6 @@ pub proof fn stored_energy_is_never_blamed(scheduler: Scheduler, harvest: Energy
   }
 
   work_is_for_jobs(scheduler.hopeful(), scheduler.energy_to_use(harvest))
-  work_is_for_jobs(scheduler.hopeless(), scheduler.energy_to_spare(harvest))
   misses_are_due(
     scheduler.unfinished(harvest),
     scheduler.unfinished_anyway(),

@@ -100,7 +100,6 @@ pub fn Queue.tick_at_full_power(edit self) {
 
   var left: Energy = @pace.power
   while left > 0 and @first_hopeful() is some(job) {
-    invariant left <= @pace.power and @pace == old @pace
     invariant @jobs == after_hopeful_work(old @jobs, @pace, @pace.power - left)
     invariant @backlog() == (old self).backlog() - (@pace.power - left)
     decreases left
@@ -117,6 +116,7 @@ pub fn Queue.tick_at_full_power(edit self) {
     backlog_splits(@jobs, @pace)
   }
 
+  // The hopeful jobs have had all the power that they could use.
   prove @pace.power - left == min(@pace.power, backlog_of(hopeful(old @jobs, @pace)))
   _ = @end_tick(left)
 }
@@ -158,8 +158,10 @@ inline fn set_aside(edit waiting: Heap<Pending>, edit aside: FixedHeap, pace: Pa
 
   while waiting.unordered().first() is some(job) and not can_finish(job, pace) {
     invariant is_heap(waiting.items(), comes_first) and aside.room() == (old aside).room()
+
+    // No job is lost or repeated on the way, and only hopeless ones are moved.
     invariant is_permutation(waiting.items() + aside.items(), jobs)
-    invariant every other in aside.items() { is_hopeless(other, pace) }
+      and every other in aside.items() { is_hopeless(other, pace) }
     decreases waiting.size
 
     aside.push(job)

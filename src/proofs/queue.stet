@@ -65,26 +65,17 @@ pub proof fn hopeful_work_keeps_order(jobs: [Pending], pace: Pace, energy: Int) 
   if jobs.size > 0 {
     if is_hopeless(jobs[0], pace) {
       hopeful_work_keeps_order(jobs[1..], pace, energy)
-      first_keeps_order(jobs[0], after_hopeful_work(jobs[1..], pace, energy))
     } else {
       hopeful_work_keeps_order(jobs[1..], pace, energy - jobs[0].left)
     }
   }
 }
 
-proof fn first_keeps_order(first: Pending, rest: [Pending]) {
-  require in_order(rest), every job in rest { runs_before(first, job) }
-  claim in_order([first] + rest)
-}
-
 pub proof fn hopeful_are_in_order(jobs: [Pending], pace: Pace) {
   require in_order(jobs)
   claim in_order(hopeful(jobs, pace))
 
-  if jobs.size > 0 {
-    hopeful_are_in_order(jobs[1..], pace)
-    first_keeps_order(jobs[0], hopeful(jobs[1..], pace))
-  }
+  if jobs.size > 0 { hopeful_are_in_order(jobs[1..], pace) }
 }
 
 // Work on the first hopeful job changes no other.
@@ -108,7 +99,6 @@ proof fn root_works(queue: Queue, energy: Int) {
   claim is_permutation(after_work([waiting[0]], energy) + waiting[1..] + queue.aside.items(), jobs)
   claim in_order(jobs) and backlog_of(jobs) == queue.backlog() - energy
 
-  root_is_first(queue)
   work_changes_one_job(queue.jobs, queue.pace, waiting[0], energy)
   hopeful_work_keeps_order(queue.jobs, queue.pace, energy)
 }
@@ -118,9 +108,6 @@ proof fn aside_is_first(queue: Queue) {
   claim if queue.jobs.first() is some(job) and is_hopeless(job, queue.pace) {
     queue.aside.items().first() == job
   }
-
-  heap_root_is_minimum(queue.waiting.items(), comes_first)
-  heap_root_is_minimum(queue.aside.items(), comes_first)
 }
 
 pub proof fn skipped_jobs_are_due(jobs: [Pending], job: Pending, now: Int) {

@@ -80,10 +80,7 @@ proof fn first_is_missed(
   claim miss_events(later, anyway, charge, now)
     == miss_events(later, queue.not_before(anyway, first), charge, now)
 
-  if later.size > 0 {
-    prove has_job(anyway, later[0]) == has_job(queue.not_before(anyway, first), later[0])
-    first_is_missed(first, later[1..], anyway, charge, now)
-  }
+  if later.size > 0 { first_is_missed(first, later[1..], anyway, charge, now) }
 }
 
 proof fn work_events_add_up(jobs: [Pending], energy: Int) {
@@ -372,7 +369,6 @@ proof fn tick_adds_up(
     charge,
     start.now() + 1,
   )
-  sources_after_work(start.ready.jobs, rest, start.accepted)
   sources_after_work(rest, unfinished, start.accepted)
 }
 
