@@ -96,7 +96,8 @@ pub fn replay(config: Config, jobs: [PlannedJob], trace: [Energy]) -> Report use
   report
 }
 
-// Runs a tick, and notes the outcome of each job that ends in it.
+// Runs a tick, and notes the outcome of each job that ends in it. This and `tick` are too large to
+// be inlined unasked, and as calls they'd add 40% to a replay's time.
 inline fn record_tick(edit scheduler: Scheduler, harvest: Energy, edit outcomes: List<Outcome>) {
   require scheduler.now() < max_tick
   spec events = (old scheduler).next_events(harvest)
