@@ -18,8 +18,8 @@
 ## Other rules
 - A job can use the ticks before its deadline, and not that tick itself. It needs at least one unit
   of energy.
-- Jobs with the same deadline run in the order they were submitted. In a replay that's by release,
-  and then by position in the list.
+- Jobs with the same deadline run in the order they were submitted, with hopeless ones last. In a
+  replay that's by release, and then by position in the list.
 - Misses in the same tick are reported in the order that the jobs were submitted. The energy that a
   missed job got counts as used.
 - A tick's own sunlight may pay for that tick's work, and can start a job even if the store isn't
