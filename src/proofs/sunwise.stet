@@ -244,6 +244,30 @@ proof fn sources_after_work(jobs: [Pending], rest: [Pending], accepted: [Job]) {
   claim come_from(rest, accepted)
 }
 
+proof fn full_power_adds_no_job(jobs: [Pending], pace: Pace, submitted: Int) {
+  require every job in jobs { job.serial < submitted }
+  claim every job in after_full_power(jobs, pace) { job.serial < submitted }
+
+  // Neither of its two rounds of work does.
+  spec used = min(pace.power, backlog_of(hopeful(jobs, pace)))
+  prove every job in after_hopeful_work(jobs, pace, used) { job.serial < submitted }
+}
+
+proof fn tick_adds_no_job(start: Scheduler, harvest: Energy) {
+  spec jobs = due_after(start.unfinished(harvest), start.now() + 1)
+  spec others = due_after(start.unfinished_anyway(), start.now() + 1)
+  claim come_from(jobs, start.accepted)
+  claim every job in jobs { job.serial < start.submitted }
+  claim every job in others { job.serial < start.submitted }
+
+  // Without these steps, the proof can fail in a project that imports the package.
+  spec rest = after_hopeful_work(start.ready.jobs, start.ready.pace, start.energy_to_use(harvest))
+  prove every job in rest { job.serial < start.submitted }
+  sources_after_work(start.ready.jobs, rest, start.accepted)
+  sources_after_work(rest, start.unfinished(harvest), start.accepted)
+  full_power_adds_no_job(start.with_full_power.jobs, start.with_full_power.pace, start.submitted)
+}
+
 proof fn work_is_for_jobs(jobs: [Pending], energy: Int) {
   claim every event in work_events(jobs, energy) {
     event is :ran(work) and any job in jobs { job.id == work.id }
@@ -369,7 +393,7 @@ proof fn tick_adds_up(
     charge,
     start.now() + 1,
   )
-  sources_after_work(rest, unfinished, start.accepted)
+  tick_adds_no_job(start, harvest)
 }
 
 // The invariants of a tick's two loops. They're proved again for each closure that has claims about
