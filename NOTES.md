@@ -5,29 +5,37 @@
 2. No energy appears or vanishes: what was harvested is exactly the change in storage, plus what my
    jobs used, plus what was spilled.
 3. No decision depends on sunlight that hasn't come yet.
-4. Sunlight is never spilled while one of my ready jobs, hopeless or not, could be using it.
-5. When the forecast is right about every tick, a job that can wait doesn't take charge that an
-   urgent one may need: no deadline is missed unless no schedule could have met them all.
+4. Sunlight is never spilled while one of my ready jobs, of either kind and hopeless or not, could be
+   using it.
+5. When the forecast is right about every tick and my jobs are all of one kind, a job that can wait
+   doesn't take charge that an urgent one may need: no deadline is missed unless no schedule could
+   have met them all. For routine jobs, only schedules that never spend the emergency charge count.
 6. Every job ends exactly once, as finished by its deadline or as missed, and a miss says truly
    whether it lacked time or energy.
 7. No miss lacks energy if the store could pay for the rest of it, or if no amount of sunlight would
-   have saved it.
+   have saved it. For a routine job, the store can pay only from what's above the emergency charge.
 8. A job that can no longer finish never takes stored charge, or power that another job would have
    used.
+9. Routine work never spends the emergency charge: a tick in which a routine job runs ends with at
+   least that much in the store.
+10. If my critical jobs together need no more than the emergency charge, the store starts with that
+    much, and they alone could all finish at full power, then they all finish, whatever the weather,
+    the forecast and the routine jobs.
 
 ## Other rules
 - A job can use the ticks before its deadline, and not that tick itself. It needs at least one unit
   of energy.
-- Jobs with the same deadline run in the order they were submitted, with hopeless ones last. In a
-  replay that's by release, and then by position in the list.
-- Misses in the same tick are reported in the order that the jobs were submitted. The energy that a
+- Jobs arrive in the order they were submitted. In a replay that's by release, and then by position
+  in the list.
+- Misses in the same tick are reported in order of arrival, whatever their kind. The energy that a
   missed job got counts as used.
 - A tick's own sunlight may pay for that tick's work, and can start a job even if the store isn't
   full. How much charge to hold back is decided from earlier ticks alone.
 - A job can be paused and slowed, to as little as one unit in a tick. One that has to run in a
   single burst can't be declared.
-- No charge is kept in case the forecast is too high. Before a morning that's expected to fill the
-  store, a job with days to spare may empty it.
+- Apart from the emergency charge, nothing is kept in case the forecast is too high. Before a morning
+  that's expected to fill the store, a routine job with days to spare may spend all the rest, and a
+  critical one may empty the store.
 - A slot of the forecast expects nothing until it has been seen, unless there's a guess, which
   counts as one day. Its mean is rounded down. The first days count equally, and after that each
   day moves it by one part in `memory_days`, and by at least one unit if they differ.
