@@ -9,7 +9,7 @@ part src/replay, src/rules, src/promises, src/proofs/sunwise, src/proofs/replay
 must only panic explicitly
 
 import ./src/forecast { Forecast }
-import ./src/lazy { Limits, ReserveCache }
+import ./src/lazy { Balance, Limits, ReserveCache }
 import ./src/queue {
   Pace, Pending, Queue, after_full_power, after_hopeful_work, after_work, backlog_of, due_after,
   has_job, hopeful, hopeless, in_order, is_hopeless, with_job,
@@ -41,7 +41,13 @@ pub data Config {
 
   // A forecast to start from: for each slot, the harvest in one of its ticks.
   guess: List<Energy> = [],
-} where initial_charge <= capacity and (guess.is_empty() or guess.size == slots)
+
+  // The charge that routine jobs leave in the store. The store may start below it.
+  emergency_charge: Energy = 0,
+}
+  where initial_charge <= capacity
+    and emergency_charge <= capacity
+    and (guess.is_empty() or guess.size == slots)
 
 // A job can use the ticks before its deadline, and not that tick itself. It's *hopeless* once it
 // needs more than full power could give it in those. The id is only reported back, so it needn't be
@@ -72,6 +78,7 @@ TooLate is Shown {
 pub type Scheduler {
   pub readonly store: Store,
   power: PositiveEnergy,
+  emergency_charge: Energy,
   forecast: Forecast,
   reserves: ReserveCache,
   ready: Queue,
@@ -86,7 +93,11 @@ pub type Scheduler {
   history: ProofOnly<List<Event>>,
 }
   claim @store.harvested <= @forecast.now * max_energy
-  claim @reserves.is_right(Limits { capacity: @store.capacity, power: @power }, @forecast)
+  claim @emergency_charge <= @store.capacity
+  claim @reserves.is_right(
+    Limits { capacity: @store.capacity - @emergency_charge, power: @power },
+    @forecast,
+  )
   claim every job in @ready.jobs { job.serial < @submitted }
   claim every job in @with_full_power.jobs { job.serial < @submitted }
   claim @ready.pace == Pace { now: @forecast.now, power: @power }
@@ -105,6 +116,7 @@ pub fn Scheduler.new(config: Config) -> Scheduler {
   }
 
   claim result.store.capacity == config.capacity and result.power == config.power
+  claim result.emergency_charge == config.emergency_charge
   claim result.store.charge == config.initial_charge
   claim result.store.initial_charge == config.initial_charge
   claim result.store.harvested == 0 and result.store.used == 0 and result.store.spilled == 0
@@ -112,6 +124,7 @@ pub fn Scheduler.new(config: Config) -> Scheduler {
   Scheduler {
     store: Store.new(config.capacity, config.initial_charge),
     power: config.power,
+    emergency_charge: config.emergency_charge,
     forecast: Forecast.new(config.slots, config.slot_ticks, config.memory_days, config.guess),
     reserves: ReserveCache.new(),
     ready: Queue.new(config.power),
@@ -136,21 +149,22 @@ pub fn Scheduler.pending(self) -> Size {
 pub fn Scheduler.expected_harvest(self) -> [Energy] { @forecast.expected }
 
 // When a job with this deadline would start, if the forecast came true and no other job ran first.
-// It's none if no energy is expected by then. Each tick decides afresh, so a job starts sooner or
-// later than this if the sunlight is more or less than expected.
+// It's none if no energy that it may spend is expected by then. Each tick decides afresh, so a job
+// starts sooner or later than this if the sunlight is more or less than expected.
 pub fn Scheduler.start_time(self, deadline: Tick) -> Tick? {
   claim if result is some(start) { @now() <= start < deadline }
-  claim lazy.is_start_time(result, @limits(), @forecast, @store.charge, deadline)
+  claim lazy.is_start_time(result, @limits(), @forecast, @balance(), deadline)
   claim (result is none)
-    == (deadline <= @now() or lazy.charge_by(@forecast, @store.charge, deadline) == 0)
+    == (deadline <= @now()
+      or lazy.charge_by(@forecast, @store.charge, deadline) <= @emergency_charge)
   claim if result is some(start) {
-    lazy.waiting_is_free(@limits(), @forecast, @store.charge, start, deadline)
+    lazy.waiting_is_free(@limits(), @forecast, @balance(), start, deadline)
   }
 
   claim never allocates
   claim terminates
 
-  lazy.start_time(@limits(), @forecast, @store.charge, deadline)
+  lazy.start_time(@limits(), @forecast, @balance(), deadline)
 }
 
 // The start time of the most urgent job that isn't hopeless. It's none if there's no such job, or
@@ -247,7 +261,8 @@ pub inline fn Scheduler.tick(edit self, harvest: Energy, report: fn(Event)) {
   // This comes after the work, so that the reserves came from earlier ticks alone.
   @forecast.observe(harvest)
   proof lazy.cache_stays_right(@reserves, (old self).limits(), old @forecast, @forecast, harvest)
-  drop_missed(edit @ready, edit @with_full_power, @store.charge, edit @history, report)
+  balance = @store.charge - @emergency_charge
+  drop_missed(edit @ready, edit @with_full_power, balance, edit @history, report)
   proof tick_adds_up(old self, harvest, @ready.jobs, @with_full_power.jobs, @history)
 }
 
@@ -262,11 +277,11 @@ fn Scheduler.run_jobs(edit self, harvest: Energy, report: fn(Event)) -> Energy {
   claim @history == old @history + work_events((old self).hopeful(), result)
 
   limits = @limits()
-  available = @store.charge + harvest
+  available = @balance() + harvest
   var used: Energy = 0
   while @ready.first_hopeful() is some(job) {
     // The jobs have kept within both the energy and the power.
-    invariant used <= min(available, @power)
+    invariant used <= min(@store.charge + harvest, @power)
 
     // The queue and the events are those of the plain rules, as far as `used` has got.
     invariant is_partway_through_work(old self, harvest, used, @ready.jobs, @history)
@@ -293,7 +308,7 @@ fn Scheduler.run_jobs(edit self, harvest: Energy, report: fn(Event)) -> Energy {
 fn drop_missed(
   edit ready: Queue,
   edit with_full_power: Queue,
-  charge: Energy,
+  charge: Balance,
   edit history: ProofOnly<List<Event>>,
   report: fn(Event),
 ) {
@@ -327,11 +342,14 @@ inline fn tell(event: Event, edit history: ProofOnly<List<Event>>, report: fn(Ev
   report(event)
 }
 
+// Jobs are scheduled as if the store were only its part above the emergency charge.
 fn Scheduler.limits(self) -> Limits {
-  claim result.capacity == @store.capacity and result.power == @power
+  claim result.capacity == @store.capacity - @emergency_charge and result.power == @power
 
-  Limits { capacity: @store.capacity, power: @power }
+  Limits { capacity: @store.capacity - @emergency_charge, power: @power }
 }
+
+fn Scheduler.balance(self) -> Balance { @store.charge - @emergency_charge }
 
 // The energy that the pending jobs still need.
 pub spec fn Scheduler.backlog(self) -> Int { @ready.backlog() }

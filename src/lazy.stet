@@ -19,6 +19,10 @@ import ./units { Energy, PositiveEnergy, Tick, max_energy }
 
 pub data Limits { capacity: Energy, power: PositiveEnergy }
 
+// The charge that a job may spend. It's negative if the store is below what the job has to leave in
+// it, and sunlight then makes up the difference first.
+pub type Balance = Int where -max_energy <= it <= max_energy
+
 // The formula above, one tick at a time.
 pub spec fn reserve_at(limits: Limits, forecast: Forecast, tick: Int, deadline: Int) -> Int {
   carried_back(limits, forecast, tick, deadline, 0)
@@ -44,7 +48,7 @@ spec fn most_work(limits: Limits, forecast: Forecast, charge: Int, from: Int, to
 
   if from >= to { return 0 }
   available = charge + forecast.expected_at(from)
-  used = min(available, limits.power)
+  used = within(available, 0, limits.power)
   used + most_work(limits, forecast, min(available - used, limits.capacity), from + 1, to)
 }
 
@@ -154,10 +158,10 @@ pub fn ReserveCache.after_this_tick(
 
 // Returns the first tick in which there would be energy above the reserve, if the forecast came
 // true and nothing were spent until then. Returns none if there'd be no energy by the deadline.
-pub fn start_time(limits: Limits, forecast: Forecast, charge: Energy, deadline: Tick) -> Tick? {
+pub fn start_time(limits: Limits, forecast: Forecast, charge: Balance, deadline: Tick) -> Tick? {
   claim if result is some(start) { forecast.now <= start < deadline }
   claim is_start_time(result, limits, forecast, charge, deadline)
-  claim (result is none) == (deadline <= forecast.now or charge_by(forecast, charge, deadline) == 0)
+  claim (result is none) == (deadline <= forecast.now or charge_by(forecast, charge, deadline) <= 0)
 
   // Waiting until then spills nothing, and allows as much work as starting now would.
   claim if result is some(start) and charge <= limits.capacity {

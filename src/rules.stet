@@ -13,7 +13,7 @@ spec fn Scheduler.hopeless(self) -> [Pending] { hopeless(@ready.jobs, @ready.pac
 
 // What the hopeful jobs get in the next tick, all together.
 spec fn Scheduler.energy_to_use(self, harvest: Energy) -> Int {
-  lazy_energy(@hopeful(), @limits(), @forecast, @store.charge + harvest, @power)
+  lazy_energy(@hopeful(), @limits(), @forecast, @balance() + harvest, @power)
 }
 
 // What the hopeless jobs then get: the sunlight that would be spilled, within the power that's
@@ -66,8 +66,8 @@ spec fn Scheduler.next_work(self, harvest: Energy) -> [Event] {
 
 // What the next tick reports.
 pub spec fn Scheduler.next_events(self, harvest: Energy) -> [Event] {
-  @next_work(harvest)
-    + miss_events(@unfinished(harvest), @unfinished_anyway(), @next_charge(harvest), @now() + 1)
+  balance = @next_charge(harvest) - @emergency_charge
+  @next_work(harvest) + miss_events(@unfinished(harvest), @unfinished_anyway(), balance, @now() + 1)
 }
 
 // What's reported as `energy` is spent on each job in turn.

@@ -1,47 +1,9 @@
 // Jobs that need more than the power could give them in the ticks that they have left.
 
-import sunwise {
-  Config, Energy, Event, Job, Lack, Miss, PlannedJob, PositiveEnergy, Scheduler, Tick, Work, replay,
-}
-import ./worlds { World }
+import sunwise { Config, Energy, PlannedJob, replay }
+import ./runs { finished, missed, needs, ran, run, scheduler_with }
 
 const device = Config { capacity: 100, initial_charge: 20, power: 10, slots: 1, slot_ticks: 60 }
-
-fn needs(energy: PositiveEnergy, deadline: Tick, release: Tick = 0) -> PlannedJob {
-  PlannedJob { release, deadline, energy }
-}
-
-fn ran(id: Int, energy: PositiveEnergy) -> Event { :ran(Work { id, energy, is_finished: false }) }
-
-fn finished(id: Int, energy: PositiveEnergy) -> Event {
-  :ran(Work { id, energy, is_finished: true })
-}
-
-fn missed(id: Int, energy_left: PositiveEnergy, lacked: Lack) -> Event {
-  :missed(Miss { id, energy_left, lacked })
-}
-
-// The events of a live run with their ticks, and the store after a replay.
-data Run { events: List<(Int, Event)>, store: sunwise.Store }
-
-fn run(config: Config, jobs: [PlannedJob], trace: [Energy]) -> Run {
-  var events = List<(Int, Event)>()
-  world = World { config, jobs, trace }
-  for now, step in world.steps() {
-    for event in step.events { events.push((now, event)) }
-  }
-
-  Run { events, store: replay(config, jobs, trace).store }
-}
-
-fn scheduler_with(config: Config, jobs: [PlannedJob]) -> Scheduler {
-  var scheduler = Scheduler.new(config)
-  for id, job in jobs {
-    scheduler.submit(Job { id, energy: job.energy, deadline: job.deadline })
-  }
-
-  scheduler
-}
 
 test "a job that can't finish leaves the charge for a later alarm" {
   too_large = PlannedJob { release: 0, deadline: 2, energy: 1000 }

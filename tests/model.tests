@@ -40,6 +40,13 @@ fn reserve_for(config: Config, past: [Int], deadline: Int) -> Int {
   low
 }
 
+// The emergency charge, plus the reserve of a store that's smaller by that much.
+fn routine_reserve_for(config: Config, past: [Int], deadline: Int) -> Int {
+  capacity = config.capacity - config.emergency_charge
+  smaller = Config { ..config, capacity, initial_charge: 0, emergency_charge: 0 }
+  config.emergency_charge + reserve_for(smaller, past, deadline)
+}
+
 fn most_work(config: Config, first_charge: Int, sunlight: [Int]) -> i128 {
   var charge = first_charge, work: i128 = 0
   for harvest in sunlight {
@@ -99,7 +106,7 @@ fn plain_steps(world: World) -> List<Step> {
       kept = if hopeless.has(id) {
         config.capacity
       } else {
-        reserve_for(config, trace[..now], world.jobs[id].deadline)
+        routine_reserve_for(config, trace[..now], world.jobs[id].deadline)
       }
 
       energy = min(left[id], min(charge - kept, power))
@@ -115,7 +122,8 @@ fn plain_steps(world: World) -> List<Step> {
     charge -= spilled
     for id in by_urgency(world, now) {
       if world.jobs[id].deadline == now + 1 and left[id] > 0 {
-        lacked = if left_anyway[id] > 0 or charge >= left[id] { Lack.time } else { Lack.energy }
+        can_pay = charge - config.emergency_charge
+        lacked = if left_anyway[id] > 0 or can_pay >= left[id] { Lack.time } else { Lack.energy }
         events.push(:missed(Miss { id, energy_left: left[id], lacked }))
       }
     }
@@ -170,6 +178,25 @@ test "it agrees with the plain scheduler on amounts of any size" {
   var rng = random.new(7), outcomes = List<Outcome>()
   for _ in 0..1000 {
     outcomes.append(agreed_outcomes(random_large_world(edit rng, 1 + rng.below(40), 12)))
+  }
+
+  expect outcomes.count(outcome => outcome is :finished(_)) > 500
+  expect outcomes.count(outcome => outcome == :missed(:energy)) > 500
+  expect outcomes.count(outcome => outcome == :missed(:time)) > 500
+}
+
+test "it agrees with the plain scheduler when there's an emergency charge" {
+  is_large = each(false, true)
+  var rng = random.new(12), outcomes = List<Outcome>()
+  for _ in 0..1500 {
+    ticks = 1 + rng.below(40)
+    world = if is_large {
+      random_large_world(edit rng, ticks, 12)
+    } else {
+      random_world(edit rng, ticks, 12)
+    }
+
+    outcomes.append(agreed_outcomes(world.with_emergency_charge(edit rng)))
   }
 
   expect outcomes.count(outcome => outcome is :finished(_)) > 500

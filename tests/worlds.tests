@@ -69,6 +69,19 @@ fn enlarged(edit rng: Rng, amount: Int, unit: Int) -> Energy {
   Energy(min(i128(amount) * unit + extra, largest_energy))
 }
 
+// The same world with an emergency charge, which is often none, the whole store or its first
+// charge.
+pub fn World.with_emergency_charge(self, edit rng: Rng) -> World {
+  emergency_charge: Energy = match rng.below(8) {
+    0 => 0
+    1 => @config.capacity
+    2 => @config.initial_charge
+    else => rng.below(@config.capacity + 1)
+  }
+
+  World { ..self, config: Config { ..@config, emergency_charge } }
+}
+
 // What could be seen of one tick. A job's id is its position in the world's list.
 pub data Step { events: List<Event>, charge: Int, spilled: Int }
 

@@ -142,7 +142,7 @@ pub proof fn cache_stays_right(
   claim cache.is_right(limits, after)
 }
 
-proof fn charge_grows(forecast: Forecast, charge: Energy, tick: Int) {
+proof fn charge_grows(forecast: Forecast, charge: Balance, tick: Int) {
   require tick >= forecast.now
   claim charge_by(forecast, charge, tick) >= 0
   claim charge_by(forecast, charge, tick + 1)
@@ -152,7 +152,7 @@ proof fn charge_grows(forecast: Forecast, charge: Energy, tick: Int) {
 proof fn no_spare_earlier(
   limits: Limits,
   forecast: Forecast,
-  charge: Energy,
+  charge: Balance,
   tick: Int,
   deadline: Int,
 ) {
@@ -170,7 +170,7 @@ proof fn no_spare_earlier(
 proof fn spare_needs_energy(
   limits: Limits,
   forecast: Forecast,
-  charge: Energy,
+  charge: Balance,
   tick: Int,
   deadline: Int,
 ) {
@@ -187,7 +187,7 @@ proof fn spare_needs_energy(
 proof fn waits_for_free(
   limits: Limits,
   forecast: Forecast,
-  charge: Energy,
+  charge: Balance,
   start: Int,
   deadline: Int,
 ) {
