@@ -172,7 +172,7 @@ pub fn Scheduler.start_time(self, deadline: Tick) -> Tick? {
 pub fn Scheduler.next_start(self) -> Tick? {
   claim result == if @hopeful().first() is some(job) { @start_time(job.deadline) } else { none }
 
-  @start_time((try @ready.first_hopeful()).deadline)
+  @start_time((try @ready.first_hopeful(:routine)).deadline)
 }
 
 // Adds a job that's ready from now on.
@@ -193,7 +193,14 @@ pub fn Scheduler.submit(edit self, job: Job) fails TooLate {
   claim if succeeds { @jobs() == (old self).jobs() + [job] }
 
   if job.deadline <= @now() { fail TooLate { deadline: job.deadline, now: @now() } }
-  pending = Pending { deadline: job.deadline, serial: @submitted, id: job.id, left: job.energy }
+  pending = Pending {
+    deadline: job.deadline,
+    serial: @submitted,
+    id: job.id,
+    left: job.energy,
+    kind: :routine,
+  }
+
   proof accounts_after_adding(@accepted, @history, @ready.jobs, job, pending)
   proof sources_after_adding(@ready.jobs, @accepted, job, pending)
   @accepted = proof_only(@accepted + [job])
@@ -273,13 +280,13 @@ fn Scheduler.run_jobs(edit self, harvest: Energy, report: fn(Event)) -> Energy {
   claim result <= @power
 
   claim result == (old self).energy_to_use(harvest)
-  claim @ready.jobs == after_hopeful_work(old @ready.jobs, old @ready.pace, result)
+  claim @ready.jobs == after_hopeful_work(old @ready.jobs, old @ready.pace, :routine, result)
   claim @history == old @history + work_events((old self).hopeful(), result)
 
   limits = @limits()
   available = @balance() + harvest
   var used: Energy = 0
-  while @ready.first_hopeful() is some(job) {
+  while @ready.first_hopeful(:routine) is some(job) {
     // The jobs have kept within both the energy and the power.
     invariant used <= min(@store.charge + harvest, @power)
 
@@ -292,7 +299,7 @@ fn Scheduler.run_jobs(edit self, harvest: Energy, report: fn(Event)) -> Energy {
     proof work_goes_on(old self, harvest, used, @ready.jobs, @history, energy)
     if energy <= 0 { break }
 
-    @ready.work(energy)
+    @ready.work(:routine, energy)
     used += energy
     tell(:ran(Work { id: job.id, energy, is_finished: energy == job.left }), edit @history, report)
 

@@ -10,7 +10,7 @@ pub type FixedHeap { slots: List<Pending> = [], pub readonly size: Size = 0 }
   claim is_heap(@slots[..@size], comes_first)
 
 // What a new slot holds. It's never read.
-const unused = Pending { deadline: 0, serial: 0, id: 0, left: 1 }
+const unused = Pending { deadline: 0, serial: 0, id: 0, left: 1, kind: :routine }
 
 pub fn FixedHeap.new() -> FixedHeap {
   claim result.size == 0

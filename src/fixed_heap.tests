@@ -5,7 +5,7 @@ test "jobs come out by deadline and then by arrival, however pushes and pops are
   heap.make_room(deadlines.size)
   for serial, deadline in deadlines + List<u8?>.filled(deadlines.size, none) {
     if deadline is some(tick) {
-      job = Pending { deadline: tick % 8, serial, id: -serial, left: 5 }
+      job = Pending { deadline: tick % 8, serial, id: -serial, left: 5, kind: :routine }
       heap.push(job)
       plain.push(job)
       plain.sort_by(other => other.deadline)
@@ -21,7 +21,10 @@ test "jobs come out by deadline and then by arrival, however pushes and pops are
 test "a job that replaces the first one goes to its own place" {
   var heap = FixedHeap.new()
   heap.make_room(2)
-  for serial in 0..2 { heap.push(Pending { deadline: 3, serial, id: 0, left: 5 }) }
-  heap.replace_first(Pending { deadline: 4, serial: 2, id: 0, left: 5 })
+  for serial in 0..2 {
+    heap.push(Pending { deadline: 3, serial, id: 0, left: 5, kind: :routine })
+  }
+
+  heap.replace_first(Pending { deadline: 4, serial: 2, id: 0, left: 5, kind: :routine })
   expect heap.first()?.serial == 1 and heap.size == 2
 }

@@ -15,7 +15,7 @@ pub proof fn deadlines_are_kept(scheduler: Scheduler, harvest: Energy) {
   }
 
   spec used = scheduler.energy_to_use(harvest)
-  spec rest = after_hopeful_work(scheduler.ready.jobs, scheduler.ready.pace, used)
+  spec rest = after_hopeful_work(scheduler.ready.jobs, scheduler.ready.pace, :routine, used)
   work_is_for_jobs(scheduler.hopeful(), used)
   work_is_for_jobs(scheduler.hopeless(), scheduler.energy_to_spare(harvest))
   sources_after_work(scheduler.ready.jobs, rest, scheduler.accepted)
@@ -69,7 +69,7 @@ pub proof fn hopeless_jobs_cost_nothing(scheduler: Scheduler, without: Scheduler
       and without.unfinished(harvest).size == 0
   }
 
-  queue.hopeful_can_finish(scheduler.ready.jobs, scheduler.ready.pace)
+  queue.hopeful_can_finish(scheduler.ready.jobs, scheduler.ready.pace, :routine)
   prove without.hopeful() == scheduler.hopeful() and without.hopeless().size == 0
   prove without.energy_to_use(harvest) == scheduler.energy_to_use(harvest)
   leftover_goes_to_first(without, harvest)

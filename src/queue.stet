@@ -1,5 +1,5 @@
-// Unfinished jobs, earliest deadline first, with those that can no longer finish kept out of the
-// others' way.
+// Unfinished jobs of each kind, earliest deadline first, with those that can no longer finish kept
+// out of the others' way.
 
 part proofs/queue
 
@@ -8,9 +8,11 @@ must only panic explicitly
 import ./fixed_heap { FixedHeap }
 import ./units { Energy, PositiveEnergy, Tick, max_tick }
 
+pub type Kind = critical | routine
+
 // `id` is the caller's, and may repeat. `serial` counts the jobs as they're submitted, and settles
 // ties between deadlines.
-pub data Pending { deadline: Tick, serial: Int, id: Int, left: PositiveEnergy }
+pub data Pending { deadline: Tick, serial: Int, id: Int, left: PositiveEnergy, kind: Kind }
 
 // The tick that's beginning, and the most that jobs can use in a tick.
 pub data Pace { now: Tick, power: PositiveEnergy }
@@ -18,17 +20,20 @@ pub data Pace { now: Tick, power: PositiveEnergy }
 pub type Queue {
   pub readonly pace: Pace,
 
-  // A job that becomes hopeless stays in `waiting` until it comes first there, so that no tick has
-  // to look at the jobs behind. It's then set aside for good.
-  waiting: Heap<Pending> = Heap(),
+  // A job that becomes hopeless stays in its kind's heap until it comes first there, so that no
+  // tick has to look at the jobs behind. It's then set aside for good, where both kinds are
+  // together.
+  critical: Heap<Pending> = Heap(),
+  routine: Heap<Pending> = Heap(),
   aside: FixedHeap,
 
-  // The jobs of both as a plain list, by deadline and then by arrival.
+  // The jobs of all three as a plain list, by deadline and then by arrival.
   pub readonly jobs: ProofOnly<List<Pending>> = proof_only([]),
 }
-  claim is_heap(@waiting.items(), comes_first)
-  claim is_permutation(@waiting.items() + @aside.items(), @jobs) and in_order(@jobs)
-  claim if @waiting.items().first() is some(job) { not is_hopeless(job, @pace) }
+  claim are_waiting(@critical.items(), :critical, @pace)
+  claim are_waiting(@routine.items(), :routine, @pace)
+  claim is_permutation(@critical.items() + @routine.items() + @aside.items(), @jobs)
+  claim in_order(@jobs)
   claim every job in @aside.items() { is_hopeless(job, @pace) }
   claim @aside.room() >= @jobs.size
 
@@ -52,13 +57,15 @@ pub fn Queue.new(power: PositiveEnergy) -> Queue {
 pub fn Queue.size(self) -> Size {
   claim result == @jobs.size
 
-  @waiting.size + @aside.size
+  @critical.size + @routine.size + @aside.size
 }
 
-pub fn Queue.first_hopeful(self) -> Pending? {
-  claim result == hopeful(@jobs, @pace).first()
+pub fn Queue.first_hopeful(self, kind: Kind) -> Pending? {
+  claim result == hopeful(@jobs, @pace, kind).first()
 
-  @waiting.unordered().first()
+  proof root_is_first(self, kind)
+  waiting = if kind == :critical { @critical } else { @routine }
+  waiting.unordered().first()
 }
 
 pub fn Queue.add(edit self, job: Pending) {
@@ -68,28 +75,30 @@ pub fn Queue.add(edit self, job: Pending) {
 
   proof adding_keeps_order(@jobs, job)
   @aside.make_room(@size() + 1)
-  if can_finish(job, @pace) { @waiting.push(job, comes_first) } else { @aside.push(job) }
+  edit waiting = if job.kind == :critical { @critical } else { @routine }
+  if can_finish(job, @pace) { waiting.push(job, comes_first) } else { @aside.push(job) }
   @jobs = proof_only(with_job(@jobs, job))
 }
 
-// Spends energy on the first hopeful job, and removes the job if that finishes it.
-pub fn Queue.work(edit self, energy: Energy) {
-  require @first_hopeful() is some(job) and energy <= job.left
+// Spends energy on a kind's first hopeful job, and removes the job if that finishes it.
+pub fn Queue.work(edit self, kind: Kind, energy: Energy) {
+  require @first_hopeful(kind) is some(job) and energy <= job.left
   claim @backlog() == (old self).backlog() - energy
-  claim @jobs == after_hopeful_work(old @jobs, @pace, energy) and @pace == old @pace
+  claim @jobs == after_hopeful_work(old @jobs, @pace, kind, energy) and @pace == old @pace
 
-  proof root_works(self, energy)
-  job = @waiting.unordered()[0]
+  proof root_works(self, kind, energy)
+  edit waiting = if kind == :critical { @critical } else { @routine }
+  spec others = waiting.items()[1..]
+  job = waiting.unordered()[0]
   if energy == job.left {
-    _ = @waiting.pop(comes_first)
+    _ = waiting.pop(comes_first)
   } else {
-    _ = @waiting.replace_first(Pending { ..job, left: job.left - energy }, comes_first)
+    _ = waiting.replace_first(Pending { ..job, left: job.left - energy }, comes_first)
   }
 
-  prove is_permutation(@waiting.items(), after_work([job], energy) + (old @waiting).items()[1..])
-  @jobs = proof_only(after_hopeful_work(@jobs, @pace, energy))
-  prove is_permutation(@waiting.items() + @aside.items(), @jobs)
-  set_aside(edit @waiting, edit @aside, @pace)
+  prove is_permutation(waiting.items(), after_work([job], energy) + others)
+  @jobs = proof_only(after_hopeful_work(@jobs, @pace, kind, energy))
+  set_aside(edit waiting, edit @aside, @pace)
 }
 
 // Runs a whole tick in which there's energy for all of the power.
@@ -98,27 +107,36 @@ pub fn Queue.tick_at_full_power(edit self) {
   proved require @all_due_after(@pace.now)
   claim @jobs == after_full_power(old @jobs, old @pace) and @pace.follows(old @pace)
 
-  var left: Energy = @pace.power
-  while left > 0 and @first_hopeful() is some(job) {
-    invariant @jobs == after_hopeful_work(old @jobs, @pace, @pace.power - left)
-    invariant @backlog() == (old self).backlog() - (@pace.power - left)
+  for_routine = @offer(:critical, @pace.power)
+  leftover = @offer(:routine, for_routine)
+  _ = @end_tick(leftover)
+}
+
+// Gives a kind's hopeful jobs as much of the energy as they can use, and returns the rest.
+inline fn Queue.offer(edit self, kind: Kind, energy: Energy) -> Energy {
+  spec used = min(energy, backlog_of(hopeful(old @jobs, old @pace, kind)))
+  claim result == energy - used
+  claim @jobs == after_hopeful_work(old @jobs, @pace, kind, used) and @pace == old @pace
+
+  var left = energy
+  while left > 0 and @first_hopeful(kind) is some(job) {
+    invariant @jobs == after_hopeful_work(old @jobs, @pace, kind, energy - left)
+    invariant @backlog() == (old self).backlog() - (energy - left)
     decreases left
 
     share = min(left, job.left)
-    proof work_adds_up(old @jobs, @pace, @pace.power - left, share)
-    @work(share)
+    proof work_adds_up(old @jobs, @pace, kind, energy - left, share)
+    @work(kind, share)
     left -= share
   }
 
   proof {
-    work_passes_over_hopeless(old @jobs, @pace, @pace.power - left)
+    work_passes_over_others(old @jobs, @pace, kind, energy - left)
     backlog_splits(old @jobs, @pace)
     backlog_splits(@jobs, @pace)
   }
 
-  // The hopeful jobs have had all the power that they could use.
-  prove @pace.power - left == min(@pace.power, backlog_of(hopeful(old @jobs, @pace)))
-  _ = @end_tick(left)
+  left
 }
 
 // Moves on to the next tick. Any energy that the hopeful jobs had no use for goes to the first
@@ -126,11 +144,10 @@ pub fn Queue.tick_at_full_power(edit self) {
 pub inline fn Queue.end_tick(edit self, leftover: Energy) -> Pending? {
   proved require @pace.now < max_tick
   proved require leftover <= @pace.power and @all_due_after(@pace.now)
-  proved require leftover == 0 or hopeful(@jobs, @pace).size == 0
+  proved require leftover == 0 or every job in @jobs { is_hopeless(job, @pace) }
   claim result == if leftover > 0 { (old @jobs).first() } else { none }
   claim @jobs == after_work(old @jobs, leftover) and @pace.follows(old @pace)
 
-  proof root_is_first(self)
   proof aside_is_first(self)
   served = if leftover > 0 { @aside.first() } else { none }
   if served is some(job) {
@@ -139,9 +156,10 @@ pub inline fn Queue.end_tick(edit self, leftover: Energy) -> Pending? {
 
   proof work_keeps_order(@jobs, leftover)
   @jobs = proof_only(after_work(@jobs, leftover))
-  prove is_permutation(@waiting.items() + @aside.items(), @jobs)
+  prove is_permutation(@critical.items() + @routine.items() + @aside.items(), @jobs)
   @pace.now += 1
-  set_aside(edit @waiting, edit @aside, @pace)
+  set_aside(edit @critical, edit @aside, @pace)
+  set_aside(edit @routine, edit @aside, @pace)
   served
 }
 
@@ -229,8 +247,19 @@ pub spec fn is_hopeless(job: Pending, pace: Pace) -> Bool {
   job.left > pace.power * (job.deadline - pace.now)
 }
 
-pub spec fn hopeful(jobs: [Pending], pace: Pace) -> [Pending] {
-  jobs.filter(job => not is_hopeless(job, pace))
+// They're a heap of one kind, whose first job is hopeful.
+spec fn are_waiting(jobs: [Pending], kind: Kind, pace: Pace) -> Bool {
+  is_heap(jobs, comes_first)
+    and every job in jobs { job.kind == kind }
+    and (jobs.size == 0 or not is_hopeless(jobs[0], pace))
+}
+
+pub spec fn is_hopeful(job: Pending, pace: Pace, kind: Kind) -> Bool {
+  job.kind == kind and not is_hopeless(job, pace)
+}
+
+pub spec fn hopeful(jobs: [Pending], pace: Pace, kind: Kind) -> [Pending] {
+  jobs.filter(job => is_hopeful(job, pace, kind))
 }
 
 pub spec fn hopeless(jobs: [Pending], pace: Pace) -> [Pending] {
@@ -281,26 +310,32 @@ pub spec fn after_work(jobs: [Pending], energy: Int) -> [Pending] {
   [Pending { ..job, left: job.left - energy }] + jobs[1..]
 }
 
-// The same, passing over the hopeless jobs.
-pub spec fn after_hopeful_work(jobs: [Pending], pace: Pace, energy: Int) -> [Pending] {
+// The same, passing over the hopeless jobs and those of the other kind.
+pub spec fn after_hopeful_work(jobs: [Pending], pace: Pace, kind: Kind, energy: Int) -> [Pending] {
   opaque
 
   claim is_no_more_than(result, jobs)
 
   if jobs.size == 0 or energy <= 0 { return jobs }
   job = jobs[0]
-  if is_hopeless(job, pace) { return [job] + after_hopeful_work(jobs[1..], pace, energy) }
+  if not is_hopeful(job, pace, kind) {
+    return [job] + after_hopeful_work(jobs[1..], pace, kind, energy)
+  }
+
   if energy >= job.left {
-    return after_hopeful_work(jobs[1..], pace, energy - job.left)
+    return after_hopeful_work(jobs[1..], pace, kind, energy - job.left)
   }
 
   [Pending { ..job, left: job.left - energy }] + jobs[1..]
 }
 
-// The hopeful jobs get all the power that they can use, and the others get the rest.
+// The hopeful critical jobs get all the power that they can use, then the hopeful routine ones do,
+// and the hopeless jobs get the rest.
 pub spec fn after_full_power(jobs: [Pending], pace: Pace) -> [Pending] {
-  used = min(pace.power, backlog_of(hopeful(jobs, pace)))
-  after_work(after_hopeful_work(jobs, pace, used), pace.power - used)
+  critical = min(pace.power, backlog_of(hopeful(jobs, pace, :critical)))
+  routine = min(pace.power - critical, backlog_of(hopeful(jobs, pace, :routine)))
+  rest = after_hopeful_work(jobs, pace, :critical, critical)
+  after_work(after_hopeful_work(rest, pace, :routine, routine), pace.power - critical - routine)
 }
 
 // It's among them, however much it has left there.

@@ -4,10 +4,10 @@
 part of sunwise
 
 spec fn Job.as_pending(self, serial: Int) -> Pending {
-  Pending { deadline: @deadline, serial, id: @id, left: @energy }
+  Pending { deadline: @deadline, serial, id: @id, left: @energy, kind: :routine }
 }
 
-spec fn Scheduler.hopeful(self) -> [Pending] { hopeful(@ready.jobs, @ready.pace) }
+spec fn Scheduler.hopeful(self) -> [Pending] { hopeful(@ready.jobs, @ready.pace, :routine) }
 
 spec fn Scheduler.hopeless(self) -> [Pending] { hopeless(@ready.jobs, @ready.pace) }
 
@@ -51,7 +51,7 @@ spec fn Scheduler.next_charge(self, harvest: Energy) -> Int {
 // What's left of the jobs after the next tick's work. There's only energy to spare once the hopeful
 // ones have all finished.
 spec fn Scheduler.unfinished(self, harvest: Energy) -> [Pending] {
-  rest = after_hopeful_work(@ready.jobs, @ready.pace, @energy_to_use(harvest))
+  rest = after_hopeful_work(@ready.jobs, @ready.pace, :routine, @energy_to_use(harvest))
   after_work(rest, @energy_to_spare(harvest))
 }
 

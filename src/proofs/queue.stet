@@ -15,42 +15,54 @@ pub proof fn work_keeps_order(jobs: [Pending], energy: Int) {
   if jobs.size > 0 and energy >= jobs[0].left { work_keeps_order(jobs[1..], energy - jobs[0].left) }
 }
 
-proof fn root_is_first(queue: Queue) {
-  claim queue.waiting.items().first() == hopeful(queue.jobs, queue.pace).first()
+spec fn Queue.waiting(self, kind: Kind) -> [Pending] {
+  if kind == :critical { @critical.items() } else { @routine.items() }
 }
 
-pub proof fn work_adds_up(jobs: [Pending], pace: Pace, first: Int, second: Int) {
+spec fn Kind.other(self) -> Kind {
+  if self == :critical { :routine } else { :critical }
+}
+
+proof fn root_is_first(queue: Queue, kind: Kind) {
+  claim queue.waiting(kind).first() == hopeful(queue.jobs, queue.pace, kind).first()
+}
+
+pub proof fn work_adds_up(jobs: [Pending], pace: Pace, kind: Kind, first: Int, second: Int) {
   require first >= 0, second >= 0
-  claim after_hopeful_work(after_hopeful_work(jobs, pace, first), pace, second)
-    == after_hopeful_work(jobs, pace, first + second)
+  claim after_hopeful_work(after_hopeful_work(jobs, pace, kind, first), pace, kind, second)
+    == after_hopeful_work(jobs, pace, kind, first + second)
 
   if jobs.size > 0 {
-    if is_hopeless(jobs[0], pace) {
-      work_adds_up(jobs[1..], pace, first, second)
+    if not is_hopeful(jobs[0], pace, kind) {
+      work_adds_up(jobs[1..], pace, kind, first, second)
     } else if first >= jobs[0].left {
-      work_adds_up(jobs[1..], pace, first - jobs[0].left, second)
+      work_adds_up(jobs[1..], pace, kind, first - jobs[0].left, second)
     }
   }
 }
 
-// The hopeful jobs are served as if the others weren't there.
-pub proof fn work_passes_over_hopeless(jobs: [Pending], pace: Pace, energy: Int) {
-  spec rest = after_hopeful_work(jobs, pace, energy)
-  claim hopeful(rest, pace) == after_work(hopeful(jobs, pace), energy)
+// A kind's hopeful jobs are served as if the others weren't there.
+pub proof fn work_passes_over_others(jobs: [Pending], pace: Pace, kind: Kind, energy: Int) {
+  spec rest = after_hopeful_work(jobs, pace, kind, energy)
+  claim hopeful(rest, pace, kind) == after_work(hopeful(jobs, pace, kind), energy)
+  claim hopeful(rest, pace, kind.other()) == hopeful(jobs, pace, kind.other())
   claim hopeless(rest, pace) == hopeless(jobs, pace)
 
   if jobs.size > 0 {
-    if is_hopeless(jobs[0], pace) {
-      work_passes_over_hopeless(jobs[1..], pace, energy)
+    if not is_hopeful(jobs[0], pace, kind) {
+      work_passes_over_others(jobs[1..], pace, kind, energy)
     } else {
-      prove hopeful(jobs, pace) == [jobs[0]] + hopeful(jobs[1..], pace)
-      work_passes_over_hopeless(jobs[1..], pace, energy - jobs[0].left)
+      prove hopeful(jobs, pace, kind) == [jobs[0]] + hopeful(jobs[1..], pace, kind)
+      work_passes_over_others(jobs[1..], pace, kind, energy - jobs[0].left)
     }
   }
 }
 
 pub proof fn backlog_splits(jobs: [Pending], pace: Pace) {
-  claim backlog_of(jobs) == backlog_of(hopeful(jobs, pace)) + backlog_of(hopeless(jobs, pace))
+  claim backlog_of(jobs)
+    == backlog_of(hopeful(jobs, pace, :critical))
+      + backlog_of(hopeful(jobs, pace, :routine))
+      + backlog_of(hopeless(jobs, pace))
 }
 
 pub proof fn work_shrinks_backlog(jobs: [Pending], energy: Int) {
@@ -58,49 +70,53 @@ pub proof fn work_shrinks_backlog(jobs: [Pending], energy: Int) {
   claim backlog_of(after_work(jobs, energy)) == backlog_of(jobs) - energy
 }
 
-pub proof fn hopeful_work_keeps_order(jobs: [Pending], pace: Pace, energy: Int) {
+pub proof fn hopeful_work_keeps_order(jobs: [Pending], pace: Pace, kind: Kind, energy: Int) {
   require in_order(jobs)
-  claim in_order(after_hopeful_work(jobs, pace, energy))
+  claim in_order(after_hopeful_work(jobs, pace, kind, energy))
 
   if jobs.size > 0 {
-    if is_hopeless(jobs[0], pace) {
-      hopeful_work_keeps_order(jobs[1..], pace, energy)
+    if not is_hopeful(jobs[0], pace, kind) {
+      hopeful_work_keeps_order(jobs[1..], pace, kind, energy)
     } else {
-      hopeful_work_keeps_order(jobs[1..], pace, energy - jobs[0].left)
+      hopeful_work_keeps_order(jobs[1..], pace, kind, energy - jobs[0].left)
     }
   }
 }
 
-pub proof fn hopeful_are_in_order(jobs: [Pending], pace: Pace) {
+pub proof fn hopeful_are_in_order(jobs: [Pending], pace: Pace, kind: Kind) {
   require in_order(jobs)
-  claim in_order(hopeful(jobs, pace))
+  claim in_order(hopeful(jobs, pace, kind))
 
-  if jobs.size > 0 { hopeful_are_in_order(jobs[1..], pace) }
+  if jobs.size > 0 { hopeful_are_in_order(jobs[1..], pace, kind) }
 }
 
-// Work on the first hopeful job changes no other.
-proof fn work_changes_one_job(jobs: [Pending], pace: Pace, job: Pending, energy: Int) {
-  require hopeful(jobs, pace).first() == job, 0 <= energy <= job.left
+// Work on a kind's first hopeful job changes no other.
+proof fn work_changes_one_job(jobs: [Pending], pace: Pace, kind: Kind, job: Pending, energy: Int) {
+  require hopeful(jobs, pace, kind).first() == job, 0 <= energy <= job.left
   claim is_permutation(
-    after_hopeful_work(jobs, pace, energy) + [job],
+    after_hopeful_work(jobs, pace, kind, energy) + [job],
     jobs + after_work([job], energy),
   )
 
-  if is_hopeless(jobs[0], pace) { work_changes_one_job(jobs[1..], pace, job, energy) }
+  if not is_hopeful(jobs[0], pace, kind) {
+    work_changes_one_job(jobs[1..], pace, kind, job, energy)
+  }
 }
 
 // So the same change to the heap's root keeps it in step with the list.
-proof fn root_works(queue: Queue, energy: Int) {
-  spec waiting = queue.waiting.items()
+proof fn root_works(queue: Queue, kind: Kind, energy: Int) {
+  spec waiting = queue.waiting(kind)
 
   require waiting.size > 0, 0 <= energy <= waiting[0].left
 
-  spec jobs = after_hopeful_work(queue.jobs, queue.pace, energy)
-  claim is_permutation(after_work([waiting[0]], energy) + waiting[1..] + queue.aside.items(), jobs)
+  spec jobs = after_hopeful_work(queue.jobs, queue.pace, kind, energy)
+  spec others = waiting[1..] + queue.waiting(kind.other()) + queue.aside.items()
+  claim is_permutation(after_work([waiting[0]], energy) + others, jobs)
   claim in_order(jobs) and backlog_of(jobs) == queue.backlog() - energy
 
-  work_changes_one_job(queue.jobs, queue.pace, waiting[0], energy)
-  hopeful_work_keeps_order(queue.jobs, queue.pace, energy)
+  root_is_first(queue, kind)
+  work_changes_one_job(queue.jobs, queue.pace, kind, waiting[0], energy)
+  hopeful_work_keeps_order(queue.jobs, queue.pace, kind, energy)
 }
 
 // If the first job of all is hopeless, it has been set aside, and comes first there too.
@@ -117,10 +133,9 @@ pub proof fn skipped_jobs_are_due(jobs: [Pending], job: Pending, now: Int) {
   if jobs.size > 0 { skipped_jobs_are_due(jobs[1..], job, now) }
 }
 
-pub proof fn hopeful_can_finish(jobs: [Pending], pace: Pace) {
-  spec kept = hopeful(jobs, pace)
-  claim kept == jobs.filter(job => job.left <= pace.power * (job.deadline - pace.now))
-  claim hopeful(kept, pace) == kept and hopeless(kept, pace).size == 0
+pub proof fn hopeful_can_finish(jobs: [Pending], pace: Pace, kind: Kind) {
+  spec kept = jobs.filter(job => job.left <= pace.power * (job.deadline - pace.now))
+  claim hopeful(kept, pace, kind) == hopeful(jobs, pace, kind) and hopeless(kept, pace).size == 0
 
-  if jobs.size > 0 { hopeful_can_finish(jobs[1..], pace) }
+  if jobs.size > 0 { hopeful_can_finish(jobs[1..], pace, kind) }
 }

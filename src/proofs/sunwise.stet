@@ -162,9 +162,11 @@ proof fn accounts_after_work(accepted: [Job], events: [Event], jobs: [Pending], 
 
 proof fn account_splits(id: Int, events: [Event], jobs: [Pending], pace: Pace) {
   claim job_count(id, events, jobs)
-    == job_count(id, events, hopeful(jobs, pace)) + job_count(id, [], hopeless(jobs, pace))
+    == job_count(id, events, hopeful(jobs, pace, :routine))
+      + job_count(id, [], hopeless(jobs, pace))
   claim job_energy(id, events, jobs)
-    == job_energy(id, events, hopeful(jobs, pace)) + job_energy(id, [], hopeless(jobs, pace))
+    == job_energy(id, events, hopeful(jobs, pace, :routine))
+      + job_energy(id, [], hopeless(jobs, pace))
 
   if jobs.size > 0 { account_splits(id, events, jobs[1..], pace) }
 }
@@ -178,16 +180,16 @@ proof fn accounts_after_hopeful_work(
 ) {
   require accounts_for(accepted, events, jobs)
 
-  spec later = events + work_events(hopeful(jobs, pace), energy)
-  spec rest = after_hopeful_work(jobs, pace, energy)
+  spec later = events + work_events(hopeful(jobs, pace, :routine), energy)
+  spec rest = after_hopeful_work(jobs, pace, :routine, energy)
   claim accounts_for(accepted, later, rest)
 
-  queue.work_passes_over_hopeless(jobs, pace, energy)
+  queue.work_passes_over_others(jobs, pace, :routine, energy)
   prove every id: Int {
     job_count(id, later, rest) == job_count(id, events, jobs)
       and job_energy(id, later, rest) == job_energy(id, events, jobs)
   } by {
-    work_keeps_account(id, events, hopeful(jobs, pace), energy)
+    work_keeps_account(id, events, hopeful(jobs, pace, :routine), energy)
     account_splits(id, events, jobs, pace)
     account_splits(id, later, rest, pace)
   }
@@ -249,8 +251,8 @@ proof fn full_power_adds_no_job(jobs: [Pending], pace: Pace, submitted: Int) {
   claim every job in after_full_power(jobs, pace) { job.serial < submitted }
 
   // Neither of its two rounds of work does.
-  spec used = min(pace.power, backlog_of(hopeful(jobs, pace)))
-  prove every job in after_hopeful_work(jobs, pace, used) { job.serial < submitted }
+  spec used = min(pace.power, backlog_of(hopeful(jobs, pace, :routine)))
+  prove every job in after_hopeful_work(jobs, pace, :routine, used) { job.serial < submitted }
 }
 
 proof fn tick_adds_no_job(start: Scheduler, harvest: Energy) {
@@ -261,7 +263,8 @@ proof fn tick_adds_no_job(start: Scheduler, harvest: Energy) {
   claim every job in others { job.serial < start.submitted }
 
   // Without these steps, the proof can fail in a project that imports the package.
-  spec rest = after_hopeful_work(start.ready.jobs, start.ready.pace, start.energy_to_use(harvest))
+  spec rest =
+    after_hopeful_work(start.ready.jobs, start.ready.pace, :routine, start.energy_to_use(harvest))
   prove every job in rest { job.serial < start.submitted }
   sources_after_work(start.ready.jobs, rest, start.accepted)
   sources_after_work(rest, start.unfinished(harvest), start.accepted)
@@ -315,12 +318,12 @@ proof fn nothing_is_held_back(
 proof fn leftover_goes_to_first(start: Scheduler, harvest: Energy) {
   spec used = start.energy_to_use(harvest)
   spec spare = start.energy_to_spare(harvest)
-  spec rest = after_hopeful_work(start.ready.jobs, start.ready.pace, used)
+  spec rest = after_hopeful_work(start.ready.jobs, start.ready.pace, :routine, used)
   spec leftover =
     min(start.store.charge + harvest - used - start.store.capacity, start.power - used)
 
   claim if leftover > 0 {
-    hopeful(rest, start.ready.pace).size == 0 and rest == start.hopeless()
+    hopeful(rest, start.ready.pace, :routine).size == 0 and rest == start.hopeless()
   }
 
   claim if leftover > 0 and rest.size > 0 { spare == leftover < rest[0].left } else { spare == 0 }
@@ -333,12 +336,12 @@ proof fn leftover_goes_to_first(start: Scheduler, harvest: Energy) {
     start.store.charge + harvest,
     start.power,
   )
-  queue.work_passes_over_hopeless(start.ready.jobs, start.ready.pace, used)
+  queue.work_passes_over_others(start.ready.jobs, start.ready.pace, :routine, used)
   queue.work_shrinks_backlog(start.hopeful(), used)
   queue.backlog_splits(start.ready.jobs, start.ready.pace)
   queue.backlog_splits(rest, start.ready.pace)
   if leftover > 0 {
-    prove hopeful(rest, start.ready.pace).size == 0
+    prove hopeful(rest, start.ready.pace, :routine).size == 0
     prove rest == hopeless(rest, start.ready.pace)
     if rest.size > 0 {
       prove is_hopeless(rest[0], start.ready.pace) and rest[0].deadline > start.ready.pace.now
@@ -369,7 +372,7 @@ proof fn tick_adds_up(
   claim every job in jobs { job.serial < start.submitted }
   claim every job in others { job.serial < start.submitted }
 
-  spec rest = after_hopeful_work(start.ready.jobs, start.ready.pace, used)
+  spec rest = after_hopeful_work(start.ready.jobs, start.ready.pace, :routine, used)
   spec worked = start.history + work_events(start.hopeful(), used)
   spec unfinished = start.unfinished(harvest)
   spec anyway = start.unfinished_anyway()
@@ -411,9 +414,9 @@ spec fn is_partway_through_work(
 
   total = start.energy_to_use(harvest)
   available = start.store.charge + harvest - used
-  rest = hopeful(jobs, start.ready.pace)
+  rest = hopeful(jobs, start.ready.pace, :routine)
   used >= 0
-    and jobs == after_hopeful_work(start.ready.jobs, start.ready.pace, used)
+    and jobs == after_hopeful_work(start.ready.jobs, start.ready.pace, :routine, used)
     and total
       == used + lazy_energy(rest, start.limits(), start.forecast, available, start.power - used)
     and events + work_events(rest, total - used)
@@ -429,7 +432,7 @@ proof fn work_goes_on(
   energy: Int,
 ) {
   spec pace = start.ready.pace
-  spec rest = hopeful(jobs, pace)
+  spec rest = hopeful(jobs, pace, :routine)
 
   require is_partway_through_work(start, harvest, used, jobs, events), rest.size > 0
 
@@ -445,19 +448,19 @@ proof fn work_goes_on(
       start,
       harvest,
       used + energy,
-      after_hopeful_work(jobs, pace, energy),
+      after_hopeful_work(jobs, pace, :routine, energy),
       events + [Event.ran(Work { id: job.id, energy, is_finished: energy == job.left })],
     )
   }
 
   claim if energy < job.left { start.energy_to_use(harvest) == used + max(energy, 0) }
 
-  queue.hopeful_work_keeps_order(start.ready.jobs, pace, used)
-  queue.hopeful_are_in_order(jobs, pace)
+  queue.hopeful_work_keeps_order(start.ready.jobs, pace, :routine, used)
+  queue.hopeful_are_in_order(jobs, pace, :routine)
   first_job_runs(rest, start.limits(), start.forecast, available - used, start.power - used, energy)
   if energy > 0 {
-    queue.work_adds_up(start.ready.jobs, pace, used, energy)
-    queue.work_passes_over_hopeless(jobs, pace, energy)
+    queue.work_adds_up(start.ready.jobs, pace, :routine, used, energy)
+    queue.work_passes_over_others(jobs, pace, :routine, energy)
     if energy < job.left {
       prove in_order(after_work(rest, energy))
       nothing_for_later_jobs(
@@ -476,10 +479,10 @@ proof fn work_ends(start: Scheduler, harvest: Energy, used: Int, jobs: [Pending]
   spec pace = start.ready.pace
 
   require is_partway_through_work(start, harvest, used, jobs, events)
-  require hopeful(jobs, pace).size == 0 or used == start.energy_to_use(harvest)
+  require hopeful(jobs, pace, :routine).size == 0 or used == start.energy_to_use(harvest)
 
   claim used == start.energy_to_use(harvest)
-  claim jobs == after_hopeful_work(start.ready.jobs, pace, used)
+  claim jobs == after_hopeful_work(start.ready.jobs, pace, :routine, used)
   claim events == start.history + work_events(start.hopeful(), used)
   claim come_from(jobs, start.accepted) and accounts_for(start.accepted, events, jobs)
   claim every job in jobs {
@@ -499,14 +502,14 @@ proof fn leftover_is_spent(
   leftover: Int,
 ) {
   require used == start.energy_to_use(harvest)
-  require jobs == after_hopeful_work(start.ready.jobs, start.ready.pace, used)
+  require jobs == after_hopeful_work(start.ready.jobs, start.ready.pace, :routine, used)
   require leftover
     == min(max(start.store.charge + harvest - used - start.store.capacity, 0), start.power - used)
 
   spec spare = start.energy_to_spare(harvest)
   spec events = work_events(start.hopeless(), spare)
   spec could_use = min(start.power, start.backlog())
-  claim leftover == 0 or hopeful(jobs, start.ready.pace).size == 0
+  claim leftover == 0 or hopeful(jobs, start.ready.pace, :routine).size == 0
   claim after_work(jobs, leftover) == start.unfinished(harvest)
   claim if leftover > 0 and jobs.first() is some(job) {
     spare == leftover
