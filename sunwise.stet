@@ -25,6 +25,10 @@ pub type SlotTicks = forecast.SlotTicks
 pub type Days = forecast.Days
 pub type Store = store.Store
 
+// A job is `:critical` or `:routine`. Critical jobs go first, and only they can spend the emergency
+// charge.
+pub type Kind = queue.Kind
+
 pub data Config {
   capacity: Energy,
   initial_charge: Energy = 0,
@@ -52,7 +56,7 @@ pub data Config {
 // A job can use the ticks before its deadline, and not that tick itself. It's *hopeless* once it
 // needs more than full power could give it in those. The id is only reported back, so it needn't be
 // unique.
-pub data Job { id: Int, energy: PositiveEnergy, deadline: Tick }
+pub data Job { id: Int, energy: PositiveEnergy, deadline: Tick, kind: Kind = :routine }
 
 pub type Event = ran(Work) | missed(Miss)
 
@@ -64,7 +68,8 @@ pub data Miss { id: Int, energy_left: PositiveEnergy, lacked: Lack }
 
 // A job lacked time if it would also have been missed with unlimited sunlight, or if the store ends
 // its last tick with enough for the rest of it, as when it waited too long on a low forecast.
-// Otherwise it lacked energy, and enough sunlight would have saved it.
+// A routine job can't count the emergency charge toward that. Otherwise it lacked energy, and
+// enough sunlight would have saved it.
 pub type Lack = time | energy
 
 pub data TooLate { deadline: Tick, now: Tick }
@@ -80,7 +85,8 @@ pub type Scheduler {
   power: PositiveEnergy,
   emergency_charge: Energy,
   forecast: Forecast,
-  reserves: ReserveCache,
+  critical_reserves: ReserveCache,
+  routine_reserves: ReserveCache,
   ready: Queue,
 
   // The same jobs on a device that always has full power. It can still have a job that the real one
@@ -94,7 +100,8 @@ pub type Scheduler {
 }
   claim @store.harvested <= @forecast.now * max_energy
   claim @emergency_charge <= @store.capacity
-  claim @reserves.is_right(
+  claim @critical_reserves.is_right(Limits { capacity: @store.capacity, power: @power }, @forecast)
+  claim @routine_reserves.is_right(
     Limits { capacity: @store.capacity - @emergency_charge, power: @power },
     @forecast,
   )
@@ -126,7 +133,8 @@ pub fn Scheduler.new(config: Config) -> Scheduler {
     power: config.power,
     emergency_charge: config.emergency_charge,
     forecast: Forecast.new(config.slots, config.slot_ticks, config.memory_days, config.guess),
-    reserves: ReserveCache.new(),
+    critical_reserves: ReserveCache.new(),
+    routine_reserves: ReserveCache.new(),
     ready: Queue.new(config.power),
     with_full_power: Queue.new(config.power),
     submitted: 0,
@@ -153,24 +161,25 @@ pub fn Scheduler.expected_harvest(self) -> [Energy] { @forecast.expected }
 // starts sooner or later than this if the sunlight is more or less than expected.
 pub fn Scheduler.start_time(self, deadline: Tick) -> Tick? {
   claim if result is some(start) { @now() <= start < deadline }
-  claim lazy.is_start_time(result, @limits(), @forecast, @balance(), deadline)
+  claim lazy.is_start_time(result, @limits(:routine), @forecast, @balance(:routine), deadline)
   claim (result is none)
     == (deadline <= @now()
       or lazy.charge_by(@forecast, @store.charge, deadline) <= @emergency_charge)
   claim if result is some(start) {
-    lazy.waiting_is_free(@limits(), @forecast, @balance(), start, deadline)
+    lazy.waiting_is_free(@limits(:routine), @forecast, @balance(:routine), start, deadline)
   }
 
   claim never allocates
   claim terminates
 
-  lazy.start_time(@limits(), @forecast, @balance(), deadline)
+  lazy.start_time(@limits(:routine), @forecast, @balance(:routine), deadline)
 }
 
 // The start time of the most urgent job that isn't hopeless. It's none if there's no such job, or
 // no energy is expected for it.
 pub fn Scheduler.next_start(self) -> Tick? {
-  claim result == if @hopeful().first() is some(job) { @start_time(job.deadline) } else { none }
+  claim result
+    == if @hopeful(:routine).first() is some(job) { @start_time(job.deadline) } else { none }
 
   @start_time((try @ready.first_hopeful(:routine)).deadline)
 }
@@ -198,7 +207,7 @@ pub fn Scheduler.submit(edit self, job: Job) fails TooLate {
     serial: @submitted,
     id: job.id,
     left: job.energy,
-    kind: :routine,
+    kind: job.kind,
   }
 
   proof accounts_after_adding(@accepted, @history, @ready.jobs, job, pending)
@@ -209,9 +218,9 @@ pub fn Scheduler.submit(edit self, job: Job) fails TooLate {
   @submitted += 1
 }
 
-// Runs one tick, in which the panel gave `harvest`. It reports each job that ran, with a hopeless
-// one last, and then each one that has run out of ticks. It allocates nothing, unless `report`
-// does.
+// Runs one tick, in which the panel gave `harvest`. It reports each job that ran: the critical
+// ones, then the routine ones, and a hopeless one last. Then it reports each one that has run out
+// of ticks. It allocates nothing, unless `report` does.
 pub inline fn Scheduler.tick(edit self, harvest: Energy, report: fn(Event)) {
   require @now() < max_tick
 
@@ -267,47 +276,77 @@ pub inline fn Scheduler.tick(edit self, harvest: Energy, report: fn(Event)) {
 
   // This comes after the work, so that the reserves came from earlier ticks alone.
   @forecast.observe(harvest)
-  proof lazy.cache_stays_right(@reserves, (old self).limits(), old @forecast, @forecast, harvest)
-  balance = @store.charge - @emergency_charge
-  drop_missed(edit @ready, edit @with_full_power, balance, edit @history, report)
+  proof caches_stay_right(old self, @critical_reserves, @routine_reserves, @forecast, harvest)
+  drop_missed(
+    edit @ready,
+    edit @with_full_power,
+    @store.charge,
+    @emergency_charge,
+    edit @history,
+    report,
+  )
   proof tick_adds_up(old self, harvest, @ready.jobs, @with_full_power.jobs, @history)
 }
 
-// Gives each hopeful job in turn the energy that's above its reserve, and returns the total.
-fn Scheduler.run_jobs(edit self, harvest: Energy, report: fn(Event)) -> Energy {
+// Runs the hopeful jobs, with the critical ones first, and returns the energy that they got.
+inline fn Scheduler.run_jobs(edit self, harvest: Energy, report: fn(Event)) -> Energy {
   // These have their own lines, since `stet add` only uses a short claim to remove a guard.
   claim result <= @store.charge + harvest
   claim result <= @power
 
   claim result == (old self).energy_to_use(harvest)
-  claim @ready.jobs == after_hopeful_work(old @ready.jobs, old @ready.pace, :routine, result)
-  claim @history == old @history + work_events((old self).hopeful(), result)
+  claim @ready.jobs == (old self).after_lazy_work(harvest)
+  claim @history == old @history + (old self).lazy_work(harvest)
 
-  limits = @limits()
-  available = @balance() + harvest
+  critical = @run_kind(:critical, harvest, 0, report)
+  proof queue.work_passes_over_others(old @ready.jobs, @ready.pace, :critical, critical)
+  critical + @run_kind(:routine, harvest, critical, report)
+}
+
+// Gives each hopeful job of a kind in turn the energy that's above its reserve, and returns the
+// total. Other jobs have already had `spent` in this tick.
+fn Scheduler.run_kind(
+  edit self,
+  kind: Kind,
+  harvest: Energy,
+  spent: Energy,
+  report: fn(Event),
+) -> Energy {
+  proved require spent <= @store.charge + harvest and spent <= @power
+  claim spent + result <= @store.charge + harvest
+  claim spent + result <= @power
+
+  claim result == (old self).energy_for(kind, harvest, spent)
+  claim @ready.jobs == after_hopeful_work(old @ready.jobs, old @ready.pace, kind, result)
+  claim @history == old @history + work_events((old self).hopeful(kind), result)
+
+  limits = @limits(kind)
+  available = @balance(kind) + harvest - spent
+  power = @power - spent
   var used: Energy = 0
-  while @ready.first_hopeful(:routine) is some(job) {
+  while @ready.first_hopeful(kind) is some(job) {
     // The jobs have kept within both the energy and the power.
-    invariant used <= min(@store.charge + harvest, @power)
+    invariant spent + used <= min(@store.charge + harvest, @power)
 
     // The queue and the events are those of the plain rules, as far as `used` has got.
-    invariant is_partway_through_work(old self, harvest, used, @ready.jobs, @history)
-    decreases @power - used
+    invariant is_partway_through_work(old self, kind, harvest, spent, used, @ready.jobs, @history)
+    decreases power - used
 
-    reserve = @reserves.after_this_tick(limits, @forecast, job.deadline)
-    energy = min(min(available - reserve, @power) - used, job.left)
-    proof work_goes_on(old self, harvest, used, @ready.jobs, @history, energy)
+    edit reserves = if kind == :critical { @critical_reserves } else { @routine_reserves }
+    reserve = reserves.after_this_tick(limits, @forecast, job.deadline)
+    energy = min(min(available - reserve, power) - used, job.left)
+    proof work_goes_on(old self, kind, harvest, spent, used, @ready.jobs, @history, energy)
     if energy <= 0 { break }
 
-    @ready.work(:routine, energy)
+    @ready.work(kind, energy)
     used += energy
     tell(:ran(Work { id: job.id, energy, is_finished: energy == job.left }), edit @history, report)
 
-    // A later deadline never has a smaller reserve, so no other job could run either.
+    // A later deadline never has a smaller reserve, so no other job of the kind could run either.
     if energy < job.left { break }
   }
 
-  proof work_ends(old self, harvest, used, @ready.jobs, @history)
+  proof work_ends(old self, kind, harvest, spent, used, @ready.jobs, @history)
   used
 }
 
@@ -315,32 +354,35 @@ fn Scheduler.run_jobs(edit self, harvest: Energy, report: fn(Event)) -> Energy {
 fn drop_missed(
   edit ready: Queue,
   edit with_full_power: Queue,
-  charge: Balance,
+  charge: Energy,
+  emergency_charge: Energy,
   edit history: ProofOnly<List<Event>>,
   report: fn(Event),
 ) {
   spec now = old ready.pace.now
+  spec funds = Funds { charge, emergency_charge }
 
   proved require with_full_power.pace == ready.pace
   claim ready.pace == old ready.pace and with_full_power.pace == ready.pace
   claim ready.jobs == due_after(old ready.jobs, now)
   claim with_full_power.jobs == due_after(old with_full_power.jobs, now)
-  claim history == old history + miss_events(old ready.jobs, old with_full_power.jobs, charge, now)
+  claim history == old history + miss_events(old ready.jobs, old with_full_power.jobs, funds, now)
 
   spec start = Dropping { ready: ready.jobs, anyway: with_full_power.jobs, history }
   while ready.pop_due() is some(job) {
     invariant Dropping { ready: ready.jobs, anyway: with_full_power.jobs, history }.ends_as(
-      start, charge, now,
+      start, funds, now,
     )
     decreases ready.size()
 
-    proof dropping_goes_on(start, charge, now, job, ready.jobs, with_full_power.jobs, history)
+    proof dropping_goes_on(start, funds, now, job, ready.jobs, with_full_power.jobs, history)
     is_late_anyway = with_full_power.skip_to(job)
-    lacked = if is_late_anyway or job.left <= charge { Lack.time } else { Lack.energy }
+    could_pay = job.left <= charge - off_limits(job.kind, emergency_charge)
+    lacked = if is_late_anyway or could_pay { Lack.time } else { Lack.energy }
     tell(:missed(Miss { id: job.id, energy_left: job.left, lacked }), edit history, report)
   }
 
-  proof dropping_ends(start, charge, now, ready.jobs, with_full_power.jobs, history)
+  proof dropping_ends(start, funds, now, ready.jobs, with_full_power.jobs, history)
   with_full_power.drop_due()
 }
 
@@ -349,14 +391,25 @@ inline fn tell(event: Event, edit history: ProofOnly<List<Event>>, report: fn(Ev
   report(event)
 }
 
-// Jobs are scheduled as if the store were only its part above the emergency charge.
-fn Scheduler.limits(self) -> Limits {
-  claim result.capacity == @store.capacity - @emergency_charge and result.power == @power
-
-  Limits { capacity: @store.capacity - @emergency_charge, power: @power }
+// The charge that a job of this kind has to leave in the store.
+fn off_limits(kind: Kind, emergency_charge: Energy) -> Energy {
+  if kind == :critical { 0 } else { emergency_charge }
 }
 
-fn Scheduler.balance(self) -> Balance { @store.charge - @emergency_charge }
+// A job is scheduled as if the store were only the part that it may spend.
+fn Scheduler.limits(self, kind: Kind) -> Limits {
+  claim result.power == @power
+  claim result.capacity
+    == if kind == :critical { @store.capacity } else { @store.capacity - @emergency_charge }
+
+  Limits { capacity: @store.capacity - off_limits(kind, @emergency_charge), power: @power }
+}
+
+fn Scheduler.balance(self, kind: Kind) -> Balance {
+  claim result == if kind == :critical { @store.charge } else { @store.charge - @emergency_charge }
+
+  @store.charge - off_limits(kind, @emergency_charge)
+}
 
 // The energy that the pending jobs still need.
 pub spec fn Scheduler.backlog(self) -> Int { @ready.backlog() }

@@ -15,8 +15,8 @@ pub proof fn deadlines_are_kept(scheduler: Scheduler, harvest: Energy) {
   }
 
   spec used = scheduler.energy_to_use(harvest)
-  spec rest = after_hopeful_work(scheduler.ready.jobs, scheduler.ready.pace, :routine, used)
-  work_is_for_jobs(scheduler.hopeful(), used)
+  spec rest = scheduler.after_lazy_work(harvest)
+  work_is_for_jobs(scheduler.hopeful(:routine), used)
   work_is_for_jobs(scheduler.hopeless(), scheduler.energy_to_spare(harvest))
   sources_after_work(scheduler.ready.jobs, rest, scheduler.accepted)
   sources_after_work(rest, scheduler.unfinished(harvest), scheduler.accepted)
@@ -24,7 +24,7 @@ pub proof fn deadlines_are_kept(scheduler: Scheduler, harvest: Energy) {
   misses_are_due(
     scheduler.unfinished(harvest),
     scheduler.unfinished_anyway(),
-    scheduler.next_charge(harvest),
+    scheduler.next_funds(harvest),
     scheduler.now() + 1,
   )
 }
@@ -40,16 +40,16 @@ pub proof fn ample_sunlight_is_enough(scheduler: Scheduler, harvest: Energy) {
   }
 
   nothing_is_held_back(
-    scheduler.hopeful(),
-    scheduler.limits(),
+    scheduler.hopeful(:routine),
+    scheduler.limits(:routine),
     scheduler.forecast,
     scheduler.store.charge + harvest,
     scheduler.power,
   )
   leftover_goes_to_first(scheduler, harvest)
-  work_is_for_jobs(scheduler.hopeful(), scheduler.energy_to_use(harvest))
+  work_is_for_jobs(scheduler.hopeful(:routine), scheduler.energy_to_use(harvest))
   spec unfinished = scheduler.unfinished(harvest)
-  misses_are_due(unfinished, unfinished, scheduler.next_charge(harvest), scheduler.now() + 1)
+  misses_are_due(unfinished, unfinished, scheduler.next_funds(harvest), scheduler.now() + 1)
 }
 
 // Take away the jobs that can no longer finish, and the store and the others fare just the same.
@@ -70,7 +70,7 @@ pub proof fn hopeless_jobs_cost_nothing(scheduler: Scheduler, without: Scheduler
   }
 
   queue.hopeful_can_finish(scheduler.ready.jobs, scheduler.ready.pace, :routine)
-  prove without.hopeful() == scheduler.hopeful() and without.hopeless().size == 0
+  prove without.hopeful(:routine) == scheduler.hopeful(:routine) and without.hopeless().size == 0
   prove without.energy_to_use(harvest) == scheduler.energy_to_use(harvest)
   leftover_goes_to_first(without, harvest)
 }
@@ -79,15 +79,22 @@ pub proof fn hopeless_jobs_cost_nothing(scheduler: Scheduler, without: Scheduler
 pub proof fn stored_energy_is_never_blamed(scheduler: Scheduler, harvest: Energy) {
   claim every event in scheduler.next_events(harvest) {
     if event is :missed(miss) and miss.lacked == :energy {
-      miss.energy_left > scheduler.next_charge(harvest)
+      any job in scheduler.unfinished(harvest) {
+        job.id == miss.id
+          and job.left == miss.energy_left
+          and job.left > match job.kind {
+            :critical => scheduler.next_charge(harvest)
+            :routine => scheduler.next_charge(harvest) - scheduler.emergency_charge
+          }
+      }
     }
   }
 
-  work_is_for_jobs(scheduler.hopeful(), scheduler.energy_to_use(harvest))
+  work_is_for_jobs(scheduler.hopeful(:routine), scheduler.energy_to_use(harvest))
   misses_are_due(
     scheduler.unfinished(harvest),
     scheduler.unfinished_anyway(),
-    scheduler.next_charge(harvest),
+    scheduler.next_funds(harvest),
     scheduler.now() + 1,
   )
 }

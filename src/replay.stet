@@ -3,7 +3,7 @@
 part of sunwise
 
 // A job that the scheduler first hears of at the tick `release`.
-pub data PlannedJob { release: Tick, deadline: Tick, energy: PositiveEnergy }
+pub data PlannedJob { release: Tick, deadline: Tick, energy: PositiveEnergy, kind: Kind = :routine }
 
 // `finished` has the tick in which the job got the last of its energy. A job is `open` if the trace
 // ended before it finished or was missed.
@@ -67,9 +67,8 @@ pub fn replay(config: Config, jobs: [PlannedJob], trace: [Energy]) -> Report use
       decreases order.size - released
 
       released += 1
-      scheduler.submit(Job { id, energy: jobs[id].energy, deadline: jobs[id].deadline }) catch _ {
-        outcomes[id] = :missed(:time)
-      }
+      job = Job { id, energy: jobs[id].energy, deadline: jobs[id].deadline, kind: jobs[id].kind }
+      scheduler.submit(job) catch _ { outcomes[id] = :missed(:time) }
     }
 
     prove every at in released..order.size {
@@ -147,7 +146,10 @@ fn outcome_of(outcomes: [Outcome], id: Int) -> edit Outcome {
 }
 
 spec fn Job.is_one_of(self, jobs: [PlannedJob]) -> Bool {
-  jobs.get(@id) is some(job) and job.energy == @energy and job.deadline == @deadline
+  jobs.get(@id) is some(job)
+    and job.energy == @energy
+    and job.deadline == @deadline
+    and job.kind == @kind
 }
 
 spec fn times_accepted(accepted: [Job], id: Int) -> Int { accepted.count(job => job.id == id) }

@@ -4,16 +4,30 @@
 part of sunwise
 
 spec fn Job.as_pending(self, serial: Int) -> Pending {
-  Pending { deadline: @deadline, serial, id: @id, left: @energy, kind: :routine }
+  Pending { deadline: @deadline, serial, id: @id, left: @energy, kind: @kind }
 }
 
-spec fn Scheduler.hopeful(self) -> [Pending] { hopeful(@ready.jobs, @ready.pace, :routine) }
+spec fn Scheduler.hopeful(self, kind: Kind) -> [Pending] { hopeful(@ready.jobs, @ready.pace, kind) }
 
 spec fn Scheduler.hopeless(self) -> [Pending] { hopeless(@ready.jobs, @ready.pace) }
 
+// What a kind's hopeful jobs get in the next tick, once other jobs have had `spent`.
+spec fn Scheduler.energy_for(self, kind: Kind, harvest: Energy, spent: Int) -> Int {
+  available = @balance(kind) + harvest - spent
+  lazy_energy(@hopeful(kind), @limits(kind), @forecast, available, @power - spent)
+}
+
+spec fn Scheduler.critical_energy(self, harvest: Energy) -> Int {
+  @energy_for(:critical, harvest, 0)
+}
+
+spec fn Scheduler.routine_energy(self, harvest: Energy) -> Int {
+  @energy_for(:routine, harvest, @critical_energy(harvest))
+}
+
 // What the hopeful jobs get in the next tick, all together.
 spec fn Scheduler.energy_to_use(self, harvest: Energy) -> Int {
-  lazy_energy(@hopeful(), @limits(), @forecast, @balance() + harvest, @power)
+  @critical_energy(harvest) + @routine_energy(harvest)
 }
 
 // What the hopeless jobs then get: the sunlight that would be spilled, within the power that's
@@ -48,26 +62,39 @@ spec fn Scheduler.next_charge(self, harvest: Energy) -> Int {
   min(@store.charge + harvest - @energy_to_use(harvest), @store.capacity)
 }
 
+spec fn Scheduler.next_funds(self, harvest: Energy) -> Funds {
+  Funds { charge: @next_charge(harvest), emergency_charge: @emergency_charge }
+}
+
+// What's left of the jobs once the hopeful ones have had their shares of the next tick.
+spec fn Scheduler.after_lazy_work(self, harvest: Energy) -> [Pending] {
+  rest = after_hopeful_work(@ready.jobs, @ready.pace, :critical, @critical_energy(harvest))
+  after_hopeful_work(rest, @ready.pace, :routine, @routine_energy(harvest))
+}
+
 // What's left of the jobs after the next tick's work. There's only energy to spare once the hopeful
 // ones have all finished.
 spec fn Scheduler.unfinished(self, harvest: Energy) -> [Pending] {
-  rest = after_hopeful_work(@ready.jobs, @ready.pace, :routine, @energy_to_use(harvest))
-  after_work(rest, @energy_to_spare(harvest))
+  after_work(@after_lazy_work(harvest), @energy_to_spare(harvest))
 }
 
 spec fn Scheduler.unfinished_anyway(self) -> [Pending] {
   after_full_power(@with_full_power.jobs, @with_full_power.pace)
 }
 
+spec fn Scheduler.lazy_work(self, harvest: Energy) -> [Event] {
+  work_events(@hopeful(:critical), @critical_energy(harvest))
+    + work_events(@hopeful(:routine), @routine_energy(harvest))
+}
+
 spec fn Scheduler.next_work(self, harvest: Energy) -> [Event] {
-  work_events(@hopeful(), @energy_to_use(harvest))
-    + work_events(@hopeless(), @energy_to_spare(harvest))
+  @lazy_work(harvest) + work_events(@hopeless(), @energy_to_spare(harvest))
 }
 
 // What the next tick reports.
 pub spec fn Scheduler.next_events(self, harvest: Energy) -> [Event] {
-  balance = @next_charge(harvest) - @emergency_charge
-  @next_work(harvest) + miss_events(@unfinished(harvest), @unfinished_anyway(), balance, @now() + 1)
+  @next_work(harvest)
+    + miss_events(@unfinished(harvest), @unfinished_anyway(), @next_funds(harvest), @now() + 1)
 }
 
 // What's reported as `energy` is spent on each job in turn.
@@ -84,21 +111,30 @@ spec fn work_events(jobs: [Pending], energy: Int) -> [Event] {
 }
 
 // What's reported of the unfinished jobs whose deadline has come. A miss lacks time if the device
-// with full power leaves that job unfinished `anyway`, or if the charge covers the rest of it.
-spec fn miss_events(jobs: [Pending], anyway: [Pending], charge: Int, now: Int) -> [Event] {
+// with full power leaves that job unfinished `anyway`, or if the store can pay for the rest of it.
+spec fn miss_events(jobs: [Pending], anyway: [Pending], funds: Funds, now: Int) -> [Event] {
   opaque
   if jobs.size == 0 { return [] }
   job = jobs[0]
-  rest = miss_events(jobs[1..], anyway, charge, now)
+  rest = miss_events(jobs[1..], anyway, funds, now)
   if job.deadline > now { return rest }
-  lacked = if has_job(anyway, job) or job.left <= charge { Lack.time } else { Lack.energy }
+  lacked = if has_job(anyway, job) or funds.can_pay(job) { Lack.time } else { Lack.energy }
   [Event.missed(Miss { id: job.id, energy_left: job.left, lacked })] + rest
+}
+
+// What's in the store, and how much of that is only for critical jobs.
+spec data Funds { charge: Int, emergency_charge: Int }
+
+spec fn Funds.can_pay(self, job: Pending) -> Bool {
+  job.left <= if job.kind == :critical { @charge } else { @charge - @emergency_charge }
 }
 
 spec fn come_from(pending: [Pending], accepted: [Job]) -> Bool {
   opaque
   every job in pending {
-    any source in accepted { source.id == job.id and source.deadline == job.deadline }
+    any source in accepted {
+      source.id == job.id and source.deadline == job.deadline and source.kind == job.kind
+    }
   }
 }
 

@@ -65,7 +65,8 @@ fn by_urgency(world: World, now: Int) -> List<Int> {
     .sorted_by(id => (world.jobs[id].deadline, world.jobs[id].release, id))
 }
 
-// The ready jobs that aren't hopeless as this tick begins, and then those that are.
+// The ready jobs that aren't hopeless as this tick begins, with the critical ones first, and then
+// those that are.
 fn by_hope(world: World, left: [Int], now: Int) -> (List<Int>, List<Int>) {
   var hopeful = List<Int>(), hopeless = List<Int>()
   for id in by_urgency(world, now).filter(id => left[id] > 0) {
@@ -73,7 +74,9 @@ fn by_hope(world: World, left: [Int], now: Int) -> (List<Int>, List<Int>) {
     if now + ticks_needed > world.jobs[id].deadline { hopeless.push(id) } else { hopeful.push(id) }
   }
 
-  (hopeful, hopeless)
+  critical = hopeful.filter(id => world.jobs[id].kind == :critical)
+  routine = hopeful.filter(id => world.jobs[id].kind == :routine)
+  (critical + routine, hopeless)
 }
 
 // The energy that each job would still need at its deadline, if there were always enough.
@@ -105,6 +108,8 @@ fn plain_steps(world: World) -> List<Step> {
     for id in hopeful + hopeless {
       kept = if hopeless.has(id) {
         config.capacity
+      } else if world.jobs[id].kind == :critical {
+        reserve_for(config, trace[..now], world.jobs[id].deadline)
       } else {
         routine_reserve_for(config, trace[..now], world.jobs[id].deadline)
       }
@@ -122,7 +127,12 @@ fn plain_steps(world: World) -> List<Step> {
     charge -= spilled
     for id in by_urgency(world, now) {
       if world.jobs[id].deadline == now + 1 and left[id] > 0 {
-        can_pay = charge - config.emergency_charge
+        can_pay = if world.jobs[id].kind == :routine {
+          charge - config.emergency_charge
+        } else {
+          charge
+        }
+
         lacked = if left_anyway[id] > 0 or can_pay >= left[id] { Lack.time } else { Lack.energy }
         events.push(:missed(Miss { id, energy_left: left[id], lacked }))
       }
@@ -185,8 +195,9 @@ test "it agrees with the plain scheduler on amounts of any size" {
   expect outcomes.count(outcome => outcome == :missed(:time)) > 500
 }
 
-test "it agrees with the plain scheduler when there's an emergency charge" {
+test "it agrees with the plain scheduler on an emergency charge, and on critical jobs" {
   is_large = each(false, true)
+  is_mixed = each(false, true)
   var rng = random.new(12), outcomes = List<Outcome>()
   for _ in 0..1500 {
     ticks = 1 + rng.below(40)
@@ -196,7 +207,13 @@ test "it agrees with the plain scheduler when there's an emergency charge" {
       random_world(edit rng, ticks, 12)
     }
 
-    outcomes.append(agreed_outcomes(world.with_emergency_charge(edit rng)))
+    changed = if is_mixed {
+      world.with_both_kinds(edit rng)
+    } else {
+      world.with_emergency_charge(edit rng)
+    }
+
+    outcomes.append(agreed_outcomes(changed))
   }
 
   expect outcomes.count(outcome => outcome is :finished(_)) > 500

@@ -9,6 +9,10 @@ pub fn needs(energy: PositiveEnergy, deadline: Tick, release: Tick = 0) -> Plann
   PlannedJob { release, deadline, energy }
 }
 
+pub fn critical(energy: PositiveEnergy, deadline: Tick, release: Tick = 0) -> PlannedJob {
+  PlannedJob { release, deadline, energy, kind: :critical }
+}
+
 pub fn ran(id: Int, energy: PositiveEnergy) -> Event {
   :ran(Work { id, energy, is_finished: false })
 }
@@ -37,7 +41,7 @@ pub fn run(config: Config, jobs: [PlannedJob], trace: [Energy]) -> Run {
 pub fn scheduler_with(config: Config, jobs: [PlannedJob]) -> Scheduler {
   var scheduler = Scheduler.new(config)
   for id, job in jobs {
-    scheduler.submit(Job { id, energy: job.energy, deadline: job.deadline })
+    scheduler.submit(Job { id, energy: job.energy, deadline: job.deadline, kind: job.kind })
   }
 
   scheduler

@@ -82,6 +82,17 @@ pub fn World.with_emergency_charge(self, edit rng: Rng) -> World {
   World { ..self, config: Config { ..@config, emergency_charge } }
 }
 
+// The same world with an emergency charge, and with few, half or most of its jobs critical.
+pub fn World.with_both_kinds(self, edit rng: Rng) -> World {
+  var world = @with_emergency_charge(edit rng)
+  share = [0.2, 0.5, 0.8][rng.below(3)]
+  for edit job in world.jobs {
+    if rng.chance(share) { job.kind = :critical }
+  }
+
+  world
+}
+
 // What could be seen of one tick. A job's id is its position in the world's list.
 pub data Step { events: List<Event>, charge: Int, spilled: Int }
 
@@ -90,7 +101,7 @@ pub fn World.steps(self) -> List<Step> {
   for now, harvest in @trace {
     for id, job in @jobs {
       if job.release == now {
-        scheduler.submit(Job { id, energy: job.energy, deadline: job.deadline })
+        scheduler.submit(Job { id, energy: job.energy, deadline: job.deadline, kind: job.kind })
       }
     }
 

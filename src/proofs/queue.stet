@@ -19,7 +19,7 @@ spec fn Queue.waiting(self, kind: Kind) -> [Pending] {
   if kind == :critical { @critical.items() } else { @routine.items() }
 }
 
-spec fn Kind.other(self) -> Kind {
+pub spec fn Kind.other(self) -> Kind {
   if self == :critical { :routine } else { :critical }
 }
 

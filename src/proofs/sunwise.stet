@@ -63,9 +63,9 @@ proof fn first_job_runs(
   }
 }
 
-proof fn no_misses(jobs: [Pending], anyway: [Pending], charge: Int, now: Int) {
+proof fn no_misses(jobs: [Pending], anyway: [Pending], funds: Funds, now: Int) {
   require every job in jobs { job.deadline > now }
-  claim miss_events(jobs, anyway, charge, now).size == 0
+  claim miss_events(jobs, anyway, funds, now).size == 0
 }
 
 // The causes of later misses don't depend on the jobs before `first`.
@@ -73,14 +73,14 @@ proof fn first_is_missed(
   first: Pending,
   later: [Pending],
   anyway: [Pending],
-  charge: Int,
+  funds: Funds,
   now: Int,
 ) {
   require every job in later { queue.runs_before(first, job) }
-  claim miss_events(later, anyway, charge, now)
-    == miss_events(later, queue.not_before(anyway, first), charge, now)
+  claim miss_events(later, anyway, funds, now)
+    == miss_events(later, queue.not_before(anyway, first), funds, now)
 
-  if later.size > 0 { first_is_missed(first, later[1..], anyway, charge, now) }
+  if later.size > 0 { first_is_missed(first, later[1..], anyway, funds, now) }
 }
 
 proof fn work_events_add_up(jobs: [Pending], energy: Int) {
@@ -93,12 +93,12 @@ proof fn work_events_add_up(jobs: [Pending], energy: Int) {
   }
 }
 
-proof fn miss_events_add_up(jobs: [Pending], anyway: [Pending], charge: Int, now: Int) {
-  claim energy_given(miss_events(jobs, anyway, charge, now)) == 0
-  claim energy_missed(miss_events(jobs, anyway, charge, now))
+proof fn miss_events_add_up(jobs: [Pending], anyway: [Pending], funds: Funds, now: Int) {
+  claim energy_given(miss_events(jobs, anyway, funds, now)) == 0
+  claim energy_missed(miss_events(jobs, anyway, funds, now))
     == backlog_of(jobs) - backlog_of(due_after(jobs, now))
 
-  if jobs.size > 0 { miss_events_add_up(jobs[1..], anyway, charge, now) }
+  if jobs.size > 0 { miss_events_add_up(jobs[1..], anyway, funds, now) }
 }
 
 proof fn events_add_up(
@@ -106,20 +106,20 @@ proof fn events_add_up(
   jobs: [Pending],
   anyway: [Pending],
   energy: Int,
-  charge: Int,
+  funds: Funds,
   now: Int,
 ) {
   require 0 <= energy <= backlog_of(jobs)
 
   spec unfinished = after_work(jobs, energy)
-  spec events = earlier + work_events(jobs, energy) + miss_events(unfinished, anyway, charge, now)
+  spec events = earlier + work_events(jobs, energy) + miss_events(unfinished, anyway, funds, now)
   claim energy_given(events) == energy_given(earlier) + energy
   claim backlog_of(due_after(unfinished, now)) + energy_missed(events)
     == backlog_of(jobs) + energy_missed(earlier) - energy
 
   work_events_add_up(jobs, energy)
   queue.work_shrinks_backlog(jobs, energy)
-  miss_events_add_up(unfinished, anyway, charge, now)
+  miss_events_add_up(unfinished, anyway, funds, now)
 }
 
 proof fn accounts_after_adding(
@@ -160,15 +160,17 @@ proof fn accounts_after_work(accepted: [Job], events: [Event], jobs: [Pending], 
   }
 }
 
-proof fn account_splits(id: Int, events: [Event], jobs: [Pending], pace: Pace) {
+proof fn account_splits(id: Int, events: [Event], jobs: [Pending], pace: Pace, kind: Kind) {
   claim job_count(id, events, jobs)
-    == job_count(id, events, hopeful(jobs, pace, :routine))
+    == job_count(id, events, hopeful(jobs, pace, kind))
+      + job_count(id, [], hopeful(jobs, pace, kind.other()))
       + job_count(id, [], hopeless(jobs, pace))
   claim job_energy(id, events, jobs)
-    == job_energy(id, events, hopeful(jobs, pace, :routine))
+    == job_energy(id, events, hopeful(jobs, pace, kind))
+      + job_energy(id, [], hopeful(jobs, pace, kind.other()))
       + job_energy(id, [], hopeless(jobs, pace))
 
-  if jobs.size > 0 { account_splits(id, events, jobs[1..], pace) }
+  if jobs.size > 0 { account_splits(id, events, jobs[1..], pace, kind) }
 }
 
 proof fn accounts_after_hopeful_work(
@@ -176,22 +178,23 @@ proof fn accounts_after_hopeful_work(
   events: [Event],
   jobs: [Pending],
   pace: Pace,
+  kind: Kind,
   energy: Int,
 ) {
   require accounts_for(accepted, events, jobs)
 
-  spec later = events + work_events(hopeful(jobs, pace, :routine), energy)
-  spec rest = after_hopeful_work(jobs, pace, :routine, energy)
+  spec later = events + work_events(hopeful(jobs, pace, kind), energy)
+  spec rest = after_hopeful_work(jobs, pace, kind, energy)
   claim accounts_for(accepted, later, rest)
 
-  queue.work_passes_over_others(jobs, pace, :routine, energy)
+  queue.work_passes_over_others(jobs, pace, kind, energy)
   prove every id: Int {
     job_count(id, later, rest) == job_count(id, events, jobs)
       and job_energy(id, later, rest) == job_energy(id, events, jobs)
   } by {
-    work_keeps_account(id, events, hopeful(jobs, pace, :routine), energy)
-    account_splits(id, events, jobs, pace)
-    account_splits(id, later, rest, pace)
+    work_keeps_account(id, events, hopeful(jobs, pace, kind), energy)
+    account_splits(id, events, jobs, pace, kind)
+    account_splits(id, later, rest, pace, kind)
   }
 }
 
@@ -200,10 +203,10 @@ proof fn misses_keep_account(
   events: [Event],
   jobs: [Pending],
   anyway: [Pending],
-  charge: Int,
+  funds: Funds,
   now: Int,
 ) {
-  spec later = events + miss_events(jobs, anyway, charge, now)
+  spec later = events + miss_events(jobs, anyway, funds, now)
 
   decreases jobs.size
 
@@ -211,7 +214,7 @@ proof fn misses_keep_account(
   claim job_energy(id, later, due_after(jobs, now)) == job_energy(id, events, jobs)
 
   if jobs.size > 0 {
-    misses_keep_account(id, events, jobs[1..], anyway, charge, now)
+    misses_keep_account(id, events, jobs[1..], anyway, funds, now)
   }
 }
 
@@ -220,24 +223,24 @@ proof fn accounts_after_misses(
   events: [Event],
   jobs: [Pending],
   anyway: [Pending],
-  charge: Int,
+  funds: Funds,
   now: Int,
 ) {
   require accounts_for(accepted, events, jobs)
 
-  spec later = events + miss_events(jobs, anyway, charge, now)
+  spec later = events + miss_events(jobs, anyway, funds, now)
   claim accounts_for(accepted, later, due_after(jobs, now))
 
   prove every id: Int {
     job_count(id, later, due_after(jobs, now)) == job_count(id, events, jobs)
       and job_energy(id, later, due_after(jobs, now)) == job_energy(id, events, jobs)
   } by {
-    misses_keep_account(id, events, jobs, anyway, charge, now)
+    misses_keep_account(id, events, jobs, anyway, funds, now)
   }
 }
 
 proof fn sources_after_adding(jobs: [Pending], accepted: [Job], job: Job, added: Pending) {
-  require come_from(jobs, accepted), added.id == job.id, added.deadline == job.deadline
+  require come_from(jobs, accepted), added == job.as_pending(added.serial)
   claim come_from(with_job(jobs, added), accepted + [job])
 }
 
@@ -250,9 +253,12 @@ proof fn full_power_adds_no_job(jobs: [Pending], pace: Pace, submitted: Int) {
   require every job in jobs { job.serial < submitted }
   claim every job in after_full_power(jobs, pace) { job.serial < submitted }
 
-  // Neither of its two rounds of work does.
-  spec used = min(pace.power, backlog_of(hopeful(jobs, pace, :routine)))
-  prove every job in after_hopeful_work(jobs, pace, :routine, used) { job.serial < submitted }
+  // None of its three rounds of work does.
+  spec critical = min(pace.power, backlog_of(hopeful(jobs, pace, :critical)))
+  spec routine = min(pace.power - critical, backlog_of(hopeful(jobs, pace, :routine)))
+  spec rest = after_hopeful_work(jobs, pace, :critical, critical)
+  prove every job in rest { job.serial < submitted }
+  prove every job in after_hopeful_work(rest, pace, :routine, routine) { job.serial < submitted }
 }
 
 proof fn tick_adds_no_job(start: Scheduler, harvest: Energy) {
@@ -263,8 +269,7 @@ proof fn tick_adds_no_job(start: Scheduler, harvest: Energy) {
   claim every job in others { job.serial < start.submitted }
 
   // Without these steps, the proof can fail in a project that imports the package.
-  spec rest =
-    after_hopeful_work(start.ready.jobs, start.ready.pace, :routine, start.energy_to_use(harvest))
+  spec rest = start.after_lazy_work(harvest)
   prove every job in rest { job.serial < start.submitted }
   sources_after_work(start.ready.jobs, rest, start.accepted)
   sources_after_work(rest, start.unfinished(harvest), start.accepted)
@@ -279,18 +284,22 @@ proof fn work_is_for_jobs(jobs: [Pending], energy: Int) {
   if jobs.size > 0 and energy >= jobs[0].left { work_is_for_jobs(jobs[1..], energy - jobs[0].left) }
 }
 
-proof fn misses_are_due(jobs: [Pending], anyway: [Pending], charge: Int, now: Int) {
-  claim every event in miss_events(jobs, anyway, charge, now) {
+proof fn misses_are_due(jobs: [Pending], anyway: [Pending], funds: Funds, now: Int) {
+  claim every event in miss_events(jobs, anyway, funds, now) {
     event is :missed(miss) and any job in jobs {
       job.id == miss.id and job.deadline <= now and (miss.lacked == :time or not anyway.has(job))
     }
   }
 
-  claim every event in miss_events(jobs, anyway, charge, now) {
-    if event is :missed(miss) and miss.lacked == :energy { miss.energy_left > charge }
+  claim every event in miss_events(jobs, anyway, funds, now) {
+    if event is :missed(miss) and miss.lacked == :energy {
+      any job in jobs {
+        job.id == miss.id and job.left == miss.energy_left and not funds.can_pay(job)
+      }
+    }
   }
 
-  if jobs.size > 0 { misses_are_due(jobs[1..], anyway, charge, now) }
+  if jobs.size > 0 { misses_are_due(jobs[1..], anyway, funds, now) }
 }
 
 // The jobs get all that they can use, unless what's left fits in the store.
@@ -318,7 +327,7 @@ proof fn nothing_is_held_back(
 proof fn leftover_goes_to_first(start: Scheduler, harvest: Energy) {
   spec used = start.energy_to_use(harvest)
   spec spare = start.energy_to_spare(harvest)
-  spec rest = after_hopeful_work(start.ready.jobs, start.ready.pace, :routine, used)
+  spec rest = start.after_lazy_work(harvest)
   spec leftover =
     min(start.store.charge + harvest - used - start.store.capacity, start.power - used)
 
@@ -330,14 +339,14 @@ proof fn leftover_goes_to_first(start: Scheduler, harvest: Energy) {
   claim backlog_of(rest) == start.backlog() - used and used <= start.power
 
   nothing_is_held_back(
-    start.hopeful(),
-    start.limits(),
+    start.hopeful(:routine),
+    start.limits(:routine),
     start.forecast,
     start.store.charge + harvest,
     start.power,
   )
   queue.work_passes_over_others(start.ready.jobs, start.ready.pace, :routine, used)
-  queue.work_shrinks_backlog(start.hopeful(), used)
+  queue.work_shrinks_backlog(start.hopeful(:routine), used)
   queue.backlog_splits(start.ready.jobs, start.ready.pace)
   queue.backlog_splits(rest, start.ready.pace)
   if leftover > 0 {
@@ -348,6 +357,23 @@ proof fn leftover_goes_to_first(start: Scheduler, harvest: Energy) {
       prove rest[0].left > start.power
     }
   }
+}
+
+proof fn caches_stay_right(
+  start: Scheduler,
+  critical: ReserveCache,
+  routine: ReserveCache,
+  forecast: Forecast,
+  harvest: Energy,
+) {
+  require critical.is_right(start.limits(:critical), start.forecast)
+  require routine.is_right(start.limits(:routine), start.forecast)
+  require forecast.follows(start.forecast, harvest)
+  claim critical.is_right(start.limits(:critical), forecast)
+  claim routine.is_right(start.limits(:routine), forecast)
+
+  lazy.cache_stays_right(critical, start.limits(:critical), start.forecast, forecast, harvest)
+  lazy.cache_stays_right(routine, start.limits(:routine), start.forecast, forecast, harvest)
 }
 
 // The plain rules for a whole tick keep the accounts.
@@ -372,20 +398,20 @@ proof fn tick_adds_up(
   claim every job in jobs { job.serial < start.submitted }
   claim every job in others { job.serial < start.submitted }
 
-  spec rest = after_hopeful_work(start.ready.jobs, start.ready.pace, :routine, used)
-  spec worked = start.history + work_events(start.hopeful(), used)
+  spec rest = start.after_lazy_work(harvest)
+  spec worked = start.history + work_events(start.hopeful(:routine), used)
   spec unfinished = start.unfinished(harvest)
   spec anyway = start.unfinished_anyway()
-  spec charge = start.next_charge(harvest)
+  spec funds = start.next_funds(harvest)
   leftover_goes_to_first(start, harvest)
   prove work_events(start.hopeless(), spare) == work_events(rest, spare)
   prove events
-    == worked + work_events(rest, spare) + miss_events(unfinished, anyway, charge, start.now() + 1)
-  work_events_add_up(start.hopeful(), used)
-  events_add_up(worked, rest, anyway, spare, charge, start.now() + 1)
+    == worked + work_events(rest, spare) + miss_events(unfinished, anyway, funds, start.now() + 1)
+  work_events_add_up(start.hopeful(:routine), used)
+  events_add_up(worked, rest, anyway, spare, funds, start.now() + 1)
 
   accounts_after_hopeful_work(
-    start.accepted, start.history, start.ready.jobs, start.ready.pace, used,
+    start.accepted, start.history, start.ready.jobs, start.ready.pace, :routine, used,
   )
   accounts_after_work(start.accepted, worked, rest, spare)
   accounts_after_misses(
@@ -393,7 +419,7 @@ proof fn tick_adds_up(
     worked + work_events(rest, spare),
     unfinished,
     anyway,
-    charge,
+    funds,
     start.now() + 1,
   )
   tick_adds_no_job(start, harvest)
@@ -402,95 +428,113 @@ proof fn tick_adds_up(
 // The invariants of a tick's two loops. They're proved again for each closure that has claims about
 // its events, even when the package is imported, so they're opaque and each step is one lemma.
 
-// From `start`, the jobs have had `used` so far, which left `jobs` and `events`.
+// From `start`, a kind's jobs have had `used` so far, which left `jobs` and `events`.
 spec fn is_partway_through_work(
   start: Scheduler,
+  kind: Kind,
   harvest: Energy,
+  spent: Int,
   used: Int,
   jobs: [Pending],
   events: [Event],
 ) -> Bool {
   opaque
 
-  total = start.energy_to_use(harvest)
-  available = start.store.charge + harvest - used
-  rest = hopeful(jobs, start.ready.pace, :routine)
+  total = start.energy_for(kind, harvest, spent)
+  available = start.balance(kind) + harvest - spent - used
+  power = start.power - spent
+  rest = hopeful(jobs, start.ready.pace, kind)
   used >= 0
-    and jobs == after_hopeful_work(start.ready.jobs, start.ready.pace, :routine, used)
+    and jobs == after_hopeful_work(start.ready.jobs, start.ready.pace, kind, used)
     and total
-      == used + lazy_energy(rest, start.limits(), start.forecast, available, start.power - used)
+      == used + lazy_energy(rest, start.limits(kind), start.forecast, available, power - used)
     and events + work_events(rest, total - used)
-      == start.history + work_events(start.hopeful(), total)
+      == start.history + work_events(start.hopeful(kind), total)
 }
 
 proof fn work_goes_on(
   start: Scheduler,
+  kind: Kind,
   harvest: Energy,
+  spent: Int,
   used: Int,
   jobs: [Pending],
   events: [Event],
   energy: Int,
 ) {
   spec pace = start.ready.pace
-  spec rest = hopeful(jobs, pace, :routine)
+  spec rest = hopeful(jobs, pace, kind)
 
-  require is_partway_through_work(start, harvest, used, jobs, events), rest.size > 0
+  require is_partway_through_work(start, kind, harvest, spent, used, jobs, events), rest.size > 0
 
   spec job = rest[0]
   spec reserve =
-    lazy.reserve_at(start.limits(), start.forecast, start.forecast.now + 1, job.deadline)
-  spec available = start.store.charge + harvest
+    lazy.reserve_at(start.limits(kind), start.forecast, start.forecast.now + 1, job.deadline)
+  spec available = start.balance(kind) + harvest - spent
+  spec power = start.power - spent
 
-  require energy == min(min(available - reserve, start.power) - used, job.left)
+  require energy == min(min(available - reserve, power) - used, job.left)
 
   claim if energy > 0 {
     is_partway_through_work(
       start,
+      kind,
       harvest,
+      spent,
       used + energy,
-      after_hopeful_work(jobs, pace, :routine, energy),
+      after_hopeful_work(jobs, pace, kind, energy),
       events + [Event.ran(Work { id: job.id, energy, is_finished: energy == job.left })],
     )
   }
 
-  claim if energy < job.left { start.energy_to_use(harvest) == used + max(energy, 0) }
+  claim if energy < job.left {
+    start.energy_for(kind, harvest, spent) == used + max(energy, 0)
+  }
 
-  queue.hopeful_work_keeps_order(start.ready.jobs, pace, :routine, used)
-  queue.hopeful_are_in_order(jobs, pace, :routine)
-  first_job_runs(rest, start.limits(), start.forecast, available - used, start.power - used, energy)
+  queue.hopeful_work_keeps_order(start.ready.jobs, pace, kind, used)
+  queue.hopeful_are_in_order(jobs, pace, kind)
+  first_job_runs(rest, start.limits(kind), start.forecast, available - used, power - used, energy)
   if energy > 0 {
-    queue.work_adds_up(start.ready.jobs, pace, :routine, used, energy)
-    queue.work_passes_over_others(jobs, pace, :routine, energy)
+    queue.work_adds_up(start.ready.jobs, pace, kind, used, energy)
+    queue.work_passes_over_others(jobs, pace, kind, energy)
     if energy < job.left {
       prove in_order(after_work(rest, energy))
       nothing_for_later_jobs(
         after_work(rest, energy),
-        start.limits(),
+        start.limits(kind),
         start.forecast,
         available - used - energy,
-        start.power - used - energy,
+        power - used - energy,
         job.deadline,
       )
     }
   }
 }
 
-proof fn work_ends(start: Scheduler, harvest: Energy, used: Int, jobs: [Pending], events: [Event]) {
+proof fn work_ends(
+  start: Scheduler,
+  kind: Kind,
+  harvest: Energy,
+  spent: Int,
+  used: Int,
+  jobs: [Pending],
+  events: [Event],
+) {
   spec pace = start.ready.pace
 
-  require is_partway_through_work(start, harvest, used, jobs, events)
-  require hopeful(jobs, pace, :routine).size == 0 or used == start.energy_to_use(harvest)
+  require is_partway_through_work(start, kind, harvest, spent, used, jobs, events)
+  require hopeful(jobs, pace, kind).size == 0 or used == start.energy_for(kind, harvest, spent)
 
-  claim used == start.energy_to_use(harvest)
-  claim jobs == after_hopeful_work(start.ready.jobs, pace, :routine, used)
-  claim events == start.history + work_events(start.hopeful(), used)
+  claim used == start.energy_for(kind, harvest, spent)
+  claim jobs == after_hopeful_work(start.ready.jobs, pace, kind, used)
+  claim events == start.history + work_events(start.hopeful(kind), used)
   claim come_from(jobs, start.accepted) and accounts_for(start.accepted, events, jobs)
   claim every job in jobs {
     job.serial < start.submitted and job.deadline > start.forecast.now
   }
 
   sources_after_work(start.ready.jobs, jobs, start.accepted)
-  accounts_after_hopeful_work(start.accepted, start.history, start.ready.jobs, pace, used)
+  accounts_after_hopeful_work(start.accepted, start.history, start.ready.jobs, pace, kind, used)
 }
 
 // What `end_tick` does with the leftover sunlight is the hopeless jobs' work by the plain rules.
@@ -502,14 +546,14 @@ proof fn leftover_is_spent(
   leftover: Int,
 ) {
   require used == start.energy_to_use(harvest)
-  require jobs == after_hopeful_work(start.ready.jobs, start.ready.pace, :routine, used)
+  require jobs == start.after_lazy_work(harvest)
   require leftover
     == min(max(start.store.charge + harvest - used - start.store.capacity, 0), start.power - used)
 
   spec spare = start.energy_to_spare(harvest)
   spec events = work_events(start.hopeless(), spare)
   spec could_use = min(start.power, start.backlog())
-  claim leftover == 0 or hopeful(jobs, start.ready.pace, :routine).size == 0
+  claim leftover == 0 or every job in jobs { is_hopeless(job, start.ready.pace) }
   claim after_work(jobs, leftover) == start.unfinished(harvest)
   claim if leftover > 0 and jobs.first() is some(job) {
     spare == leftover
@@ -528,56 +572,56 @@ proof fn leftover_is_spent(
 spec data Dropping { ready: List<Pending>, anyway: List<Pending>, history: List<Event> }
 
 // Dropping the rest of the jobs that are due gives the same as dropping them all from `start`.
-spec fn Dropping.ends_as(self, start: Dropping, charge: Int, now: Int) -> Bool {
+spec fn Dropping.ends_as(self, start: Dropping, funds: Funds, now: Int) -> Bool {
   opaque
 
   due_after(@ready, now) == due_after(start.ready, now)
     and due_after(@anyway, now) == due_after(start.anyway, now)
-    and @history + miss_events(@ready, @anyway, charge, now)
-      == start.history + miss_events(start.ready, start.anyway, charge, now)
+    and @history + miss_events(@ready, @anyway, funds, now)
+      == start.history + miss_events(start.ready, start.anyway, funds, now)
 }
 
 proof fn dropping_goes_on(
   start: Dropping,
-  charge: Int,
+  funds: Funds,
   now: Int,
   job: Pending,
   rest: [Pending],
   anyway: [Pending],
   history: [Event],
 ) {
-  require Dropping { ready: [job] + rest, anyway, history }.ends_as(start, charge, now)
+  require Dropping { ready: [job] + rest, anyway, history }.ends_as(start, funds, now)
   require in_order([job] + rest), job.deadline <= now
 
   spec miss = Miss {
     id: job.id,
     energy_left: job.left,
-    lacked: if has_job(anyway, job) or job.left <= charge { :time } else { :energy },
+    lacked: if has_job(anyway, job) or funds.can_pay(job) { :time } else { :energy },
   }
 
   claim Dropping {
     ready: rest,
     anyway: queue.not_before(anyway, job),
     history: history + [Event.missed(miss)],
-  }.ends_as(start, charge, now)
+  }.ends_as(start, funds, now)
 
   queue.skipped_jobs_are_due(anyway, job, now)
-  first_is_missed(job, rest, anyway, charge, now)
+  first_is_missed(job, rest, anyway, funds, now)
 }
 
 proof fn dropping_ends(
   start: Dropping,
-  charge: Int,
+  funds: Funds,
   now: Int,
   ready: [Pending],
   anyway: [Pending],
   history: [Event],
 ) {
-  require Dropping { ready, anyway, history }.ends_as(start, charge, now),
+  require Dropping { ready, anyway, history }.ends_as(start, funds, now),
     every job in ready { job.deadline > now }
   claim ready == due_after(start.ready, now)
   claim due_after(anyway, now) == due_after(start.anyway, now)
-  claim history == start.history + miss_events(start.ready, start.anyway, charge, now)
+  claim history == start.history + miss_events(start.ready, start.anyway, funds, now)
 
-  no_misses(ready, anyway, charge, now)
+  no_misses(ready, anyway, funds, now)
 }

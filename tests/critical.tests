@@ -1,0 +1,76 @@
+// Critical jobs beside routine ones.
+
+import sunwise { Config, Energy, PlannedJob, replay }
+import ./runs { critical, finished, missed, needs, ran, run }
+
+const device = Config { capacity: 100, emergency_charge: 20, power: 10, slots: 1, slot_ticks: 60 }
+
+fn charged(initial_charge: Energy) -> Config { Config { ..device, initial_charge } }
+
+test "the emergency charge saves an alarm that a routine job would have starved" {
+  jobs = [needs(30, 3), critical(20, 5, release: 3)]
+  after = run(charged(30), jobs, [0; 5])
+  expect after.events == [(2, missed(0, 30, :energy)), (3, ran(1, 10)), (4, finished(1, 10))]
+  expect after.store.charge == 10
+
+  expect run(Config { ..charged(30), emergency_charge: 0 }, jobs, [0; 5]).events
+    == [(0, ran(0, 10)), (1, ran(0, 10)), (2, finished(0, 10)), (4, missed(1, 20, :energy))]
+}
+
+test "a critical job goes ahead of a routine one that's due sooner, and can cost it its deadline" {
+  config = Config { ..charged(100), emergency_charge: 0 }
+  after = run(config, [needs(20, 2), critical(14, 4), needs(5, 3)], [0; 4])
+  expect after.events
+    == [(0, ran(1, 10)), (1, finished(1, 4)), (1, finished(2, 5)), (1, missed(0, 20, :time))]
+  expect after.store.charge == 81
+
+  expect replay(config, [needs(20, 2), needs(14, 4), needs(5, 3)], [0; 4]).outcomes
+    == [:finished(1), :finished(3), :finished(2)]
+}
+
+test "a critical job may empty the store, and sunlight then refills the emergency charge first" {
+  after = run(charged(20), [critical(20, 2), needs(5, 6, release: 2)], [0, 0, 8, 8, 8, 8])
+  expect after.events == [(0, ran(0, 10)), (1, finished(0, 10)), (5, finished(1, 5))]
+  expect after.store.charge == 27
+}
+
+test "a critical job that's waiting doesn't hold up a routine one" {
+  expect run(charged(40), [needs(10, 9), critical(10, 10)], [0; 10]).events
+    == [(6, finished(1, 10)), (8, finished(0, 10))]
+  expect run(charged(40), [needs(10, 5), critical(10, 10)], [0; 10]).events
+    == [(3, finished(0, 10)), (7, finished(1, 10))]
+}
+
+test "the whole store can pay for a critical miss" {
+  expect run(device, [critical(30, 4)], [0, 0, 0, 30]).events == [(3, missed(0, 30, :time))]
+  expect run(device, [critical(30, 4)], [0, 0, 0, 29]).events == [(3, missed(0, 30, :energy))]
+}
+
+test "hopeless jobs of both kinds come last, and run and are missed in order of arrival" {
+  config = Config { ..charged(20), capacity: 20 }
+  after = run(config, [needs(50, 2), critical(50, 2), needs(6, 4)], [15, 0])
+  expect after.events
+    == [(0, finished(2, 6)), (0, ran(0, 4)), (1, missed(0, 46, :time)), (1, missed(1, 50, :time))]
+  expect after.store.charge == 20 and after.store.spilled == 5
+}
+
+test "a routine job that a critical one would crowd out in any weather lacked time" {
+  expect run(device, [needs(10, 1), critical(10, 1), needs(1, 1)], [0]).events
+    == [(0, missed(0, 10, :time)), (0, missed(1, 10, :energy)), (0, missed(2, 1, :time))]
+}
+
+// This would take billions of steps if each tick looked at each job, or read the table again as it
+// went from one kind's reserve to the other's.
+test "ticks don't slow down while jobs of both kinds are waiting" {
+  count = 100_000
+  jobs = List.filled_by(count, id => PlannedJob {
+    release: 0,
+    deadline: (1 << 40) + id,
+    energy: if id % 3 == 0 { 1 << 60 } else { 1 },
+    kind: if id % 2 == 0 { :critical } else { :routine },
+  })
+
+  config = Config { ..device, capacity: 1 << 60, slots: count, slot_ticks: count }
+  report = replay(config, jobs, List<Energy>.filled(count, 0))
+  expect report.outcomes.all(outcome => outcome == :open)
+}
