@@ -156,32 +156,45 @@ pub fn Scheduler.pending(self) -> Size {
 // What has been learned so far: for each slot of the day, the harvest in one of its ticks.
 pub fn Scheduler.expected_harvest(self) -> [Energy] { @forecast.expected }
 
-// When a job with this deadline would start, if the forecast came true and no other job ran first.
-// It's none if no energy that it may spend is expected by then. Each tick decides afresh, so a job
-// starts sooner or later than this if the sunlight is more or less than expected.
-pub fn Scheduler.start_time(self, deadline: Tick) -> Tick? {
+// When a job of this kind with this deadline would start, if the forecast came true and no other
+// job ran first. It's none if no energy that it may spend is expected by then. Each tick decides
+// afresh, so a job starts sooner or later than this if the sunlight is more or less than expected.
+pub fn Scheduler.start_time(self, deadline: Tick, kind: Kind = :routine) -> Tick? {
+  spec kept = if kind == :routine { @emergency_charge } else { 0 }
+
   claim if result is some(start) { @now() <= start < deadline }
-  claim lazy.is_start_time(result, @limits(:routine), @forecast, @balance(:routine), deadline)
+  claim lazy.is_start_time(result, @limits(kind), @forecast, @balance(kind), deadline)
   claim (result is none)
-    == (deadline <= @now()
-      or lazy.charge_by(@forecast, @store.charge, deadline) <= @emergency_charge)
+    == (deadline <= @now() or lazy.charge_by(@forecast, @store.charge, deadline) <= kept)
   claim if result is some(start) {
-    lazy.waiting_is_free(@limits(:routine), @forecast, @balance(:routine), start, deadline)
+    lazy.waiting_is_free(@limits(kind), @forecast, @balance(kind), start, deadline)
   }
 
   claim never allocates
   claim terminates
 
-  lazy.start_time(@limits(:routine), @forecast, @balance(:routine), deadline)
+  lazy.start_time(@limits(kind), @forecast, @balance(kind), deadline)
 }
 
-// The start time of the most urgent job that isn't hopeless. It's none if there's no such job, or
-// no energy is expected for it.
+// Takes each kind's most urgent job that isn't hopeless, and returns the earlier of their start
+// times. It's none only if neither kind has one.
 pub fn Scheduler.next_start(self) -> Tick? {
-  claim result
-    == if @hopeful(:routine).first() is some(job) { @start_time(job.deadline) } else { none }
+  claim every kind: Kind {
+    if @next_start_of(kind) is some(start) { result is some(next) and next <= start }
+  }
 
-  @start_time((try @ready.first_hopeful(:routine)).deadline)
+  claim result == @next_start_of(:critical) or result == @next_start_of(:routine)
+
+  critical = @next_start_of(:critical) else return @next_start_of(:routine)
+  routine = @next_start_of(:routine) else return critical
+  min(critical, routine)
+}
+
+fn Scheduler.next_start_of(self, kind: Kind) -> Tick? {
+  claim result
+    == if @hopeful(kind).first() is some(job) { @start_time(job.deadline, kind) } else { none }
+
+  @start_time((try @ready.first_hopeful(kind)).deadline, kind)
 }
 
 // Adds a job that's ready from now on.

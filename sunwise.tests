@@ -139,6 +139,8 @@ test "the next start is that of the most urgent job" {
 }
 
 test "when the forecast comes true, a job first runs at its start time" {
+  kind = each(Kind.all)
+  has_emergency_charge = each(false, true)
   var rng = random.new(1)
   for _ in 0..3000 {
     guess = List<Energy>.filled_by(1 + rng.below(4), _ => max(rng.below(12) - 4, 0))
@@ -150,13 +152,14 @@ test "when the forecast comes true, a job first runs at its start time" {
       slots: guess.size,
       slot_ticks: 1 + rng.below(3),
       guess,
+      emergency_charge: if has_emergency_charge { rng.below(capacity + 1) } else { 0 },
     }
 
     trace = List<Energy>.filled_by(60, tick => guess[tick / config.slot_ticks % guess.size])
     var scheduler = Scheduler.new(config)
     release = rng.below(10)
     _ = scheduler.run(trace[..release])
-    scheduler.submit(Job { id: 0, energy: 1, deadline: release + 1 + rng.below(50) })
+    scheduler.submit(Job { id: 0, energy: 1, deadline: release + 1 + rng.below(50), kind })
 
     start = scheduler.next_start()
     expect scheduler.run(trace[release..]).first_where(entry => entry.1 is :ran(_))?.0 == start

@@ -1,7 +1,7 @@
 // Critical jobs beside routine ones.
 
 import sunwise { Config, Energy, PlannedJob, replay }
-import ./runs { critical, finished, missed, needs, ran, run }
+import ./runs { critical, finished, missed, needs, ran, run, scheduler_with }
 
 const device = Config { capacity: 100, emergency_charge: 20, power: 10, slots: 1, slot_ticks: 60 }
 
@@ -57,6 +57,28 @@ test "hopeless jobs of both kinds come last, and run and are missed in order of 
 test "a routine job that a critical one would crowd out in any weather lacked time" {
   expect run(device, [needs(10, 1), critical(10, 1), needs(1, 1)], [0]).events
     == [(0, missed(0, 10, :time)), (0, missed(1, 10, :energy)), (0, missed(2, 1, :time))]
+}
+
+test "a start time follows its kind's reserve, and is for a routine job by default" {
+  scheduler = scheduler_with(charged(40), [])
+  expect scheduler.start_time(10) == 8 and scheduler.start_time(10, :routine) == 8
+  expect scheduler.start_time(10, :critical) == 6
+}
+
+test "the next start is the earlier of the two kinds' starts" {
+  expect scheduler_with(charged(40), [needs(10, 9), critical(10, 10)]).next_start() == 6
+  expect scheduler_with(charged(40), [needs(10, 5), critical(10, 10)]).next_start() == 3
+}
+
+test "there's no next start only if neither kind has one" {
+  only_critical = scheduler_with(charged(20), [needs(10, 5), critical(10, 10)])
+  expect only_critical.start_time(5) is none and only_critical.next_start() == 8
+
+  too_large = critical(500, 10)
+  expect scheduler_with(charged(40), [needs(10, 5), too_large]).next_start() == 3
+  expect scheduler_with(charged(40), [too_large, critical(10, 20)]).next_start() == 16
+  expect scheduler_with(charged(20), [needs(10, 5), too_large]).next_start() is none
+  expect scheduler_with(charged(0), [needs(10, 5), critical(10, 10)]).next_start() is none
 }
 
 // This would take billions of steps if each tick looked at each job, or read the table again as it
