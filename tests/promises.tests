@@ -1,7 +1,7 @@
 // What an owner relies on, stated without the rule that the scheduler uses.
 
-import random
-import sunwise { Config, Energy, Event, Miss, Outcome, PlannedJob, PositiveEnergy, replay }
+import random { Rng }
+import sunwise { Config, Energy, Event, Kind, Miss, Outcome, PlannedJob, PositiveEnergy, replay }
 import ./worlds { Step, World, random_sunlight, random_world }
 
 fn outcomes_of(world: World) -> List<Outcome> {
@@ -37,6 +37,27 @@ fn is_feasible(world: World) -> Bool {
   true
 }
 
+// The same, for schedules that never spend the emergency charge. They do nothing until sunlight has
+// refilled it, and then have only the rest of the store.
+fn is_feasible_above_emergency_charge(world: World) -> Bool {
+  kept = world.config.emergency_charge
+  var owed = max(kept - world.config.initial_charge, 0), trace = List<Energy>()
+  for harvest in world.trace {
+    refill = min(owed, harvest)
+    owed -= refill
+    trace.push(harvest - refill)
+  }
+
+  config = Config {
+    ..world.config,
+    capacity: world.config.capacity - kept,
+    initial_charge: max(world.config.initial_charge - kept, 0),
+    emergency_charge: 0,
+  }
+
+  is_feasible(World { config, jobs: world.jobs, trace })
+}
+
 fn send_one(edit room: List<List<Int>>, edit seen: List<Bool>, from: Int, to: Int) -> Bool {
   if from == to { return true }
   seen[from] = true
@@ -51,14 +72,19 @@ fn send_one(edit room: List<List<Int>>, edit seen: List<Bool>, from: Int, to: In
   false
 }
 
+fn world_with_right_forecast(edit rng: Rng) -> World {
+  var world = random_world(edit rng, 1 + rng.below(24), 6)
+  guess = random_sunlight(edit rng, world.config.slots)
+  slot_ticks = world.config.slot_ticks
+  world.config = Config { ..world.config, guess }
+  world.trace = List.filled_by(world.trace.size, tick => guess[tick / slot_ticks % guess.size])
+  world
+}
+
 test "when the forecast is right, it misses a deadline only if every schedule would" {
   var rng = random.new(3), feasible = 0
   for _ in 0..6000 {
-    var world = random_world(edit rng, 1 + rng.below(24), 6)
-    guess = random_sunlight(edit rng, world.config.slots)
-    slot_ticks = world.config.slot_ticks
-    world.config = Config { ..world.config, guess }
-    world.trace = List.filled_by(world.trace.size, tick => guess[tick / slot_ticks % guess.size])
+    var world = world_with_right_forecast(edit rng)
 
     // Growing one job until it's too much finds the hardest set that can still be met.
     while not world.jobs.is_empty() and is_feasible(world) {
@@ -71,6 +97,97 @@ test "when the forecast is right, it misses a deadline only if every schedule wo
   }
 
   expect feasible > 10_000
+}
+
+test "with an emergency charge, a right forecast is still enough for jobs that are all of one kind" {
+  kind = each(Kind.all)
+  var rng = random.new(13), feasible = 0
+  for _ in 0..3000 {
+    var world = world_with_right_forecast(edit rng).with_emergency_charge(edit rng)
+    for edit job in world.jobs { job.kind = kind }
+    while not world.jobs.is_empty() {
+      can_be_met = match kind {
+        :critical => is_feasible(world)
+        :routine => is_feasible_above_emergency_charge(world)
+      }
+
+      expect misses_none(world) == can_be_met
+      if not can_be_met { break }
+      feasible += 1
+      world.jobs[rng.below(world.jobs.size)].energy += 1
+    }
+  }
+
+  expect feasible > 4000
+}
+
+test "critical jobs that the emergency charge covers all finish, whatever else happens" {
+  var rng = random.new(14), feasible = 0
+  for _ in 0..2000 {
+    var world = random_world(edit rng, 1 + rng.below(16), 8).with_both_kinds(edit rng)
+    ids = List.filled_by(world.jobs.size, id => id).filter(id => world.jobs[id].kind == :critical)
+
+    // The critical jobs grow until even full power wouldn't be enough for them alone.
+    while not ids.is_empty() {
+      jobs = ids.map(id => world.jobs[id])
+      trace = List<Energy>.filled(world.trace.size, world.config.power)
+      if not is_feasible(World { config: world.config, jobs, trace }) { break }
+
+      // The store needs only their cost to start with, even if the emergency charge is larger.
+      cost = jobs.sum(job => job.energy)
+      emergency_charge = cost + rng.below(2) * rng.below(9)
+      capacity = emergency_charge + rng.below(2) * rng.below(30)
+      initial_charge = cost + rng.below(2) * rng.below(capacity - cost + 1)
+      world.config = Config { ..world.config, capacity, initial_charge, emergency_charge }
+
+      outcomes = outcomes_of(world)
+      expect ids.all(id => outcomes[id] is :finished(_))
+      feasible += 1
+      world.jobs[ids[rng.below(ids.size)]].energy += 1
+    }
+  }
+
+  expect feasible > 5000
+}
+
+test "a tick in which a routine job runs leaves the emergency charge in the store" {
+  var rng = random.new(15), close_calls = 0
+  for _ in 0..3000 {
+    world = random_world(edit rng, 30, 10).with_both_kinds(edit rng)
+    for step in world.steps() {
+      if step.events.any(event => event is :ran(work) and world.jobs[work.id].kind == :routine) {
+        expect step.charge >= world.config.emergency_charge
+        close_calls += Int(0 < step.charge == world.config.emergency_charge)
+      }
+    }
+  }
+
+  expect close_calls > 1000
+}
+
+test "no sunlight is spilled while a ready job of either kind could be using it" {
+  var rng = random.new(16), spills = 0
+  for _ in 0..3000 {
+    world = random_world(edit rng, 30, 10).with_both_kinds(edit rng)
+    var left = world.jobs.map(job => Int(job.energy))
+    for now, step in world.steps() {
+      var used = 0
+      for event in step.events {
+        :ran(work) = event else continue
+        left[work.id] -= work.energy
+        used += work.energy
+      }
+
+      if step.spilled == 0 or used == world.config.power { continue }
+      for id, job in world.jobs {
+        expect left[id] == 0 or not (job.release <= now < job.deadline)
+      }
+
+      spills += 1
+    }
+  }
+
+  expect spills > 1000
 }
 
 test "jobs that the store can already pay for are never lost to waiting, whatever the forecast" {
