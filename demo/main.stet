@@ -1,17 +1,29 @@
 // Twelve days of a frost sensor, with snow on its panel for four of them. A tick is a minute, and
 // energy is in millijoules.
 
-import sunwise { Config, Energy, Event, Job, Scheduler, Tick }
+import sunwise { Config, Energy, Event, Job, Kind, Scheduler, Tick }
 
 const day_ticks = 24 * 60
+
+const device = Config {
+  capacity: 20_000,
+  initial_charge: 12_000,
+  emergency_charge: 4800,  // Two alarms come between the snowfall and the thaw.
+  power: 600,
+  slot_ticks: 60,
+}
 
 // How much of a clear day's light reaches the panel on each day, in percent.
 const weather = [100, 90, 60, 100, 40, 2, 0, 0, 3, 70, 100, 90]
 
-table Task | energy: Int | minutes: Int {
-  reading  | 40          | 5
-  upload   | 9000        | 20 * 60
-  alarm    | 2400        | 10
+table Task | energy: Int | minutes: Int | kind: Kind {
+  reading  | 40          | 5            | :routine
+  upload   | 9000        | 20 * 60      | :routine
+  alarm    | 2400        | 10           | :critical
+}
+
+fn Task.job_at(self, now: Tick) -> Job {
+  Job { id: Int(self), energy: @energy, deadline: now + @minutes, kind: @kind }
 }
 
 // The scheduler isn't told about any of these in advance.
@@ -47,17 +59,14 @@ fn news(event: Event, now: Tick) -> Text? {
 }
 
 fn main() {
-  var scheduler =
-    Scheduler.new(Config { capacity: 20_000, initial_charge: 12_000, power: 600, slot_ticks: 60 })
+  var scheduler = Scheduler.new(device)
 
   Console.print("day   sun  charge  readings")
   for day, percent in weather {
     var lines = List<Text>(), readings = 0
     for minute in 0..day_ticks {
       now = scheduler.now()
-      for task in tasks_at(day, minute) {
-        scheduler.submit(Job { id: Int(task), energy: task.energy, deadline: now + task.minutes })
-      }
+      for task in tasks_at(day, minute) { scheduler.submit(task.job_at(now)) }
 
       scheduler.tick(sunlight(day, minute), event => {
         if event is :ran(work) and work.is_finished and work.id == Int(Task.reading) {
