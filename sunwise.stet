@@ -333,6 +333,9 @@ fn Scheduler.run_kind(
   claim @ready.jobs == after_hopeful_work(old @ready.jobs, old @ready.pace, kind, result)
   claim @history == old @history + work_events((old self).hopeful(kind), result)
 
+  // Setting up the loop for a kind that has no jobs would add a quarter to a tick's time.
+  if @ready.first_hopeful(kind) is none { return 0 }
+
   limits = @limits(kind)
   available = @balance(kind) + harvest - spent
   power = @power - spent
