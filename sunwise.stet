@@ -211,6 +211,7 @@ pub fn Scheduler.submit(edit self, job: Job) fails TooLate {
 
   claim @now() == (old self).now() and identical(@store, old @store)
   claim identical(@forecast, old @forecast) and @power == old @power
+  claim @emergency_charge == old @emergency_charge
   claim @events() == (old self).events()
   claim if succeeds { @jobs() == (old self).jobs() + [job] }
 
@@ -242,6 +243,7 @@ pub inline fn Scheduler.tick(edit self, harvest: Energy, report: fn(Event)) {
 
   claim @now() == (old self).now() + 1 and @store.harvested == old @store.harvested + harvest
   claim @store.capacity == old @store.capacity and @power == old @power
+  claim @emergency_charge == old @emergency_charge
   claim @store.initial_charge == old @store.initial_charge and @jobs() == (old self).jobs()
   claim 0 <= @store.used - old @store.used <= could_use
 
@@ -325,16 +327,13 @@ fn Scheduler.run_kind(
   spent: Energy,
   report: fn(Event),
 ) -> Energy {
-  proved require spent <= @store.charge + harvest and spent <= @power
+  require spent <= @store.charge + harvest and spent <= @power
   claim spent + result <= @store.charge + harvest
   claim spent + result <= @power
 
   claim result == (old self).energy_for(kind, harvest, spent)
   claim @ready.jobs == after_hopeful_work(old @ready.jobs, old @ready.pace, kind, result)
   claim @history == old @history + work_events((old self).hopeful(kind), result)
-
-  // Setting up the loop for a kind that has no jobs would add a quarter to a tick's time.
-  if @ready.first_hopeful(kind) is none { return 0 }
 
   limits = @limits(kind)
   available = @balance(kind) + harvest - spent

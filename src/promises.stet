@@ -14,11 +14,9 @@ pub proof fn deadlines_are_kept(scheduler: Scheduler, harvest: Energy) {
     }
   }
 
-  spec used = scheduler.energy_to_use(harvest)
   spec rest = scheduler.after_lazy_work(harvest)
-  work_is_for_jobs(scheduler.hopeful(:routine), used)
-  work_is_for_jobs(scheduler.hopeless(), scheduler.energy_to_spare(harvest))
-  sources_after_work(scheduler.ready.jobs, rest, scheduler.accepted)
+  work_is_for_ready_jobs(scheduler, harvest)
+  lazy_work_adds_no_job(scheduler, harvest)
   sources_after_work(rest, scheduler.unfinished(harvest), scheduler.accepted)
   prove every job in scheduler.unfinished(harvest) { job.deadline > scheduler.now() }
   misses_are_due(
@@ -39,15 +37,9 @@ pub proof fn ample_sunlight_is_enough(scheduler: Scheduler, harvest: Energy) {
     event is not :missed(Miss { lacked: :energy, .. })
   }
 
-  nothing_is_held_back(
-    scheduler.hopeful(:routine),
-    scheduler.limits(:routine),
-    scheduler.forecast,
-    scheduler.store.charge + harvest,
-    scheduler.power,
-  )
+  neither_kind_is_held_back(scheduler, harvest)
   leftover_goes_to_first(scheduler, harvest)
-  work_is_for_jobs(scheduler.hopeful(:routine), scheduler.energy_to_use(harvest))
+  work_is_for_ready_jobs(scheduler, harvest)
   spec unfinished = scheduler.unfinished(harvest)
   misses_are_due(unfinished, unfinished, scheduler.next_funds(harvest), scheduler.now() + 1)
 }
@@ -56,6 +48,7 @@ pub proof fn ample_sunlight_is_enough(scheduler: Scheduler, harvest: Energy) {
 pub proof fn hopeless_jobs_cost_nothing(scheduler: Scheduler, without: Scheduler, harvest: Energy) {
   require identical(without.store, scheduler.store) and without.power == scheduler.power
   require identical(without.forecast, scheduler.forecast)
+  require without.emergency_charge == scheduler.emergency_charge
   require without.ready.jobs == scheduler.ready.jobs.filter(job => {
     job.left <= scheduler.power * (job.deadline - scheduler.now())
   })
@@ -69,8 +62,11 @@ pub proof fn hopeless_jobs_cost_nothing(scheduler: Scheduler, without: Scheduler
       and without.unfinished(harvest).size == 0
   }
 
+  queue.hopeful_can_finish(scheduler.ready.jobs, scheduler.ready.pace, :critical)
   queue.hopeful_can_finish(scheduler.ready.jobs, scheduler.ready.pace, :routine)
+  prove without.hopeful(:critical) == scheduler.hopeful(:critical)
   prove without.hopeful(:routine) == scheduler.hopeful(:routine) and without.hopeless().size == 0
+  prove without.critical_energy(harvest) == scheduler.critical_energy(harvest)
   prove without.energy_to_use(harvest) == scheduler.energy_to_use(harvest)
   leftover_goes_to_first(without, harvest)
 }
@@ -90,7 +86,7 @@ pub proof fn stored_energy_is_never_blamed(scheduler: Scheduler, harvest: Energy
     }
   }
 
-  work_is_for_jobs(scheduler.hopeful(:routine), scheduler.energy_to_use(harvest))
+  work_is_for_ready_jobs(scheduler, harvest)
   misses_are_due(
     scheduler.unfinished(harvest),
     scheduler.unfinished_anyway(),

@@ -75,8 +75,14 @@ pub fn Queue.add(edit self, job: Pending) {
 
   proof adding_keeps_order(@jobs, job)
   @aside.make_room(@size() + 1)
-  edit waiting = if job.kind == :critical { @critical } else { @routine }
-  if can_finish(job, @pace) { waiting.push(job, comes_first) } else { @aside.push(job) }
+  if can_finish(job, @pace) {
+    edit waiting = if job.kind == :critical { @critical } else { @routine }
+    waiting.push(job, comes_first)
+    proof root_stays_hopeful(old self, job, waiting.items())
+  } else {
+    @aside.push(job)
+  }
+
   @jobs = proof_only(with_job(@jobs, job))
 }
 
@@ -87,8 +93,33 @@ pub fn Queue.work(edit self, kind: Kind, energy: Energy) {
   claim @jobs == after_hopeful_work(old @jobs, @pace, kind, energy) and @pace == old @pace
 
   proof root_works(self, kind, energy)
-  edit waiting = if kind == :critical { @critical } else { @routine }
-  spec others = waiting.items()[1..]
+  match kind {
+    :critical => work_on_first(edit @critical, edit @aside, @pace, energy, proof_only(kind))
+    :routine => work_on_first(edit @routine, edit @aside, @pace, energy, proof_only(kind))
+  }
+
+  @jobs = proof_only(after_hopeful_work(@jobs, @pace, kind, energy))
+}
+
+fn work_on_first(
+  edit waiting: Heap<Pending>,
+  edit aside: FixedHeap,
+  pace: Pace,
+  energy: Energy,
+  kind: ProofOnly<Kind>,
+) {
+  spec jobs = (old waiting).items()
+
+  proved require are_waiting(waiting.items(), kind, pace)
+  proved require waiting.size > 0 and energy <= waiting.items()[0].left
+  proved require waiting.size + aside.size <= aside.room()
+  proved require every job in aside.items() { is_hopeless(job, pace) }
+
+  spec rest = after_work([jobs[0]], energy) + jobs[1..]
+  claim are_waiting(waiting.items(), kind, pace) and aside.room() == (old aside).room()
+  claim is_permutation(waiting.items() + aside.items(), rest + (old aside).items())
+  claim every job in aside.items() { is_hopeless(job, pace) }
+
   job = waiting.unordered()[0]
   if energy == job.left {
     _ = waiting.pop(comes_first)
@@ -96,9 +127,9 @@ pub fn Queue.work(edit self, kind: Kind, energy: Energy) {
     _ = waiting.replace_first(Pending { ..job, left: job.left - energy }, comes_first)
   }
 
-  prove is_permutation(waiting.items(), after_work([job], energy) + others)
-  @jobs = proof_only(after_hopeful_work(@jobs, @pace, kind, energy))
-  set_aside(edit waiting, edit @aside, @pace)
+  prove is_permutation(waiting.items(), rest)
+  prove every other in rest { other.kind == kind }
+  set_aside(edit waiting, edit aside, pace, kind)
 }
 
 // Runs a whole tick in which there's energy for all of the power.
@@ -109,6 +140,7 @@ pub fn Queue.tick_at_full_power(edit self) {
 
   for_routine = @offer(:critical, @pace.power)
   leftover = @offer(:routine, for_routine)
+  proof full_power_is_spent(old @jobs, @pace, for_routine, leftover, @jobs)
   _ = @end_tick(leftover)
 }
 
@@ -158,20 +190,25 @@ pub inline fn Queue.end_tick(edit self, leftover: Energy) -> Pending? {
   @jobs = proof_only(after_work(@jobs, leftover))
   prove is_permutation(@critical.items() + @routine.items() + @aside.items(), @jobs)
   @pace.now += 1
-  set_aside(edit @critical, edit @aside, @pace)
-  set_aside(edit @routine, edit @aside, @pace)
+  set_aside(edit @critical, edit @aside, @pace, proof_only(:critical))
+  set_aside(edit @routine, edit @aside, @pace, proof_only(:routine))
   served
 }
 
 // Moves jobs aside until the first waiting one is hopeful.
-inline fn set_aside(edit waiting: Heap<Pending>, edit aside: FixedHeap, pace: Pace) {
+inline fn set_aside(
+  edit waiting: Heap<Pending>,
+  edit aside: FixedHeap,
+  pace: Pace,
+  kind: ProofOnly<Kind>,
+) {
   spec jobs = (old waiting).items() + (old aside).items()
 
   proved require is_heap(waiting.items(), comes_first) and waiting.size + aside.size <= aside.room()
   proved require every job in aside.items() { is_hopeless(job, pace) }
-  claim is_heap(waiting.items(), comes_first) and aside.room() == (old aside).room()
+  proved require every job in waiting.items() { job.kind == kind }
+  claim are_waiting(waiting.items(), kind, pace) and aside.room() == (old aside).room()
   claim is_permutation(waiting.items() + aside.items(), jobs)
-  claim if waiting.items().first() is some(job) { not is_hopeless(job, pace) }
   claim every job in aside.items() { is_hopeless(job, pace) }
 
   while waiting.unordered().first() is some(job) and not can_finish(job, pace) {
@@ -180,6 +217,7 @@ inline fn set_aside(edit waiting: Heap<Pending>, edit aside: FixedHeap, pace: Pa
     // No job is lost or repeated on the way, and only hopeless ones are moved.
     invariant is_permutation(waiting.items() + aside.items(), jobs)
       and every other in aside.items() { is_hopeless(other, pace) }
+    invariant every other in waiting.items() { other.kind == kind }
     decreases waiting.size
 
     aside.push(job)
@@ -249,6 +287,7 @@ pub spec fn is_hopeless(job: Pending, pace: Pace) -> Bool {
 
 // They're a heap of one kind, whose first job is hopeful.
 spec fn are_waiting(jobs: [Pending], kind: Kind, pace: Pace) -> Bool {
+  opaque
   is_heap(jobs, comes_first)
     and every job in jobs { job.kind == kind }
     and (jobs.size == 0 or not is_hopeless(jobs[0], pace))
@@ -332,6 +371,7 @@ pub spec fn after_hopeful_work(jobs: [Pending], pace: Pace, kind: Kind, energy: 
 // The hopeful critical jobs get all the power that they can use, then the hopeful routine ones do,
 // and the hopeless jobs get the rest.
 pub spec fn after_full_power(jobs: [Pending], pace: Pace) -> [Pending] {
+  opaque
   critical = min(pace.power, backlog_of(hopeful(jobs, pace, :critical)))
   routine = min(pace.power - critical, backlog_of(hopeful(jobs, pace, :routine)))
   rest = after_hopeful_work(jobs, pace, :critical, critical)

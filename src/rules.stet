@@ -66,9 +66,13 @@ spec fn Scheduler.next_funds(self, harvest: Energy) -> Funds {
   Funds { charge: @next_charge(harvest), emergency_charge: @emergency_charge }
 }
 
+spec fn Scheduler.after_critical_work(self, harvest: Energy) -> [Pending] {
+  after_hopeful_work(@ready.jobs, @ready.pace, :critical, @critical_energy(harvest))
+}
+
 // What's left of the jobs once the hopeful ones have had their shares of the next tick.
 spec fn Scheduler.after_lazy_work(self, harvest: Energy) -> [Pending] {
-  rest = after_hopeful_work(@ready.jobs, @ready.pace, :critical, @critical_energy(harvest))
+  rest = @after_critical_work(harvest)
   after_hopeful_work(rest, @ready.pace, :routine, @routine_energy(harvest))
 }
 

@@ -144,7 +144,7 @@ pub proof fn cache_stays_right(
 
 proof fn charge_grows(forecast: Forecast, charge: Balance, tick: Int) {
   require tick >= forecast.now
-  claim charge_by(forecast, charge, tick) >= 0
+  claim charge_by(forecast, charge, tick) >= charge
   claim charge_by(forecast, charge, tick + 1)
     == charge_by(forecast, charge, tick) + forecast.expected_at(tick)
 }
@@ -180,7 +180,7 @@ proof fn spare_needs_energy(
   }
 
   claim if not has_spare(limits, forecast, charge, deadline - 1, deadline) {
-    charge_by(forecast, charge, deadline) == 0
+    charge_by(forecast, charge, deadline) <= 0
   }
 }
 
@@ -203,7 +203,7 @@ proof fn waits_for_free(
     waits_for_free(limits, forecast, charge, start - 1, deadline)
     charge_grows(forecast, charge, start - 1)
     spec saved = charge_by(forecast, charge, start)
-    reserve_is_just_enough(limits, forecast, saved, start, deadline)
+    reserve_is_just_enough(limits, forecast, max(saved, 0), start, deadline)
   }
 }
 

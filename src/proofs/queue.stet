@@ -27,6 +27,23 @@ proof fn root_is_first(queue: Queue, kind: Kind) {
   claim queue.waiting(kind).first() == hopeful(queue.jobs, queue.pace, kind).first()
 }
 
+proof fn root_stays_hopeful(queue: Queue, added: Pending, heap: [Pending]) {
+  spec before = queue.waiting(added.kind)
+
+  require not is_hopeless(added, queue.pace)
+  require is_heap(heap, comes_first), is_permutation(heap, before + [added])
+
+  claim are_waiting(heap, added.kind, queue.pace)
+
+  // No two jobs tie, so the root is either the new job or the old root.
+  if heap[0] != added {
+    prove before.has(heap[0]) and heap.has(before[0])
+    prove not comes_first(heap[0], before[0]) and not comes_first(before[0], heap[0])
+    prove queue.jobs.has(heap[0]) and queue.jobs.has(before[0])
+    prove heap[0] == before[0]
+  }
+}
+
 pub proof fn work_adds_up(jobs: [Pending], pace: Pace, kind: Kind, first: Int, second: Int) {
   require first >= 0, second >= 0
   claim after_hopeful_work(after_hopeful_work(jobs, pace, kind, first), pace, kind, second)
@@ -65,9 +82,40 @@ pub proof fn backlog_splits(jobs: [Pending], pace: Pace) {
       + backlog_of(hopeless(jobs, pace))
 }
 
+proof fn only_hopeless_are_left(jobs: [Pending], pace: Pace) {
+  require backlog_of(hopeful(jobs, pace, :critical)) == 0
+  require backlog_of(hopeful(jobs, pace, :routine)) == 0
+  claim every job in jobs { is_hopeless(job, pace) }
+}
+
 pub proof fn work_shrinks_backlog(jobs: [Pending], energy: Int) {
   require 0 <= energy <= backlog_of(jobs)
   claim backlog_of(after_work(jobs, energy)) == backlog_of(jobs) - energy
+}
+
+// Once each kind has been offered the power, any that's left has only hopeless jobs to go to.
+proof fn full_power_is_spent(
+  jobs: [Pending],
+  pace: Pace,
+  for_routine: Int,
+  leftover: Int,
+  rest: [Pending],
+) {
+  spec critical = min(pace.power, backlog_of(hopeful(jobs, pace, :critical)))
+  spec halfway = after_hopeful_work(jobs, pace, :critical, critical)
+  spec routine = min(for_routine, backlog_of(hopeful(halfway, pace, :routine)))
+
+  require for_routine == pace.power - critical, leftover == for_routine - routine
+  require rest == after_hopeful_work(halfway, pace, :routine, routine)
+
+  claim after_work(rest, leftover) == after_full_power(jobs, pace)
+  claim leftover == 0 or every job in rest { is_hopeless(job, pace) }
+
+  work_passes_over_others(jobs, pace, :critical, critical)
+  work_passes_over_others(halfway, pace, :routine, routine)
+  work_shrinks_backlog(hopeful(jobs, pace, :critical), critical)
+  work_shrinks_backlog(hopeful(jobs, pace, :routine), routine)
+  if leftover > 0 { only_hopeless_are_left(rest, pace) }
 }
 
 pub proof fn hopeful_work_keeps_order(jobs: [Pending], pace: Pace, kind: Kind, energy: Int) {

@@ -261,6 +261,17 @@ proof fn full_power_adds_no_job(jobs: [Pending], pace: Pace, submitted: Int) {
   prove every job in after_hopeful_work(rest, pace, :routine, routine) { job.serial < submitted }
 }
 
+proof fn lazy_work_adds_no_job(start: Scheduler, harvest: Energy) {
+  spec rest = start.after_lazy_work(harvest)
+  claim come_from(rest, start.accepted)
+  claim every job in rest { job.serial < start.submitted and job.deadline > start.now() }
+
+  spec halfway = start.after_critical_work(harvest)
+  prove every job in halfway { job.serial < start.submitted and job.deadline > start.now() }
+  sources_after_work(start.ready.jobs, halfway, start.accepted)
+  sources_after_work(halfway, rest, start.accepted)
+}
+
 proof fn tick_adds_no_job(start: Scheduler, harvest: Energy) {
   spec jobs = due_after(start.unfinished(harvest), start.now() + 1)
   spec others = due_after(start.unfinished_anyway(), start.now() + 1)
@@ -270,8 +281,7 @@ proof fn tick_adds_no_job(start: Scheduler, harvest: Energy) {
 
   // Without these steps, the proof can fail in a project that imports the package.
   spec rest = start.after_lazy_work(harvest)
-  prove every job in rest { job.serial < start.submitted }
-  sources_after_work(start.ready.jobs, rest, start.accepted)
+  lazy_work_adds_no_job(start, harvest)
   sources_after_work(rest, start.unfinished(harvest), start.accepted)
   full_power_adds_no_job(start.with_full_power.jobs, start.with_full_power.pace, start.submitted)
 }
@@ -282,6 +292,16 @@ proof fn work_is_for_jobs(jobs: [Pending], energy: Int) {
   }
 
   if jobs.size > 0 and energy >= jobs[0].left { work_is_for_jobs(jobs[1..], energy - jobs[0].left) }
+}
+
+proof fn work_is_for_ready_jobs(start: Scheduler, harvest: Energy) {
+  claim every event in start.next_work(harvest) {
+    event is :ran(work) and any job in start.ready.jobs { job.id == work.id }
+  }
+
+  work_is_for_jobs(start.hopeful(:critical), start.critical_energy(harvest))
+  work_is_for_jobs(start.hopeful(:routine), start.routine_energy(harvest))
+  work_is_for_jobs(start.hopeless(), start.energy_to_spare(harvest))
 }
 
 proof fn misses_are_due(jobs: [Pending], anyway: [Pending], funds: Funds, now: Int) {
@@ -323,6 +343,49 @@ proof fn nothing_is_held_back(
   }
 }
 
+// Each kind's work comes off its own hopeful jobs.
+proof fn lazy_work_shrinks_backlog(start: Scheduler, harvest: Energy) {
+  spec pace = start.ready.pace
+  spec rest = start.after_lazy_work(harvest)
+  spec critical = start.critical_energy(harvest)
+  spec routine = start.routine_energy(harvest)
+  claim backlog_of(hopeful(rest, pace, :critical))
+    == backlog_of(start.hopeful(:critical)) - critical
+  claim backlog_of(hopeful(rest, pace, :routine)) == backlog_of(start.hopeful(:routine)) - routine
+  claim hopeless(rest, pace) == start.hopeless()
+
+  queue.work_passes_over_others(start.ready.jobs, pace, :critical, critical)
+  queue.work_passes_over_others(start.after_critical_work(harvest), pace, :routine, routine)
+  queue.work_shrinks_backlog(start.hopeful(:critical), critical)
+  queue.work_shrinks_backlog(start.hopeful(:routine), routine)
+}
+
+// Each kind gets all that it can use, unless what it leaves fits in the store.
+proof fn neither_kind_is_held_back(start: Scheduler, harvest: Energy) {
+  spec critical = start.critical_energy(harvest)
+  spec routine = start.routine_energy(harvest)
+  spec overflow = start.store.charge + harvest - start.store.capacity
+  claim critical + routine <= start.power
+  claim critical == min(start.power, backlog_of(start.hopeful(:critical))) or overflow <= critical
+  claim routine == min(start.power - critical, backlog_of(start.hopeful(:routine)))
+    or overflow <= critical + routine
+
+  nothing_is_held_back(
+    start.hopeful(:critical),
+    start.limits(:critical),
+    start.forecast,
+    start.balance(:critical) + harvest,
+    start.power,
+  )
+  nothing_is_held_back(
+    start.hopeful(:routine),
+    start.limits(:routine),
+    start.forecast,
+    start.balance(:routine) + harvest - critical,
+    start.power - critical,
+  )
+}
+
 // Sunlight is only left over once all the jobs are hopeless, and then the first can use it all.
 proof fn leftover_goes_to_first(start: Scheduler, harvest: Energy) {
   spec used = start.energy_to_use(harvest)
@@ -331,25 +394,16 @@ proof fn leftover_goes_to_first(start: Scheduler, harvest: Energy) {
   spec leftover =
     min(start.store.charge + harvest - used - start.store.capacity, start.power - used)
 
-  claim if leftover > 0 {
-    hopeful(rest, start.ready.pace, :routine).size == 0 and rest == start.hopeless()
-  }
-
+  claim if leftover > 0 { rest == start.hopeless() }
   claim if leftover > 0 and rest.size > 0 { spare == leftover < rest[0].left } else { spare == 0 }
   claim backlog_of(rest) == start.backlog() - used and used <= start.power
 
-  nothing_is_held_back(
-    start.hopeful(:routine),
-    start.limits(:routine),
-    start.forecast,
-    start.store.charge + harvest,
-    start.power,
-  )
-  queue.work_passes_over_others(start.ready.jobs, start.ready.pace, :routine, used)
-  queue.work_shrinks_backlog(start.hopeful(:routine), used)
+  neither_kind_is_held_back(start, harvest)
+  lazy_work_shrinks_backlog(start, harvest)
   queue.backlog_splits(start.ready.jobs, start.ready.pace)
   queue.backlog_splits(rest, start.ready.pace)
   if leftover > 0 {
+    prove hopeful(rest, start.ready.pace, :critical).size == 0
     prove hopeful(rest, start.ready.pace, :routine).size == 0
     prove rest == hopeless(rest, start.ready.pace)
     if rest.size > 0 {
@@ -357,6 +411,27 @@ proof fn leftover_goes_to_first(start: Scheduler, harvest: Energy) {
       prove rest[0].left > start.power
     }
   }
+}
+
+proof fn lazy_work_adds_up(start: Scheduler, harvest: Energy) {
+  spec events = start.history + start.lazy_work(harvest)
+  claim energy_given(events) == energy_given(start.history) + start.energy_to_use(harvest)
+  claim energy_missed(events) == energy_missed(start.history)
+  claim accounts_for(start.accepted, events, start.after_lazy_work(harvest))
+
+  spec pace = start.ready.pace
+  spec critical = start.critical_energy(harvest)
+  spec routine = start.routine_energy(harvest)
+  spec halfway = start.after_critical_work(harvest)
+  spec so_far = start.history + work_events(start.hopeful(:critical), critical)
+  work_events_add_up(start.hopeful(:critical), critical)
+  work_events_add_up(start.hopeful(:routine), routine)
+  queue.work_passes_over_others(start.ready.jobs, pace, :critical, critical)
+  prove events == so_far + work_events(hopeful(halfway, pace, :routine), routine)
+  accounts_after_hopeful_work(
+    start.accepted, start.history, start.ready.jobs, pace, :critical, critical,
+  )
+  accounts_after_hopeful_work(start.accepted, so_far, halfway, pace, :routine, routine)
 }
 
 proof fn caches_stay_right(
@@ -399,7 +474,7 @@ proof fn tick_adds_up(
   claim every job in others { job.serial < start.submitted }
 
   spec rest = start.after_lazy_work(harvest)
-  spec worked = start.history + work_events(start.hopeful(:routine), used)
+  spec worked = start.history + start.lazy_work(harvest)
   spec unfinished = start.unfinished(harvest)
   spec anyway = start.unfinished_anyway()
   spec funds = start.next_funds(harvest)
@@ -407,12 +482,9 @@ proof fn tick_adds_up(
   prove work_events(start.hopeless(), spare) == work_events(rest, spare)
   prove events
     == worked + work_events(rest, spare) + miss_events(unfinished, anyway, funds, start.now() + 1)
-  work_events_add_up(start.hopeful(:routine), used)
+  lazy_work_adds_up(start, harvest)
   events_add_up(worked, rest, anyway, spare, funds, start.now() + 1)
 
-  accounts_after_hopeful_work(
-    start.accepted, start.history, start.ready.jobs, start.ready.pace, :routine, used,
-  )
   accounts_after_work(start.accepted, worked, rest, spare)
   accounts_after_misses(
     start.accepted,
