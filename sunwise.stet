@@ -4,7 +4,7 @@
 
 pub module
 
-part src/replay, src/rules, src/promises, src/proofs/sunwise, src/proofs/replay
+part src/replay, src/rules, src/promises, src/proofs/sunwise, src/proofs/replay, src/proofs/kinds
 
 must only panic explicitly
 

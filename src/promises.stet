@@ -94,3 +94,23 @@ pub proof fn stored_energy_is_never_blamed(scheduler: Scheduler, harvest: Energy
     scheduler.now() + 1,
   )
 }
+
+// Routine work never spends the emergency charge.
+pub proof fn emergency_charge_is_kept(scheduler: Scheduler, harvest: Energy) {
+  require scheduler.next_charge(harvest) < scheduler.emergency_charge
+
+  // If a tick ends with less, every routine job still needs all that it did, and none was told to
+  // run.
+  claim of_kind(scheduler.unfinished(harvest), :routine) == of_kind(scheduler.ready.jobs, :routine)
+  claim every event in scheduler.next_work(harvest) {
+    any job in scheduler.ready.jobs { job.id == event.id() and job.kind == :critical }
+  }
+
+  spec critical = scheduler.critical_energy(harvest)
+  routine_work_is_from_the_rest(scheduler, harvest)
+  prove scheduler.routine_energy(harvest) == 0 and scheduler.energy_to_spare(harvest) <= 0
+  other_kind_is_untouched(scheduler.ready.jobs, scheduler.ready.pace, :critical, critical)
+  work_is_for_jobs(scheduler.hopeful(:critical), critical)
+}
+
+spec fn of_kind(jobs: [Pending], kind: Kind) -> [Pending] { jobs.filter(job => job.kind == kind) }
