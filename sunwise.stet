@@ -4,7 +4,8 @@
 
 pub module
 
-part src/replay, src/rules, src/promises, src/proofs/sunwise, src/proofs/replay, src/proofs/kinds
+part src/replay, src/rules, src/promises, src/guarantee
+part src/proofs/sunwise, src/proofs/replay, src/proofs/kinds
 
 must only panic explicitly
 

@@ -215,3 +215,12 @@ pub proof fn reserve_grows(limits: Limits, forecast: Forecast, from: Int, sooner
 
   if from < sooner { reserve_grows(limits, forecast, from + 1, sooner, later) }
 }
+
+// A job never waits for more charge than it has the ticks to spend.
+pub proof fn reserve_can_be_spent(limits: Limits, forecast: Forecast, from: Int, deadline: Int) {
+  require from <= deadline
+  decreases deadline - from
+  claim reserve_at(limits, forecast, from, deadline) <= limits.power * (deadline - from)
+
+  if from < deadline { reserve_can_be_spent(limits, forecast, from + 1, deadline) }
+}

@@ -1,0 +1,96 @@
+// Why critical jobs that the emergency charge covers can't be lost, whatever the weather, the
+// forecast and the routine jobs. None of this is ever run.
+
+part of sunwise
+
+// What the critical jobs need, all together.
+pub spec fn critical_cost(jobs: [PlannedJob]) -> Int {
+  jobs.sum(job => if job.kind == :critical { Int(job.energy) } else { 0 })
+}
+
+// The critical work that can only be done in the ticks from..to.
+spec fn critical_demand(jobs: [PlannedJob], from: Int, to: Int) -> Int {
+  jobs.sum(job => {
+    if job.kind == :critical and from <= job.release and job.deadline <= to {
+      Int(job.energy)
+    } else {
+      0
+    }
+  })
+}
+
+// No span of ticks has more critical work than full power could do in it. That's so of any critical
+// jobs that could all finish by themselves.
+pub spec fn critical_jobs_fit(jobs: [PlannedJob], power: Int) -> Bool {
+  opaque
+  every from: Int {
+    every to: Int {
+      to < from or critical_demand(jobs, from, to) <= power * (to - from)
+    }
+  }
+}
+
+spec fn needed_by(jobs: [Pending], end: Int) -> Int {
+  jobs.sum(job => if job.deadline <= end { Int(job.left) } else { 0 })
+}
+
+spec fn Scheduler.critical_jobs(self) -> [Pending] { of_kind(@ready.jobs, :critical) }
+
+spec fn Scheduler.has_time_until(self, end: Int, coming: [PlannedJob]) -> Bool {
+  needed_by(@critical_jobs(), end) + critical_demand(coming, @now(), end) <= @power * (end - @now())
+}
+
+// There's the charge and the time for all the critical jobs, both pending and `coming`.
+pub spec fn Scheduler.covers(self, coming: [PlannedJob]) -> Bool {
+  opaque
+  backlog_of(@critical_jobs()) + critical_cost(coming) <= min(@store.charge, @emergency_charge)
+    and critical_jobs_fit(coming, @power)
+    and every end: Int { end < @now() or @has_time_until(end, coming) }
+}
+
+// While that's so, a tick misses only routine jobs.
+pub proof fn covered_jobs_are_not_missed(
+  scheduler: Scheduler,
+  harvest: Energy,
+  coming: [PlannedJob],
+) {
+  require scheduler.covers(coming), every job in coming { job.release > scheduler.now() }
+  claim every event in scheduler.next_events(harvest) {
+    if event is :missed(miss) {
+      any job in scheduler.jobs() { job.id == miss.id and job.kind == :routine }
+    }
+  }
+
+  spec unfinished = scheduler.unfinished(harvest)
+  spec funds = scheduler.next_funds(harvest)
+  no_covered_job_falls_due(scheduler, harvest, coming)
+  work_is_for_ready_jobs(scheduler, harvest)
+  lazy_work_adds_no_job(scheduler, harvest)
+  sources_after_work(scheduler.after_lazy_work(harvest), unfinished, scheduler.accepted)
+  misses_are_due(unfinished, scheduler.unfinished_anyway(), funds, scheduler.now() + 1)
+}
+
+// And it's still so after the tick.
+pub proof fn tick_keeps_cover(
+  before: Scheduler,
+  after: Scheduler,
+  harvest: Energy,
+  coming: [PlannedJob],
+) {
+  require before.covers(coming), every job in coming { job.release > before.now() }
+  require after.power == before.power, after.emergency_charge == before.emergency_charge
+  require after.now() == before.now() + 1, after.store.charge == before.next_charge(harvest)
+  require after.ready.jobs == due_after(before.unfinished(harvest), after.now())
+  claim after.covers(coming)
+
+  spec energy = before.critical_energy(harvest)
+  covered_jobs_work_in_turn(before, harvest, coming)
+  no_covered_job_falls_due(before, harvest, coming)
+  kind_is_not_dropped(before.unfinished(harvest), :critical, after.now())
+  prove after.critical_jobs() == after_work(before.critical_jobs(), energy)
+  queue.work_shrinks_backlog(before.critical_jobs(), energy)
+  routine_work_is_from_the_rest(before, harvest)
+  prove every end: Int { end < after.now() or after.has_time_until(end, coming) } by {
+    if end >= after.now() { tick_leaves_time(before, harvest, coming, end) }
+  }
+}
