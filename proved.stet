@@ -2,7 +2,10 @@
 // these claims would cover each user's closure too, and stop it from allocating or printing.
 
 import ./src/units { max_tick }
-import ./sunwise { Energy, Event, Scheduler, energy_given, energy_missed }
+import ./sunwise {
+  Config, Energy, Event, Job, PlannedJob, Scheduler, critical_cost, critical_jobs_fit, energy_given,
+  energy_missed, has_finished,
+}
 
 // Runs a tick, and returns the energy that its events gave to jobs.
 pub fn energy_reported(edit scheduler: Scheduler, harvest: Energy) -> i128 {
@@ -74,4 +77,75 @@ pub fn events_reported(edit scheduler: Scheduler, harvest: Energy) -> List<Event
   })
 
   events
+}
+
+// Runs a device through any weather, with any routine jobs. A job's id is its position in `jobs`.
+pub fn critical_jobs_finish(config: Config, jobs: [PlannedJob], trace: [Energy]) -> Scheduler {
+  // The jobs are listed in order of arrival.
+  proved require every j in 0..jobs.size {
+    every i in 0..j { jobs[i].release <= jobs[j].release }
+  }
+
+  // If the emergency charge and the first charge cover the critical jobs, and there's time for
+  // them,
+  proved require critical_cost(jobs) <= min(config.emergency_charge, config.initial_charge)
+  proved require critical_jobs_fit(jobs, config.power)
+
+  // Then each of them has finished when its deadline comes.
+  claim every id, job in jobs {
+    if job.kind == :critical and job.release < trace.size and job.deadline <= trace.size {
+      has_finished(result.events(), id)
+    }
+  }
+
+  claim terminates
+
+  var scheduler = Scheduler.new(config), arrived = 0
+  proof sunwise.cover_begins(scheduler, jobs)
+  while scheduler.now() < trace.size {
+    invariant is_on_course(scheduler, jobs, arrived)
+    decreases (trace.size - scheduler.now()) + (jobs.size - arrived)
+
+    spec before = scheduler
+    if jobs.get(arrived) is some(next) and next.release == scheduler.now() {
+      job = Job { id: arrived, energy: next.energy, deadline: next.deadline, kind: next.kind }
+      scheduler.submit(job) catch _ {}  // Only a routine job can be too late.
+      proof sunwise.arrival_keeps_cover(before, scheduler, job, jobs[arrived..])
+      arrived += 1
+    } else {
+      harvest = trace[scheduler.now()]
+      proof sunwise.covered_jobs_are_not_missed(before, harvest, jobs[arrived..])
+      scheduler.tick(harvest, _ => {})
+      proof sunwise.tick_keeps_cover(before, scheduler, harvest, jobs[arrived..])
+    }
+  }
+
+  prove every id, job in jobs {
+    if job.kind == :critical and job.release < trace.size and job.deadline <= trace.size {
+      has_finished(scheduler.events(), id)
+    }
+  } by {
+    sunwise.unmissed_job_has_finished(scheduler, id)
+  }
+
+  scheduler
+}
+
+// The first `arrived` jobs have been submitted. No critical one has been refused or missed, and
+// there's the charge and the time for the rest.
+spec fn is_on_course(scheduler: Scheduler, jobs: [PlannedJob], arrived: Int) -> Bool {
+  0 <= arrived <= jobs.size
+    and scheduler.covers(jobs[arrived..])
+    and every id in arrived..jobs.size { jobs[id].release >= scheduler.now() }
+    and every id in 0..arrived {
+      jobs[id].kind == :routine or any job in scheduler.jobs() { job.id == id }
+    }
+    and every job in scheduler.jobs() {
+      jobs.get(job.id) is some(planned)
+        and planned.kind == job.kind
+        and planned.deadline == job.deadline
+    }
+    and every event in scheduler.events() {
+      if event is :missed(miss) { jobs.get(miss.id)?.kind == :routine }
+    }
 }

@@ -94,3 +94,67 @@ pub proof fn tick_keeps_cover(
     if end >= after.now() { tick_leaves_time(before, harvest, coming, end) }
   }
 }
+
+// It's so of a new scheduler, under the conditions that the README gives.
+pub proof fn cover_begins(scheduler: Scheduler, jobs: [PlannedJob]) {
+  require scheduler.backlog() == 0, critical_jobs_fit(jobs, scheduler.power)
+  require critical_cost(jobs) <= min(scheduler.store.charge, scheduler.emergency_charge)
+  claim scheduler.covers(jobs)
+}
+
+// It's still so once the first of the coming jobs has been submitted, or refused as too late.
+pub proof fn arrival_keeps_cover(
+  before: Scheduler,
+  after: Scheduler,
+  job: Job,
+  coming: [PlannedJob],
+) {
+  require before.covers(coming)
+  require coming.first() == PlannedJob {
+    release: before.now(),
+    deadline: job.deadline,
+    energy: job.energy,
+    kind: job.kind,
+  }
+
+  require after.power == before.power, after.emergency_charge == before.emergency_charge
+  require after.now() == before.now(), after.store.charge == before.store.charge
+
+  spec added = job.as_pending(before.submitted)
+
+  require after.ready.jobs
+    == if job.deadline > before.now() {
+      with_job(before.ready.jobs, added)
+    } else {
+      before.ready.jobs
+    }
+
+  claim after.covers(coming[1..])
+  claim job.kind == :routine or job.deadline > before.now()
+
+  prove before.has_time_until(before.now(), coming)
+  prove job.kind == :routine or job.deadline > before.now()
+  later_jobs_fit(coming, before.power)
+  adding_adds_its_need(before.ready.jobs, added, 0)
+  prove every end: Int { end < after.now() or after.has_time_until(end, coming[1..]) } by {
+    prove end < before.now() or before.has_time_until(end, coming)
+    adding_adds_its_need(before.ready.jobs, added, end)
+  }
+}
+
+// A job that's past its deadline and wasn't missed has finished.
+pub proof fn unmissed_job_has_finished(scheduler: Scheduler, id: Int) {
+  require any job in scheduler.jobs() { job.id == id }
+  require every job in scheduler.jobs() { job.id != id or job.deadline <= scheduler.now() }
+  require every event in scheduler.events() {
+    if event is :missed(miss) { miss.id != id }
+  }
+
+  claim has_finished(scheduler.events(), id)
+
+  unended_job_has_time(scheduler, id)
+}
+
+pub spec fn has_finished(events: [Event], id: Int) -> Bool {
+  any event in events { event is :ran(work) and work.id == id and work.is_finished }
+}

@@ -183,3 +183,25 @@ proof fn kind_is_not_dropped(jobs: [Pending], kind: Kind, now: Int) {
 
   if jobs.size > 0 { kind_is_not_dropped(jobs[1..], kind, now) }
 }
+
+proof fn later_jobs_fit(jobs: [PlannedJob], power: Int) {
+  require jobs.size > 0, critical_jobs_fit(jobs, power)
+  claim critical_jobs_fit(jobs[1..], power)
+
+  prove every from: Int {
+    every to: Int {
+      to < from or critical_demand(jobs[1..], from, to) <= power * (to - from)
+    }
+  } by {
+    prove critical_demand(jobs[1..], from, to) <= critical_demand(jobs, from, to)
+  }
+}
+
+proof fn adding_adds_its_need(jobs: [Pending], added: Pending, end: Int) {
+  spec before = of_kind(jobs, :critical)
+  spec after = of_kind(with_job(jobs, added), :critical)
+  spec need = if added.kind == :critical { Int(added.left) } else { 0 }
+  claim backlog_of(after) == backlog_of(before) + need
+  claim needed_by(after, end)
+    == needed_by(before, end) + if added.deadline <= end { need } else { 0 }
+}
