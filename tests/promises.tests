@@ -203,14 +203,26 @@ test "jobs that the store can already pay for are never lost to waiting, whateve
   expect feasible > 1000
 }
 
+// A mixed world has jobs of both kinds, and an emergency charge.
+fn any_world(edit rng: Rng, ticks: Int, is_mixed: Bool) -> World {
+  world = random_world(edit rng, ticks, 10)
+  if is_mixed { world.with_both_kinds(edit rng) } else { world }
+}
+
+fn could_pay(world: World, step: Step, miss: Miss) -> Bool {
+  kept = if world.jobs[miss.id].kind == :routine { world.config.emergency_charge } else { 0 }
+  miss.energy_left + kept <= step.charge
+}
+
 test "other sunlight or other jobs later on change nothing that came before" {
+  is_mixed = each(false, true)
   var rng = random.new(5)
   for _ in 0..2000 {
-    world = random_world(edit rng, 40, 10)
+    world = any_world(edit rng, 40, is_mixed)
     split = rng.below(40)
     other = World {
       config: world.config,
-      jobs: world.jobs + random_world(edit rng, 40, 10).jobs.filter(job => job.release >= split),
+      jobs: world.jobs + any_world(edit rng, 40, is_mixed).jobs.filter(job => job.release >= split),
       trace: world.trace[..split] + random_sunlight(edit rng, 40 - split),
     }
 
@@ -219,13 +231,14 @@ test "other sunlight or other jobs later on change nothing that came before" {
 }
 
 test "of the misses that the store couldn't pay for, ample sun cures just those that lacked energy" {
+  is_mixed = each(false, true)
   var rng = random.new(6), cured = 0
   for _ in 0..3000 {
-    world = random_world(edit rng, 30, 10)
+    world = any_world(edit rng, 30, is_mixed)
     ample = outcomes_of(World { ..world, trace: List.filled(30, 1000) })
     for step in world.steps() {
       for event in step.events {
-        if event is :missed(miss) and miss.energy_left > step.charge {
+        if event is :missed(miss) and not could_pay(world, step, miss) {
           expect (miss.lacked == :time) == (ample[miss.id] is :missed(_))
           cured += Int(miss.lacked == :energy)
         }
@@ -237,11 +250,13 @@ test "of the misses that the store couldn't pay for, ample sun cures just those 
 }
 
 test "no miss lacks energy if the store could pay for the rest of it" {
+  is_mixed = each(false, true)
   var rng = random.new(9), affordable = 0
-  for _ in 0..6000 {
-    for step in random_world(edit rng, 30, 10).steps() {
+  for _ in 0..8000 {
+    world = any_world(edit rng, 30, is_mixed)
+    for step in world.steps() {
       for event in step.events {
-        if event is :missed(miss) and miss.energy_left <= step.charge {
+        if event is :missed(miss) and could_pay(world, step, miss) {
           expect miss.lacked == :time
           affordable += 1
         }
@@ -316,9 +331,10 @@ test "a job that could never finish costs the store nothing, and others only the
 }
 
 test "a job that can no longer finish runs only on a full store, when no other job is waiting" {
+  is_mixed = each(false, true)
   var rng = random.new(11), runs = 0
   for _ in 0..3000 {
-    world = random_world(edit rng, 30, 10)
+    world = any_world(edit rng, 30, is_mixed)
     var left = world.jobs.map(job => Int(job.energy))
     for now, step in world.steps() {
       can_finish = List.filled_by(left.size, id => {
