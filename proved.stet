@@ -86,8 +86,7 @@ pub fn critical_jobs_finish(config: Config, jobs: [PlannedJob], trace: [Energy])
     every i in 0..j { jobs[i].release <= jobs[j].release }
   }
 
-  // If the emergency charge and the first charge cover the critical jobs, and there's time for
-  // them,
+  // The emergency charge and the first charge cover the critical jobs, and there's time for them.
   proved require critical_cost(jobs) <= min(config.emergency_charge, config.initial_charge)
   proved require critical_jobs_fit(jobs, config.power)
 
@@ -101,6 +100,8 @@ pub fn critical_jobs_finish(config: Config, jobs: [PlannedJob], trace: [Energy])
   claim terminates
 
   var scheduler = Scheduler.new(config), arrived = 0
+
+  // The critical jobs are covered at the start, and each arrival and each tick keeps them so.
   proof sunwise.cover_begins(scheduler, jobs)
   while scheduler.now() < trace.size {
     invariant is_on_course(scheduler, jobs, arrived)

@@ -292,7 +292,20 @@ pub inline fn Scheduler.tick(edit self, harvest: Energy, report: fn(Event)) {
 
   // This comes after the work, so that the reserves came from earlier ticks alone.
   @forecast.observe(harvest)
-  proof caches_stay_right(old self, @critical_reserves, @routine_reserves, @forecast, harvest)
+  proof lazy.cache_stays_right(
+    @critical_reserves,
+    (old self).limits(:critical),
+    old @forecast,
+    @forecast,
+    harvest,
+  )
+  proof lazy.cache_stays_right(
+    @routine_reserves,
+    (old self).limits(:routine),
+    old @forecast,
+    @forecast,
+    harvest,
+  )
   drop_missed(
     edit @ready,
     edit @with_full_power,

@@ -65,7 +65,6 @@ pub proof fn covered_jobs_are_not_missed(
   spec funds = scheduler.next_funds(harvest)
   no_covered_job_falls_due(scheduler, harvest, coming)
   work_is_for_ready_jobs(scheduler, harvest)
-  lazy_work_adds_no_job(scheduler, harvest)
   sources_after_work(scheduler.after_lazy_work(harvest), unfinished, scheduler.accepted)
   misses_are_due(unfinished, scheduler.unfinished_anyway(), funds, scheduler.now() + 1)
 }
@@ -86,8 +85,6 @@ pub proof fn tick_keeps_cover(
   spec energy = before.critical_energy(harvest)
   covered_jobs_work_in_turn(before, harvest, coming)
   no_covered_job_falls_due(before, harvest, coming)
-  kind_is_not_dropped(before.unfinished(harvest), :critical, after.now())
-  prove after.critical_jobs() == after_work(before.critical_jobs(), energy)
   queue.work_shrinks_backlog(before.critical_jobs(), energy)
   routine_work_is_from_the_rest(before, harvest)
   prove every end: Int { end < after.now() or after.has_time_until(end, coming) } by {

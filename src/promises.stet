@@ -62,6 +62,7 @@ pub proof fn hopeless_jobs_cost_nothing(scheduler: Scheduler, without: Scheduler
       and without.unfinished(harvest).size == 0
   }
 
+  // The two have the same hopeful jobs of each kind.
   queue.hopeful_can_finish(scheduler.ready.jobs, scheduler.ready.pace, :critical)
   queue.hopeful_can_finish(scheduler.ready.jobs, scheduler.ready.pace, :routine)
   prove without.hopeful(:critical) == scheduler.hopeful(:critical)

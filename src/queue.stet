@@ -128,7 +128,6 @@ fn work_on_first(
   }
 
   prove is_permutation(waiting.items(), rest)
-  prove every other in rest { other.kind == kind }
   set_aside(edit waiting, edit aside, pace, kind)
 }
 
@@ -212,12 +211,9 @@ inline fn set_aside(
   claim every job in aside.items() { is_hopeless(job, pace) }
 
   while waiting.unordered().first() is some(job) and not can_finish(job, pace) {
-    invariant is_heap(waiting.items(), comes_first) and aside.room() == (old aside).room()
-
     // No job is lost or repeated on the way, and only hopeless ones are moved.
     invariant is_permutation(waiting.items() + aside.items(), jobs)
       and every other in aside.items() { is_hopeless(other, pace) }
-    invariant every other in waiting.items() { other.kind == kind }
     decreases waiting.size
 
     aside.push(job)

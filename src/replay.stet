@@ -63,7 +63,6 @@ pub fn replay(config: Config, jobs: [PlannedJob], trace: [Energy]) -> Report use
     while order.get(released) is some(id) and jobs[id].release <= now {
       invariant splits_at(jobs, order, released, now, now)
       invariant are_released(jobs, order, released, scheduler.jobs(), outcomes)
-      invariant are_reported(jobs, outcomes, scheduler.events(), now)
       decreases order.size - released
 
       released += 1

@@ -62,9 +62,8 @@ proof fn soonest_are_served(jobs: [Pending], energy: Int, end: Int) {
   require in_order(jobs), energy >= 0
   claim needed_by(after_work(jobs, energy), end) == max(needed_by(jobs, end) - energy, 0)
 
-  if jobs.size > 0 {
-    prove if jobs[0].deadline > end { needed_by(jobs[1..], end) == 0 }
-    if energy >= jobs[0].left { soonest_are_served(jobs[1..], energy - jobs[0].left, end) }
+  if jobs.size > 0 and energy >= jobs[0].left {
+    soonest_are_served(jobs[1..], energy - jobs[0].left, end)
   }
 }
 
@@ -88,9 +87,6 @@ proof fn waiting_needs_a_reason(
     spec deadline = jobs[0].deadline
     spec spare = available - lazy.reserve_at(limits, forecast, forecast.now + 1, deadline)
     spec share = max(min(min(spare, power), jobs[0].left), 0)
-    if deadline <= end {
-      lazy.reserve_grows(limits, forecast, forecast.now + 1, deadline, end)
-    }
 
     waiting_needs_a_reason(jobs[1..], limits, forecast, available - share, power - share, end)
   }
@@ -106,6 +102,8 @@ proof fn covered_jobs_are_hopeful(start: Scheduler, coming: [PlannedJob]) {
     job.kind != :critical or not is_hopeless(job, start.ready.pace)
   } by {
     prove start.has_time_until(job.deadline, coming)
+
+    // The job is part of the work that there's time for.
     job_is_needed(start.critical_jobs(), job, job.deadline)
   }
 }
@@ -121,7 +119,6 @@ proof fn covered_jobs_work_in_turn(start: Scheduler, harvest: Energy, coming: [P
   spec pace = start.ready.pace
   spec halfway = start.after_critical_work(harvest)
   covered_jobs_are_hopeful(start, coming)
-  queue.hopeful_are_in_order(start.ready.jobs, pace, :critical)
   kind_works_in_turn(start.ready.jobs, pace, :critical, energy)
   other_kind_is_untouched(halfway, pace, :routine, start.routine_energy(harvest))
   if start.energy_to_spare(harvest) > 0 {
@@ -148,7 +145,6 @@ proof fn tick_leaves_time(start: Scheduler, harvest: Energy, coming: [PlannedJob
     <= start.power * (end - next)
 
   prove start.has_time_until(end, coming)
-  prove critical_demand(coming, next, end) <= start.power * (end - next)
   prove needed_by(jobs, end) <= backlog_of(jobs)
   demand_is_still_to_come(coming, start.now(), end)
   covered_jobs_work_in_turn(start, harvest, coming)
@@ -171,30 +167,14 @@ proof fn no_covered_job_falls_due(start: Scheduler, harvest: Energy, coming: [Pl
 
   covered_jobs_work_in_turn(start, harvest, coming)
   tick_leaves_time(start, harvest, coming, next)
-  prove needed_by(of_kind(unfinished, :critical), next) <= 0
   prove every job in unfinished { job.kind != :critical or job.deadline > next } by {
     job_is_needed(of_kind(unfinished, :critical), job, next)
   }
 }
 
-proof fn kind_is_not_dropped(jobs: [Pending], kind: Kind, now: Int) {
-  require every job in jobs { job.kind != kind or job.deadline > now }
-  claim of_kind(due_after(jobs, now), kind) == of_kind(jobs, kind)
-
-  if jobs.size > 0 { kind_is_not_dropped(jobs[1..], kind, now) }
-}
-
 proof fn later_jobs_fit(jobs: [PlannedJob], power: Int) {
   require jobs.size > 0, critical_jobs_fit(jobs, power)
   claim critical_jobs_fit(jobs[1..], power)
-
-  prove every from: Int {
-    every to: Int {
-      to < from or critical_demand(jobs[1..], from, to) <= power * (to - from)
-    }
-  } by {
-    prove critical_demand(jobs[1..], from, to) <= critical_demand(jobs, from, to)
-  }
 }
 
 proof fn adding_adds_its_need(jobs: [Pending], added: Pending, end: Int) {

@@ -142,13 +142,6 @@ pub proof fn cache_stays_right(
   claim cache.is_right(limits, after)
 }
 
-proof fn charge_grows(forecast: Forecast, charge: Balance, tick: Int) {
-  require tick >= forecast.now
-  claim charge_by(forecast, charge, tick) >= charge
-  claim charge_by(forecast, charge, tick + 1)
-    == charge_by(forecast, charge, tick) + forecast.expected_at(tick)
-}
-
 proof fn no_spare_earlier(
   limits: Limits,
   forecast: Forecast,
@@ -201,7 +194,6 @@ proof fn waits_for_free(
 
   if start > forecast.now {
     waits_for_free(limits, forecast, charge, start - 1, deadline)
-    charge_grows(forecast, charge, start - 1)
     spec saved = charge_by(forecast, charge, start)
     reserve_is_just_enough(limits, forecast, max(saved, 0), start, deadline)
   }

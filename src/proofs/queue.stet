@@ -162,7 +162,6 @@ proof fn root_works(queue: Queue, kind: Kind, energy: Int) {
   claim is_permutation(after_work([waiting[0]], energy) + others, jobs)
   claim in_order(jobs) and backlog_of(jobs) == queue.backlog() - energy
 
-  root_is_first(queue, kind)
   work_changes_one_job(queue.jobs, queue.pace, kind, waiting[0], energy)
   hopeful_work_keeps_order(queue.jobs, queue.pace, kind, energy)
 }

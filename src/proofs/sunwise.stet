@@ -257,7 +257,6 @@ proof fn full_power_adds_no_job(jobs: [Pending], pace: Pace, submitted: Int) {
   spec critical = min(pace.power, backlog_of(hopeful(jobs, pace, :critical)))
   spec routine = min(pace.power - critical, backlog_of(hopeful(jobs, pace, :routine)))
   spec rest = after_hopeful_work(jobs, pace, :critical, critical)
-  prove every job in rest { job.serial < submitted }
   prove every job in after_hopeful_work(rest, pace, :routine, routine) { job.serial < submitted }
 }
 
@@ -269,7 +268,6 @@ proof fn lazy_work_adds_no_job(start: Scheduler, harvest: Energy) {
   spec halfway = start.after_critical_work(harvest)
   prove every job in halfway { job.serial < start.submitted and job.deadline > start.now() }
   sources_after_work(start.ready.jobs, halfway, start.accepted)
-  sources_after_work(halfway, rest, start.accepted)
 }
 
 proof fn tick_adds_no_job(start: Scheduler, harvest: Energy) {
@@ -434,23 +432,6 @@ proof fn lazy_work_adds_up(start: Scheduler, harvest: Energy) {
   accounts_after_hopeful_work(start.accepted, so_far, halfway, pace, :routine, routine)
 }
 
-proof fn caches_stay_right(
-  start: Scheduler,
-  critical: ReserveCache,
-  routine: ReserveCache,
-  forecast: Forecast,
-  harvest: Energy,
-) {
-  require critical.is_right(start.limits(:critical), start.forecast)
-  require routine.is_right(start.limits(:routine), start.forecast)
-  require forecast.follows(start.forecast, harvest)
-  claim critical.is_right(start.limits(:critical), forecast)
-  claim routine.is_right(start.limits(:routine), forecast)
-
-  lazy.cache_stays_right(critical, start.limits(:critical), start.forecast, forecast, harvest)
-  lazy.cache_stays_right(routine, start.limits(:routine), start.forecast, forecast, harvest)
-}
-
 // The plain rules for a whole tick keep the accounts.
 proof fn tick_adds_up(
   start: Scheduler,
@@ -480,8 +461,6 @@ proof fn tick_adds_up(
   spec funds = start.next_funds(harvest)
   leftover_goes_to_first(start, harvest)
   prove work_events(start.hopeless(), spare) == work_events(rest, spare)
-  prove events
-    == worked + work_events(rest, spare) + miss_events(unfinished, anyway, funds, start.now() + 1)
   lazy_work_adds_up(start, harvest)
   events_add_up(worked, rest, anyway, spare, funds, start.now() + 1)
 
@@ -605,7 +584,6 @@ proof fn work_ends(
     job.serial < start.submitted and job.deadline > start.forecast.now
   }
 
-  sources_after_work(start.ready.jobs, jobs, start.accepted)
   accounts_after_hopeful_work(start.accepted, start.history, start.ready.jobs, pace, kind, used)
 }
 
