@@ -1,5 +1,11 @@
 # Notes
 
+## Open question
+- Does "programs that use the package today need no change" cover one that takes a `Config`, `Job` or
+  `PlannedJob` apart with a pattern that lists every field? I took it not to, since the emergency
+  charge and the kind belong with the other settings. Stet makes such a pattern add `..`, and
+  printing one of those records shows the new field.
+
 ## Rules that must always hold
 1. The store is never below empty or above full.
 2. No energy appears or vanishes: what was harvested is exactly the change in storage, plus what my
