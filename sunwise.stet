@@ -317,8 +317,8 @@ pub inline fn Scheduler.tick(edit self, harvest: Energy, report: fn(Event)) {
   proof tick_adds_up(old self, harvest, @ready.jobs, @with_full_power.jobs, @history)
 }
 
-// Runs the hopeful jobs, with the critical ones first, and returns the energy that they got.
-inline fn Scheduler.run_jobs(edit self, harvest: Energy, report: fn(Event)) -> Energy {
+// Gives each hopeful job in turn the energy that's above its reserve, and returns the total.
+fn Scheduler.run_jobs(edit self, harvest: Energy, report: fn(Event)) -> Energy {
   // These have their own lines, since `stet add` only uses a short claim to remove a guard.
   claim result <= @store.charge + harvest
   claim result <= @power
@@ -327,56 +327,48 @@ inline fn Scheduler.run_jobs(edit self, harvest: Energy, report: fn(Event)) -> E
   claim @ready.jobs == (old self).after_lazy_work(harvest)
   claim @history == old @history + (old self).lazy_work(harvest)
 
-  critical = @run_kind(:critical, harvest, 0, report)
-  proof queue.work_passes_over_others(old @ready.jobs, @ready.pace, :critical, critical)
-  critical + @run_kind(:routine, harvest, critical, report)
-}
-
-// Gives each hopeful job of a kind in turn the energy that's above its reserve, and returns the
-// total. Other jobs have already had `spent` in this tick.
-fn Scheduler.run_kind(
-  edit self,
-  kind: Kind,
-  harvest: Energy,
-  spent: Energy,
-  report: fn(Event),
-) -> Energy {
-  require spent <= @store.charge + harvest and spent <= @power
-  claim spent + result <= @store.charge + harvest
-  claim spent + result <= @power
-
-  claim result == (old self).energy_for(kind, harvest, spent)
-  claim @ready.jobs == after_hopeful_work(old @ready.jobs, old @ready.pace, kind, result)
-  claim @history == old @history + work_events((old self).hopeful(kind), result)
-
-  limits = @limits(kind)
-  available = @balance(kind) + harvest - spent
-  power = @power - spent
   var used: Energy = 0
-  while @ready.first_hopeful(kind) is some(job) {
+  while @next_share(harvest, used) is some(Share { job, energy }) {
     // The jobs have kept within both the energy and the power.
-    invariant spent + used <= min(@store.charge + harvest, @power)
+    invariant used <= min(@store.charge + harvest, @power)
 
     // The queue and the events are those of the plain rules, as far as `used` has got.
-    invariant is_partway_through_work(old self, kind, harvest, spent, used, @ready.jobs, @history)
-    decreases power - used
+    invariant is_partway_through_work(old self, harvest, used, @ready.jobs, @history)
+    decreases @power - used
 
-    edit reserves = if kind == :critical { @critical_reserves } else { @routine_reserves }
-    reserve = reserves.after_this_tick(limits, @forecast, job.deadline)
-    energy = min(min(available - reserve, power) - used, job.left)
-    proof work_goes_on(old self, kind, harvest, spent, used, @ready.jobs, @history, energy)
-    if energy <= 0 { break }
-
-    @ready.work(kind, energy)
+    proof work_goes_on(old self, harvest, used, @ready.jobs, @history, Share { job, energy })
+    @ready.work(job.kind, energy)
     used += energy
     tell(:ran(Work { id: job.id, energy, is_finished: energy == job.left }), edit @history, report)
 
-    // A later deadline never has a smaller reserve, so no other job of the kind could run either.
-    if energy < job.left { break }
+    // A later deadline never has a smaller reserve, so no other job could run either.
+    if job.kind == :routine and energy < job.left { break }
   }
 
-  proof work_ends(old self, kind, harvest, spent, used, @ready.jobs, @history)
+  proof work_ends(old self, harvest, used, @ready.jobs, @history)
   used
+}
+
+data Share { job: Pending, energy: PositiveEnergy }
+
+// The job that runs next, once others have had `used` in this tick, and what it gets.
+inline fn Scheduler.next_share(edit self, harvest: Energy, used: Energy) -> Share? {
+  claim (old self).is_next_share(result, @ready.jobs, harvest, used)
+
+  @first_share(:critical, harvest, used) else @first_share(:routine, harvest, used)
+}
+
+// It's none if the kind has no hopeful job, or if its first has to wait.
+inline fn Scheduler.first_share(edit self, kind: Kind, harvest: Energy, used: Energy) -> Share? {
+  job = try @ready.first_hopeful(kind)
+
+  // With `kind` here, the compiler would set up each kind's reserve even in a tick without its
+  // jobs.
+  limits = @limits(job.kind)
+  edit reserves = if kind == :critical { @critical_reserves } else { @routine_reserves }
+  reserve = reserves.after_this_tick(limits, @forecast, job.deadline)
+  energy = min(min(@balance(kind) + harvest - reserve, @power) - used, job.left)
+  if energy > 0 { Share { job, energy } } else { none }
 }
 
 // This takes only the queues, since a Scheduler isn't valid while it has jobs that are due.

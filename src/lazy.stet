@@ -14,7 +14,6 @@ part proofs/lazy
 
 must only panic explicitly
 
-import hint
 import ./forecast { Forecast, SlotTicks, same_next_day }
 import ./units { Energy, PositiveEnergy, Tick, max_energy }
 
@@ -132,9 +131,6 @@ pub fn ReserveCache.after_this_tick(
   claim result <= limits.capacity
   claim result == reserve_at(limits, forecast, forecast.now + 1, deadline)
   claim @is_right(limits, forecast)
-
-  // If this were inlined, each tick would set it up for both kinds, even one that has no jobs.
-  hint.no_inline()
 
   next = forecast.now + 1
   if next >= deadline { return 0 }

@@ -88,7 +88,7 @@ pub fn Queue.add(edit self, job: Pending) {
 
 // Spends energy on a kind's first hopeful job, and removes the job if that finishes it.
 pub fn Queue.work(edit self, kind: Kind, energy: Energy) {
-  require @first_hopeful(kind) is some(job) and energy <= job.left
+  proved require @first_hopeful(kind) is some(job) and energy <= job.left
   claim @backlog() == (old self).backlog() - energy
   claim @jobs == after_hopeful_work(old @jobs, @pace, kind, energy) and @pace == old @pace
 

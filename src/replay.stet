@@ -63,6 +63,9 @@ pub fn replay(config: Config, jobs: [PlannedJob], trace: [Energy]) -> Report use
     while order.get(released) is some(id) and jobs[id].release <= now {
       invariant splits_at(jobs, order, released, now, now)
       invariant are_released(jobs, order, released, scheduler.jobs(), outcomes)
+
+      // Without this, the proof below takes a long search.
+      invariant are_reported(jobs, outcomes, scheduler.events(), now)
       decreases order.size - released
 
       released += 1

@@ -479,112 +479,218 @@ proof fn tick_adds_up(
 // The invariants of a tick's two loops. They're proved again for each closure that has claims about
 // its events, even when the package is imported, so they're opaque and each step is one lemma.
 
-// From `start`, a kind's jobs have had `used` so far, which left `jobs` and `events`.
+// What the first hopeful job of a kind among `jobs` may have, once others have had `used`.
+spec fn Scheduler.offer(self, kind: Kind, jobs: [Pending], harvest: Energy, used: Int) -> Int {
+  job = hopeful(jobs, @ready.pace, kind).first() else return 0
+  reserve = lazy.reserve_at(@limits(kind), @forecast, @forecast.now + 1, job.deadline)
+  max(min(min(@balance(kind) + harvest - reserve, @power) - used, job.left), 0)
+}
+
+// The same for all of that kind's hopeful jobs together.
+spec fn Scheduler.whole_offer(
+  self,
+  kind: Kind,
+  jobs: [Pending],
+  harvest: Energy,
+  used: Int,
+) -> Int {
+  rest = hopeful(jobs, @ready.pace, kind)
+  lazy_energy(rest, @limits(kind), @forecast, @balance(kind) + harvest - used, @power - used)
+}
+
+spec fn Scheduler.is_next_share(
+  self,
+  next: Share?,
+  jobs: [Pending],
+  harvest: Energy,
+  used: Int,
+) -> Bool {
+  opaque
+
+  kind = if @offer(:critical, jobs, harvest, used) > 0 { Kind.critical } else { Kind.routine }
+  share = next else return @offer(kind, jobs, harvest, used) == 0
+  share.job.kind == kind
+    and hopeful(jobs, @ready.pace, kind).first() == share.job
+    and share.energy == @offer(kind, jobs, harvest, used)
+}
+
+// From `start`, the jobs have had `used` so far, which left `jobs` and `events`.
 spec fn is_partway_through_work(
   start: Scheduler,
-  kind: Kind,
   harvest: Energy,
-  spent: Int,
   used: Int,
   jobs: [Pending],
   events: [Event],
 ) -> Bool {
   opaque
 
-  total = start.energy_for(kind, harvest, spent)
-  available = start.balance(kind) + harvest - spent - used
-  power = start.power - spent
-  rest = hopeful(jobs, start.ready.pace, kind)
-  used >= 0
-    and jobs == after_hopeful_work(start.ready.jobs, start.ready.pace, kind, used)
-    and total
-      == used + lazy_energy(rest, start.limits(kind), start.forecast, available, power - used)
-    and events + work_events(rest, total - used)
-      == start.history + work_events(start.hopeful(kind), total)
+  claim if used == 0 and jobs == start.ready.jobs and events == start.history { result }
+
+  // The scheduler is valid between jobs.
+  claim if result {
+    come_from(jobs, start.accepted) and accounts_for(start.accepted, events, jobs)
+  }
+
+  claim if result {
+    every job in jobs {
+      job.serial < start.submitted and job.deadline > start.forecast.now
+    }
+  }
+
+  // This is what each kind has yet to get.
+  turn = start.critical_energy(harvest)
+  critical = max(turn - used, 0)
+  routine = start.energy_to_use(harvest) - used - critical
+
+  pace = start.ready.pace
+  in_order(jobs)
+    and come_from(jobs, start.accepted)
+    and accounts_for(start.accepted, events, jobs)
+    and every job in jobs {
+      job.serial < start.submitted and job.deadline > start.forecast.now
+    }
+    and critical == start.whole_offer(:critical, jobs, harvest, min(used, turn))
+    and routine == start.whole_offer(:routine, jobs, harvest, max(used, turn))
+    and after_hopeful_work(
+      after_hopeful_work(jobs, pace, :critical, critical),
+      pace,
+      :routine,
+      routine,
+    ) == start.after_lazy_work(harvest)
+    and events
+        + work_events(hopeful(jobs, pace, :critical), critical)
+        + work_events(hopeful(jobs, pace, :routine), routine)
+      == start.history + start.lazy_work(harvest)
 }
 
-proof fn work_goes_on(
-  start: Scheduler,
-  kind: Kind,
-  harvest: Energy,
-  spent: Int,
-  used: Int,
-  jobs: [Pending],
-  events: [Event],
-  energy: Int,
-) {
+// A kind's work is its first job's, and then the same again for what that leaves.
+proof fn offer_is_taken(start: Scheduler, kind: Kind, jobs: [Pending], harvest: Energy, used: Int) {
+  require in_order(jobs)
+
   spec pace = start.ready.pace
-  spec rest = hopeful(jobs, pace, kind)
-
-  require is_partway_through_work(start, kind, harvest, spent, used, jobs, events), rest.size > 0
-
-  spec job = rest[0]
-  spec reserve =
-    lazy.reserve_at(start.limits(kind), start.forecast, start.forecast.now + 1, job.deadline)
-  spec available = start.balance(kind) + harvest - spent
-  spec power = start.power - spent
-
-  require energy == min(min(available - reserve, power) - used, job.left)
-
+  spec waiting = hopeful(jobs, pace, kind)
+  spec energy = start.offer(kind, jobs, harvest, used)
+  spec total = start.whole_offer(kind, jobs, harvest, used)
+  spec rest = after_hopeful_work(jobs, pace, kind, energy)
+  claim if energy == 0 or energy < waiting[0].left { total == energy }
+  claim total == energy + start.whole_offer(kind, rest, harvest, used + energy)
+  claim in_order(rest) and hopeful(rest, pace, kind.other()) == hopeful(jobs, pace, kind.other())
+  claim after_hopeful_work(rest, pace, kind, total - energy)
+    == after_hopeful_work(jobs, pace, kind, total)
   claim if energy > 0 {
-    is_partway_through_work(
-      start,
-      kind,
-      harvest,
-      spent,
-      used + energy,
-      after_hopeful_work(jobs, pace, kind, energy),
-      events + [Event.ran(Work { id: job.id, energy, is_finished: energy == job.left })],
-    )
+    work_events(waiting, total)
+      == [Event.ran(Work { id: waiting[0].id, energy, is_finished: energy == waiting[0].left })]
+        + work_events(hopeful(rest, pace, kind), total - energy)
   }
 
-  claim if energy < job.left {
-    start.energy_for(kind, harvest, spent) == used + max(energy, 0)
-  }
-
-  queue.hopeful_work_keeps_order(start.ready.jobs, pace, kind, used)
+  spec limits = start.limits(kind)
+  spec available = start.balance(kind) + harvest - used
+  spec power = start.power - used
+  queue.hopeful_work_keeps_order(jobs, pace, kind, energy)
   queue.hopeful_are_in_order(jobs, pace, kind)
-  first_job_runs(rest, start.limits(kind), start.forecast, available - used, power - used, energy)
-  if energy > 0 {
-    queue.work_adds_up(start.ready.jobs, pace, kind, used, energy)
-    queue.work_passes_over_others(jobs, pace, kind, energy)
-    if energy < job.left {
-      prove in_order(after_work(rest, energy))
+  queue.work_passes_over_others(jobs, pace, kind, energy)
+  if waiting.first() is some(job) {
+    spec reserve = lazy.reserve_at(limits, start.forecast, start.forecast.now + 1, job.deadline)
+    first_job_runs(
+      waiting,
+      limits,
+      start.forecast,
+      available,
+      power,
+      min(min(available - reserve, power), job.left),
+    )
+    if 0 < energy < job.left {
+      prove in_order(after_work(waiting, energy))
       nothing_for_later_jobs(
-        after_work(rest, energy),
-        start.limits(kind),
+        after_work(waiting, energy),
+        limits,
         start.forecast,
-        available - used - energy,
-        power - used - energy,
+        available - energy,
+        power - energy,
         job.deadline,
       )
     }
   }
+
+  queue.work_adds_up(jobs, pace, kind, energy, total - energy)
 }
 
-proof fn work_ends(
+// A routine job is only asked once the critical ones have had all that they'll get.
+proof fn kinds_take_turns(
   start: Scheduler,
-  kind: Kind,
   harvest: Energy,
-  spent: Int,
   used: Int,
   jobs: [Pending],
   events: [Event],
 ) {
+  require is_partway_through_work(start, harvest, used, jobs, events)
+  claim in_order(jobs)
+  claim (start.offer(:critical, jobs, harvest, used) > 0) == (used < start.critical_energy(harvest))
+
+  offer_is_taken(start, :critical, jobs, harvest, min(used, start.critical_energy(harvest)))
+}
+
+proof fn work_goes_on(
+  start: Scheduler,
+  harvest: Energy,
+  used: Int,
+  jobs: [Pending],
+  events: [Event],
+  share: Share,
+) {
+  require is_partway_through_work(start, harvest, used, jobs, events)
+  require start.is_next_share(share, jobs, harvest, used)
+
+  spec job = share.job
+  spec energy = share.energy
+  claim hopeful(jobs, start.ready.pace, job.kind).first() == job and energy <= job.left
+  claim is_partway_through_work(
+    start,
+    harvest,
+    used + energy,
+    after_hopeful_work(jobs, start.ready.pace, job.kind, energy),
+    events + [Event.ran(Work { id: job.id, energy, is_finished: energy == job.left })],
+  )
+  claim if job.kind == :routine and energy < job.left {
+    start.energy_to_use(harvest) == used + energy
+  }
+
+  kinds_take_turns(start, harvest, used, jobs, events)
   spec pace = start.ready.pace
+  spec rest = after_hopeful_work(jobs, pace, job.kind, energy)
+  prove every other in rest {
+    other.serial < start.submitted and other.deadline > start.forecast.now
+  }
 
-  require is_partway_through_work(start, kind, harvest, spent, used, jobs, events)
-  require hopeful(jobs, pace, kind).size == 0 or used == start.energy_for(kind, harvest, spent)
+  sources_after_work(jobs, rest, start.accepted)
+  accounts_after_hopeful_work(start.accepted, events, jobs, pace, job.kind, energy)
+  if job.kind == :critical {
+    offer_is_taken(start, :critical, jobs, harvest, used)
+  } else {
+    // The critical jobs have nothing more to get, before or after.
+    prove after_hopeful_work(jobs, pace, :critical, 0) == jobs
+      and after_hopeful_work(rest, pace, :critical, 0) == rest
+    offer_is_taken(start, :routine, jobs, harvest, used)
+  }
+}
 
-  claim used == start.energy_for(kind, harvest, spent)
-  claim jobs == after_hopeful_work(start.ready.jobs, pace, kind, used)
-  claim events == start.history + work_events(start.hopeful(kind), used)
+proof fn work_ends(start: Scheduler, harvest: Energy, used: Int, jobs: [Pending], events: [Event]) {
+  require is_partway_through_work(start, harvest, used, jobs, events)
+  require start.is_next_share(none, jobs, harvest, used) or used == start.energy_to_use(harvest)
+
+  claim used == start.energy_to_use(harvest)
+  claim jobs == start.after_lazy_work(harvest)
+  claim events == start.history + start.lazy_work(harvest)
   claim come_from(jobs, start.accepted) and accounts_for(start.accepted, events, jobs)
   claim every job in jobs {
     job.serial < start.submitted and job.deadline > start.forecast.now
   }
 
-  accounts_after_hopeful_work(start.accepted, start.history, start.ready.jobs, pace, kind, used)
+  kinds_take_turns(start, harvest, used, jobs, events)
+  offer_is_taken(start, :routine, jobs, harvest, used)
+  prove used == start.energy_to_use(harvest)
+  prove jobs == start.after_lazy_work(harvest)
+    and events == start.history + start.lazy_work(harvest)
 }
 
 // What `end_tick` does with the leftover sunlight is the hopeless jobs' work by the plain rules.
