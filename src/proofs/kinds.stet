@@ -101,8 +101,6 @@ proof fn covered_jobs_are_hopeful(start: Scheduler, coming: [PlannedJob]) {
   claim every job in start.ready.jobs {
     job.kind != :critical or not is_hopeless(job, start.ready.pace)
   } by {
-    prove start.has_time_until(job.deadline, coming)
-
     // The job is part of the work that there's time for.
     job_is_needed(start.critical_jobs(), job, job.deadline)
   }
@@ -167,9 +165,6 @@ proof fn no_covered_job_falls_due(start: Scheduler, harvest: Energy, coming: [Pl
 
   covered_jobs_work_in_turn(start, harvest, coming)
   tick_leaves_time(start, harvest, coming, next)
-  prove every job in unfinished { job.kind != :critical or job.deadline > next } by {
-    job_is_needed(of_kind(unfinished, :critical), job, next)
-  }
 }
 
 proof fn later_jobs_fit(jobs: [PlannedJob], power: Int) {

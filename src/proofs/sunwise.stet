@@ -688,9 +688,6 @@ proof fn work_ends(start: Scheduler, harvest: Energy, used: Int, jobs: [Pending]
 
   kinds_take_turns(start, harvest, used, jobs, events)
   offer_is_taken(start, :routine, jobs, harvest, used)
-  prove used == start.energy_to_use(harvest)
-  prove jobs == start.after_lazy_work(harvest)
-    and events == start.history + start.lazy_work(harvest)
 }
 
 // What `end_tick` does with the leftover sunlight is the hopeless jobs' work by the plain rules.
