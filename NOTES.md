@@ -1,8 +1,8 @@
 # Notes
 
 ## Open question
-- Does "programs that use the package today need no change" cover one that takes a `Config`, `Job` or
-  `PlannedJob` apart with a pattern that lists every field? I took it not to, since the emergency
+- Does "programs that use the package today need no change" cover one that takes a `Config`, `Job`
+  or `PlannedJob` apart with a pattern that lists every field? I took it not to, since the emergency
   charge and the kind belong with the other settings. Stet makes such a pattern add `..`, and
   printing one of those records shows the new field.
 
@@ -11,8 +11,8 @@
 2. No energy appears or vanishes: what was harvested is exactly the change in storage, plus what my
    jobs used, plus what was spilled.
 3. No decision depends on sunlight that hasn't come yet.
-4. Sunlight is never spilled while one of my ready jobs, of either kind and hopeless or not, could be
-   using it.
+4. Sunlight is never spilled while one of my ready jobs, of either kind and hopeless or not, could
+   be using it.
 5. When the forecast is right about every tick and my jobs are all of one kind, a job that can wait
    doesn't take charge that an urgent one may need: no deadline is missed unless no schedule could
    have met them all. For routine jobs, only schedules that never spend the emergency charge count.
@@ -39,9 +39,9 @@
   full. How much charge to hold back is decided from earlier ticks alone.
 - A job can be paused and slowed, to as little as one unit in a tick. One that has to run in a
   single burst can't be declared.
-- Apart from the emergency charge, nothing is kept in case the forecast is too high. Before a morning
-  that's expected to fill the store, a routine job with days to spare may spend all the rest, and a
-  critical one may empty the store.
+- Apart from the emergency charge, nothing is kept in case the forecast is too high. Before a
+  morning that's expected to fill the store, a routine job with days to spare may spend all the
+  rest, and a critical one may empty the store.
 - A slot of the forecast expects nothing until it has been seen, unless there's a guess, which
   counts as one day. Its mean is rounded down. The first days count equally, and after that each
   day moves it by one part in `memory_days`, and by at least one unit if they differ.
