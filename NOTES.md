@@ -1,10 +1,11 @@
 # Notes
 
 ## Open question
-- Does "programs that use the package today need no change" cover one that takes a `Config`, `Job`
-  or `PlannedJob` apart with a pattern that lists every field? I took it not to, since the emergency
-  charge and the kind belong with the other settings. Stet makes such a pattern add `..`, and
-  printing one of those records shows the new field.
+- What should become of the charge above a lowered capacity? The ticket doesn't say. I treat it like
+  sunlight that a full store can't hold: the next tick's jobs may use it, and the rest counts as
+  spilled. That goes for a hopeless job too, since SPEC.md lets no energy be spilled while a ready
+  job could be running. So I read "stored charge" in rule 8 as what the store can still hold. If it
+  should cover the excess too, SPEC.md's rule needs an exception.
 
 ## Rules that must always hold
 1. The store is never below empty or above full.
@@ -13,9 +14,10 @@
 3. No decision depends on sunlight that hasn't come yet.
 4. Sunlight is never spilled while one of my ready jobs, of either kind and hopeless or not, could
    be using it.
-5. When the forecast is right about every tick and my jobs are all of one kind, a job that can wait
-   doesn't take charge that an urgent one may need: no deadline is missed unless no schedule could
-   have met them all. For routine jobs, only schedules that never spend the emergency charge count.
+5. When the forecast is right about every tick, the capacity stays the same and my jobs are all of
+   one kind, a job that can wait doesn't take charge that an urgent one may need: no deadline is
+   missed unless no schedule could have met them all. For routine jobs, only schedules that never
+   spend the emergency charge count.
 6. Every job ends exactly once, as finished by its deadline or as missed, and a miss says truly
    whether it lacked time or energy.
 7. No miss lacks energy if the store could pay for the rest of it, or if no amount of sunlight would
@@ -27,6 +29,10 @@
 10. If my critical jobs together need no more than the emergency charge, the store starts with that
     much, and they alone could all finish at full power, then they all finish, whatever the weather,
     the forecast and the routine jobs.
+11. When I change the capacity, a job that was already waiting gets the same reserve as one of its
+    kind and deadline that's submitted afterward.
+12. A refused change of capacity alters nothing, and nor does giving the same capacity that I last
+    gave.
 
 ## Other rules
 - A job can use the ticks before its deadline, and not that tick itself. It needs at least one unit
@@ -48,5 +54,7 @@
 - Slot 0 begins at tick 0, whatever the time of day. A saved table is a good guess only for a run
   that starts at the same time of day.
 - The store has no leak and no charging loss.
+- Only the last capacity that's accepted before a tick counts, so lowering it and raising it again
+  between two ticks loses no charge.
 - In a replay, a job that's due by its release is missed for lack of time, and a job that the trace
   doesn't settle is `open`.
