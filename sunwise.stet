@@ -81,8 +81,20 @@ TooLate is Shown {
   }
 }
 
+pub data CapacityTooSmall { capacity: Int, emergency_charge: Energy }
+
+CapacityTooSmall is Shown {
+  fn text(self) -> Text {
+    "a capacity of {@capacity} can't hold the emergency charge of {@emergency_charge}"
+  }
+}
+
 pub type Scheduler {
   pub readonly store: Store,
+
+  // The capacity from the next tick on, which every decision goes by. Until that tick, the store
+  // keeps its old one, and may hold more than this.
+  capacity: Energy,
   power: PositiveEnergy,
   emergency_charge: Energy,
   forecast: Forecast,
@@ -100,10 +112,10 @@ pub type Scheduler {
   history: ProofOnly<List<Event>>,
 }
   claim @store.harvested <= @forecast.now * max_energy
-  claim @emergency_charge <= @store.capacity
-  claim @critical_reserves.is_right(Limits { capacity: @store.capacity, power: @power }, @forecast)
+  claim @emergency_charge <= @capacity
+  claim @critical_reserves.is_right(Limits { capacity: @capacity, power: @power }, @forecast)
   claim @routine_reserves.is_right(
-    Limits { capacity: @store.capacity - @emergency_charge, power: @power },
+    Limits { capacity: @capacity - @emergency_charge, power: @power },
     @forecast,
   )
   claim every job in @ready.jobs { job.serial < @submitted }
@@ -124,13 +136,14 @@ pub fn Scheduler.new(config: Config) -> Scheduler {
   }
 
   claim result.store.capacity == config.capacity and result.power == config.power
-  claim result.emergency_charge == config.emergency_charge
+  claim result.capacity == config.capacity and result.emergency_charge == config.emergency_charge
   claim result.store.charge == config.initial_charge
   claim result.store.initial_charge == config.initial_charge
   claim result.store.harvested == 0 and result.store.used == 0 and result.store.spilled == 0
 
   Scheduler {
     store: Store.new(config.capacity, config.initial_charge),
+    capacity: config.capacity,
     power: config.power,
     emergency_charge: config.emergency_charge,
     forecast: Forecast.new(config.slots, config.slot_ticks, config.memory_days, config.guess),
@@ -212,7 +225,7 @@ pub fn Scheduler.submit(edit self, job: Job) fails TooLate {
 
   claim @now() == (old self).now() and identical(@store, old @store)
   claim identical(@forecast, old @forecast) and @power == old @power
-  claim @emergency_charge == old @emergency_charge
+  claim @capacity == old @capacity and @emergency_charge == old @emergency_charge
   claim @events() == (old self).events()
   claim if succeeds { @jobs() == (old self).jobs() + [job] }
 
@@ -233,6 +246,25 @@ pub fn Scheduler.submit(edit self, job: Job) fails TooLate {
   @submitted += 1
 }
 
+// Changes the capacity from the next tick on, and predicted starts follow it at once. If the store
+// holds more than that, the excess is like sunlight on a full store: that tick's jobs may use it,
+// and the rest is spilled. This takes an Int so that a negative reading is refused, like any other
+// that's below the emergency charge, and doesn't panic.
+pub fn Scheduler.set_capacity(edit self, capacity: Int) fails CapacityTooSmall {
+  require capacity <= max_energy
+
+  if capacity < @emergency_charge {
+    fail CapacityTooSmall { capacity, emergency_charge: @emergency_charge }
+  }
+
+  if capacity == @capacity { return }
+  @capacity = capacity
+
+  // The saved reserves were for the old capacity.
+  @critical_reserves = ReserveCache.new()
+  @routine_reserves = ReserveCache.new()
+}
+
 // Runs one tick, in which the panel gave `harvest`. It reports each job that ran: the critical
 // ones, then the routine ones, and a hopeless one last. Then it reports each one that has run out
 // of ticks. It allocates nothing, unless `report` does.
@@ -243,8 +275,8 @@ pub inline fn Scheduler.tick(edit self, harvest: Energy, report: fn(Event)) {
   spec total = (old self).energy_to_use(harvest) + (old self).energy_to_spare(harvest)
 
   claim @now() == (old self).now() + 1 and @store.harvested == old @store.harvested + harvest
-  claim @store.capacity == old @store.capacity and @power == old @power
-  claim @emergency_charge == old @emergency_charge
+  claim @store.capacity == @capacity and @power == old @power
+  claim @capacity == old @capacity and @emergency_charge == old @emergency_charge
   claim @store.initial_charge == old @store.initial_charge and @jobs() == (old self).jobs()
   claim 0 <= @store.used - old @store.used <= could_use
 
@@ -277,8 +309,8 @@ pub inline fn Scheduler.tick(edit self, harvest: Energy, report: fn(Event)) {
 
   var used = @run_jobs(harvest, report)
 
-  // A hopeless job gets only the sunlight that would be spilled, within the power that's left.
-  would_spill = max(@store.charge + harvest - used - @store.capacity, 0)
+  // A hopeless job gets only the energy that would be spilled, within the power that's left.
+  would_spill = max(@store.charge + harvest - used - @capacity, 0)
   leftover = min(would_spill, @power - used)
   proof leftover_is_spent(old self, harvest, used, @ready.jobs, leftover)
   if @ready.end_tick(leftover) is some(job) {
@@ -288,7 +320,7 @@ pub inline fn Scheduler.tick(edit self, harvest: Energy, report: fn(Event)) {
 
   prove @history == old @history + (old self).next_work(harvest)
   @with_full_power.tick_at_full_power()
-  @store.settle(harvest, used)
+  @store.settle(harvest, used, @capacity)
 
   // This comes after the work, so that the reserves came from earlier ticks alone.
   @forecast.observe(harvest)
@@ -420,10 +452,9 @@ fn off_limits(kind: Kind, emergency_charge: Energy) -> Energy {
 // A job is scheduled as if the store were only the part that it may spend.
 fn Scheduler.limits(self, kind: Kind) -> Limits {
   claim result.power == @power
-  claim result.capacity
-    == if kind == :critical { @store.capacity } else { @store.capacity - @emergency_charge }
+  claim result.capacity == if kind == :critical { @capacity } else { @capacity - @emergency_charge }
 
-  Limits { capacity: @store.capacity - off_limits(kind, @emergency_charge), power: @power }
+  Limits { capacity: @capacity - off_limits(kind, @emergency_charge), power: @power }
 }
 
 fn Scheduler.balance(self, kind: Kind) -> Balance {

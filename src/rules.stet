@@ -30,11 +30,10 @@ spec fn Scheduler.energy_to_use(self, harvest: Energy) -> Int {
   @critical_energy(harvest) + @routine_energy(harvest)
 }
 
-// What the hopeless jobs then get: the sunlight that would be spilled, within the power that's
-// left.
+// What the hopeless jobs then get: the energy that would be spilled, within the power that's left.
 spec fn Scheduler.energy_to_spare(self, harvest: Energy) -> Int {
   used = @energy_to_use(harvest)
-  would_spill = max(@store.charge + harvest - used - @store.capacity, 0)
+  would_spill = max(@store.charge + harvest - used - @capacity, 0)
   min(min(would_spill, @power - used), backlog_of(@hopeless()))
 }
 
@@ -59,7 +58,7 @@ spec fn lazy_energy(
 
 // What the store holds at the end of the next tick.
 spec fn Scheduler.next_charge(self, harvest: Energy) -> Int {
-  min(@store.charge + harvest - @energy_to_use(harvest), @store.capacity)
+  min(@store.charge + harvest - @energy_to_use(harvest), @capacity)
 }
 
 spec fn Scheduler.next_funds(self, harvest: Energy) -> Funds {

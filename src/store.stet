@@ -24,15 +24,17 @@ pub fn Store.new(capacity: Energy, charge: Energy) -> Store {
   Store { capacity, initial_charge: charge, charge, harvested: 0, used: 0, spilled: 0 }
 }
 
-// Books one tick. Work is paid for first, so a full store spills only what the work left over.
-pub fn Store.settle(edit self, harvest: Energy, used: Energy) {
+// Books one tick, which may bring a new capacity. Work is paid for first, so a store that's full or
+// has shrunk spills only what the work left over.
+pub fn Store.settle(edit self, harvest: Energy, used: Energy, capacity: Energy? = none) {
   require used <= @charge + harvest
   proved require @harvested <= max_energy * max_tick
   claim @harvested == old @harvested + harvest and @used == old @used + used
   claim @charge == min(old @charge + harvest - used, @capacity)
-  claim @capacity == old @capacity and @initial_charge == old @initial_charge
+  claim @capacity == (capacity else old @capacity) and @initial_charge == old @initial_charge
 
   left = @charge + harvest - used
+  @capacity = capacity else @capacity
   @charge = min(left, @capacity)
   @harvested += harvest
   @used += used

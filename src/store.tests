@@ -12,6 +12,12 @@ test "work can use the charge and the same tick's harvest together" {
   expect store.charge == 0 and store.spilled == 0
 }
 
+test "a store that shrinks pays for the work first, and books the rest as spilled" {
+  var store = Store.new(10, 9)
+  store.settle(1, 2, capacity: 5)
+  expect (store.capacity, store.charge, store.used, store.spilled) == (5, 5, 2, 3)
+}
+
 test "the accounts stay exact beyond 64 bits" {
   var store = Store.new(max_energy, 0)
   for _ in 0..100 { store.settle(max_energy, 1) }

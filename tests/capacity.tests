@@ -1,0 +1,160 @@
+// Changing the capacity of a running scheduler.
+
+import sunwise { CapacityTooSmall, Config, Energy, Event, PlannedJob, Kind, Scheduler }
+import ./runs { critical, finished, missed, needs, ran, scheduler_with }
+
+const device = Config { capacity: 100, power: 10, slots: 1, slot_ticks: 60 }
+
+// Runs a tick for each harvest, and returns each tick's events.
+fn run_ticks(edit scheduler: Scheduler, trace: [Energy]) -> List<List<Event>> {
+  var ticks = List<List<Event>>()
+  for harvest in trace {
+    var events = List<Event>()
+    scheduler.tick(harvest, event => events.push(event))
+    ticks.push(events)
+  }
+
+  ticks
+}
+
+test "the store fills only as far as the capacity that was set, down or up" {
+  var scheduler = Scheduler.new(Config { ..device, initial_charge: 20 })
+  scheduler.set_capacity(30)
+  expect scheduler.store.capacity == 100 and scheduler.now() == 0
+  scheduler.tick(8, _ => {})
+  expect scheduler.store.charge == 28 and scheduler.store.capacity == 30
+  scheduler.tick(8, _ => {})
+  expect scheduler.store.charge == 30 and scheduler.store.spilled == 6
+
+  scheduler.set_capacity(50)
+  scheduler.tick(15, _ => {})
+  expect scheduler.store.charge == 45
+  scheduler.tick(15, _ => {})
+  expect (scheduler.store.charge, scheduler.store.capacity, scheduler.store.spilled) == (50, 50, 16)
+}
+
+test "a waiting job gets the sunlight that a smaller store would spill" {
+  var scheduler = scheduler_with(Config { ..device, initial_charge: 30 }, [needs(20, 12)])
+  expect run_ticks(edit scheduler, [0, 0]) == [[], []]
+  var unchanged = copy scheduler
+
+  scheduler.set_capacity(30)
+  expect run_ticks(edit scheduler, [5; 4])
+    == [[ran(0, 5)], [ran(0, 5)], [ran(0, 5)], [finished(0, 5)]]
+  expect scheduler.store.charge == 30 and scheduler.store.spilled == 0
+
+  expect run_ticks(edit unchanged, [5; 4]) == [[], [], [], []]
+  expect unchanged.store.charge == 50
+}
+
+test "a smaller capacity brings a waiting job's start forward, for either kind" {
+  job = PlannedJob { ..needs(20, 30), kind: each(Kind.all) }
+  var scheduler = scheduler_with(Config { ..device, initial_charge: 10, guess: [4] }, [job])
+  expect run_ticks(edit scheduler, [4]) == [[]]
+  expect scheduler.next_start() == 17
+
+  scheduler.set_capacity(20)
+  expect scheduler.next_start() == 2
+  expect run_ticks(edit scheduler, [4; 7])
+    == [[], [ran(0, 2)], [ran(0, 4)], [ran(0, 4)], [ran(0, 4)], [ran(0, 4)], [finished(0, 2)]]
+  expect scheduler.store.charge == 20 and scheduler.store.spilled == 2
+}
+
+test "a larger capacity makes a running job wait" {
+  config = Config { ..device, capacity: 20, initial_charge: 20, guess: [5] }
+  var scheduler = scheduler_with(config, [needs(30, 20)])
+  expect run_ticks(edit scheduler, [5, 5]) == [[ran(0, 5)], [ran(0, 5)]]
+  expect scheduler.next_start() == 2
+
+  scheduler.set_capacity(100)
+  expect scheduler.next_start() == 9
+  expect run_ticks(edit scheduler, [5; 7]).all(events => events.is_empty())
+  expect run_ticks(edit scheduler, [5, 5]) == [[ran(0, 10)], [finished(0, 10)]]
+  expect scheduler.store.charge == 45
+}
+
+test "the capacity can go down to the emergency charge, and no further" {
+  config = Config { ..device, initial_charge: 10, emergency_charge: 20 }
+  var scheduler = scheduler_with(config, [needs(10, 10)])
+  expect scheduler.set_capacity(19) fails CapacityTooSmall { capacity: 19, emergency_charge: 20 }
+
+  scheduler.set_capacity(20)
+  expect run_ticks(edit scheduler, [6; 4]) == [[], [ran(0, 2)], [ran(0, 6)], [finished(0, 2)]]
+  expect scheduler.store.charge == 20 and scheduler.store.spilled == 4
+}
+
+test "a hopeless job gets the sunlight that a smaller store would spill" {
+  var scheduler = scheduler_with(Config { ..device, initial_charge: 20 }, [needs(50, 3)])
+  scheduler.set_capacity(25)
+  expect run_ticks(edit scheduler, [9; 3])
+    == [[ran(0, 4)], [ran(0, 9)], [ran(0, 9), missed(0, 28, :time)]]
+  expect scheduler.store.charge == 25 and scheduler.store.spilled == 0
+}
+
+test "only the last capacity before a tick counts" {
+  var scheduler = Scheduler.new(Config { ..device, initial_charge: 20 })
+  scheduler.set_capacity(25)
+  scheduler.set_capacity(40)
+  scheduler.tick(30, _ => {})
+  expect scheduler.store.charge == 40 and scheduler.store.spilled == 10
+}
+
+test "going below the charge and back between two ticks loses nothing" {
+  var scheduler = Scheduler.new(Config { ..device, initial_charge: 80 })
+  scheduler.set_capacity(5)
+  scheduler.set_capacity(100)
+  scheduler.tick(0, _ => {})
+  expect (scheduler.store.charge, scheduler.store.capacity, scheduler.store.spilled) == (80, 100, 0)
+}
+
+test "a negative capacity is refused too, and the one before it stands" {
+  var scheduler = Scheduler.new(device)
+  scheduler.set_capacity(30)
+  expect scheduler.set_capacity(-1) fails CapacityTooSmall { capacity: -1, emergency_charge: 0 }
+  scheduler.tick(0, _ => {})
+  expect scheduler.store.capacity == 30
+}
+
+test "a refusal names the capacity and the emergency charge" {
+  expect "{CapacityTooSmall { capacity: 19, emergency_charge: 20 }}"
+    == "a capacity of 19 can't hold the emergency charge of 20"
+}
+
+test "charge that no longer fits goes to the next tick's jobs, and the rest is spilled" {
+  jobs = [needs(20, 50), critical(4, 50)]
+  var scheduler = scheduler_with(Config { ..device, initial_charge: 80 }, jobs)
+  scheduler.set_capacity(30)
+  expect (scheduler.store.charge, scheduler.store.capacity, scheduler.store.spilled) == (80, 100, 0)
+  expect scheduler.next_start() == 0
+
+  expect run_ticks(edit scheduler, [0, 0]) == [[finished(1, 4), ran(0, 6)], []]
+  expect (scheduler.store.charge, scheduler.store.capacity, scheduler.store.spilled) == (30, 30, 40)
+}
+
+test "a hopeless job gets charge that would be spilled, and none that still fits" {
+  jobs = [needs(500, 5), needs(3, 50)]
+  var scheduler = scheduler_with(Config { ..device, initial_charge: 37 }, jobs)
+  scheduler.set_capacity(30)
+  expect run_ticks(edit scheduler, [0, 0]) == [[finished(1, 3), ran(0, 4)], []]
+  expect scheduler.store.charge == 30 and scheduler.store.spilled == 0
+}
+
+test "a miss that only the spilled charge could have paid for lacked energy" {
+  var scheduler = scheduler_with(Config { ..device, initial_charge: 80 }, [needs(20, 2)])
+  scheduler.set_capacity(5)
+  expect run_ticks(edit scheduler, [0, 0]) == [[ran(0, 10)], [ran(0, 5), missed(0, 5, :energy)]]
+}
+
+test "the capacity can swing between nothing and the largest" {
+  largest = 1 << 60
+  var scheduler = Scheduler.new(device)
+  for _ in 0..10 {
+    for capacity in [largest, 0] {
+      scheduler.set_capacity(capacity)
+      scheduler.tick(largest, _ => {})
+      expect scheduler.store.charge == capacity
+    }
+  }
+
+  expect scheduler.store.spilled == i128(largest) * 20
+}
