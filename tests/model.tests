@@ -96,12 +96,12 @@ fn left_with_unlimited_energy(world: World) -> List<Int> {
 }
 
 fn plain_steps(world: World) -> List<Step> {
-  config = world.config
   trace = world.trace.map(harvest => Int(harvest))
   left_anyway = left_with_unlimited_energy(world)
   var left = world.jobs.map(job => Int(job.energy))
-  var charge: Int = config.initial_charge, steps = List<Step>()
+  var charge: Int = world.config.initial_charge, steps = List<Step>()
   for now, harvest in trace {
+    config = Config { ..world.config, capacity: world.capacity_at(now), initial_charge: 0 }
     var events = List<Event>(), power: Int = config.power
     charge += harvest
     (hopeful, hopeless) = by_hope(world, left, now)
@@ -219,6 +219,26 @@ test "it agrees with the plain scheduler on an emergency charge, and on critical
   expect outcomes.count(outcome => outcome is :finished(_)) > 500
   expect outcomes.count(outcome => outcome == :missed(:energy)) > 500
   expect outcomes.count(outcome => outcome == :missed(:time)) > 500
+}
+
+test "it agrees with the plain scheduler while the capacity changes" {
+  is_large = each(false, true)
+  var rng = random.new(17), spills_of_charge = 0
+  for _ in 0..1000 {
+    ticks = 1 + rng.below(40)
+    steady = if is_large {
+      random_large_world(edit rng, ticks, 12)
+    } else {
+      random_world(edit rng, ticks, 12)
+    }
+
+    world = steady.with_both_kinds(edit rng).with_changes(edit rng)
+    steps = plain_steps(world)
+    expect world.steps() == steps
+    for now, step in steps { spills_of_charge += Int(step.spilled > world.trace[now]) }
+  }
+
+  expect spills_of_charge > 500
 }
 
 test "it learns the same table as the plain scheduler, with many slots or a long memory" {

@@ -151,9 +151,10 @@ test "critical jobs that the emergency charge covers all finish, whatever else h
 }
 
 test "a tick in which a routine job runs leaves the emergency charge in the store" {
+  variety = each(Variety.mixed, Variety.changing)
   var rng = random.new(15), close_calls = 0
   for _ in 0..3000 {
-    world = random_world(edit rng, 30, 10).with_both_kinds(edit rng)
+    world = any_world(edit rng, 30, variety)
     for step in world.steps() {
       if step.events.any(event => event is :ran(work) and world.jobs[work.id].kind == :routine) {
         expect step.charge >= world.config.emergency_charge
@@ -166,9 +167,10 @@ test "a tick in which a routine job runs leaves the emergency charge in the stor
 }
 
 test "no sunlight is spilled while a ready job of either kind could be using it" {
+  variety = each(Variety.mixed, Variety.changing)
   var rng = random.new(16), spills = 0
   for _ in 0..3000 {
-    world = random_world(edit rng, 30, 10).with_both_kinds(edit rng)
+    world = any_world(edit rng, 30, variety)
     var left = world.jobs.map(job => Int(job.energy))
     for now, step in world.steps() {
       var used = 0
@@ -203,10 +205,17 @@ test "jobs that the store can already pay for are never lost to waiting, whateve
   expect feasible > 1000
 }
 
-// A mixed world has jobs of both kinds, and an emergency charge.
-fn any_world(edit rng: Rng, ticks: Int, is_mixed: Bool) -> World {
+// A mixed world has jobs of both kinds, and an emergency charge. A changing one has those, and
+// changes of capacity too.
+type Variety = plain | mixed | changing
+
+fn any_world(edit rng: Rng, ticks: Int, variety: Variety) -> World {
   world = random_world(edit rng, ticks, 10)
-  if is_mixed { world.with_both_kinds(edit rng) } else { world }
+  match variety {
+    :plain => world
+    :mixed => world.with_both_kinds(edit rng)
+    :changing => world.with_both_kinds(edit rng).with_changes(edit rng)
+  }
 }
 
 fn could_pay(world: World, step: Step, miss: Miss) -> Bool {
@@ -215,14 +224,14 @@ fn could_pay(world: World, step: Step, miss: Miss) -> Bool {
 }
 
 test "other sunlight or other jobs later on change nothing that came before" {
-  is_mixed = each(false, true)
+  variety = each(Variety.all)
   var rng = random.new(5)
   for _ in 0..2000 {
-    world = any_world(edit rng, 40, is_mixed)
+    world = any_world(edit rng, 40, variety)
     split = rng.below(40)
     other = World {
-      config: world.config,
-      jobs: world.jobs + any_world(edit rng, 40, is_mixed).jobs.filter(job => job.release >= split),
+      ..world,
+      jobs: world.jobs + any_world(edit rng, 40, variety).jobs.filter(job => job.release >= split),
       trace: world.trace[..split] + random_sunlight(edit rng, 40 - split),
     }
 
@@ -231,10 +240,10 @@ test "other sunlight or other jobs later on change nothing that came before" {
 }
 
 test "of the misses that the store couldn't pay for, ample sun cures just those that lacked energy" {
-  is_mixed = each(false, true)
+  variety = each(Variety.all)
   var rng = random.new(6), cured = 0
   for _ in 0..3000 {
-    world = any_world(edit rng, 30, is_mixed)
+    world = any_world(edit rng, 30, variety)
     ample = outcomes_of(World { ..world, trace: List.filled(30, 1000) })
     for step in world.steps() {
       for event in step.events {
@@ -250,10 +259,10 @@ test "of the misses that the store couldn't pay for, ample sun cures just those 
 }
 
 test "no miss lacks energy if the store could pay for the rest of it" {
-  is_mixed = each(false, true)
+  variety = each(Variety.all)
   var rng = random.new(9), affordable = 0
   for _ in 0..8000 {
-    world = any_world(edit rng, 30, is_mixed)
+    world = any_world(edit rng, 30, variety)
     for step in world.steps() {
       for event in step.events {
         if event is :missed(miss) and could_pay(world, step, miss) {
@@ -331,10 +340,10 @@ test "a job that could never finish costs the store nothing, and others only the
 }
 
 test "a job that can no longer finish runs only on a full store, when no other job is waiting" {
-  is_mixed = each(false, true)
+  variety = each(Variety.all)
   var rng = random.new(11), runs = 0
   for _ in 0..3000 {
-    world = any_world(edit rng, 30, is_mixed)
+    world = any_world(edit rng, 30, variety)
     var left = world.jobs.map(job => Int(job.energy))
     for now, step in world.steps() {
       can_finish = List.filled_by(left.size, id => {
@@ -347,7 +356,7 @@ test "a job that can no longer finish runs only on a full store, when no other j
         left[work.id] -= work.energy
         if can_finish[work.id] { continue }
 
-        expect step.charge == world.config.capacity
+        expect step.charge == world.capacity_at(now)
         for id, energy in left { expect energy == 0 or not can_finish[id] }
         runs += 1
       }

@@ -3,7 +3,15 @@
 import random { Rng }
 import sunwise { Config, Energy, Event, Job, PlannedJob, Scheduler }
 
-pub data World { config: Config, jobs: List<PlannedJob>, trace: List<Energy> }
+pub data World {
+  config: Config,
+  jobs: List<PlannedJob>,
+  trace: List<Energy>,
+  changes: List<Change> = [],
+}
+
+// A capacity that's given just before a tick.
+pub data Change { tick: Int, capacity: Int }
 
 // Every job is due within the trace. The weather has nothing to do with the forecast.
 pub fn random_world(edit rng: Rng, ticks: Int, most_jobs: Int) -> World {
@@ -93,6 +101,36 @@ pub fn World.with_both_kinds(self, edit rng: Rng) -> World {
   world
 }
 
+// The same world with a few changes of capacity, or several in a tick. Some repeat an earlier
+// capacity, and some are at or just below the emergency charge.
+pub fn World.with_changes(self, edit rng: Rng) -> World {
+  var changes = List<Change>(), capacity: Int = @config.capacity
+  often = [0.1, 0.3, 0.6][rng.below(3)]
+  for tick in 0..@trace.size {
+    while rng.chance(often) {
+      capacity = match rng.below(8) {
+        0 => capacity
+        1 => @config.capacity
+        2 => @config.emergency_charge - rng.below(2)
+        else => min(rng.below(2 * @config.capacity + 2), largest_energy)
+      }
+
+      changes.push(Change { tick, capacity })
+    }
+  }
+
+  World { ..self, changes }
+}
+
+// A tick goes by the last capacity that was given before it, of those that weren't refused.
+pub fn World.capacity_at(self, now: Int) -> Energy {
+  last = @changes.last_where(change => {
+    change.tick <= now and change.capacity >= @config.emergency_charge
+  })
+
+  last?.capacity else @config.capacity
+}
+
 // What could be seen of one tick. A job's id is its position in the world's list.
 pub data Step { events: List<Event>, charge: Int, spilled: Int }
 
@@ -102,6 +140,12 @@ pub fn World.steps(self) -> List<Step> {
     for id, job in @jobs {
       if job.release == now {
         scheduler.submit(Job { id, energy: job.energy, deadline: job.deadline, kind: job.kind })
+      }
+    }
+
+    for change in @changes {
+      if change.tick == now {
+        scheduler.set_capacity(change.capacity) catch _ {}
       }
     }
 
