@@ -1,7 +1,9 @@
 // Changing the capacity of a running scheduler.
 
-import sunwise { CapacityTooSmall, Config, Energy, Event, PlannedJob, Kind, Scheduler }
+import random
+import sunwise { CapacityTooSmall, Config, Energy, Event, Job, Kind, PlannedJob, Scheduler }
 import ./runs { critical, finished, missed, needs, ran, scheduler_with }
+import ./worlds { Change, World, random_world }
 
 const device = Config { capacity: 100, power: 10, slots: 1, slot_ticks: 60 }
 
@@ -157,4 +159,65 @@ test "the capacity can swing between nothing and the largest" {
   }
 
   expect scheduler.store.spilled == i128(largest) * 20
+}
+
+// A job that came sooner had more ticks in which ample sunlight could have saved it, so the cause
+// of its miss may differ.
+fn without_causes(ticks: [List<Event>]) -> List<List<Event>> {
+  ticks.map(events => events.map(event => {
+    if event is :missed(miss) { missed(miss.id, miss.energy_left, :time) } else { event }
+  }))
+}
+
+test "a job that was already waiting fares like one that's submitted after the change" {
+  kind = each(Kind.all)
+  var rng = random.new(18), compared = 0
+  for _ in 0..2000 {
+    world = random_world(edit rng, 20, 0).with_emergency_charge(edit rng)
+    job = Job { id: 0, energy: 1 + rng.below(9), deadline: 4 + rng.below(16), kind }
+    split = 1 + rng.below(3)
+    var early = Scheduler.new(world.config), late = Scheduler.new(world.config)
+    early.submit(job)
+    if run_ticks(edit early, world.trace[..split]).any(events => not events.is_empty()) { continue }
+    _ = run_ticks(edit late, world.trace[..split])
+
+    capacity = world.config.emergency_charge + rng.below(2 * world.config.capacity + 2)
+    early.set_capacity(capacity)
+    late.set_capacity(capacity)
+    late.submit(job)
+    expect early.next_start() == late.next_start()
+    expect without_causes(run_ticks(edit early, world.trace[split..]))
+      == without_causes(run_ticks(edit late, world.trace[split..]))
+    compared += 1
+  }
+
+  expect compared > 400
+}
+
+test "refused and repeated capacities change no tick" {
+  var rng = random.new(19)
+  for _ in 0..500 {
+    world = random_world(edit rng, 30, 10).with_both_kinds(edit rng).with_changes(edit rng)
+    var changes = copy world.changes
+    for tick in 0..30 {
+      changes.push(Change { tick, capacity: world.capacity_at(tick) })
+      changes.push(Change { tick, capacity: world.config.emergency_charge - 1 })
+    }
+
+    expect World { ..world, changes }.steps() == world.steps()
+  }
+}
+
+// If each change looked at each job, this would take billions of steps, and run out of time.
+test "changes of capacity don't slow down for jobs that are waiting" {
+  count = 100_000
+  jobs =
+    List.filled_by(count, id => PlannedJob { ..needs(1, (1 << 40) + id), kind: Kind.all[id % 2] })
+  var scheduler = scheduler_with(device, jobs)
+  for tick in 0..count {
+    scheduler.set_capacity(50 + tick % 2)
+    scheduler.tick(0, _ => {})
+  }
+
+  expect scheduler.pending() == count
 }
