@@ -9,6 +9,7 @@ part src/proofs/sunwise, src/proofs/replay, src/proofs/kinds
 
 must only panic explicitly
 
+import cost
 import ./src/forecast { Forecast }
 import ./src/lazy { Balance, Limits, ReserveCache }
 import ./src/queue {
@@ -181,7 +182,11 @@ pub fn Scheduler.start_time(self, deadline: Tick, kind: Kind = :routine) -> Tick
   claim (result is none)
     == (deadline <= @now() or lazy.charge_by(@forecast, @store.charge, deadline) <= kept)
   claim if result is some(start) {
-    lazy.waiting_is_free(@limits(kind), @forecast, @balance(kind), start, deadline)
+    if @store.charge <= @capacity {
+      lazy.waiting_is_free(@limits(kind), @forecast, @balance(kind), start, deadline)
+    } else {
+      start == @now()
+    }
   }
 
   claim never allocates
@@ -252,6 +257,24 @@ pub fn Scheduler.submit(edit self, job: Job) fails TooLate {
 // that's below the emergency charge, and doesn't panic.
 pub fn Scheduler.set_capacity(edit self, capacity: Int) fails CapacityTooSmall {
   require capacity <= max_energy
+  claim fails == (capacity < @emergency_charge)
+  claim if fails CapacityTooSmall { capacity: refused, emergency_charge } {
+    refused == capacity and emergency_charge == @emergency_charge
+  }
+
+  claim if succeeds { @capacity == capacity }
+  claim if fails or capacity == old @capacity { identical(self, old self) }
+
+  // Nothing else changes, and the type's claims keep the saved reserves right.
+  claim identical(self, Scheduler {
+    ..old self,
+    capacity: @capacity,
+    critical_reserves: @critical_reserves,
+    routine_reserves: @routine_reserves,
+  })
+
+  claim never allocates
+  claim cost.steps() <= 1
 
   if capacity < @emergency_charge {
     fail CapacityTooSmall { capacity, emergency_charge: @emergency_charge }

@@ -30,7 +30,7 @@ pub proof fn deadlines_are_kept(scheduler: Scheduler, harvest: Energy) {
 // Given ample sunlight, the real device does just what the one with full power does. So that one is
 // what unlimited energy would do, and a device that has always had plenty never blames energy.
 pub proof fn ample_sunlight_is_enough(scheduler: Scheduler, harvest: Energy) {
-  require harvest >= scheduler.store.capacity + scheduler.power
+  require harvest >= scheduler.capacity + scheduler.power
   require scheduler.ready.jobs == scheduler.with_full_power.jobs
   claim scheduler.unfinished(harvest) == scheduler.unfinished_anyway()
   claim every event in scheduler.next_events(harvest) {
@@ -47,7 +47,7 @@ pub proof fn ample_sunlight_is_enough(scheduler: Scheduler, harvest: Energy) {
 // Take away the jobs that can no longer finish, and the store and the others fare just the same.
 pub proof fn hopeless_jobs_cost_nothing(scheduler: Scheduler, without: Scheduler, harvest: Energy) {
   require identical(without.store, scheduler.store) and without.power == scheduler.power
-  require identical(without.forecast, scheduler.forecast)
+  require identical(without.forecast, scheduler.forecast) and without.capacity == scheduler.capacity
   require without.emergency_charge == scheduler.emergency_charge
   require without.ready.jobs == scheduler.ready.jobs.filter(job => {
     job.left <= scheduler.power * (job.deadline - scheduler.now())
@@ -58,8 +58,7 @@ pub proof fn hopeless_jobs_cost_nothing(scheduler: Scheduler, without: Scheduler
 
   // Any more work comes from sunlight that neither the store nor another job had a use for.
   claim if scheduler.next_work(harvest) != without.next_work(harvest) {
-    scheduler.next_charge(harvest) == scheduler.store.capacity
-      and without.unfinished(harvest).size == 0
+    scheduler.next_charge(harvest) == scheduler.capacity and without.unfinished(harvest).size == 0
   }
 
   // The two have the same hopeful jobs of each kind.
