@@ -79,8 +79,30 @@ pub fn events_reported(edit scheduler: Scheduler, harvest: Energy) -> List<Event
   events
 }
 
+// It makes no difference whether a job is submitted before or after a change of capacity.
+pub fn waiting_job_follows_change(
+  scheduler: Scheduler,
+  job: Job,
+  capacity: Energy,
+) -> ProofOnly<Bool> {
+  claim result
+
+  var early = copy scheduler, late = copy scheduler
+  early.submit(job) catch _ {}
+  early.set_capacity(capacity) catch _ {}
+  late.set_capacity(capacity) catch _ {}
+  late.submit(job) catch _ {}
+  proof_only(identical(early, late))
+}
+
 // Runs a device through any weather, with any routine jobs. A job's id is its position in `jobs`.
-pub fn critical_jobs_finish(config: Config, jobs: [PlannedJob], trace: [Energy]) -> Scheduler {
+// Before each tick it's given the next of `capacities`, while they last.
+pub fn critical_jobs_finish(
+  config: Config,
+  jobs: [PlannedJob],
+  trace: [Energy],
+  capacities: [Energy],
+) -> Scheduler {
   // The jobs are listed in order of arrival.
   proved require every j in 0..jobs.size {
     every i in 0..j { jobs[i].release <= jobs[j].release }
@@ -101,7 +123,7 @@ pub fn critical_jobs_finish(config: Config, jobs: [PlannedJob], trace: [Energy])
 
   var scheduler = Scheduler.new(config), arrived = 0
 
-  // The critical jobs are covered at the start, and each arrival and each tick keeps them so.
+  // The critical jobs are covered at the start, and each arrival, change and tick keeps them so.
   proof sunwise.cover_begins(scheduler, jobs)
   while scheduler.now() < trace.size {
     invariant is_on_course(scheduler, jobs, arrived)
@@ -115,9 +137,15 @@ pub fn critical_jobs_finish(config: Config, jobs: [PlannedJob], trace: [Energy])
       arrived += 1
     } else {
       harvest = trace[scheduler.now()]
-      proof sunwise.covered_jobs_are_not_missed(before, harvest, jobs[arrived..])
+      if capacities.get(scheduler.now()) is some(capacity) {
+        scheduler.set_capacity(capacity) catch _ {}
+      }
+
+      spec changed = scheduler
+      proof sunwise.change_keeps_cover(before, changed, jobs[arrived..])
+      proof sunwise.covered_jobs_are_not_missed(changed, harvest, jobs[arrived..])
       scheduler.tick(harvest, _ => {})
-      proof sunwise.tick_keeps_cover(before, scheduler, harvest, jobs[arrived..])
+      proof sunwise.tick_keeps_cover(changed, scheduler, harvest, jobs[arrived..])
     }
   }
 

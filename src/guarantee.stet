@@ -1,5 +1,5 @@
 // Why critical jobs that the emergency charge covers can't be lost, whatever the weather, the
-// forecast and the routine jobs. None of this is ever run.
+// forecast, the capacity and the routine jobs. None of this is ever run.
 
 part of sunwise
 
@@ -137,6 +137,14 @@ pub proof fn arrival_keeps_cover(
     prove end < before.now() or before.has_time_until(end, coming)
     adding_adds_its_need(before.ready.jobs, added, end)
   }
+}
+
+// It's still so after a change of capacity.
+pub proof fn change_keeps_cover(before: Scheduler, after: Scheduler, coming: [PlannedJob]) {
+  require before.covers(coming), after.ready.jobs == before.ready.jobs
+  require after.power == before.power, after.emergency_charge == before.emergency_charge
+  require after.now() == before.now(), after.store.charge == before.store.charge
+  claim after.covers(coming)
 }
 
 // A job that's past its deadline and wasn't missed has finished.
