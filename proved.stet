@@ -142,7 +142,6 @@ pub fn critical_jobs_finish(
       }
 
       spec changed = scheduler
-      proof sunwise.change_keeps_cover(before, changed, jobs[arrived..])
       proof sunwise.covered_jobs_are_not_missed(changed, harvest, jobs[arrived..])
       scheduler.tick(harvest, _ => {})
       proof sunwise.tick_keeps_cover(changed, scheduler, harvest, jobs[arrived..])

@@ -139,14 +139,6 @@ pub proof fn arrival_keeps_cover(
   }
 }
 
-// It's still so after a change of capacity.
-pub proof fn change_keeps_cover(before: Scheduler, after: Scheduler, coming: [PlannedJob]) {
-  require before.covers(coming), after.ready.jobs == before.ready.jobs
-  require after.power == before.power, after.emergency_charge == before.emergency_charge
-  require after.now() == before.now(), after.store.charge == before.store.charge
-  claim after.covers(coming)
-}
-
 // A job that's past its deadline and wasn't missed has finished.
 pub proof fn unmissed_job_has_finished(scheduler: Scheduler, id: Int) {
   require any job in scheduler.jobs() { job.id == id }
