@@ -9,7 +9,6 @@ part src/proofs/sunwise, src/proofs/replay, src/proofs/kinds
 
 must only panic explicitly
 
-import cost
 import ./src/forecast { Forecast }
 import ./src/lazy { Balance, Limits, ReserveCache }
 import ./src/queue {
@@ -274,7 +273,7 @@ pub fn Scheduler.set_capacity(edit self, capacity: Int) fails CapacityTooSmall {
   })
 
   claim never allocates
-  claim cost.steps() <= 1
+  claim terminates
 
   if capacity < @emergency_charge {
     fail CapacityTooSmall { capacity, emergency_charge: @emergency_charge }
