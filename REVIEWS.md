@@ -1,0 +1,55 @@
+# Reviews
+
+## 2027-01-08, at 156fb51
+
+I tried an optimized build, from a project that imports the package:
+- 30,000 random runs and replays against a separate model, with both kinds of job, ties, repeated
+  ids, amounts up to 2^60, and capacities that were raised, lowered, repeated and refused. Every
+  event, cause, predicted start, account and table agreed.
+- Two million tied jobs with a known answer, and the largest table, deadline and amounts together.
+- A change of capacity before every tick, with 2 jobs waiting and with a million. Ten years of
+  one-second ticks, for memory. The demo and the benchmark.
+- Editing the store or the table, and using the scheduler in `tick`'s closure. None compiles.
+
+Unless a case says otherwise, the capacity is 100, the power is 10, there's one slot of 60 ticks,
+there's no guess, sun or emergency charge, and jobs are routine and submitted at tick 0.
+
+### Bugs
+
+**1. Memory can grow without end, though at most two jobs are ever waiting.**
+- Input: charge 100, and sun 5 in every tick. Every 60 ticks, submit an upload that needs 600 by
+  `now + 60`, and then a reading that needs 1 and has no real deadline (2^61).
+- Right answer: steady memory. README.md says that it "grows with its table and its waiting jobs,
+  and not with time", and a sensor runs for years on little memory.
+- What it did: every upload is missed, every reading finishes, and `pending()` is never above 2.
+  Yet with one-second ticks, the peak memory is 0.4 MB after a day, 44 MB after a year and 404 MB
+  after ten. With uploads of 599 it's still 0.4 MB after ten years. With readings that are due in
+  30 days, it levels off at 3.6 MB.
+
+**2. A lone job can have a predicted start and never run, on a right forecast.** This one is minor.
+- Input: charge 10 and a guess of 0. One job needs 30 by 10.
+- Right answer: README.md says that with a right forecast, "a lone job then first runs at its
+  predicted start time". So the prediction and the run should agree.
+- What it did: `next_start()` is 9 before tick 0. The job gets nothing in tick 9 or any other, and
+  is missed with all 30 left. The charge stays at 10. The rules for `next_start` and for hopeless
+  jobs each allow this, so the owner may prefer to narrow the promise.
+
+### For the owner to decide
+
+README.md or NOTES.md allows each of these, but they could hurt.
+
+1. **One bad thermometer reading wipes the charge off the books.** Charge 80. Set 0, run a tick, and
+   set 100. All 80 counts as spilled, and a critical job that needs 10 by 5 is then missed for lack
+   of energy, though a real battery would still hold the 80. Only an emergency charge limits the
+   loss. Should there be a way to correct the charge?
+2. **A frost can spill the charge that a waiting job was going to use.** Charge 80. A critical job
+   needs 50 by 50, and waits for tick 42. Set 30 before tick 20. It gets 10, 40 is spilled, and it's
+   missed with 40 left. Should critical jobs wait when the store can already pay for them?
+3. **A thaw can lose a job too, if the forecast is low.** Capacity 30, charge 30, and sun 5 in each
+   tick. A critical job needs 55 by 8, and finishes. Set 100 after tick 0, and it's missed with 45
+   left, while the store holds 60.
+4. **A hopeless job can spend charge that was stored.** Charge 80, and a job needs 500 by 5. Set 30,
+   and it gets 10 in the dark. This is the open question in NOTES.md. It's harmless only if the cold
+   really destroys that charge.
+5. **A capacity above 2^60 panics,** and `catch` doesn't stop it, though a negative one is refused.
+   A faulty thermometer could give either. Should it be a failure too?
