@@ -1,12 +1,5 @@
 # Notes
 
-## Open question
-- What should become of the charge above a lowered capacity? The ticket doesn't say. I treat it like
-  sunlight that a full store can't hold: the next tick's jobs may use it, and the rest counts as
-  spilled. That goes for a hopeless job too, since SPEC.md lets no energy be spilled while a ready
-  job could be running. So I read "stored charge" in rule 8 as what the store can still hold. If it
-  should cover the excess too, SPEC.md's rule needs an exception.
-
 ## Rules that must always hold
 1. The store is never below empty or above full.
 2. No energy appears or vanishes: what was harvested is exactly the change in storage, plus what my
@@ -22,8 +15,8 @@
    whether it lacked time or energy.
 7. No miss lacks energy if the store could pay for the rest of it, or if no amount of sunlight would
    have saved it. For a routine job, the store can pay only from what's above the emergency charge.
-8. A job that can no longer finish never takes stored charge, or power that another job would have
-   used.
+8. A job that can no longer finish never takes charge that the store could have kept, or power that
+   another job would have used.
 9. Routine work never spends the emergency charge: a tick in which a routine job runs ends with at
    least that much in the store.
 10. If my critical jobs together need no more than the emergency charge, the store starts with that
