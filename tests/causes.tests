@@ -25,3 +25,8 @@ test "each miss is compared with the whole charge" {
   job = PlannedJob { release: 0, deadline: 4, energy: 20 }
   expect replay(device, [job, job], [0, 0, 0, 30]).outcomes == [:missed(:time), :missed(:time)]
 }
+
+test "a job that's missed still crowds out the next under unlimited sunlight" {
+  job = PlannedJob { release: 0, deadline: 3, energy: 30 }
+  expect replay(device, [job, job], [0; 3]).outcomes == [:missed(:energy), :missed(:time)]
+}
