@@ -107,6 +107,9 @@ pub type Scheduler {
   with_full_power: Queue,
   submitted: Int,
 
+  // The most jobs that have been pending at once.
+  most_pending: Size,
+
   // Every job and every event so far, for the proofs. They take no memory.
   accepted: ProofOnly<List<Job>>,
   history: ProofOnly<List<Event>>,
@@ -125,10 +128,12 @@ pub type Scheduler {
   claim @ready.all_due_after(@forecast.now) and come_from(@ready.jobs, @accepted)
   // Each job is either pending or has ended exactly once, and its energy adds up.
   claim accounts_for(@accepted, @history, @ready.jobs)
+  // The jobs that it holds don't grow with time, or with those that have ended.
+  claim @ready.jobs.size <= @most_pending and @with_full_power.jobs.size <= 2 * @most_pending
 
 pub fn Scheduler.new(config: Config) -> Scheduler {
   claim result.now() == 0 and result.backlog() == 0 and result.events().size == 0
-  claim result.jobs().size == 0
+  claim result.jobs().size == 0 and result.most_pending == 0
   claim result.forecast.slot_ticks == config.slot_ticks
     and result.forecast.expected.size == config.slots
   claim every slot, expected in result.forecast.expected {
@@ -152,6 +157,7 @@ pub fn Scheduler.new(config: Config) -> Scheduler {
     ready: Queue.new(config.power),
     with_full_power: Queue.new(config.power),
     submitted: 0,
+    most_pending: 0,
     accepted: proof_only([]),
     history: proof_only([]),
   }
@@ -232,6 +238,7 @@ pub fn Scheduler.submit(edit self, job: Job) fails TooLate {
   claim @capacity == old @capacity and @emergency_charge == old @emergency_charge
   claim @events() == (old self).events()
   claim if succeeds { @jobs() == (old self).jobs() + [job] }
+  claim @most_pending == max(old @most_pending, @pending())
 
   if job.deadline <= @now() { fail TooLate { deadline: job.deadline, now: @now() } }
   pending = Pending {
@@ -246,6 +253,7 @@ pub fn Scheduler.submit(edit self, job: Job) fails TooLate {
   proof sources_after_adding(@ready.jobs, @accepted, job, pending)
   @accepted = proof_only(@accepted + [job])
   @ready.add(pending)
+  @most_pending = max(@most_pending, @ready.size())
   @with_full_power.add(pending)
   @submitted += 1
 }
@@ -301,6 +309,7 @@ pub inline fn Scheduler.tick(edit self, harvest: Energy, report: fn(Event)) {
   claim @capacity == old @capacity and @emergency_charge == old @emergency_charge
   claim @store.initial_charge == old @store.initial_charge and @jobs() == (old self).jobs()
   claim 0 <= @store.used - old @store.used <= could_use
+  claim @most_pending == old @most_pending
 
   // The reserves come from the forecast as it was before this tick. The tick's own harvest counts
   // only as energy to spend, and it's all that the forecast then learns from.

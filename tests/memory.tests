@@ -1,7 +1,10 @@
 // A scheduler's memory doesn't grow with time, or with jobs that have ended.
 
+import random
 import sim
 import sunwise { Config, Job, Kind, Scheduler }
+import ./runs { needs }
+import ./worlds { random_world }
 
 const device = Config { capacity: 100, initial_charge: 100, power: 10, slots: 1, slot_ticks: 60 }
 
@@ -40,4 +43,45 @@ test "readings that finish while uploads starve take no more memory after the fi
   })
 
   expect added == 0
+}
+
+// A copy takes as much memory as all that the scheduler holds.
+fn bytes_held(scheduler: Scheduler) -> Int {
+  sim.bytes_allocated(() => {
+    var twin = copy scheduler
+    twin.tick(0, _ => {})
+  })
+}
+
+test "memory depends on the most jobs that have waited at once, whatever their kinds and deadlines" {
+  var rng = random.new(20)
+  for _ in 0..300 {
+    // A few ticks' jobs and weather repeat. One job would take all of the power, given the sun.
+    period = 1 + rng.below(8)
+    var world = random_world(edit rng, period, 3)
+    world.jobs.push(needs(world.config.power * period, period))
+    world = world.with_both_kinds(edit rng)
+    waits =
+      world.jobs.map(job => if rng.chance(0.4) { 1 << 40 } else { job.deadline - job.release })
+
+    var scheduler = Scheduler.new(world.config), most_pending = 0
+    when_new = bytes_held(scheduler)
+    for now in 0..500 * period {
+      for id, job in world.jobs {
+        if job.release == now % period {
+          scheduler.submit(Job {
+            id,
+            energy: job.energy,
+            deadline: now + waits[id],
+            kind: job.kind,
+          })
+        }
+      }
+
+      most_pending = max(most_pending, scheduler.pending())
+      scheduler.tick(world.trace[now % period], _ => {})
+    }
+
+    expect bytes_held(scheduler) - when_new <= 500 * most_pending
+  }
 }
