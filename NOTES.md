@@ -12,9 +12,12 @@
    missed unless no schedule could have met them all. For routine jobs, only schedules that never
    spend the emergency charge count.
 6. Every job ends exactly once, as finished by its deadline or as missed, and a miss says truly
-   whether it lacked time or energy.
+   whether it lacked time or energy, within rule 7's limit.
 7. No miss lacks energy if the store could pay for the rest of it, or if no amount of sunlight would
    have saved it. For a routine job, the store can pay only from what's above the emergency charge.
+   There's one limit, for the sake of rule 13: a job that has really finished may count as finished
+   under unlimited sunlight too. That happens only once more than twice as many jobs would be
+   waiting there as have ever really waited at once.
 8. A job that can no longer finish never takes charge that the store could have kept, or power that
    another job would have used.
 9. Routine work never spends the emergency charge: a tick in which a routine job runs ends with at
@@ -26,6 +29,8 @@
     kind and deadline that's submitted afterward.
 12. A refused change of capacity alters nothing, and nor does giving the same capacity that I last
     gave.
+13. A scheduler's memory doesn't grow with time, or with jobs that have ended. It depends only on
+    the table and on the most jobs that have waited at once.
 
 ## Other rules
 - A job can use the ticks before its deadline, and not that tick itself. It needs at least one unit

@@ -12,8 +12,8 @@ must only panic explicitly
 import ./src/forecast { Forecast }
 import ./src/lazy { Balance, Limits, ReserveCache }
 import ./src/queue {
-  Pace, Pending, Queue, after_full_power, after_hopeful_work, after_work, backlog_of, due_after,
-  has_job, hopeful, hopeless, in_order, is_hopeless, with_job,
+  Pace, Pending, Queue, after_full_power, after_hopeful_work, after_work, also_in, backlog_of,
+  due_after, has_job, hopeful, hopeless, in_order, is_hopeless, with_job,
 }
 import ./src/store
 import ./src/units { max_energy, max_tick }
@@ -70,7 +70,8 @@ pub data Miss { id: Int, energy_left: PositiveEnergy, lacked: Lack }
 // A job lacked time if it would also have been missed with unlimited sunlight, or if the store ends
 // its last tick with enough for the rest of it, as when it waited too long on a low forecast.
 // A routine job can't count the emergency charge toward that. Otherwise it lacked energy, and
-// enough sunlight would have saved it.
+// enough sunlight would have saved it. A job that has really finished may count as finished under
+// unlimited sunlight too, so that memory stays bounded.
 pub type Lack = time | energy
 
 pub data TooLate { deadline: Tick, now: Tick }
@@ -103,7 +104,8 @@ pub type Scheduler {
   ready: Queue,
 
   // The same jobs on a device that always has full power. It can still have a job that the real one
-  // has finished, if it served another that the real one had found hopeless.
+  // has finished, if it served another that the real one had found hopeless. `submit` drops such
+  // jobs once there are too many, since their deadlines may be years off.
   with_full_power: Queue,
   submitted: Int,
 
@@ -229,8 +231,14 @@ pub fn Scheduler.submit(edit self, job: Job) fails TooLate {
   claim if succeeds { @backlog() == (old self).backlog() + job.energy }
   claim if succeeds {
     @ready.jobs == with_job(old @ready.jobs, job.as_pending(old @submitted))
-      and @with_full_power.jobs
-        == with_job(old @with_full_power.jobs, job.as_pending(old @submitted))
+  }
+
+  // The device with full power gets the job too. It loses only jobs that are no longer pending, and
+  // only if it would have too many.
+  spec anyway = with_job(old @with_full_power.jobs, job.as_pending(old @submitted))
+  claim if succeeds {
+    @with_full_power.jobs
+      == if anyway.size > 2 * @most_pending { also_in(anyway, @ready.jobs) } else { anyway }
   }
 
   claim @now() == (old self).now() and identical(@store, old @store)
@@ -253,9 +261,12 @@ pub fn Scheduler.submit(edit self, job: Job) fails TooLate {
   proof sources_after_adding(@ready.jobs, @accepted, job, pending)
   @accepted = proof_only(@accepted + [job])
   @ready.add(pending)
-  @most_pending = max(@most_pending, @ready.size())
   @with_full_power.add(pending)
   @submitted += 1
+
+  // This drops more than half of the jobs that it goes through, so it takes little time for each.
+  @most_pending = max(@most_pending, @ready.size())
+  if @with_full_power.size() > 2 * @most_pending { @with_full_power.keep_only(@ready) }
 }
 
 // Changes the capacity from the next tick on, and predicted starts follow it at once. If the store

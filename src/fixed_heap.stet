@@ -29,6 +29,8 @@ pub fn FixedHeap.make_room(edit self, jobs: Size) {
   @slots.grow_to(jobs, unused)
 }
 
+pub fn FixedHeap.unordered(self) -> [Pending] { @slots[..@size] }
+
 pub fn FixedHeap.first(self) -> Pending? {
   claim result == @items().first()
 
@@ -63,6 +65,33 @@ pub fn FixedHeap.replace_first(edit self, job: Pending) {
 
   @slots[0] = job
   lower_first(edit @slots[..@size])
+}
+
+// Keeps only the jobs that pass the test.
+pub inline fn FixedHeap.retain(edit self, is_kept: pure fn(Pending) -> Bool) {
+  claim is_permutation(@items(), (old self).items().filter(is_kept))
+  claim @room() == (old self).room()
+
+  var kept: Size = 0
+  for at in 0..@size {
+    invariant kept <= at and @slots[at..] == (old @slots)[at..]
+    invariant is_heap(@slots[..kept], comes_first)
+    invariant is_permutation(@slots[..kept], (old @slots)[..at].filter(is_kept))
+
+    job = @slots[at]
+    spec earlier = @slots[..kept]
+    prove job == (old @slots)[at] and (old @slots)[..at + 1] == (old @slots)[..at] + [job]
+    proof filter_join((old @slots)[..at], [job], is_kept)
+    if is_kept(job) {
+      @slots[kept] = job
+      kept += 1
+      prove @slots[..kept] == earlier + [job]
+      raise_last(edit @slots[..kept])
+      prove is_permutation(@slots[..kept], earlier + [job])
+    }
+  }
+
+  @size = kept
 }
 
 // Moves the last job up to its place.

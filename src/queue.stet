@@ -27,6 +27,9 @@ pub type Queue {
   routine: Heap<Pending> = Heap(),
   aside: FixedHeap,
 
+  // Room for `keep_only` to work in, so that it needn't allocate each time.
+  keys_to_keep: Set<JobKey> = Set(),
+
   // The jobs of all three as a plain list, by deadline and then by arrival.
   pub readonly jobs: ProofOnly<List<Pending>> = proof_only([]),
 }
@@ -84,6 +87,60 @@ pub fn Queue.add(edit self, job: Pending) {
   }
 
   @jobs = proof_only(with_job(@jobs, job))
+}
+
+// Drops the jobs that `other` doesn't have.
+pub fn Queue.keep_only(edit self, other: Queue) {
+  claim @jobs == also_in(old @jobs, other.jobs) and @pace == old @pace
+  claim @jobs.size <= other.jobs.size
+
+  proof no_more_are_kept(@jobs, other.jobs)
+  other.list_keys(edit @keys_to_keep)
+  spec keys = @keys_to_keep
+  keep_listed(edit @critical, @keys_to_keep)
+  keep_listed(edit @routine, @keys_to_keep)
+  @aside.retain(job => @keys_to_keep.has(job.key()))
+  proof listed_are_kept(
+    old self,
+    other.jobs,
+    keys,
+    @critical.items(),
+    @routine.items(),
+    @aside.items(),
+  )
+  @jobs = proof_only(also_in(@jobs, other.jobs))
+  set_aside(edit @critical, edit @aside, @pace, proof_only(:critical))
+  set_aside(edit @routine, edit @aside, @pace, proof_only(:routine))
+}
+
+// What tells a job from the others, however much it has left.
+type JobKey = (Tick, Int)
+
+fn Pending.key(self) -> JobKey { (@deadline, @serial) }
+
+fn Queue.list_keys(self, edit keys: Set<JobKey>) {
+  claim every job: Pending { keys.has(job.key()) == has_job(@jobs, job) }
+
+  keys.clear()
+  add_keys(edit keys, @critical.unordered())
+  add_keys(edit keys, @routine.unordered())
+  add_keys(edit keys, @aside.unordered())
+}
+
+fn add_keys(edit keys: Set<JobKey>, jobs: [Pending]) {
+  claim every job: Pending {
+    keys.has(job.key()) == ((old keys).has(job.key()) or has_job(jobs, job))
+  }
+
+  for job in jobs { keys.add(job.key()) }
+}
+
+fn keep_listed(edit waiting: Heap<Pending>, keys: Set<JobKey>) {
+  proved require is_heap(waiting.items(), comes_first)
+  claim is_heap(waiting.items(), comes_first)
+  claim is_permutation(waiting.items(), listed((old waiting).items(), keys))
+
+  waiting.retain(job => keys.has(job.key()), comes_first)
 }
 
 // Spends energy on a kind's first hopeful job, and removes the job if that finishes it.
@@ -337,7 +394,7 @@ pub spec fn with_job(jobs: [Pending], job: Pending) -> [Pending] {
 pub spec fn after_work(jobs: [Pending], energy: Int) -> [Pending] {
   opaque
 
-  claim is_no_more_than(result, jobs)
+  claim is_no_more_than(result, jobs) and result.size <= jobs.size
 
   if jobs.size == 0 or energy <= 0 { return jobs }
   job = jobs[0]
@@ -349,7 +406,7 @@ pub spec fn after_work(jobs: [Pending], energy: Int) -> [Pending] {
 pub spec fn after_hopeful_work(jobs: [Pending], pace: Pace, kind: Kind, energy: Int) -> [Pending] {
   opaque
 
-  claim is_no_more_than(result, jobs)
+  claim is_no_more_than(result, jobs) and result.size <= jobs.size
 
   if jobs.size == 0 or energy <= 0 { return jobs }
   job = jobs[0]
@@ -379,6 +436,10 @@ pub spec fn has_job(jobs: [Pending], job: Pending) -> Bool {
   any other in jobs {
     other.serial == job.serial and other.deadline == job.deadline
   }
+}
+
+pub spec fn also_in(jobs: [Pending], others: [Pending]) -> [Pending] {
+  jobs.filter(job => has_job(others, job))
 }
 
 pub spec fn not_before(jobs: [Pending], job: Pending) -> [Pending] {

@@ -51,3 +51,28 @@ test "at full power, critical jobs go ahead of routine ones that are due sooner"
   expect queue.first_hopeful(:critical) is none
   expect queue.first_hopeful(:routine) is some(Pending { serial: 0, left: 2, .. })
 }
+
+test "keeping another queue's jobs drops the rest, hopeless or not, and keeps the order" {
+  left = each(5, 40, 1000)
+  var queue = mixed_queue_of([7, 3, 3, 3, 9, 7], left), other = Queue.new(10), due = List<Int>()
+  for (serial, deadline) in [(0, 7), (3, 3), (5, 7), (6, 2)] {
+    other.add(Pending { deadline, serial, id: 0, left: 35, kind: Kind.all[serial % 2] })
+  }
+
+  queue.keep_only(other)
+  for _ in 0..9 { _ = queue.end_tick(0) }
+  while queue.pop_due() is some(job) { due.push(job.serial) }
+  expect due == [3, 0, 5]
+}
+
+test "a hopeless job doesn't come first when the one ahead of it is dropped" {
+  var queue = Queue.new(10), other = Queue.new(10)
+  kind = each(Kind.all)
+  job = Pending { deadline: 4, serial: 1, id: 0, left: 40, kind }
+  queue.add(Pending { ..job, serial: 0, left: 1 })
+  queue.add(job)
+  other.add(job)
+  _ = queue.end_tick(0)
+  queue.keep_only(other)
+  expect queue.first_hopeful(kind) is none and queue.size() == 1
+}

@@ -2,7 +2,9 @@
 
 import random
 import sunwise { Config, Energy, Event, Lack, Miss, Outcome, Work, replay }
-import ./worlds { Step, World, random_large_world, random_sunlight, random_world }
+import ./worlds {
+  Step, World, random_large_world, random_starved_world, random_sunlight, random_world,
+}
 
 // The forecast for a tick, from the slots that ended within `past`.
 fn expected_at(config: Config, past: [Int], tick: Int) -> Int {
@@ -79,28 +81,42 @@ fn by_hope(world: World, left: [Int], now: Int) -> (List<Int>, List<Int>) {
   (critical + routine, hopeless)
 }
 
-// The energy that each job would still need at its deadline, if there were always enough.
-fn left_with_unlimited_energy(world: World) -> List<Int> {
-  var left = world.jobs.map(job => Int(job.energy))
-  for now in 0..world.trace.size {
-    var power: Int = world.config.power
-    (hopeful, hopeless) = by_hope(world, left, now)
-    for id in hopeful + hopeless {
-      energy = min(left[id], power)
-      left[id] -= energy
-      power -= energy
+// The energy that each job would still need if there were always enough, and the most jobs that
+// have really waited at once.
+data Unlimited { left: List<Int>, most_waiting: Int = 0 }
+
+// Whenever an arrival leaves more than twice that many waiting here, those that have really
+// finished count as finished here too.
+fn Unlimited.take_arrivals(edit self, world: World, really_left: [Int], now: Int) {
+  for newest, job in world.jobs {
+    if job.release != now { continue }
+
+    arrived = by_urgency(world, now).filter(id => world.jobs[id].release < now or id <= newest)
+    @most_waiting = max(@most_waiting, arrived.count(id => really_left[id] > 0))
+    if arrived.count(id => @left[id] > 0) > 2 * @most_waiting {
+      for id in arrived.filter(id => really_left[id] == 0) { @left[id] = 0 }
     }
   }
+}
 
-  left
+fn Unlimited.tick(edit self, world: World, now: Int) {
+  var power: Int = world.config.power
+  (hopeful, hopeless) = by_hope(world, @left, now)
+  for id in hopeful + hopeless {
+    energy = min(@left[id], power)
+    @left[id] -= energy
+    power -= energy
+  }
 }
 
 fn plain_steps(world: World) -> List<Step> {
   trace = world.trace.map(harvest => Int(harvest))
-  left_anyway = left_with_unlimited_energy(world)
-  var left = world.jobs.map(job => Int(job.energy))
+  var left = world.jobs.map(job => Int(job.energy)), anyway = Unlimited { left }
   var charge: Int = world.config.initial_charge, steps = List<Step>()
   for now, harvest in trace {
+    anyway.take_arrivals(world, left, now)
+    anyway.tick(world, now)
+
     config = Config { ..world.config, capacity: world.capacity_at(now), initial_charge: 0 }
     var events = List<Event>(), power: Int = config.power
     charge += harvest
@@ -133,7 +149,7 @@ fn plain_steps(world: World) -> List<Step> {
           charge
         }
 
-        lacked = if left_anyway[id] > 0 or can_pay >= left[id] { Lack.time } else { Lack.energy }
+        lacked = if anyway.left[id] > 0 or can_pay >= left[id] { Lack.time } else { Lack.energy }
         events.push(:missed(Miss { id, energy_left: left[id], lacked }))
       }
     }
@@ -239,6 +255,21 @@ test "it agrees with the plain scheduler while the capacity changes" {
   }
 
   expect spills_of_charge > 500
+}
+
+test "it agrees with the plain scheduler while finished jobs pile up under unlimited sunlight" {
+  var rng = random.new(21), limited = 0
+  for _ in 0..400 {
+    world = random_starved_world(edit rng)
+    outcomes = agreed_outcomes(world)
+    ample = replay(world.config, world.jobs, List.filled(world.trace.size, 1000)).outcomes
+    for id, outcome in outcomes {
+      limited += Int(outcome == :missed(:energy) and ample[id] is :missed(_))
+    }
+  }
+
+  // The limit on causes is reached often enough to be tested.
+  expect limited > 50
 }
 
 test "it learns the same table as the plain scheduler, with many slots or a long memory" {

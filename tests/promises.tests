@@ -239,6 +239,7 @@ test "other sunlight or other jobs later on change nothing that came before" {
   }
 }
 
+// Too few jobs finish in these runs to reach the limit on causes, which model.tests covers.
 test "of the misses that the store couldn't pay for, ample sun cures just those that lacked energy" {
   variety = each(Variety.all)
   var rng = random.new(6), cured = 0

@@ -1,7 +1,7 @@
 // Random devices, jobs and weather, with amounts that are close enough to tie.
 
 import random { Rng }
-import sunwise { Config, Energy, Event, Job, PlannedJob, Scheduler }
+import sunwise { Config, Energy, Event, Job, Kind, PlannedJob, Scheduler }
 
 pub data World {
   config: Config,
@@ -35,6 +35,30 @@ pub fn random_world(edit rng: Rng, ticks: Int, most_jobs: Int) -> World {
   }
 
   World { config, jobs, trace: random_sunlight(edit rng, ticks) }
+}
+
+// Large jobs would take all of the power for 40 ticks, but the sun is too dim for them, so small
+// ones finish in their place. Those are due in the last ticks, which have other jobs too.
+pub fn random_starved_world(edit rng: Rng) -> World {
+  var world = random_world(edit rng, 50, 0)
+  world.config.power = 10
+  world.trace = List<Energy>.filled_by(50, _ => rng.below(6))
+  large_kind = Kind.all[rng.below(2)]
+  for release in 0..40 by 2 {
+    world.jobs.push(PlannedJob { release, deadline: release + 2, energy: 20, kind: large_kind })
+    kind = if large_kind == :critical { Kind.all[rng.below(2)] } else { Kind.routine }
+    deadline = if rng.chance(0.2) { release + 1 + rng.below(9) } else { 41 + rng.below(3) }
+    world.jobs.push(PlannedJob { release, deadline, energy: 1 + rng.below(3), kind })
+  }
+
+  for _ in 0..3 {
+    release = 38 + rng.below(5)
+    deadline = release + 1 + rng.below(7)
+    world.jobs.push(PlannedJob { release, deadline, energy: 1 + rng.below(40) })
+  }
+
+  world.config = Config { ..world.config, capacity: rng.below(3), initial_charge: 0 }
+  world
 }
 
 // It's often dark, and sometimes brighter than any of the devices can use.

@@ -186,3 +186,42 @@ pub proof fn hopeful_can_finish(jobs: [Pending], pace: Pace, kind: Kind) {
 
   if jobs.size > 0 { hopeful_can_finish(jobs[1..], pace, kind) }
 }
+
+// No job is there twice, so each one that's kept is a different one of the `others`.
+proof fn no_more_are_kept(jobs: [Pending], others: [Pending]) {
+  require in_order(jobs)
+  claim also_in(jobs, others).size <= others.size
+
+  spec kept = also_in(jobs, others)
+  prove in_order(kept)
+  pigeonhole(kept, job => job.serial, others.map(job => job.serial))
+}
+
+spec fn listed(jobs: [Pending], keys: Set<JobKey>) -> [Pending] {
+  jobs.filter(job => keys.has(job.key()))
+}
+
+// Keeping the listed jobs in each heap keeps the heaps in step with the list.
+proof fn listed_are_kept(
+  queue: Queue,
+  others: [Pending],
+  keys: Set<JobKey>,
+  critical: [Pending],
+  routine: [Pending],
+  aside: [Pending],
+) {
+  require every job: Pending { keys.has(job.key()) == has_job(others, job) }
+  require is_permutation(critical, listed(queue.critical.items(), keys))
+  require is_permutation(routine, listed(queue.routine.items(), keys))
+  require is_permutation(aside, listed(queue.aside.items(), keys))
+
+  spec kept = also_in(queue.jobs, others)
+  claim is_permutation(critical + routine + aside, kept) and in_order(kept)
+  claim every job in critical { job.kind == :critical }
+  claim every job in routine { job.kind == :routine }
+  claim every job in aside { is_hopeless(job, queue.pace) }
+
+  spec all = queue.critical.items() + queue.routine.items() + queue.aside.items()
+  filter_same(queue.jobs, job => keys.has(job.key()), job => has_job(others, job))
+  permutation_filter(all, queue.jobs, job => keys.has(job.key()))
+}

@@ -252,6 +252,7 @@ proof fn sources_after_work(jobs: [Pending], rest: [Pending], accepted: [Job]) {
 proof fn full_power_adds_no_job(jobs: [Pending], pace: Pace, submitted: Int) {
   require every job in jobs { job.serial < submitted }
   claim every job in after_full_power(jobs, pace) { job.serial < submitted }
+  claim after_full_power(jobs, pace).size <= jobs.size
 
   // None of its three rounds of work does.
   spec critical = min(pace.power, backlog_of(hopeful(jobs, pace, :critical)))
@@ -276,6 +277,7 @@ proof fn tick_adds_no_job(start: Scheduler, harvest: Energy) {
   claim come_from(jobs, start.accepted)
   claim every job in jobs { job.serial < start.submitted }
   claim every job in others { job.serial < start.submitted }
+  claim jobs.size <= start.most_pending and others.size <= 2 * start.most_pending
 
   // Without these steps, the proof can fail in a project that imports the package.
   spec rest = start.after_lazy_work(harvest)
@@ -452,6 +454,7 @@ proof fn tick_adds_up(
   claim accounts_for(start.accepted, events, jobs) and come_from(jobs, start.accepted)
   claim every job in jobs { job.serial < start.submitted }
   claim every job in others { job.serial < start.submitted }
+  claim jobs.size <= start.most_pending and others.size <= 2 * start.most_pending
 
   spec rest = start.after_lazy_work(harvest)
   spec worked = start.history + start.lazy_work(harvest)
@@ -526,6 +529,7 @@ spec fn is_partway_through_work(
   claim if used == 0 and jobs == start.ready.jobs and events == start.history { result }
 
   // The scheduler is valid between jobs.
+  claim if result { jobs.size <= start.most_pending }
   claim if result {
     come_from(jobs, start.accepted) and accounts_for(start.accepted, events, jobs)
   }
@@ -543,6 +547,7 @@ spec fn is_partway_through_work(
 
   pace = start.ready.pace
   in_order(jobs)
+    and jobs.size <= start.most_pending
     and come_from(jobs, start.accepted)
     and accounts_for(start.accepted, events, jobs)
     and every job in jobs {
@@ -678,7 +683,7 @@ proof fn work_ends(start: Scheduler, harvest: Energy, used: Int, jobs: [Pending]
   require start.is_next_share(none, jobs, harvest, used) or used == start.energy_to_use(harvest)
 
   claim used == start.energy_to_use(harvest)
-  claim jobs == start.after_lazy_work(harvest)
+  claim jobs == start.after_lazy_work(harvest) and jobs.size <= start.most_pending
   claim events == start.history + start.lazy_work(harvest)
   claim come_from(jobs, start.accepted) and accounts_for(start.accepted, events, jobs)
   claim every job in jobs {
