@@ -202,14 +202,10 @@ pub fn Scheduler.start_time(self, deadline: Tick, kind: Kind = :routine) -> Tick
   lazy.start_time(@limits(kind), @forecast, @balance(kind), deadline)
 }
 
-// Takes each kind's most urgent job that isn't hopeless, and returns the earlier of their start
-// times. It's none only if neither kind has one.
+// The earliest predicted start of any job that won't be hopeless as that tick begins, or none if
+// there's no such job.
 pub fn Scheduler.next_start(self) -> Tick? {
-  claim every kind: Kind {
-    if @next_start_of(kind) is some(start) { result is some(next) and next <= start }
-  }
-
-  claim result == @next_start_of(:critical) or result == @next_start_of(:routine)
+  claim @is_earliest_start(result, @ready.jobs)
 
   critical = @next_start_of(:critical) else return @next_start_of(:routine)
   routine = @next_start_of(:routine) else return critical

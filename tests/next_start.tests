@@ -1,7 +1,9 @@
 // The next start, which a device may sleep until.
 
-import sunwise { Config, Kind, PlannedJob }
+import random
+import sunwise { Config, Energy, Job, Kind, PlannedJob, Scheduler }
 import ./runs { finished, missed, needs, run, scheduler_with }
+import ./worlds { World, random_large_world, random_world }
 
 const device = Config { capacity: 100, power: 10, slots: 1, slot_ticks: 60 }
 
@@ -9,7 +11,7 @@ test "a job that gets no energy in time doesn't hide the start of the one behind
   kind = each(Kind.all)
   config = Config { ..device, slots: 2, slot_ticks: 5, guess: [0, 10] }
   jobs = [PlannedJob { ..needs(10, 5), kind }, PlannedJob { ..needs(10, 10), kind }]
-  trace: List<sunwise.Energy> = [0, 0, 0, 0, 0, 10]
+  trace: List<Energy> = [0, 0, 0, 0, 0, 10]
   var scheduler = scheduler_with(config, jobs)
   for harvest in trace {
     expect scheduler.next_start() == 5
@@ -34,4 +36,80 @@ test "the next start is then that of a job behind it, even one with the same dea
   expect scheduler_with(low, jobs).next_start() == deadline - 1
   expect run(low, jobs, [0; 20]).events.filter(entry => entry.1 is :ran(_))
     == [(deadline - 1, finished(1, 10))]
+}
+
+// A scheduler that has lived through the world's first ticks, with what its jobs still need.
+data Midway { scheduler: Scheduler, left: List<Int> }
+
+// Runs a tick, and returns whether a job that wasn't hopeless ran in it.
+fn Midway.tick(edit self, world: World, harvest: Energy) -> Bool {
+  now = @scheduler.now()
+  var has_run = false
+  @scheduler.tick(harvest, event => {
+    if event is :ran(work) {
+      ticks_needed = @left[work.id].ceil_div(world.config.power)
+      if now + ticks_needed <= world.jobs[work.id].deadline { has_run = true }
+      @left[work.id] -= work.energy
+    }
+  })
+
+  has_run
+}
+
+// It stops between two slots, so that a table which then comes true stays as it is.
+fn midway(world: World, slots: Int) -> Midway {
+  left = world.jobs.map(job => Int(job.energy))
+  var state = Midway { scheduler: Scheduler.new(world.config), left }
+  end = slots * world.config.slot_ticks
+  for now in 0..=end {
+    for id, job in world.jobs {
+      if job.release == now {
+        state.scheduler.submit(Job {
+          id,
+          energy: job.energy,
+          deadline: job.deadline,
+          kind: job.kind,
+        })
+      }
+    }
+
+    state.scheduler.set_capacity(world.capacity_at(now))
+    if now < end { _ = state.tick(world, world.trace[now]) }
+  }
+
+  state
+}
+
+test "if the table comes true, it's the first tick in which a job that isn't hopeless runs" {
+  is_large = each(false, true)
+  var rng = random.new(22), waits = 0, never_run = 0
+  for _ in 0..3000 {
+    plain = if is_large {
+      random_large_world(edit rng, 30, 24)
+    } else {
+      random_world(edit rng, 30, 24)
+    }
+
+    world = plain.with_both_kinds(edit rng).with_changes(edit rng)
+    var state = midway(world, rng.below(6))
+    table = copy state.scheduler.expected_harvest()
+
+    // Every answer since the last such tick has to name the next one.
+    var answers = List<Int?>()
+    while state.scheduler.pending() > 0 {
+      now = state.scheduler.now()
+      answers.push(state.scheduler.next_start().map(start => Int(start)))
+      if state.tick(world, table[now / world.config.slot_ticks % table.size]) {
+        expect answers.all(answer => answer == now)
+        waits += Int(answers.size > 1)
+        answers.clear()
+      }
+    }
+
+    expect state.scheduler.expected_harvest() == table
+    expect answers.all(answer => answer is none)
+    never_run += Int(not answers.is_empty())
+  }
+
+  expect waits > 500 and never_run > 500
 }
