@@ -31,6 +31,9 @@
     gave.
 13. A scheduler's memory doesn't grow with time, or with jobs that have ended. It depends only on
     the table and on the most jobs that have waited at once.
+14. If the table comes true and stays as it is, and I submit and change nothing, the next start is
+    exactly the first tick in which a job that isn't hopeless runs. It's none only if there's no
+    such tick.
 
 ## Other rules
 - A job can use the ticks before its deadline, and not that tick itself. It needs at least one unit

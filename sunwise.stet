@@ -5,7 +5,7 @@
 pub module
 
 part src/replay, src/rules, src/promises, src/guarantee
-part src/proofs/sunwise, src/proofs/replay, src/proofs/kinds
+part src/proofs/sunwise, src/proofs/replay, src/proofs/kinds, src/proofs/starts
 
 must only panic explicitly
 
@@ -186,6 +186,7 @@ pub fn Scheduler.start_time(self, deadline: Tick, kind: Kind = :routine) -> Tick
 
   claim if result is some(start) { @now() <= start < deadline }
   claim lazy.is_start_time(result, @limits(kind), @forecast, @balance(kind), deadline)
+  claim result == @predicted_start(deadline, kind)
   claim (result is none)
     == (deadline <= @now() or lazy.charge_by(@forecast, @store.charge, deadline) <= kept)
   claim if result is some(start) {
@@ -203,20 +204,51 @@ pub fn Scheduler.start_time(self, deadline: Tick, kind: Kind = :routine) -> Tick
 }
 
 // The earliest predicted start of any job that won't be hopeless as that tick begins, or none if
-// there's no such job.
+// there's no such job. If a kind's most urgent job won't start, this goes through that kind's jobs.
 pub fn Scheduler.next_start(self) -> Tick? {
   claim @is_earliest_start(result, @ready.jobs)
+  claim never allocates
+  claim terminates
 
   critical = @next_start_of(:critical) else return @next_start_of(:routine)
   routine = @next_start_of(:routine) else return critical
   min(critical, routine)
 }
 
+// A later deadline never starts sooner, so this is the start of the most urgent job that has one.
 fn Scheduler.next_start_of(self, kind: Kind) -> Tick? {
-  claim result
-    == if @hopeful(kind).first() is some(job) { @start_time(job.deadline, kind) } else { none }
+  claim @is_earliest_start(result, @hopeful(kind))
 
-  @start_time((try @ready.first_hopeful(kind)).deadline, kind)
+  first = try @ready.first_hopeful(kind)
+  if @start_time(first.deadline, kind) is some(start) and start <= first.latest_start(@power) {
+    proof most_urgent_starts_first(self, kind, first)
+    return start
+  }
+
+  var soonest: Pending? = none
+  jobs = @ready.unordered(kind)
+  for at, job in jobs {
+    invariant if soonest is some(best) { jobs.has(best) and @start_of(best) is not none }
+    invariant every other in jobs[..at] {
+      @start_of(other) is none or (soonest is some(best) and best.deadline <= other.deadline)
+    }
+
+    if soonest is some(best) and best.deadline <= job.deadline { continue }
+    if @will_start(job) { soonest = job }
+  }
+
+  job = try soonest
+  proof most_urgent_starts_first(self, kind, job)
+  @start_time(job.deadline, kind)
+}
+
+// This is quicker than finding its start time, since it asks about just one tick.
+fn Scheduler.will_start(self, job: Pending) -> Bool {
+  claim result == (@start_of(job) is not none)
+
+  latest = job.latest_start(@power)
+  latest >= @now()
+    and lazy.starts_by(@limits(job.kind), @forecast, @balance(job.kind), latest, job.deadline)
 }
 
 // Adds a job that's ready from now on.

@@ -201,6 +201,25 @@ pub fn start_time(limits: Limits, forecast: Forecast, charge: Balance, deadline:
   if low < deadline { low } else { none }
 }
 
+// Whether the start time is no later than this tick.
+pub fn starts_by(
+  limits: Limits,
+  forecast: Forecast,
+  charge: Balance,
+  tick: Tick,
+  deadline: Tick,
+) -> Bool {
+  require forecast.now <= tick < deadline
+  claim result
+    == any start in forecast.now..=tick { has_spare(limits, forecast, charge, start, deadline) }
+
+  available = forecast.total_before(tick + 1) - forecast.total_before(forecast.now) + charge
+  is_spare = available > reserve(limits, forecast, tick + 1, deadline)
+  prove is_spare == has_spare(limits, forecast, charge, tick, deadline)
+  proof if not is_spare { no_spare_earlier(limits, forecast, charge, tick, deadline) }
+  is_spare
+}
+
 // It's the first tick with energy to spare, or none if there's no such tick.
 pub spec fn is_start_time(
   start: Tick?,
@@ -216,6 +235,30 @@ pub spec fn is_start_time(
   every tick in forecast.now..(start else deadline) {
     not has_spare(limits, forecast, charge, tick, deadline)
   }
+}
+
+// The first tick with energy to spare, of those in from..deadline.
+pub spec fn first_spare(
+  limits: Limits,
+  forecast: Forecast,
+  charge: Int,
+  from: Tick,
+  deadline: Tick,
+) -> Tick? {
+  opaque
+
+  decreases deadline - from
+  claim if result is some(start) {
+    from <= start < deadline and has_spare(limits, forecast, charge, start, deadline)
+  }
+
+  claim every tick in from..(result else deadline) {
+    not has_spare(limits, forecast, charge, tick, deadline)
+  }
+
+  if from >= deadline { return none }
+  if has_spare(limits, forecast, charge, from, deadline) { return from }
+  first_spare(limits, forecast, charge, from + 1, deadline)
 }
 
 // The charge at the start of a tick, if the forecast came true and nothing were spent or spilled.

@@ -113,4 +113,15 @@ pub proof fn emergency_charge_is_kept(scheduler: Scheduler, harvest: Energy) {
   work_is_for_jobs(scheduler.hopeful(:critical), critical)
 }
 
+// If the next tick's harvest is as expected, a job that isn't hopeless runs in it exactly if it's
+// the next start.
+pub proof fn next_start_is_true(scheduler: Scheduler, next: Tick?, harvest: Energy) {
+  require scheduler.is_earliest_start(next, scheduler.ready.jobs)
+  require harvest == scheduler.forecast.expected_at(scheduler.now())
+  claim (next == scheduler.now()) == (scheduler.energy_to_use(harvest) > 0)
+
+  kind_runs_at_its_start(scheduler, :critical, harvest)
+  kind_runs_at_its_start(scheduler, :routine, harvest)
+}
+
 spec fn of_kind(jobs: [Pending], kind: Kind) -> [Pending] { jobs.filter(job => job.kind == kind) }

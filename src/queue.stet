@@ -50,6 +50,14 @@ fn can_finish(job: Pending, pace: Pace) -> Bool {
   job.left <= i128(pace.power) * (job.deadline - pace.now)
 }
 
+// The last tick that can begin without the job being hopeless, if it gets nothing until then.
+pub fn Pending.latest_start(self, power: PositiveEnergy) -> Int {
+  claim result < @deadline
+  claim every now: Tick { (now > result) == is_hopeless(self, Pace { now, power }) }
+
+  @deadline - @left.ceil_div(power)
+}
+
 pub fn Queue.new(power: PositiveEnergy) -> Queue {
   claim result.size() == 0 and result.backlog() == 0 and result.jobs.size == 0
   claim result.pace == Pace { now: 0, power }
@@ -69,6 +77,14 @@ pub fn Queue.first_hopeful(self, kind: Kind) -> Pending? {
   proof root_is_first(self, kind)
   waiting = if kind == :critical { @critical } else { @routine }
   waiting.unordered().first()
+}
+
+// All of a kind's hopeful jobs, and perhaps some of its hopeless ones.
+pub fn Queue.unordered(self, kind: Kind) -> [Pending] {
+  claim every job in hopeful(@jobs, @pace, kind) { result.has(job) }
+  claim every job in result { job.kind == kind and @jobs.has(job) }
+
+  if kind == :critical { @critical.unordered() } else { @routine.unordered() }
 }
 
 pub fn Queue.add(edit self, job: Pending) {

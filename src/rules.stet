@@ -11,18 +11,22 @@ spec fn Scheduler.hopeful(self, kind: Kind) -> [Pending] { hopeful(@ready.jobs, 
 
 spec fn Scheduler.hopeless(self) -> [Pending] { hopeless(@ready.jobs, @ready.pace) }
 
+// What `start_time` returns.
+spec fn Scheduler.predicted_start(self, deadline: Tick, kind: Kind) -> Tick? {
+  lazy.first_spare(@limits(kind), @forecast, @balance(kind), @now(), deadline)
+}
+
 // A job's predicted start, unless it will be hopeless as that tick begins.
 spec fn Scheduler.start_of(self, job: Pending) -> Tick? {
-  start = try @start_time(job.deadline, job.kind)
+  start = try @predicted_start(job.deadline, job.kind)
   if is_hopeless(job, Pace { now: start, power: @power }) { none } else { start }
 }
 
 // One of the jobs starts then, and none starts sooner. If it's none, none of them starts at all.
 spec fn Scheduler.is_earliest_start(self, next: Tick?, jobs: [Pending]) -> Bool {
-  (next is none or any job in jobs { @start_of(job) == next })
-    and every job in jobs {
-      if @start_of(job) is some(start) { next is some(tick) and tick <= start }
-    }
+  (next is none or any job in jobs { @start_of(job) == next }) and every job in jobs {
+    if @start_of(job) is some(start) { next is some(tick) and tick <= start }
+  }
 }
 
 // What a kind's hopeful jobs get in the next tick, once other jobs have had `spent`.

@@ -62,7 +62,7 @@ test "a hopeless job crowds out no other, and wouldn't with unlimited sunlight" 
 
 test "the next start passes over jobs that have become hopeless while they waited" {
   var scheduler = scheduler_with(device, [needs(50, 5), needs(60, 6), needs(1, 9)])
-  expect scheduler.next_start() == 3
+  expect scheduler.start_time(5) == 3 and scheduler.next_start() == 7
   scheduler.tick(0, _ => {})
   expect scheduler.next_start() == 7 and scheduler.pending() == 3
 }
@@ -77,8 +77,13 @@ test "a job that ample sunlight would have lost can finish, and later misses kee
 test "the largest amounts and the farthest deadlines are judged exactly" {
   largest = 1 << 60
   slow = Config { ..device, power: 1 }
-  expect scheduler_with(slow, [needs(largest, largest)]).next_start() == largest - 20
+  expect scheduler_with(slow, [needs(20, largest)]).next_start() == largest - 20
+  expect scheduler_with(slow, [needs(21, largest)]).next_start() is none
+  expect scheduler_with(slow, [needs(largest, largest)]).next_start() is none
   expect scheduler_with(slow, [needs(largest, largest - 1)]).next_start() is none
+  full = Config { ..slow, capacity: largest, initial_charge: largest }
+  expect scheduler_with(full, [needs(largest, largest)]).next_start() == 0
+  expect scheduler_with(full, [needs(largest, largest - 1)]).next_start() is none
   expect scheduler_with(Config { ..device, power: largest }, [needs(largest, 1 << 61)]).next_start()
     == (1 << 61) - 1
 }

@@ -83,7 +83,7 @@ fn midway(world: World, slots: Int) -> Midway {
 test "if the table comes true, it's the first tick in which a job that isn't hopeless runs" {
   is_large = each(false, true)
   var rng = random.new(22), waits = 0, never_run = 0
-  for _ in 0..3000 {
+  for _ in 0..6000 {
     plain = if is_large {
       random_large_world(edit rng, 30, 24)
     } else {
@@ -112,4 +112,17 @@ test "if the table comes true, it's the first tick in which a job that isn't hop
   }
 
   expect waits > 500 and never_run > 500
+}
+
+// If each call looked at each job, this would take billions of steps, and run out of time.
+test "it doesn't go through the jobs behind one that will start" {
+  count = 100_000
+  scheduler = scheduler_with(low, List.filled_by(count, id => needs(10, 20 + id)))
+  for _ in 0..count { expect scheduler.next_start() == 19 }
+}
+
+test "it finds the one job that will start among many that won't" {
+  count = 100_000
+  jobs = List.filled_by(count, id => needs(if id == 70_000 { 10 } else { 11 }, 2 * count - id))
+  expect scheduler_with(low, jobs).next_start() == 2 * count - 70_000 - 1
 }
