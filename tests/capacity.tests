@@ -117,6 +117,22 @@ test "a negative capacity is refused too, and the one before it stands" {
   expect scheduler.store.capacity == 30
 }
 
+test "a capacity above the largest is refused, and alters nothing" {
+  var scheduler = Scheduler.new(Config { ..device, initial_charge: 80, emergency_charge: 20 })
+  for capacity in [(1 << 60) + 1, Int.max_value()] {
+    expect scheduler.set_capacity(capacity) fails _
+  }
+
+  expect scheduler.set_capacity(19) fails CapacityTooSmall { capacity: 19, emergency_charge: 20 }
+  scheduler.tick(30, _ => {})
+  expect (scheduler.store.charge, scheduler.store.capacity, scheduler.store.spilled)
+    == (100, 100, 10)
+
+  scheduler.set_capacity(1 << 60)
+  scheduler.tick(0, _ => {})
+  expect scheduler.store.capacity == 1 << 60
+}
+
 test "a refusal names the capacity and the emergency charge" {
   expect "{CapacityTooSmall { capacity: 19, emergency_charge: 20 }}"
     == "a capacity of 19 can't hold the emergency charge of 20"
