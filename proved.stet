@@ -79,6 +79,14 @@ pub fn events_reported(edit scheduler: Scheduler, harvest: Energy) -> List<Event
   events
 }
 
+// No number that's set as the capacity stops the program. This has no `require` of its own, so it
+// also rules one out on `set_capacity`.
+pub fn any_capacity_is_answered(edit scheduler: Scheduler, capacity: Int) {
+  claim never panics
+
+  scheduler.set_capacity(capacity) catch _ {}
+}
+
 // It makes no difference whether a job is submitted before or after a change of capacity.
 pub fn waiting_job_follows_change(
   scheduler: Scheduler,
