@@ -34,6 +34,7 @@
 14. If the table comes true and stays as it is, and I submit and change nothing, the next start is
     exactly the first tick in which a job that isn't hopeless runs. It's none only if there's no
     such tick.
+15. No number that I give `set_capacity` stops my program.
 
 ## Other rules
 - A job can use the ticks before its deadline, and not that tick itself. It needs at least one unit

@@ -90,6 +90,14 @@ CapacityTooSmall is Shown {
   }
 }
 
+pub data CapacityTooLarge { capacity: Int }
+
+CapacityTooLarge is Shown {
+  fn text(self) -> Text {
+    "a capacity of {@capacity} is above the largest, which is {max_energy}"
+  }
+}
+
 pub type Scheduler {
   pub readonly store: Store,
 
@@ -299,13 +307,15 @@ pub fn Scheduler.submit(edit self, job: Job) fails TooLate {
 
 // Changes the capacity from the next tick on, and predicted starts follow it at once. If the store
 // holds more than that, the excess is like sunlight on a full store: that tick's jobs may use it,
-// and the rest is spilled. This takes an Int so that a negative reading is refused, like any other
-// that's below the emergency charge, and doesn't panic.
-pub fn Scheduler.set_capacity(edit self, capacity: Int) fails CapacityTooSmall {
-  require capacity <= max_energy
-  claim fails == (capacity < @emergency_charge)
+// and the rest is spilled. This takes any Int, so that a wild reading is refused and doesn't panic.
+pub fn Scheduler.set_capacity(edit self, capacity: Int) fails CapacityTooSmall | CapacityTooLarge {
+  claim fails == (capacity < @emergency_charge or capacity > max_energy)
   claim if fails CapacityTooSmall { capacity: refused, emergency_charge } {
-    refused == capacity and emergency_charge == @emergency_charge
+    refused == capacity and emergency_charge == @emergency_charge and capacity < emergency_charge
+  }
+
+  claim if fails CapacityTooLarge { capacity: refused } {
+    refused == capacity and capacity > max_energy
   }
 
   claim if succeeds { @capacity == capacity }
@@ -326,6 +336,7 @@ pub fn Scheduler.set_capacity(edit self, capacity: Int) fails CapacityTooSmall {
     fail CapacityTooSmall { capacity, emergency_charge: @emergency_charge }
   }
 
+  if capacity > max_energy { fail CapacityTooLarge { capacity } }
   if capacity == @capacity { return }
   @capacity = capacity
 

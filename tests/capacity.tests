@@ -1,7 +1,9 @@
 // Changing the capacity of a running scheduler.
 
 import random
-import sunwise { CapacityTooSmall, Config, Energy, Event, Job, Kind, PlannedJob, Scheduler }
+import sunwise {
+  CapacityTooLarge, CapacityTooSmall, Config, Energy, Event, Job, Kind, PlannedJob, Scheduler,
+}
 import ./runs { critical, finished, missed, needs, ran, scheduler_with }
 import ./worlds { Change, World, random_world }
 
@@ -119,8 +121,12 @@ test "a negative capacity is refused too, and the one before it stands" {
 
 test "a capacity above the largest is refused, and alters nothing" {
   var scheduler = Scheduler.new(Config { ..device, initial_charge: 80, emergency_charge: 20 })
-  for capacity in [(1 << 60) + 1, Int.max_value()] {
-    expect scheduler.set_capacity(capacity) fails _
+  expect scheduler.set_capacity((1 << 60) + 1) fails CapacityTooLarge {
+    capacity: 0x1000_0000_0000_0001,
+  }
+
+  expect scheduler.set_capacity(Int.max_value()) fails CapacityTooLarge {
+    capacity: 0x7fff_ffff_ffff_ffff,
   }
 
   expect scheduler.set_capacity(19) fails CapacityTooSmall { capacity: 19, emergency_charge: 20 }
@@ -136,6 +142,11 @@ test "a capacity above the largest is refused, and alters nothing" {
 test "a refusal names the capacity and the emergency charge" {
   expect "{CapacityTooSmall { capacity: 19, emergency_charge: 20 }}"
     == "a capacity of 19 can't hold the emergency charge of 20"
+}
+
+test "a refusal names a capacity that's too large" {
+  expect "{CapacityTooLarge { capacity: 1 << 61 }}"
+    == "a capacity of 2305843009213693952 is above the largest, which is 1152921504606846976"
 }
 
 test "charge that no longer fits goes to the next tick's jobs, and the rest is spilled" {
@@ -218,6 +229,7 @@ test "refused and repeated capacities change no tick" {
     for tick in 0..30 {
       changes.push(Change { tick, capacity: world.capacity_at(tick) })
       changes.push(Change { tick, capacity: world.config.emergency_charge - 1 })
+      changes.push(Change { tick, capacity: (1 << 60) + 1 + rng.below(1 << 62) })
     }
 
     expect World { ..world, changes }.steps() == world.steps()
