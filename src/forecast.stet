@@ -30,12 +30,20 @@ pub type Forecast {
 
   // The harvest of each tick so far.
   pub readonly past: ProofOnly<List<Energy>>,
+
+  // Each slot's days: its guess, if there is one, and then its mean on each day that it has ended.
+  pub readonly days_seen: ProofOnly<List<List<Energy>>>,
 }
   claim @slot < @expected.size <= 1 << 20 and @ticks_left <= @slot_ticks
   claim 0 <= @slot_harvest <= (@slot_ticks - @ticks_left) * max_energy
   claim @slot == slot_of(@now, @slot_ticks, @expected.size)
   claim @ticks_left == @slot_ticks - @now % @slot_ticks
   claim @past.size == @now and @slot_harvest == @past[@now - @now % @slot_ticks..].sum()
+  claim @days_seen.size == @expected.size
+  // Until a slot has more days than the memory, its entry is their mean, rounded down.
+  claim every slot, days in @days_seen {
+    if 1 <= days.size <= @memory_days { @expected[slot] == days.sum() / days.size }
+  }
 
 // With no `guess`, a slot expects nothing until it has been seen. A guess counts as one day's
 // measurements.
@@ -48,6 +56,9 @@ pub fn Forecast.new(
   require guess.is_empty() or guess.size == slots
   claim result.now == 0 and result.slot_ticks == slot_ticks and result.expected.size == slots
   claim every slot, expected in result.expected { expected == (guess.get(slot) else 0) }
+  claim every slot, days in result.days_seen { days == guessed_days(guess, slot) }
+
+  claim result.memory_days == memory_days
 
   Forecast {
     expected: if guess.is_empty() { List<Energy>.filled(slots, 0) } else { copy guess },
@@ -59,6 +70,7 @@ pub fn Forecast.new(
     weight: if guess.is_empty() { 1 } else { min(2, memory_days) },
     memory_days,
     past: proof_only([]),
+    days_seen: proof_only(range_list(0, slots).map(slot => guessed_days(guess, slot))),
   }
 }
 
@@ -77,7 +89,9 @@ pub fn Forecast.observe(edit self, harvest: Energy) {
     return
   }
 
-  @expected[@slot] = blend(@expected[@slot], Energy(@slot_harvest / @slot_ticks), @weight)
+  mean = Energy(@slot_harvest / @slot_ticks)
+  @days_seen = proof_only(@days_seen.with_item_at(@slot, @days_seen[@slot] + [mean]))
+  @expected[@slot] = blend(@expected[@slot], mean, @weight)
   @slot_harvest = 0
   @ticks_left = @slot_ticks
   @slot += 1
@@ -92,14 +106,22 @@ pub fn Forecast.observe(edit self, harvest: Energy) {
 pub spec fn Forecast.follows(self, earlier: Forecast, harvest: Energy) -> Bool {
   if @now != earlier.now + 1 or @past != earlier.past + [harvest] { return false }
   if @slot_ticks != earlier.slot_ticks or @expected.size != earlier.expected.size { return false }
+  if @memory_days != earlier.memory_days { return false }
   if earlier.ticks_left > 1 {
-    return @ticks_left == earlier.ticks_left - 1 and @expected == earlier.expected
+    return @ticks_left == earlier.ticks_left - 1
+      and @expected == earlier.expected
+      and @days_seen == earlier.days_seen
   }
 
   slot = earlier.slot
   mean = @past[@now - @slot_ticks..].sum() / @slot_ticks
   moves_toward(earlier.expected[slot], @expected[slot], mean)
     and @expected == earlier.expected.with_item_at(slot, @expected[slot])
+    and @days_seen == earlier.days_seen.with_item_at(slot, earlier.days_seen[slot] + [mean])
+}
+
+spec fn guessed_days(guess: [Energy], slot: Int) -> List<Energy> {
+  if guess.get(slot) is some(entry) { [entry] } else { [] }
 }
 
 spec fn slot_of(tick: Int, slot_ticks: Int, slots: Int) -> Int {

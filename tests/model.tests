@@ -9,13 +9,18 @@ import ./worlds {
 // The forecast for a tick, from the slots that ended within `past`.
 fn expected_at(config: Config, past: [Int], tick: Int) -> Int {
   slot = tick / config.slot_ticks % config.slots
-  var estimate = if config.guess.is_empty() { 0 } else { config.guess[slot] }
-  var days = if config.guess.is_empty() { 0 } else { 1 }
+  var days: List<Int> = if config.guess.is_empty() { [] } else { [config.guess[slot]] }
   for index in slot..past.size / config.slot_ticks by config.slots {
     start = index * config.slot_ticks
-    error = mean_of(past[start..start + config.slot_ticks]) - estimate
-    days += 1
-    estimate += error.sign() * error.abs().ceil_div(min(days, config.memory_days))
+    days.push(mean_of(past[start..start + config.slot_ticks]))
+  }
+
+  if days.is_empty() { return 0 }
+  first_days = days.first_items(config.memory_days)
+  var estimate = mean_of(first_days)
+  for day in days[first_days.size..] {
+    error = day - estimate
+    estimate += error.sign() * error.abs().ceil_div(config.memory_days)
   }
 
   estimate
@@ -273,6 +278,7 @@ test "it agrees with the plain scheduler while finished jobs pile up under unlim
 }
 
 test "it learns the same table as the plain scheduler, with many slots or a long memory" {
+  unit = each(1, 1000)
   var rng = random.new(8)
   for _ in 0..300 {
     slots = 1 + rng.below(1 << rng.below(9))
@@ -285,9 +291,9 @@ test "it learns the same table as the plain scheduler, with many slots or a long
       guess: if rng.chance(0.5) { [] } else { random_sunlight(edit rng, slots) },
     }
 
-    // In a coarse unit, every long memory would move an entry by the same one unit.
+    // Rounding matters most in a coarse unit, and the length of a long memory in a fine one.
     ticks = rng.below(50 * slots * config.slot_ticks)
-    trace = random_sunlight(edit rng, ticks).map(harvest => Energy(harvest * 1000))
+    trace = random_sunlight(edit rng, ticks).map(harvest => Energy(harvest * unit))
     expect replay(config, [], trace).expected_harvest == learned_table(config, trace)
   }
 }
