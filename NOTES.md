@@ -50,9 +50,7 @@
 - Apart from the emergency charge, nothing is kept in case the forecast is too high. Before a
   morning that's expected to fill the store, a routine job with days to spare may spend all the
   rest, and a critical one may empty the store.
-- A slot of the forecast expects nothing until it has been seen, unless there's a guess, which
-  counts as one day. Its mean is rounded down. The first days count equally, and after that each
-  day moves it by one part in `memory_days`, and by at least one unit if they differ.
+- A slot of the forecast expects nothing until it has been seen, unless there's a guess.
 - Slot 0 begins at tick 0, whatever the time of day. A saved table is a good guess only for a run
   that starts at the same time of day.
 - The store has no leak and no charging loss.

@@ -9,7 +9,7 @@ part src/proofs/sunwise, src/proofs/replay, src/proofs/kinds, src/proofs/starts
 
 must only panic explicitly
 
-import ./src/forecast { Forecast }
+import ./src/forecast { Forecast, guessed_days }
 import ./src/lazy { Balance, Limits, ReserveCache }
 import ./src/queue {
   Pace, Pending, Queue, after_full_power, after_hopeful_work, after_work, also_in, backlog_of,
@@ -41,7 +41,8 @@ pub data Config {
   slot_ticks: SlotTicks,
   slots: SlotCount = 24,
 
-  // Each day moves the forecast by one part in this many, once there have been as many days.
+  // An entry of the forecast is the mean of its slot's days, up to this many. Each later day moves
+  // it by one part in this many, and by at least one unit, so a long memory needs a fine unit.
   memory_days: Days = 4,
 
   // A forecast to start from: for each slot, the harvest in one of its ticks.
@@ -149,6 +150,9 @@ pub fn Scheduler.new(config: Config) -> Scheduler {
   claim every slot, expected in result.forecast.expected {
     expected == (config.guess.get(slot) else 0)
   }
+
+  claim result.forecast.memory_days == config.memory_days
+  claim every slot, days in result.forecast.days_seen { days == guessed_days(config.guess, slot) }
 
   claim result.store.capacity == config.capacity and result.power == config.power
   claim result.capacity == config.capacity and result.emergency_charge == config.emergency_charge

@@ -24,9 +24,11 @@ pub type Forecast {
   pub readonly ticks_left: SlotTicks,
   slot_harvest: i128,
 
-  // Today counts for one part in `weight`, which grows by one each day until it's `memory_days`.
-  weight: Days,
-  memory_days: Days,
+  // How many days the current slot has had, up to `memory_days`, and each slot's total over those
+  // first days.
+  first_days: Tick,
+  first_totals: List<i128>,
+  pub readonly memory_days: Days,
 
   // The harvest of each tick so far.
   pub readonly past: ProofOnly<List<Energy>>,
@@ -40,6 +42,11 @@ pub type Forecast {
   claim @ticks_left == @slot_ticks - @now % @slot_ticks
   claim @past.size == @now and @slot_harvest == @past[@now - @now % @slot_ticks..].sum()
   claim @days_seen.size == @expected.size
+  claim @first_totals.size == @expected.size
+  claim every slot, days in @days_seen {
+    @first_days == min(days.size - Int(slot < @slot), @memory_days)
+      and (days.size > @memory_days or @first_totals[slot] == days.sum())
+  }
   // Until a slot has more days than the memory, its entry is their mean, rounded down.
   claim every slot, days in @days_seen {
     if 1 <= days.size <= @memory_days { @expected[slot] == days.sum() / days.size }
@@ -60,14 +67,16 @@ pub fn Forecast.new(
 
   claim result.memory_days == memory_days
 
+  expected = if guess.is_empty() { List<Energy>.filled(slots, 0) } else { copy guess }
   Forecast {
-    expected: if guess.is_empty() { List<Energy>.filled(slots, 0) } else { copy guess },
+    expected,
     slot_ticks,
     now: 0,
     slot: 0,
     ticks_left: slot_ticks,
     slot_harvest: 0,
-    weight: if guess.is_empty() { 1 } else { min(2, memory_days) },
+    first_days: if guess.is_empty() { 0 } else { 1 },
+    first_totals: expected.map(entry => i128(entry)),
     memory_days,
     past: proof_only([]),
     days_seen: proof_only(range_list(0, slots).map(slot => guessed_days(guess, slot))),
@@ -91,18 +100,25 @@ pub fn Forecast.observe(edit self, harvest: Energy) {
 
   mean = Energy(@slot_harvest / @slot_ticks)
   @days_seen = proof_only(@days_seen.with_item_at(@slot, @days_seen[@slot] + [mean]))
-  @expected[@slot] = blend(@expected[@slot], mean, @weight)
+  if @first_days < @memory_days {
+    @first_totals[@slot] += mean
+    @expected[@slot] = Energy(@first_totals[@slot] / (@first_days + 1))
+  } else {
+    @expected[@slot] = blend(@expected[@slot], mean, @memory_days)
+  }
+
   @slot_harvest = 0
   @ticks_left = @slot_ticks
   @slot += 1
   if @slot == @expected.size {
     @slot = 0
-    @weight = min(@weight + 1, @memory_days)
+    @first_days = min(@first_days + 1, @memory_days)
   }
 }
 
-// This is `earlier`, one tick on. If that ended a slot, the slot's entry has moved toward the mean
-// of what was just measured in it. No other entry has changed.
+// This is `earlier`, one tick on. If that ended a slot, the mean of what was just measured in it is
+// its latest day. Unless that's one of its first days, the entry has moved toward that mean. No
+// other entry has changed.
 pub spec fn Forecast.follows(self, earlier: Forecast, harvest: Energy) -> Bool {
   if @now != earlier.now + 1 or @past != earlier.past + [harvest] { return false }
   if @slot_ticks != earlier.slot_ticks or @expected.size != earlier.expected.size { return false }
@@ -115,12 +131,13 @@ pub spec fn Forecast.follows(self, earlier: Forecast, harvest: Energy) -> Bool {
 
   slot = earlier.slot
   mean = @past[@now - @slot_ticks..].sum() / @slot_ticks
-  moves_toward(earlier.expected[slot], @expected[slot], mean)
+  is_first = earlier.days_seen[slot].size < @memory_days
+  (is_first or moves_toward(earlier.expected[slot], @expected[slot], mean))
     and @expected == earlier.expected.with_item_at(slot, @expected[slot])
     and @days_seen == earlier.days_seen.with_item_at(slot, earlier.days_seen[slot] + [mean])
 }
 
-spec fn guessed_days(guess: [Energy], slot: Int) -> List<Energy> {
+pub spec fn guessed_days(guess: [Energy], slot: Int) -> List<Energy> {
   if guess.get(slot) is some(entry) { [entry] } else { [] }
 }
 

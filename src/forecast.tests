@@ -44,3 +44,9 @@ test "a slot can be full of the largest harvest" {
   for _ in 0..100 { forecast.observe(max_energy) }
   expect forecast.expected == [max_energy]
 }
+
+test "the first days can all have the largest harvest" {
+  var forecast = Forecast.new(1, 1, max_tick, [max_energy])
+  for _ in 0..100 { forecast.observe(max_energy) }
+  expect forecast.expected == [max_energy]
+}
