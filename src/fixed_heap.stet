@@ -74,6 +74,7 @@ pub inline fn FixedHeap.retain(edit self, is_kept: pure fn(Pending) -> Bool) {
 
   var kept: Size = 0
   for at in 0..@size {
+    // The slots from `at` on are untouched, and those before `kept` are a heap of the kept jobs.
     invariant kept <= at and @slots[at..] == (old @slots)[at..]
     invariant is_heap(@slots[..kept], comes_first)
     invariant is_permutation(@slots[..kept], (old @slots)[..at].filter(is_kept))

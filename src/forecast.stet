@@ -41,8 +41,7 @@ pub type Forecast {
   claim @slot == slot_of(@now, @slot_ticks, @expected.size)
   claim @ticks_left == @slot_ticks - @now % @slot_ticks
   claim @past.size == @now and @slot_harvest == @past[@now - @now % @slot_ticks..].sum()
-  claim @days_seen.size == @expected.size
-  claim @first_totals.size == @expected.size
+  claim @days_seen.size == @expected.size and @first_totals.size == @expected.size
   claim every slot, days in @days_seen {
     @first_days == min(days.size - Int(slot < @slot), @memory_days)
       and (days.size > @memory_days or @first_totals[slot] == days.sum())
@@ -64,7 +63,6 @@ pub fn Forecast.new(
   claim result.now == 0 and result.slot_ticks == slot_ticks and result.expected.size == slots
   claim every slot, expected in result.expected { expected == (guess.get(slot) else 0) }
   claim every slot, days in result.days_seen { days == guessed_days(guess, slot) }
-
   claim result.memory_days == memory_days
 
   expected = if guess.is_empty() { List<Energy>.filled(slots, 0) } else { copy guess }
@@ -175,6 +173,9 @@ pub fn Forecast.total_before(self, end: Tick) -> i128 {
   claim result == @expected_between(0, end)
 
   proof total_by_slots(self, end)
+
+  // Without this, it takes a long search to show that the sums fit.
+  proof totals_are_bounded(self, end)
   whole_slots = end / @slot_ticks
   days = whole_slots / @expected.size
   slot = whole_slots % @expected.size

@@ -215,7 +215,6 @@ pub fn starts_by(
 
   available = forecast.total_before(tick + 1) - forecast.total_before(forecast.now) + charge
   is_spare = available > reserve(limits, forecast, tick + 1, deadline)
-  prove is_spare == has_spare(limits, forecast, charge, tick, deadline)
   proof if not is_spare { no_spare_earlier(limits, forecast, charge, tick, deadline) }
   is_spare
 }

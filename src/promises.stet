@@ -120,6 +120,7 @@ pub proof fn next_start_is_true(scheduler: Scheduler, next: Tick?, harvest: Ener
   require harvest == scheduler.forecast.expected_at(scheduler.now())
   claim (next == scheduler.now()) == (scheduler.energy_to_use(harvest) > 0)
 
+  // The routine jobs have the tick to themselves unless a critical one runs.
   kind_runs_at_its_start(scheduler, :critical, harvest)
   kind_runs_at_its_start(scheduler, :routine, harvest)
 }

@@ -172,6 +172,10 @@ pub fn Queue.work(edit self, kind: Kind, energy: Energy) {
   }
 
   @jobs = proof_only(after_hopeful_work(@jobs, @pace, kind, energy))
+
+  // Without this, it takes a long search to show that the heaps still match the list.
+  spec waiting = if kind == :critical { @critical.items() } else { @routine.items() }
+  proof heaps_match_after_work(old self, kind, energy, waiting, @aside.items())
 }
 
 fn work_on_first(

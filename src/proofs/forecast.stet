@@ -50,6 +50,25 @@ proof fn total_by_slots(forecast: Forecast, end: Int) {
   }
 }
 
+proof fn slots_total_is_bounded(entries: [Energy], count: Int) {
+  require entries.size >= 1, count >= 0
+  decreases count
+  claim 0 <= slots_total(entries, count) <= count * max_energy
+
+  if count > 0 {
+    slots_total_is_bounded(entries, count - 1)
+    one_more_slot(entries, count - 1)
+  }
+}
+
+proof fn totals_are_bounded(forecast: Forecast, end: Int) {
+  require end >= 0
+  claim 0 <= slots_total(forecast.expected, end / forecast.slot_ticks) <= end * max_energy
+  claim 0 <= forecast.expected_between(0, end) <= end * max_energy
+
+  slots_total_is_bounded(forecast.expected, end / forecast.slot_ticks)
+}
+
 pub proof fn same_next_day(forecast: Forecast, tick: Int) {
   require tick >= 0
 

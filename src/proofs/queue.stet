@@ -166,6 +166,30 @@ proof fn root_works(queue: Queue, kind: Kind, energy: Int) {
   hopeful_work_keeps_order(queue.jobs, queue.pace, kind, energy)
 }
 
+// And they stay in step when jobs then move from that heap to the one aside.
+proof fn heaps_match_after_work(
+  queue: Queue,
+  kind: Kind,
+  energy: Int,
+  waiting: [Pending],
+  aside: [Pending],
+) {
+  spec before = queue.waiting(kind)
+
+  require before.size > 0, 0 <= energy <= before[0].left
+
+  spec rest = after_work([before[0]], energy) + before[1..]
+
+  require is_permutation(waiting + aside, rest + queue.aside.items())
+
+  spec jobs = after_hopeful_work(queue.jobs, queue.pace, kind, energy)
+  spec other = queue.waiting(kind.other())
+  claim is_permutation(waiting + other + aside, jobs)
+  claim is_permutation(other + waiting + aside, jobs)
+
+  root_works(queue, kind, energy)
+}
+
 // If the first job of all is hopeless, it has been set aside, and comes first there too.
 proof fn aside_is_first(queue: Queue) {
   claim if queue.jobs.first() is some(job) and is_hopeless(job, queue.pace) {
@@ -193,7 +217,6 @@ proof fn no_more_are_kept(jobs: [Pending], others: [Pending]) {
   claim also_in(jobs, others).size <= others.size
 
   spec kept = also_in(jobs, others)
-  prove in_order(kept)
   pigeonhole(kept, job => job.serial, others.map(job => job.serial))
 }
 
@@ -220,8 +243,4 @@ proof fn listed_are_kept(
   claim every job in critical { job.kind == :critical }
   claim every job in routine { job.kind == :routine }
   claim every job in aside { is_hopeless(job, queue.pace) }
-
-  spec all = queue.critical.items() + queue.routine.items() + queue.aside.items()
-  filter_same(queue.jobs, job => keys.has(job.key()), job => has_job(others, job))
-  permutation_filter(all, queue.jobs, job => keys.has(job.key()))
 }
