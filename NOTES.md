@@ -1,5 +1,10 @@
 # Notes
 
+## Open question
+- Should rule 15 cover a `Config` too? I read "set as the capacity" as `set_capacity`. A `Config`
+  whose capacity is out of range still panics, like its other fields, so a first reading has to be
+  checked, or given to `set_capacity` before the first tick.
+
 ## Rules that must always hold
 1. The store is never below empty or above full.
 2. No energy appears or vanishes: what was harvested is exactly the change in storage, plus what my

@@ -1,5 +1,8 @@
 # Reviews
 
+Bugs 1 to 3 below have since been fixed, and so have the owner's cases 5 and 9. Rule 8 in NOTES.md
+settles case 4, and README.md gives the cost in case 11.
+
 ## 2027-01-08, at 156fb51
 
 I tried an optimized build, from a project that imports the package:

@@ -74,8 +74,10 @@ pub inline fn FixedHeap.retain(edit self, is_kept: pure fn(Pending) -> Bool) {
 
   var kept: Size = 0
   for at in 0..@size {
-    // The slots from `at` on are untouched, and those before `kept` are a heap of the kept jobs.
+    // The slots from `at` on are untouched.
     invariant kept <= at and @slots[at..] == (old @slots)[at..]
+
+    // Those before `kept` are a heap of the jobs that have passed so far.
     invariant is_heap(@slots[..kept], comes_first)
     invariant is_permutation(@slots[..kept], (old @slots)[..at].filter(is_kept))
 

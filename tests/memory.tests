@@ -53,7 +53,7 @@ fn bytes_held(scheduler: Scheduler) -> Int {
   })
 }
 
-test "memory depends on the most jobs that have waited at once, whatever their kinds and deadlines" {
+test "memory depends on the most jobs that have waited at once, of any kinds and deadlines" {
   var rng = random.new(20)
   for _ in 0..300 {
     // A few ticks' jobs and weather repeat. One job would take all of the power, given the sun.
