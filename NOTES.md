@@ -1,14 +1,9 @@
 # Notes
 
-## Open question
-- Should rule 15 cover a `Config` too? I read "set as the capacity" as `set_capacity`. A `Config`
-  whose capacity is out of range still panics, like its other fields, so a first reading has to be
-  checked, or given to `set_capacity` before the first tick.
-
 ## Rules that must always hold
 1. The store is never below empty or above full.
 2. No energy appears or vanishes: what was harvested is exactly the change in storage, plus what my
-   jobs used, plus what was spilled.
+   jobs used, missed ones included, plus what was spilled.
 3. No decision depends on sunlight that hasn't come yet.
 4. Sunlight is never spilled while one of my ready jobs, of either kind and hopeless or not, could
    be using it.
@@ -17,37 +12,34 @@
    missed unless no schedule could have met them all. For routine jobs, only schedules that never
    spend the emergency charge count.
 6. Every job ends exactly once, as finished by its deadline or as missed, and a miss says truly
-   whether it lacked time or energy, within rule 7's limit.
-7. No miss lacks energy if the store could pay for the rest of it, or if no amount of sunlight would
-   have saved it. For a routine job, the store can pay only from what's above the emergency charge.
-   There's one limit, for the sake of rule 13: a job that has really finished may count as finished
-   under unlimited sunlight too. That happens only once more than twice as many jobs would be
-   waiting there as have ever really waited at once.
-8. A job that can no longer finish never takes charge that the store could have kept, or power that
+   whether it lacked time or energy. It never lacks energy if the store could pay for the rest of
+   it, or if the device with unlimited sunlight would miss it too. For a routine job, the store can
+   pay only from what's above the emergency charge. There's one limit, for the sake of rule 12: a
+   job that has really finished may count as finished on that device too. That happens only once
+   more than twice as many jobs would be waiting there as have ever really waited at once.
+7. A job that can no longer finish never takes charge that the store could have kept, or power that
    another job would have used.
-9. Routine work never spends the emergency charge: a tick in which a routine job runs ends with at
+8. Routine work never spends the emergency charge: a tick in which a routine job runs ends with at
    least that much in the store.
-10. If my critical jobs together need no more than the emergency charge, the store starts with that
-    much, and they alone could all finish at full power, then they all finish, whatever the weather,
-    the forecast and the routine jobs.
-11. When I change the capacity, a job that was already waiting gets the same reserve as one of its
+9. If my critical jobs together need no more than the emergency charge, the store starts with that
+   much, and they alone could all finish at full power, then they all finish, whatever the weather,
+   the forecast and the routine jobs.
+10. When I change the capacity, a job that was already waiting gets the same reserve as one of its
     kind and deadline that's submitted afterward.
-12. A refused change of capacity alters nothing, and nor does giving the same capacity that I last
-    gave.
-13. A scheduler's memory doesn't grow with time, or with jobs that have ended. It depends only on
+11. No number that I give `set_capacity` stops my program. One that's refused alters nothing, and
+    nor does the same capacity that I last gave.
+12. A scheduler's memory doesn't grow with time, or with jobs that have ended. It depends only on
     the table and on the most jobs that have waited at once.
-14. If the table comes true and stays as it is, and I submit and change nothing, the next start is
+13. If the table comes true and stays as it is, and I submit and change nothing, the next start is
     exactly the first tick in which a job that isn't hopeless runs. It's none only if there's no
     such tick.
-15. No number that I give `set_capacity` stops my program.
 
 ## Other rules
 - A job can use the ticks before its deadline, and not that tick itself. It needs at least one unit
   of energy.
 - Jobs arrive in the order they were submitted. In a replay that's by release, and then by position
   in the list.
-- Misses in the same tick are reported in order of arrival, whatever their kind. The energy that a
-  missed job got counts as used.
+- Misses in the same tick are reported in order of arrival, whatever their kind.
 - A tick's own sunlight may pay for that tick's work, and can start a job even if the store isn't
   full. How much charge to hold back is decided from earlier ticks alone.
 - A job can be paused and slowed, to as little as one unit in a tick. One that has to run in a
