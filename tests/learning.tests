@@ -30,3 +30,13 @@ test "with a long memory, the first days count equally in any order" {
 test "a guess is the first of the four days, and the fifth moves the entry by a quarter" {
   expect entries_after(Config { ..device, guess: [10] }, [13, 12, 12, 20]) == [11, 11, 11, 14]
 }
+
+test "a long memory fades much sooner in a coarse unit than in a fine one" {
+  config = Config { ..device, memory_days: 365 }
+  dark = List<Energy>.filled(50, 0)
+  coarse = entries_after(config, List<Energy>.filled(365, 50) + dark)
+  expect (coarse[364], coarse[365], coarse[414]) == (50, 49, 0)
+
+  fine = entries_after(config, List<Energy>.filled(365, 50_000) + dark)
+  expect (fine[364], fine[365], fine[414]) == (50_000, 49_863, 43_565)
+}

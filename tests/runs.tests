@@ -46,3 +46,14 @@ pub fn scheduler_with(config: Config, jobs: [PlannedJob]) -> Scheduler {
 
   scheduler
 }
+
+// Runs a tick for each harvest, and returns the events with their ticks.
+pub fn run_ticks(edit scheduler: Scheduler, trace: [Energy]) -> List<(Int, Event)> {
+  var events = List<(Int, Event)>()
+  for harvest in trace {
+    now = scheduler.now()
+    scheduler.tick(harvest, event => events.push((now, event)))
+  }
+
+  events
+}
