@@ -1,25 +1,5 @@
 import random
-
-// Runs a tick for each harvest, and returns the events with their ticks.
-fn Scheduler.run(edit self, trace: [Energy]) -> List<(Int, Event)> {
-  var events = List<(Int, Event)>()
-  for harvest in trace {
-    now = @now()
-    @tick(harvest, event => events.push((now, event)))
-  }
-
-  events
-}
-
-fn ran(id: Int, energy: PositiveEnergy) -> Event { :ran(Work { id, energy, is_finished: false }) }
-
-fn finished(id: Int, energy: PositiveEnergy) -> Event {
-  :ran(Work { id, energy, is_finished: true })
-}
-
-fn missed(id: Int, energy_left: PositiveEnergy, lacked: Lack) -> Event {
-  :missed(Miss { id, energy_left, lacked })
-}
+import ./tests/runs { finished, missed, ran, run_ticks }
 
 // A device that can use 10 in a tick, and expects the same harvest all day.
 fn device(capacity: Energy, charge: Energy, expected: Energy = 0) -> Scheduler {
@@ -36,43 +16,44 @@ fn device(capacity: Energy, charge: Energy, expected: Energy = 0) -> Scheduler {
 test "in the dark, a job waits until there's just time to spend the charge" {
   var scheduler = device(100, 25)
   scheduler.submit(Job { id: 1, energy: 20, deadline: 8 })
-  expect scheduler.run([0; 8]) == [(5, ran(1, 5)), (6, ran(1, 10)), (7, finished(1, 5))]
+  expect run_ticks(edit scheduler, [0; 8]) == [(5, ran(1, 5)), (6, ran(1, 10)), (7, finished(1, 5))]
   expect scheduler.store.charge == 5 and scheduler.pending() == 0
 }
 
 test "waiting keeps the charge for an alarm that comes later" {
   var scheduler = device(100, 20, expected: 1)
   scheduler.submit(Job { id: 1, energy: 20, deadline: 30 })
-  expect scheduler.run([1; 5]) == []
+  expect run_ticks(edit scheduler, [1; 5]) == []
 
   scheduler.submit(Job { id: 2, energy: 20, deadline: 7 })
-  expect scheduler.run([1; 25])
+  expect run_ticks(edit scheduler, [1; 25])
     == [(5, ran(2, 10)), (6, finished(2, 10)), (27, ran(1, 10)), (28, finished(1, 10))]
 }
 
 test "a full store starts a job early, on just the sunlight that it would spill" {
   var scheduler = device(20, 18)
   scheduler.submit(Job { id: 1, energy: 7, deadline: 900 })
-  expect scheduler.run([1, 4, 0, 6]) == [(1, ran(1, 3)), (3, finished(1, 4))]
+  expect run_ticks(edit scheduler, [1, 4, 0, 6]) == [(1, ran(1, 3)), (3, finished(1, 4))]
   expect scheduler.store.charge == 20 and scheduler.store.spilled == 2
 }
 
 test "what one job leaves of a tick goes to the next, until the power is used up" {
   var scheduler = device(0, 0)
   for id in 0..4 { scheduler.submit(Job { id, energy: 4, deadline: 900 }) }
-  expect scheduler.run([25]) == [(0, finished(0, 4)), (0, finished(1, 4)), (0, ran(2, 2))]
+  expect run_ticks(edit scheduler, [25])
+    == [(0, finished(0, 4)), (0, finished(1, 4)), (0, ran(2, 2))]
   expect scheduler.store.spilled == 15
 }
 
 test "an unfinished job is dropped at its deadline" {
   var scheduler = device(100, 4)
   scheduler.submit(Job { id: 1, energy: 9, deadline: 2 })
-  expect scheduler.run([0, 0, 50]) == [(1, ran(1, 4)), (1, missed(1, 5, :energy))]
+  expect run_ticks(edit scheduler, [0, 0, 50]) == [(1, ran(1, 4)), (1, missed(1, 5, :energy))]
 }
 
 test "a job is refused once its deadline has come" {
   var scheduler = device(100, 100)
-  _ = scheduler.run([0, 0])
+  _ = run_ticks(edit scheduler, [0, 0])
   job = Job { id: 1, energy: 1, deadline: 2 }
   expect scheduler.submit(job) fails TooLate { deadline: 2, now: 2 }
   expect scheduler.submit(Job { ..job, deadline: 1 }) fails TooLate { deadline: 1, now: 2 }
@@ -84,30 +65,31 @@ test "having learned that the morning is sunny, it runs a job in the night" {
     Scheduler.new(Config { capacity: 100, initial_charge: 10, power: 10, slots: 2, slot_ticks: 2 })
 
   scheduler.submit(Job { id: 1, energy: 10, deadline: 4 })
-  expect scheduler.run([0, 0, 10, 10]) == [(2, finished(1, 10))]
+  expect run_ticks(edit scheduler, [0, 0, 10, 10]) == [(2, finished(1, 10))]
   expect scheduler.expected_harvest() == [0, 10]
 
   scheduler.submit(Job { id: 2, energy: 40, deadline: 8 })
-  expect scheduler.run([0, 0, 10, 10])
+  expect run_ticks(edit scheduler, [0, 0, 10, 10])
     == [(4, ran(2, 10)), (5, ran(2, 10)), (6, ran(2, 10)), (7, finished(2, 10))]
 }
 
 test "a job that others crowd out lacked time, whether or not there was charge" {
   var scheduler = device(100, each(0, 100))
   for id in 1..=2 { scheduler.submit(Job { id, energy: 15, deadline: 2 }) }
-  expect scheduler.run([0, 0]).last() is some((1, :missed(Miss { id: 2, lacked: :time, .. })))
+  expect run_ticks(edit scheduler, [0, 0]).last()
+    is some((1, :missed(Miss { id: 2, lacked: :time, .. })))
 }
 
 test "two misses in one tick each get their own cause, even with the same id" {
   var scheduler = device(100, 0)
   for _ in 0..2 { scheduler.submit(Job { id: 7, energy: 10, deadline: 1 }) }
-  expect scheduler.run([0]) == [(0, missed(7, 10, :energy)), (0, missed(7, 10, :time))]
+  expect run_ticks(edit scheduler, [0]) == [(0, missed(7, 10, :energy)), (0, missed(7, 10, :time))]
 }
 
 test "a job that starved all night lacked time, if the store is full at its deadline" {
   var scheduler = device(100, 0)
   scheduler.submit(Job { id: 1, energy: 30, deadline: 4 })
-  expect scheduler.run([0, 0, 0, 500]) == [(3, ran(1, 10)), (3, missed(1, 20, :time))]
+  expect run_ticks(edit scheduler, [0, 0, 0, 500]) == [(3, ran(1, 10)), (3, missed(1, 20, :time))]
   expect scheduler.store.charge == 100
 }
 
@@ -158,11 +140,12 @@ test "when the forecast comes true, a job first runs at its start time" {
     trace = List<Energy>.filled_by(60, tick => guess[tick / config.slot_ticks % guess.size])
     var scheduler = Scheduler.new(config)
     release = rng.below(10)
-    _ = scheduler.run(trace[..release])
+    _ = run_ticks(edit scheduler, trace[..release])
     scheduler.submit(Job { id: 0, energy: 1, deadline: release + 1 + rng.below(50), kind })
 
     start = scheduler.next_start()
-    expect scheduler.run(trace[release..]).first_where(entry => entry.1 is :ran(_))?.0 == start
+    expect run_ticks(edit scheduler, trace[release..]).first_where(entry => entry.1 is :ran(_))?.0
+      == start
   }
 }
 
@@ -174,9 +157,9 @@ test "by default the store starts empty, and a day has 24 slots that expect noth
 
 test "by default the first four days count equally, and each later one for a quarter" {
   var scheduler = Scheduler.new(Config { capacity: 100, power: 10, slots: 1, slot_ticks: 1 })
-  _ = scheduler.run([1600, 0, 800, 4000])
+  _ = run_ticks(edit scheduler, [1600, 0, 800, 4000])
   expect scheduler.expected_harvest() == [1600]
-  _ = scheduler.run([0])
+  _ = run_ticks(edit scheduler, [0])
   expect scheduler.expected_harvest() == [1200]
 }
 

@@ -4,22 +4,10 @@ import random
 import sunwise {
   CapacityTooLarge, CapacityTooSmall, Config, Energy, Event, Job, Kind, PlannedJob, Scheduler,
 }
-import ./runs { critical, finished, missed, needs, ran, scheduler_with }
+import ./runs { critical, finished, missed, needs, ran, run_ticks, scheduler_with }
 import ./worlds { Change, World, random_world }
 
 const device = Config { capacity: 100, power: 10, slots: 1, slot_ticks: 60 }
-
-// Runs a tick for each harvest, and returns each tick's events.
-fn run_ticks(edit scheduler: Scheduler, trace: [Energy]) -> List<List<Event>> {
-  var ticks = List<List<Event>>()
-  for harvest in trace {
-    var events = List<Event>()
-    scheduler.tick(harvest, event => events.push(event))
-    ticks.push(events)
-  }
-
-  ticks
-}
 
 test "the store fills only as far as the capacity that was set, down or up" {
   var scheduler = Scheduler.new(Config { ..device, initial_charge: 20 })
@@ -39,41 +27,41 @@ test "the store fills only as far as the capacity that was set, down or up" {
 
 test "a waiting job gets the sunlight that a smaller store would spill" {
   var scheduler = scheduler_with(Config { ..device, initial_charge: 30 }, [needs(20, 12)])
-  expect run_ticks(edit scheduler, [0, 0]) == [[], []]
+  expect run_ticks(edit scheduler, [0, 0]) == []
   var unchanged = copy scheduler
 
   scheduler.set_capacity(30)
   expect run_ticks(edit scheduler, [5; 4])
-    == [[ran(0, 5)], [ran(0, 5)], [ran(0, 5)], [finished(0, 5)]]
+    == [(2, ran(0, 5)), (3, ran(0, 5)), (4, ran(0, 5)), (5, finished(0, 5))]
   expect scheduler.store.charge == 30 and scheduler.store.spilled == 0
 
-  expect run_ticks(edit unchanged, [5; 4]) == [[], [], [], []]
+  expect run_ticks(edit unchanged, [5; 4]) == []
   expect unchanged.store.charge == 50
 }
 
 test "a smaller capacity brings a waiting job's start forward, for either kind" {
   job = PlannedJob { ..needs(20, 30), kind: each(Kind.all) }
   var scheduler = scheduler_with(Config { ..device, initial_charge: 10, guess: [4] }, [job])
-  expect run_ticks(edit scheduler, [4]) == [[]]
+  expect run_ticks(edit scheduler, [4]) == []
   expect scheduler.next_start() == 17
 
   scheduler.set_capacity(20)
   expect scheduler.next_start() == 2
-  expect run_ticks(edit scheduler, [4; 7])
-    == [[], [ran(0, 2)], [ran(0, 4)], [ran(0, 4)], [ran(0, 4)], [ran(0, 4)], [finished(0, 2)]]
+  expect run_ticks(edit scheduler, [4; 4]) == [(2, ran(0, 2)), (3, ran(0, 4)), (4, ran(0, 4))]
+  expect run_ticks(edit scheduler, [4; 3]) == [(5, ran(0, 4)), (6, ran(0, 4)), (7, finished(0, 2))]
   expect scheduler.store.charge == 20 and scheduler.store.spilled == 2
 }
 
 test "a larger capacity makes a running job wait" {
   config = Config { ..device, capacity: 20, initial_charge: 20, guess: [5] }
   var scheduler = scheduler_with(config, [needs(30, 20)])
-  expect run_ticks(edit scheduler, [5, 5]) == [[ran(0, 5)], [ran(0, 5)]]
+  expect run_ticks(edit scheduler, [5, 5]) == [(0, ran(0, 5)), (1, ran(0, 5))]
   expect scheduler.next_start() == 2
 
   scheduler.set_capacity(100)
   expect scheduler.next_start() == 9
-  expect run_ticks(edit scheduler, [5; 7]).all(events => events.is_empty())
-  expect run_ticks(edit scheduler, [5, 5]) == [[ran(0, 10)], [finished(0, 10)]]
+  expect run_ticks(edit scheduler, [5; 7]) == []
+  expect run_ticks(edit scheduler, [5, 5]) == [(9, ran(0, 10)), (10, finished(0, 10))]
   expect scheduler.store.charge == 45
 }
 
@@ -83,7 +71,7 @@ test "the capacity can go down to the emergency charge, and no further" {
   expect scheduler.set_capacity(19) fails CapacityTooSmall { capacity: 19, emergency_charge: 20 }
 
   scheduler.set_capacity(20)
-  expect run_ticks(edit scheduler, [6; 4]) == [[], [ran(0, 2)], [ran(0, 6)], [finished(0, 2)]]
+  expect run_ticks(edit scheduler, [6; 4]) == [(1, ran(0, 2)), (2, ran(0, 6)), (3, finished(0, 2))]
   expect scheduler.store.charge == 20 and scheduler.store.spilled == 4
 }
 
@@ -91,7 +79,7 @@ test "a hopeless job gets the sunlight that a smaller store would spill" {
   var scheduler = scheduler_with(Config { ..device, initial_charge: 20 }, [needs(50, 3)])
   scheduler.set_capacity(25)
   expect run_ticks(edit scheduler, [9; 3])
-    == [[ran(0, 4)], [ran(0, 9)], [ran(0, 9), missed(0, 28, :time)]]
+    == [(0, ran(0, 4)), (1, ran(0, 9)), (2, ran(0, 9)), (2, missed(0, 28, :time))]
   expect scheduler.store.charge == 25 and scheduler.store.spilled == 0
 }
 
@@ -156,7 +144,7 @@ test "charge that no longer fits goes to the next tick's jobs, and the rest is s
   expect (scheduler.store.charge, scheduler.store.capacity, scheduler.store.spilled) == (80, 100, 0)
   expect scheduler.next_start() == 0
 
-  expect run_ticks(edit scheduler, [0, 0]) == [[finished(1, 4), ran(0, 6)], []]
+  expect run_ticks(edit scheduler, [0, 0]) == [(0, finished(1, 4)), (0, ran(0, 6))]
   expect (scheduler.store.charge, scheduler.store.capacity, scheduler.store.spilled) == (30, 30, 40)
 }
 
@@ -164,14 +152,15 @@ test "a hopeless job gets charge that would be spilled, and none that still fits
   jobs = [needs(500, 5), needs(3, 50)]
   var scheduler = scheduler_with(Config { ..device, initial_charge: 37 }, jobs)
   scheduler.set_capacity(30)
-  expect run_ticks(edit scheduler, [0, 0]) == [[finished(1, 3), ran(0, 4)], []]
+  expect run_ticks(edit scheduler, [0, 0]) == [(0, finished(1, 3)), (0, ran(0, 4))]
   expect scheduler.store.charge == 30 and scheduler.store.spilled == 0
 }
 
 test "a miss that only the spilled charge could have paid for lacked energy" {
   var scheduler = scheduler_with(Config { ..device, initial_charge: 80 }, [needs(20, 2)])
   scheduler.set_capacity(5)
-  expect run_ticks(edit scheduler, [0, 0]) == [[ran(0, 10)], [ran(0, 5), missed(0, 5, :energy)]]
+  expect run_ticks(edit scheduler, [0, 0])
+    == [(0, ran(0, 10)), (1, ran(0, 5)), (1, missed(0, 5, :energy))]
 }
 
 test "the capacity can swing between nothing and the largest" {
@@ -190,10 +179,10 @@ test "the capacity can swing between nothing and the largest" {
 
 // A job that came sooner had more ticks in which ample sunlight could have saved it, so the cause
 // of its miss may differ.
-fn without_causes(ticks: [List<Event>]) -> List<List<Event>> {
-  ticks.map(events => events.map(event => {
-    if event is :missed(miss) { missed(miss.id, miss.energy_left, :time) } else { event }
-  }))
+fn without_causes(events: [(Int, Event)]) -> List<(Int, Event)> {
+  events.map(((now, event)) => {
+    (now, if event is :missed(miss) { missed(miss.id, miss.energy_left, :time) } else { event })
+  })
 }
 
 test "a job that was already waiting fares like one that's submitted after the change" {
@@ -205,7 +194,7 @@ test "a job that was already waiting fares like one that's submitted after the c
     split = 1 + rng.below(3)
     var early = Scheduler.new(world.config), late = Scheduler.new(world.config)
     early.submit(job)
-    if run_ticks(edit early, world.trace[..split]).any(events => not events.is_empty()) { continue }
+    if not run_ticks(edit early, world.trace[..split]).is_empty() { continue }
     _ = run_ticks(edit late, world.trace[..split])
 
     capacity = world.config.emergency_charge + rng.below(2 * world.config.capacity + 2)

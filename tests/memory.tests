@@ -3,7 +3,7 @@
 import random
 import sim
 import sunwise { Config, Job, Kind, Scheduler }
-import ./runs { needs }
+import ./runs { job_from, needs }
 import ./worlds { random_world }
 
 const device = Config { capacity: 100, initial_charge: 100, power: 10, slots: 1, slot_ticks: 60 }
@@ -69,12 +69,7 @@ test "memory depends on the most jobs that have waited at once, of any kinds and
     for now in 0..500 * period {
       for id, job in world.jobs {
         if job.release == now % period {
-          scheduler.submit(Job {
-            id,
-            energy: job.energy,
-            deadline: now + waits[id],
-            kind: job.kind,
-          })
+          scheduler.submit(Job { ..job_from(id, job), deadline: now + waits[id] })
         }
       }
 

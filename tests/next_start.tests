@@ -1,8 +1,8 @@
 // The next start, which a device may sleep until.
 
 import random
-import sunwise { Config, Energy, Job, Kind, PlannedJob, Scheduler }
-import ./runs { finished, missed, needs, run, scheduler_with }
+import sunwise { Config, Energy, Kind, PlannedJob, Scheduler }
+import ./runs { finished, missed, needs, run, run_tick, scheduler_with, submit_released }
 import ./worlds { World, random_large_world, random_world }
 
 const device = Config { capacity: 100, power: 10, slots: 1, slot_ticks: 60 }
@@ -45,13 +45,13 @@ data Midway { scheduler: Scheduler, left: List<Int> }
 fn Midway.tick(edit self, world: World, harvest: Energy) -> Bool {
   now = @scheduler.now()
   var has_run = false
-  @scheduler.tick(harvest, event => {
+  for event in run_tick(edit @scheduler, harvest) {
     if event is :ran(work) {
       ticks_needed = @left[work.id].ceil_div(world.config.power)
       if now + ticks_needed <= world.jobs[work.id].deadline { has_run = true }
       @left[work.id] -= work.energy
     }
-  })
+  }
 
   has_run
 }
@@ -62,17 +62,7 @@ fn midway(world: World, slots: Int) -> Midway {
   var state = Midway { scheduler: Scheduler.new(world.config), left }
   end = slots * world.config.slot_ticks
   for now in 0..=end {
-    for id, job in world.jobs {
-      if job.release == now {
-        state.scheduler.submit(Job {
-          id,
-          energy: job.energy,
-          deadline: job.deadline,
-          kind: job.kind,
-        })
-      }
-    }
-
+    submit_released(edit state.scheduler, world.jobs)
     state.scheduler.set_capacity(world.capacity_at(now))
     if now < end { _ = state.tick(world, world.trace[now]) }
   }

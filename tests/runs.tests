@@ -1,9 +1,9 @@
-// Short ways to write out a run by hand.
+// Short ways to write out a run by hand, and to drive a live scheduler. A planned job's id is its
+// position in its list, as in a replay.
 
 import sunwise {
   Config, Energy, Event, Job, Lack, Miss, PlannedJob, PositiveEnergy, Scheduler, Tick, Work, replay,
 }
-import ./worlds { World }
 
 pub fn needs(energy: PositiveEnergy, deadline: Tick, release: Tick = 0) -> PlannedJob {
   PlannedJob { release, deadline, energy }
@@ -25,35 +25,51 @@ pub fn missed(id: Int, energy_left: PositiveEnergy, lacked: Lack) -> Event {
   :missed(Miss { id, energy_left, lacked })
 }
 
+pub fn job_from(id: Int, planned: PlannedJob) -> Job {
+  Job { id, energy: planned.energy, deadline: planned.deadline, kind: planned.kind }
+}
+
+// Submits the jobs whose release is the tick that runs next.
+pub fn submit_released(edit scheduler: Scheduler, jobs: [PlannedJob]) {
+  for id, job in jobs {
+    if job.release == scheduler.now() { scheduler.submit(job_from(id, job)) }
+  }
+}
+
+// A new scheduler, with the jobs that are released at tick 0.
+pub fn scheduler_with(config: Config, jobs: [PlannedJob]) -> Scheduler {
+  var scheduler = Scheduler.new(config)
+  submit_released(edit scheduler, jobs)
+  scheduler
+}
+
+pub fn run_tick(edit scheduler: Scheduler, harvest: Energy) -> List<Event> {
+  var events = List<Event>()
+  scheduler.tick(harvest, event => events.push(event))
+  events
+}
+
+// Runs a tick for each harvest, and submits any `jobs` as they're released. Returns the events with
+// their ticks.
+pub fn run_ticks(
+  edit scheduler: Scheduler,
+  trace: [Energy],
+  jobs: [PlannedJob] = [],
+) -> List<(Int, Event)> {
+  var events = List<(Int, Event)>()
+  for harvest in trace {
+    now = scheduler.now()
+    submit_released(edit scheduler, jobs)
+    for event in run_tick(edit scheduler, harvest) { events.push((now, event)) }
+  }
+
+  events
+}
+
 // The events of a live run with their ticks, and the store after a replay.
 pub data Run { events: List<(Int, Event)>, store: sunwise.Store }
 
 pub fn run(config: Config, jobs: [PlannedJob], trace: [Energy]) -> Run {
-  var events = List<(Int, Event)>()
-  world = World { config, jobs, trace }
-  for now, step in world.steps() {
-    for event in step.events { events.push((now, event)) }
-  }
-
-  Run { events, store: replay(config, jobs, trace).store }
-}
-
-pub fn scheduler_with(config: Config, jobs: [PlannedJob]) -> Scheduler {
   var scheduler = Scheduler.new(config)
-  for id, job in jobs {
-    scheduler.submit(Job { id, energy: job.energy, deadline: job.deadline, kind: job.kind })
-  }
-
-  scheduler
-}
-
-// Runs a tick for each harvest, and returns the events with their ticks.
-pub fn run_ticks(edit scheduler: Scheduler, trace: [Energy]) -> List<(Int, Event)> {
-  var events = List<(Int, Event)>()
-  for harvest in trace {
-    now = scheduler.now()
-    scheduler.tick(harvest, event => events.push((now, event)))
-  }
-
-  events
+  Run { events: run_ticks(edit scheduler, trace, jobs), store: replay(config, jobs, trace).store }
 }

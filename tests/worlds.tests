@@ -1,7 +1,8 @@
 // Random devices, jobs and weather, with amounts that are close enough to tie.
 
 import random { Rng }
-import sunwise { Config, Energy, Event, Job, Kind, PlannedJob, Scheduler }
+import sunwise { Config, Energy, Event, Kind, PlannedJob, Scheduler }
+import ./runs { run_tick, submit_released }
 
 pub data World {
   config: Config,
@@ -161,21 +162,15 @@ pub data Step { events: List<Event>, charge: Int, spilled: Int }
 pub fn World.steps(self) -> List<Step> {
   var scheduler = Scheduler.new(@config), steps = List<Step>()
   for now, harvest in @trace {
-    for id, job in @jobs {
-      if job.release == now {
-        scheduler.submit(Job { id, energy: job.energy, deadline: job.deadline, kind: job.kind })
-      }
-    }
-
+    submit_released(edit scheduler, @jobs)
     for change in @changes {
       if change.tick == now {
         scheduler.set_capacity(change.capacity) catch _ {}
       }
     }
 
-    var events = List<Event>()
     spilled_before = scheduler.store.spilled
-    scheduler.tick(harvest, event => events.push(event))
+    events = run_tick(edit scheduler, harvest)
     spilled = Int(scheduler.store.spilled - spilled_before)
     steps.push(Step { events, charge: scheduler.store.charge, spilled })
   }
