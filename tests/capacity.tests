@@ -4,13 +4,11 @@ import random
 import sunwise {
   CapacityTooLarge, CapacityTooSmall, Config, Energy, Event, Job, Kind, PlannedJob, Scheduler,
 }
-import ./runs { critical, finished, missed, needs, ran, run_ticks, scheduler_with }
+import ./runs { critical, device, finished, missed, needs, ran, run_ticks, scheduler_with }
 import ./worlds { Change, World, random_world }
 
-const device = Config { capacity: 100, power: 10, slots: 1, slot_ticks: 60 }
-
 test "the store fills only as far as the capacity that was set, down or up" {
-  var scheduler = Scheduler.new(Config { ..device, initial_charge: 20 })
+  var scheduler = Scheduler.new(device(charge: 20))
   scheduler.set_capacity(30)
   expect scheduler.store.capacity == 100 and scheduler.now() == 0
   scheduler.tick(8, _ => {})
@@ -26,7 +24,7 @@ test "the store fills only as far as the capacity that was set, down or up" {
 }
 
 test "a waiting job gets the sunlight that a smaller store would spill" {
-  var scheduler = scheduler_with(Config { ..device, initial_charge: 30 }, [needs(20, 12)])
+  var scheduler = scheduler_with(device(charge: 30), [needs(20, 12)])
   expect run_ticks(edit scheduler, [0, 0]) == []
   var unchanged = copy scheduler
 
@@ -41,7 +39,7 @@ test "a waiting job gets the sunlight that a smaller store would spill" {
 
 test "a smaller capacity brings a waiting job's start forward, for either kind" {
   job = PlannedJob { ..needs(20, 30), kind: each(Kind.all) }
-  var scheduler = scheduler_with(Config { ..device, initial_charge: 10, guess: [4] }, [job])
+  var scheduler = scheduler_with(Config { ..device(charge: 10), guess: [4] }, [job])
   expect run_ticks(edit scheduler, [4]) == []
   expect scheduler.next_start() == 17
 
@@ -53,7 +51,7 @@ test "a smaller capacity brings a waiting job's start forward, for either kind" 
 }
 
 test "a larger capacity makes a running job wait" {
-  config = Config { ..device, capacity: 20, initial_charge: 20, guess: [5] }
+  config = Config { ..device(charge: 20, capacity: 20), guess: [5] }
   var scheduler = scheduler_with(config, [needs(30, 20)])
   expect run_ticks(edit scheduler, [5, 5]) == [(0, ran(0, 5)), (1, ran(0, 5))]
   expect scheduler.next_start() == 2
@@ -66,7 +64,7 @@ test "a larger capacity makes a running job wait" {
 }
 
 test "the capacity can go down to the emergency charge, and no further" {
-  config = Config { ..device, initial_charge: 10, emergency_charge: 20 }
+  config = device(charge: 10, emergency: 20)
   var scheduler = scheduler_with(config, [needs(10, 10)])
   expect scheduler.set_capacity(19) fails CapacityTooSmall { capacity: 19, emergency_charge: 20 }
 
@@ -76,7 +74,7 @@ test "the capacity can go down to the emergency charge, and no further" {
 }
 
 test "a hopeless job gets the sunlight that a smaller store would spill" {
-  var scheduler = scheduler_with(Config { ..device, initial_charge: 20 }, [needs(50, 3)])
+  var scheduler = scheduler_with(device(charge: 20), [needs(50, 3)])
   scheduler.set_capacity(25)
   expect run_ticks(edit scheduler, [9; 3])
     == [(0, ran(0, 4)), (1, ran(0, 9)), (2, ran(0, 9)), (2, missed(0, 28, :time))]
@@ -84,7 +82,7 @@ test "a hopeless job gets the sunlight that a smaller store would spill" {
 }
 
 test "only the last capacity before a tick counts" {
-  var scheduler = Scheduler.new(Config { ..device, initial_charge: 20 })
+  var scheduler = Scheduler.new(device(charge: 20))
   scheduler.set_capacity(25)
   scheduler.set_capacity(40)
   scheduler.tick(30, _ => {})
@@ -92,7 +90,7 @@ test "only the last capacity before a tick counts" {
 }
 
 test "going below the charge and back between two ticks loses nothing" {
-  var scheduler = Scheduler.new(Config { ..device, initial_charge: 80 })
+  var scheduler = Scheduler.new(device(charge: 80))
   scheduler.set_capacity(5)
   scheduler.set_capacity(100)
   scheduler.tick(0, _ => {})
@@ -100,7 +98,7 @@ test "going below the charge and back between two ticks loses nothing" {
 }
 
 test "a negative capacity is refused too, and the one before it stands" {
-  var scheduler = Scheduler.new(device)
+  var scheduler = Scheduler.new(device())
   scheduler.set_capacity(30)
   expect scheduler.set_capacity(-1) fails CapacityTooSmall { capacity: -1, emergency_charge: 0 }
   scheduler.tick(0, _ => {})
@@ -108,7 +106,7 @@ test "a negative capacity is refused too, and the one before it stands" {
 }
 
 test "a capacity above the largest is refused, and alters nothing" {
-  var scheduler = Scheduler.new(Config { ..device, initial_charge: 80, emergency_charge: 20 })
+  var scheduler = Scheduler.new(device(charge: 80, emergency: 20))
   expect scheduler.set_capacity((1 << 60) + 1) fails CapacityTooLarge {
     capacity: 0x1000_0000_0000_0001,
   }
@@ -139,7 +137,7 @@ test "a refusal names a capacity that's too large" {
 
 test "charge that no longer fits goes to the next tick's jobs, and the rest is spilled" {
   jobs = [needs(20, 50), critical(4, 50)]
-  var scheduler = scheduler_with(Config { ..device, initial_charge: 80 }, jobs)
+  var scheduler = scheduler_with(device(charge: 80), jobs)
   scheduler.set_capacity(30)
   expect (scheduler.store.charge, scheduler.store.capacity, scheduler.store.spilled) == (80, 100, 0)
   expect scheduler.next_start() == 0
@@ -150,14 +148,14 @@ test "charge that no longer fits goes to the next tick's jobs, and the rest is s
 
 test "a hopeless job gets charge that would be spilled, and none that still fits" {
   jobs = [needs(500, 5), needs(3, 50)]
-  var scheduler = scheduler_with(Config { ..device, initial_charge: 37 }, jobs)
+  var scheduler = scheduler_with(device(charge: 37), jobs)
   scheduler.set_capacity(30)
   expect run_ticks(edit scheduler, [0, 0]) == [(0, finished(1, 3)), (0, ran(0, 4))]
   expect scheduler.store.charge == 30 and scheduler.store.spilled == 0
 }
 
 test "a miss that only the spilled charge could have paid for lacked energy" {
-  var scheduler = scheduler_with(Config { ..device, initial_charge: 80 }, [needs(20, 2)])
+  var scheduler = scheduler_with(device(charge: 80), [needs(20, 2)])
   scheduler.set_capacity(5)
   expect run_ticks(edit scheduler, [0, 0])
     == [(0, ran(0, 10)), (1, ran(0, 5)), (1, missed(0, 5, :energy))]
@@ -165,7 +163,7 @@ test "a miss that only the spilled charge could have paid for lacked energy" {
 
 test "the capacity can swing between nothing and the largest" {
   largest = 1 << 60
-  var scheduler = Scheduler.new(device)
+  var scheduler = Scheduler.new(device())
   for _ in 0..10 {
     for capacity in [largest, 0] {
       scheduler.set_capacity(capacity)
@@ -230,7 +228,7 @@ test "changes of capacity don't slow down for jobs that are waiting" {
   count = 100_000
   jobs =
     List.filled_by(count, id => PlannedJob { ..needs(1, (1 << 40) + id), kind: Kind.all[id % 2] })
-  var scheduler = scheduler_with(device, jobs)
+  var scheduler = scheduler_with(device(), jobs)
   for tick in 0..count {
     scheduler.set_capacity(50 + tick % 2)
     scheduler.tick(0, _ => {})

@@ -1,34 +1,32 @@
 // Whether a miss lacked time or energy.
 
-import sunwise { Config, Outcome, PlannedJob, replay }
-
-const device = Config { capacity: 100, power: 10, slots: 1, slot_ticks: 60 }
+import sunwise { Outcome, PlannedJob, replay }
+import ./runs { device }
 
 test "a job that waited too long while the store filled lacked time" {
   jobs = [PlannedJob { release: 0, deadline: 10, energy: 80 }]
-  expect replay(device, jobs, [10; 10]).outcomes == [:missed(:time)]
+  expect replay(device(), jobs, [10; 10]).outcomes == [:missed(:time)]
 }
 
 test "a miss lacked time if its last tick leaves the store with all that it needed" {
   jobs = [PlannedJob { release: 0, deadline: 4, energy: 30 }]
-  expect replay(device, jobs, [0, 0, 0, 30]).outcomes == [:missed(:time)]
-  expect replay(device, jobs, [0, 0, 0, 29]).outcomes == [:missed(:energy)]
+  expect replay(device(), jobs, [0, 0, 0, 30]).outcomes == [:missed(:time)]
+  expect replay(device(), jobs, [0, 0, 0, 29]).outcomes == [:missed(:energy)]
 }
 
 test "sunlight that was spilled isn't in the store" {
   jobs = [PlannedJob { release: 0, deadline: 4, energy: 30 }]
-  expect replay(Config { ..device, capacity: 19 }, jobs, [0, 0, 0, 500]).outcomes
-    == [:missed(:energy)]
+  expect replay(device(capacity: 19), jobs, [0, 0, 0, 500]).outcomes == [:missed(:energy)]
 }
 
 test "each miss is compared with the whole charge" {
   job = PlannedJob { release: 0, deadline: 4, energy: 20 }
-  expect replay(device, [job, job], [0, 0, 0, 30]).outcomes == [:missed(:time), :missed(:time)]
+  expect replay(device(), [job, job], [0, 0, 0, 30]).outcomes == [:missed(:time), :missed(:time)]
 }
 
 test "a job that's missed still crowds out the next under unlimited sunlight" {
   job = PlannedJob { release: 0, deadline: 3, energy: 30 }
-  expect replay(device, [job, job], [0; 3]).outcomes == [:missed(:energy), :missed(:time)]
+  expect replay(device(), [job, job], [0; 3]).outcomes == [:missed(:energy), :missed(:time)]
 }
 
 // In each round an upload starves, and a reading finishes that unlimited sunlight would have left
@@ -42,7 +40,7 @@ fn last_outcome_after(rounds: Size) -> Outcome? {
   }
 
   jobs.push(PlannedJob { release: end - 1, deadline: end, energy: 9 })
-  replay(Config { ..device, capacity: 0 }, jobs, List.filled(end, 1)).outcomes.last()
+  replay(device(capacity: 0), jobs, List.filled(end, 1)).outcomes.last()
 }
 
 test "jobs that really finished still count under unlimited sunlight, until there are too many" {

@@ -2,11 +2,9 @@
 
 import random
 import sim
-import sunwise { Config, Job, Kind, Scheduler }
-import ./runs { job_from, needs }
+import sunwise { Job, Kind, Scheduler }
+import ./runs { device, job_from, needs }
 import ./worlds { random_world }
-
-const device = Config { capacity: 100, initial_charge: 100, power: 10, slots: 1, slot_ticks: 60 }
 
 // Each minute brings an upload that the sun can't pay for, and then a reading with no real
 // deadline. With unlimited sunlight, the uploads would leave no power for any reading.
@@ -36,7 +34,7 @@ fn run_minutes(
 test "readings that finish while uploads starve take no more memory after the first day" {
   upload_kind = each(Kind.all)
   is_deadline_fixed = each(true, false)
-  var scheduler = Scheduler.new(device)
+  var scheduler = Scheduler.new(device(charge: 100))
   run_minutes(edit scheduler, 1440, upload_kind, is_deadline_fixed)
   added = sim.bytes_allocated(() => {
     run_minutes(edit scheduler, 3 * 1440, upload_kind, is_deadline_fixed)

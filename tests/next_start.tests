@@ -2,14 +2,12 @@
 
 import random
 import sunwise { Config, Energy, Kind, PlannedJob, Scheduler }
-import ./runs { finished, missed, needs, run, run_tick, scheduler_with, submit_released }
+import ./runs { device, finished, missed, needs, run, run_tick, scheduler_with, submit_released }
 import ./worlds { World, random_large_world, random_world }
-
-const device = Config { capacity: 100, power: 10, slots: 1, slot_ticks: 60 }
 
 test "a job that gets no energy in time doesn't hide the start of the one behind it" {
   kind = each(Kind.all)
-  config = Config { ..device, slots: 2, slot_ticks: 5, guess: [0, 10] }
+  config = Config { ..device(), slots: 2, slot_ticks: 5, guess: [0, 10] }
   jobs = [PlannedJob { ..needs(10, 5), kind }, PlannedJob { ..needs(10, 10), kind }]
   trace: List<Energy> = [0, 0, 0, 0, 0, 10]
   var scheduler = scheduler_with(config, jobs)
@@ -21,7 +19,7 @@ test "a job that gets no energy in time doesn't hide the start of the one behind
   expect run(config, jobs, trace).events == [(4, missed(0, 10, :energy)), (5, finished(1, 10))]
 }
 
-const low = Config { ..device, initial_charge: 10, guess: [0] }
+const low = Config { ..device(charge: 10), guess: [0] }
 
 test "a job that will be hopeless by its predicted start has no next start" {
   scheduler = scheduler_with(low, [needs(30, 10)])

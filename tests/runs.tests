@@ -5,6 +5,19 @@ import sunwise {
   Config, Energy, Event, Job, Lack, Miss, PlannedJob, PositiveEnergy, Scheduler, Tick, Work, replay,
 }
 
+// The device of the tests that are written out by hand. Its jobs can use 10 in a tick, and its day
+// is one slot of 60 ticks, with no guess.
+pub fn device(charge: Energy = 0, capacity: Energy = 100, emergency: Energy = 0) -> Config {
+  Config {
+    capacity,
+    initial_charge: charge,
+    emergency_charge: emergency,
+    power: 10,
+    slots: 1,
+    slot_ticks: 60,
+  }
+}
+
 pub fn needs(energy: PositiveEnergy, deadline: Tick, release: Tick = 0) -> PlannedJob {
   PlannedJob { release, deadline, energy }
 }

@@ -1,18 +1,17 @@
 // What lazy scheduling costs when the forecast is wrong.
 
 import sunwise { Config, PlannedJob, replay }
-
-const device = Config { capacity: 100, initial_charge: 20, power: 10, slots: 1, slot_ticks: 60 }
+import ./runs { device }
 
 test "a job that isn't hopeless yet can spend the charge that an alarm needs, and then be missed" {
   upload = PlannedJob { release: 0, deadline: 3, energy: 30 }
   alarm = PlannedJob { release: 3, deadline: 5, energy: 20 }
-  expect replay(Config { ..device, guess: [10] }, [upload, alarm], [0; 5]).outcomes
+  expect replay(Config { ..device(charge: 20), guess: [10] }, [upload, alarm], [0; 5]).outcomes
     == [:missed(:energy), :missed(:energy)]
 }
 
 test "with more sun than was forecast, a job can wait too long, and be missed with charge left" {
-  config = Config { ..device, initial_charge: 30 }
+  config = device(charge: 30)
   jobs = [PlannedJob { release: 0, deadline: 8, energy: 55 }]
   report = replay(config, jobs, [5; 8])
   expect report.outcomes == [:missed(:time)]
@@ -28,14 +27,14 @@ test "with less sun than was forecast, a job that could have waited takes an ala
     PlannedJob { release: 0, deadline: 100, energy: 20 },
     PlannedJob { release: 3, deadline: 5, energy: 20 },
   ]
-  expect replay(device, jobs, [0; 5]).outcomes == [:open, :finished(4)]
+  expect replay(device(charge: 20), jobs, [0; 5]).outcomes == [:open, :finished(4)]
 
-  expecting_sun = Config { ..device, slots: 2, slot_ticks: 2, guess: [0, 200] }
+  expecting_sun = Config { ..device(charge: 20), slots: 2, slot_ticks: 2, guess: [0, 200] }
   expect replay(expecting_sun, jobs, [0; 5]).outcomes == [:finished(1), :missed(:energy)]
 }
 
 test "a forecast that's right only about a slot's mean can lose a job" {
-  config = Config { ..device, initial_charge: 10, slot_ticks: 4, guess: [5] }
+  config = Config { ..device(charge: 10), slot_ticks: 4, guess: [5] }
   jobs = [PlannedJob { release: 0, deadline: 4, energy: 20 }]
   expect replay(config, jobs, [0, 0, 0, 20]).outcomes == [:missed(:time)]
 
@@ -45,6 +44,6 @@ test "a forecast that's right only about a slot's mean can lose a job" {
 
 test "a tick's own sunlight can start a job, even if the store is far from full" {
   jobs = [PlannedJob { release: 0, deadline: 3, energy: 1 }]
-  expect replay(device, jobs, [0]).outcomes == [:open]
-  expect replay(device, jobs, [1]).outcomes == [:finished(0)]
+  expect replay(device(charge: 20), jobs, [0]).outcomes == [:open]
+  expect replay(device(charge: 20), jobs, [1]).outcomes == [:finished(0)]
 }
