@@ -85,9 +85,8 @@ test "the largest amounts and the farthest deadlines are judged exactly" {
   full = Config { ..slow, capacity: largest, initial_charge: largest }
   expect scheduler_with(full, [needs(largest, largest)]).next_start() == 0
   expect scheduler_with(full, [needs(largest, largest - 1)]).next_start() is none
-  expect scheduler_with(Config { ..device(charge: 20), power: largest }, [needs(largest, 1 << 61)])
-      .next_start()
-    == (1 << 61) - 1
+  fast = Config { ..device(charge: 20), power: largest }
+  expect scheduler_with(fast, [needs(largest, 1 << 61)]).next_start() == (1 << 61) - 1
 }
 
 test "a job that becomes hopeless in steady sun lets the store fill, and lacked time" {

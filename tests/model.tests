@@ -2,9 +2,7 @@
 
 import random
 import sunwise { Config, Energy, Event, Lack, Miss, Outcome, Work, replay }
-import ./worlds {
-  Step, World, random_large_world, random_starved_world, random_sunlight, random_world,
-}
+import ./worlds { Scale, Step, World, random_starved_world, random_sunlight, random_world }
 
 // The forecast for a tick, from the slots that ended within `past`.
 fn expected_at(config: Config, past: [Int], tick: Int) -> Int {
@@ -165,7 +163,7 @@ fn plain_steps(world: World) -> List<Step> {
   steps
 }
 
-fn outcomes_of(world: World, steps: [Step]) -> List<Outcome> {
+fn outcomes_in_steps(world: World, steps: [Step]) -> List<Outcome> {
   var outcomes = List.filled(world.jobs.size, Outcome.open)
   for now, step in steps {
     for event in step.events {
@@ -189,7 +187,7 @@ fn agreed_outcomes(world: World) -> List<Outcome> {
   steps = plain_steps(world)
   expect world.steps() == steps
 
-  outcomes = outcomes_of(world, steps)
+  outcomes = outcomes_in_steps(world, steps)
   report = replay(world.config, world.jobs, world.trace)
   expect report.outcomes == outcomes
   expect report.expected_harvest == learned_table(world.config, world.trace)
@@ -208,7 +206,7 @@ test "every tick, and every outcome of a replay, agrees with the plain scheduler
 test "it agrees with the plain scheduler on amounts of any size" {
   var rng = random.new(7), outcomes = List<Outcome>()
   for _ in 0..1000 {
-    outcomes.append(agreed_outcomes(random_large_world(edit rng, 1 + rng.below(40), 12)))
+    outcomes.append(agreed_outcomes(Scale.large.random_world(edit rng, 1 + rng.below(40), 12)))
   }
 
   expect outcomes.count(outcome => outcome is :finished(_)) > 500
@@ -217,17 +215,12 @@ test "it agrees with the plain scheduler on amounts of any size" {
 }
 
 test "it agrees with the plain scheduler on an emergency charge, and on critical jobs" {
-  is_large = each(false, true)
+  scale = each(Scale.all)
   is_mixed = each(false, true)
   var rng = random.new(12), outcomes = List<Outcome>()
   for _ in 0..1500 {
     ticks = 1 + rng.below(40)
-    world = if is_large {
-      random_large_world(edit rng, ticks, 12)
-    } else {
-      random_world(edit rng, ticks, 12)
-    }
-
+    world = scale.random_world(edit rng, ticks, 12)
     changed = if is_mixed {
       world.with_both_kinds(edit rng)
     } else {
@@ -243,16 +236,11 @@ test "it agrees with the plain scheduler on an emergency charge, and on critical
 }
 
 test "it agrees with the plain scheduler while the capacity changes" {
-  is_large = each(false, true)
+  scale = each(Scale.all)
   var rng = random.new(17), spills_of_charge = 0
   for _ in 0..1000 {
     ticks = 1 + rng.below(40)
-    steady = if is_large {
-      random_large_world(edit rng, ticks, 12)
-    } else {
-      random_world(edit rng, ticks, 12)
-    }
-
+    steady = scale.random_world(edit rng, ticks, 12)
     world = steady.with_both_kinds(edit rng).with_changes(edit rng)
     steps = plain_steps(world)
     expect world.steps() == steps

@@ -3,7 +3,7 @@
 import random
 import sunwise { Config, Energy, Kind, PlannedJob, Scheduler }
 import ./runs { device, finished, missed, needs, run, run_tick, scheduler_with, submit_released }
-import ./worlds { World, random_large_world, random_world }
+import ./worlds { Scale, World }
 
 test "a job that gets no energy in time doesn't hide the start of the one behind it" {
   kind = each(Kind.all)
@@ -69,15 +69,10 @@ fn midway(world: World, slots: Int) -> Midway {
 }
 
 test "if the table comes true, it's the first tick in which a job that isn't hopeless runs" {
-  is_large = each(false, true)
+  scale = each(Scale.all)
   var rng = random.new(22), waits = 0, never_run = 0
   for _ in 0..6000 {
-    plain = if is_large {
-      random_large_world(edit rng, 30, 24)
-    } else {
-      random_world(edit rng, 30, 24)
-    }
-
+    plain = scale.random_world(edit rng, 30, 24)
     world = plain.with_both_kinds(edit rng).with_changes(edit rng)
     var state = midway(world, rng.below(6))
     table = copy state.scheduler.expected_harvest()

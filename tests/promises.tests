@@ -4,11 +4,13 @@ import random { Rng }
 import sunwise { Config, Energy, Event, Kind, Miss, Outcome, PlannedJob, PositiveEnergy, replay }
 import ./worlds { Step, World, random_sunlight, random_world }
 
-fn outcomes_of(world: World) -> List<Outcome> {
+fn replayed_outcomes(world: World) -> List<Outcome> {
   replay(world.config, world.jobs, world.trace).outcomes
 }
 
-fn misses_none(world: World) -> Bool { outcomes_of(world).all(outcome => outcome is :finished(_)) }
+fn misses_none(world: World) -> Bool {
+  replayed_outcomes(world).all(outcome => outcome is :finished(_))
+}
 
 // Whether any schedule at all meets every deadline, even one that knows the future. That's a
 // maximum flow: from the sun, through the store at each tick and that tick's power, to the jobs.
@@ -140,7 +142,7 @@ test "critical jobs that the emergency charge covers all finish, whatever else h
       initial_charge = cost + rng.below(2) * rng.below(capacity - cost + 1)
       world.config = Config { ..world.config, capacity, initial_charge, emergency_charge }
 
-      outcomes = outcomes_of(world)
+      outcomes = replayed_outcomes(world)
       expect ids.all(id => outcomes[id] is :finished(_))
       feasible += 1
       world.jobs[ids[rng.below(ids.size)]].energy += 1
@@ -245,7 +247,7 @@ test "of the misses that the store couldn't pay for, ample sun cures just those 
   var rng = random.new(6), cured = 0
   for _ in 0..3000 {
     world = any_world(edit rng, 30, variety)
-    ample = outcomes_of(World { ..world, trace: List.filled(30, 1000) })
+    ample = replayed_outcomes(World { ..world, trace: List.filled(30, 1000) })
     for step in world.steps() {
       for event in step.events {
         if event is :missed(miss) and not could_pay(world, step, miss) {

@@ -68,11 +68,21 @@ pub fn random_sunlight(edit rng: Rng, size: Size) -> List<Energy> {
   List<Energy>.filled_by(size, _ => if rng.chance(0.35) { 0 } else { rng.below(brightest + 1) })
 }
 
+// The size of a world's amounts of energy.
+pub type Scale = small | large
+
+pub fn Scale.random_world(self, edit rng: Rng, ticks: Int, most_jobs: Int) -> World {
+  match self {
+    :small => random_world(edit rng, ticks, most_jobs)
+    :large => random_large_world(edit rng, ticks, most_jobs)
+  }
+}
+
 const largest_energy = 1 << 60
 
 // A random world in a much finer unit of energy, so that its amounts have any size up to the
 // largest. Sometimes the store or the sun is also out of all proportion to the jobs.
-pub fn random_large_world(edit rng: Rng, ticks: Int, most_jobs: Int) -> World {
+fn random_large_world(edit rng: Rng, ticks: Int, most_jobs: Int) -> World {
   small = random_world(edit rng, ticks, most_jobs)
   unit = if rng.chance(0.4) { largest_energy >> rng.below(7) } else { random_unit(edit rng) }
   store_unit = if rng.chance(0.1) { random_unit(edit rng) } else { unit }
