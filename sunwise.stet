@@ -12,11 +12,12 @@ must only panic explicitly
 import ./src/forecast { Forecast, guessed_days }
 import ./src/lazy { Balance, Limits, ReserveCache }
 import ./src/queue {
-  Pace, Pending, Queue, after_full_power, after_hopeful_work, after_work, also_in, backlog_of,
-  due_after, has_job, hopeful, hopeless, in_order, is_hopeless, with_job,
+  Pace, Pending, Queue, after_hopeful_work, after_work, also_in, backlog_of, due_after, has_job,
+  hopeful, hopeless, in_order, is_hopeless, with_job,
 }
 import ./src/store
 import ./src/units { max_energy, max_tick }
+import ./src/unlimited_device { UnlimitedDevice, after_unlimited_work }
 
 pub type Energy = units.Energy
 pub type PositiveEnergy = units.PositiveEnergy
@@ -68,11 +69,11 @@ pub data Work { id: Int, energy: PositiveEnergy, is_finished: Bool }
 // A job that was dropped at its deadline, when it still needed `energy_left`.
 pub data Miss { id: Int, energy_left: PositiveEnergy, lacked: Lack }
 
-// A job lacked time if it would also have been missed with unlimited sunlight, or if the store ends
-// its last tick with enough for the rest of it, as when it waited too long on a low forecast.
+// A job lacked time if a device with unlimited sunlight would have missed it too, or if the store
+// ends its last tick with enough for the rest of it, as when it waited too long on a low forecast.
 // A routine job can't count the emergency charge toward that. Otherwise it lacked energy, and
-// enough sunlight would have saved it. A job that has really finished may count as finished under
-// unlimited sunlight too, so that memory stays bounded.
+// enough sunlight would have saved it. To keep memory bounded, a job that has really finished may
+// count as finished on that device too, as src/unlimited_device.stet explains.
 pub type Lack = time | energy
 
 pub data TooLate { deadline: Tick, now: Tick }
@@ -112,14 +113,9 @@ pub type Scheduler {
   routine_reserves: ReserveCache,
   ready: Queue,
 
-  // The same jobs on a device that always has full power. It can still have a job that the real one
-  // has finished, if it served another that the real one had found hopeless. `submit` drops such
-  // jobs once there are too many, since their deadlines may be years off.
-  with_full_power: Queue,
+  // The same jobs under unlimited sunlight, which gives each miss its cause.
+  unlimited: UnlimitedDevice,
   submitted: Int,
-
-  // The most jobs that have been pending at once.
-  most_pending: Size,
 
   // Every job and every event so far, for the proofs. They take no memory.
   accepted: ProofOnly<List<Job>>,
@@ -133,18 +129,18 @@ pub type Scheduler {
     @forecast,
   )
   claim every job in @ready.jobs { job.serial < @submitted }
-  claim every job in @with_full_power.jobs { job.serial < @submitted }
+  claim every job in @unlimited.queue.jobs { job.serial < @submitted }
   claim @ready.pace == Pace { now: @forecast.now, power: @power }
-  claim @with_full_power.pace == @ready.pace and @with_full_power.all_due_after(@forecast.now)
+  claim @unlimited.queue.pace == @ready.pace and @unlimited.queue.all_due_after(@forecast.now)
   claim @ready.all_due_after(@forecast.now) and come_from(@ready.jobs, @accepted)
   // Each job is either pending or has ended exactly once, and its energy adds up.
   claim accounts_for(@accepted, @history, @ready.jobs)
   // The jobs that it holds don't grow with time, or with those that have ended.
-  claim @ready.jobs.size <= @most_pending and @with_full_power.jobs.size <= 2 * @most_pending
+  claim @ready.jobs.size <= @unlimited.most_pending
 
 pub fn Scheduler.new(config: Config) -> Scheduler {
   claim result.now() == 0 and result.backlog() == 0 and result.events().size == 0
-  claim result.jobs().size == 0 and result.most_pending == 0
+  claim result.jobs().size == 0 and result.unlimited.most_pending == 0
   claim result.forecast.slot_ticks == config.slot_ticks
     and result.forecast.expected.size == config.slots
   claim every slot, expected in result.forecast.expected {
@@ -169,9 +165,8 @@ pub fn Scheduler.new(config: Config) -> Scheduler {
     critical_reserves: ReserveCache.new(),
     routine_reserves: ReserveCache.new(),
     ready: Queue.new(config.power),
-    with_full_power: Queue.new(config.power),
+    unlimited: UnlimitedDevice.new(config.power),
     submitted: 0,
-    most_pending: 0,
     accepted: proof_only([]),
     history: proof_only([]),
   }
@@ -273,12 +268,11 @@ pub fn Scheduler.submit(edit self, job: Job) fails TooLate {
     @ready.jobs == with_job(old @ready.jobs, job.as_pending(old @submitted))
   }
 
-  // The device with full power gets the job too. It loses only jobs that are no longer pending, and
-  // only if it would have too many.
-  spec anyway = with_job(old @with_full_power.jobs, job.as_pending(old @submitted))
+  // The device with unlimited sunlight gets the job too, and keeps within its limit.
+  spec all = with_job(old @unlimited.queue.jobs, job.as_pending(old @submitted))
   claim if succeeds {
-    @with_full_power.jobs
-      == if anyway.size > 2 * @most_pending { also_in(anyway, @ready.jobs) } else { anyway }
+    @unlimited.queue.jobs
+      == if all.size > 2 * @unlimited.most_pending { also_in(all, @ready.jobs) } else { all }
   }
 
   claim @now() == (old self).now() and identical(@store, old @store)
@@ -286,7 +280,7 @@ pub fn Scheduler.submit(edit self, job: Job) fails TooLate {
   claim @capacity == old @capacity and @emergency_charge == old @emergency_charge
   claim @events() == (old self).events()
   claim if succeeds { @jobs() == (old self).jobs() + [job] }
-  claim @most_pending == max(old @most_pending, @pending())
+  claim @unlimited.most_pending == max(old @unlimited.most_pending, @pending())
 
   if job.deadline <= @now() { fail TooLate { deadline: job.deadline, now: @now() } }
   pending = Pending {
@@ -301,12 +295,8 @@ pub fn Scheduler.submit(edit self, job: Job) fails TooLate {
   proof sources_after_adding(@ready.jobs, @accepted, job, pending)
   @accepted = proof_only(@accepted + [job])
   @ready.add(pending)
-  @with_full_power.add(pending)
+  @unlimited.add(pending, @ready)
   @submitted += 1
-
-  // This drops more than half of the jobs that it goes through, so it takes little time for each.
-  @most_pending = max(@most_pending, @ready.size())
-  if @with_full_power.size() > 2 * @most_pending { @with_full_power.keep_only(@ready) }
 }
 
 // Changes the capacity from the next tick on, and predicted starts follow it at once. If the store
@@ -363,7 +353,7 @@ pub inline fn Scheduler.tick(edit self, harvest: Energy, report: fn(Event)) {
   claim @capacity == old @capacity and @emergency_charge == old @emergency_charge
   claim @store.initial_charge == old @store.initial_charge and @jobs() == (old self).jobs()
   claim 0 <= @store.used - old @store.used <= could_use
-  claim @most_pending == old @most_pending
+  claim @unlimited.most_pending == old @unlimited.most_pending
 
   // The reserves come from the forecast as it was before this tick. The tick's own harvest counts
   // only as energy to spend, and it's all that the forecast then learns from.
@@ -382,8 +372,8 @@ pub inline fn Scheduler.tick(edit self, harvest: Energy, report: fn(Event)) {
   claim @ready.all_due_after(@now())
   claim @ready.jobs == due_after((old self).unfinished(harvest), @now())
 
-  // The other device always works at full power, whatever the sunlight.
-  claim @with_full_power.jobs == due_after((old self).unfinished_anyway(), @now())
+  // The device with unlimited sunlight does the same whatever the harvest.
+  claim @unlimited.queue.jobs == due_after((old self).unlimited_unfinished(), @now())
 
   claim @events() == (old self).events() + (old self).next_events(harvest)
 
@@ -404,7 +394,7 @@ pub inline fn Scheduler.tick(edit self, harvest: Energy, report: fn(Event)) {
   }
 
   prove @history == old @history + (old self).next_work(harvest)
-  @with_full_power.tick_at_full_power()
+  @unlimited.tick()
   @store.settle(harvest, used, @capacity)
 
   // This comes after the work, so that the reserves came from earlier ticks alone.
@@ -423,15 +413,8 @@ pub inline fn Scheduler.tick(edit self, harvest: Energy, report: fn(Event)) {
     @forecast,
     harvest,
   )
-  drop_missed(
-    edit @ready,
-    edit @with_full_power,
-    @store.charge,
-    @emergency_charge,
-    edit @history,
-    report,
-  )
-  proof tick_adds_up(old self, harvest, @ready.jobs, @with_full_power.jobs, @history)
+  drop_missed(edit @ready, edit @unlimited, @store.charge, @emergency_charge, edit @history, report)
+  proof tick_adds_up(old self, harvest, @ready.jobs, @unlimited.queue.jobs, @history)
 }
 
 // Gives each hopeful job in turn the energy that's above its reserve, and returns the total.
@@ -488,10 +471,10 @@ inline fn Scheduler.first_share(edit self, kind: Kind, harvest: Energy, used: En
   if energy > 0 { Share { job, energy } } else { none }
 }
 
-// This takes only the queues, since a Scheduler isn't valid while it has jobs that are due.
+// This takes only some fields, since a Scheduler isn't valid while it has jobs that are due.
 fn drop_missed(
   edit ready: Queue,
-  edit with_full_power: Queue,
+  edit unlimited: UnlimitedDevice,
   charge: Energy,
   emergency_charge: Energy,
   edit history: ProofOnly<List<Event>>,
@@ -500,28 +483,28 @@ fn drop_missed(
   spec now = old ready.pace.now
   spec funds = Funds { charge, emergency_charge }
 
-  proved require with_full_power.pace == ready.pace
-  claim ready.pace == old ready.pace and with_full_power.pace == ready.pace
+  proved require unlimited.queue.pace == ready.pace
+  claim ready.pace == old ready.pace and unlimited.queue.pace == ready.pace
   claim ready.jobs == due_after(old ready.jobs, now)
-  claim with_full_power.jobs == due_after(old with_full_power.jobs, now)
-  claim history == old history + miss_events(old ready.jobs, old with_full_power.jobs, funds, now)
+  claim unlimited.queue.jobs == due_after(old unlimited.queue.jobs, now)
+  claim history == old history + miss_events(old ready.jobs, old unlimited.queue.jobs, funds, now)
 
-  spec start = Dropping { ready: ready.jobs, anyway: with_full_power.jobs, history }
+  spec start = Dropping { ready: ready.jobs, unlimited: unlimited.queue.jobs, history }
   while ready.pop_due() is some(job) {
-    invariant Dropping { ready: ready.jobs, anyway: with_full_power.jobs, history }.ends_as(
+    invariant Dropping { ready: ready.jobs, unlimited: unlimited.queue.jobs, history }.ends_as(
       start, funds, now,
     )
     decreases ready.size()
 
-    proof dropping_goes_on(start, funds, now, job, ready.jobs, with_full_power.jobs, history)
-    is_late_anyway = with_full_power.skip_to(job)
+    proof dropping_goes_on(start, funds, now, job, ready.jobs, unlimited.queue.jobs, history)
+    is_missed_too = unlimited.misses_too(job)
     could_pay = job.left <= charge - off_limits(job.kind, emergency_charge)
-    lacked = if is_late_anyway or could_pay { Lack.time } else { Lack.energy }
+    lacked = if is_missed_too or could_pay { Lack.time } else { Lack.energy }
     tell(:missed(Miss { id: job.id, energy_left: job.left, lacked }), edit history, report)
   }
 
-  proof dropping_ends(start, funds, now, ready.jobs, with_full_power.jobs, history)
-  with_full_power.drop_due()
+  proof dropping_ends(start, funds, now, ready.jobs, unlimited.queue.jobs, history)
+  unlimited.drop_due()
 }
 
 inline fn tell(event: Event, edit history: ProofOnly<List<Event>>, report: fn(Event)) {

@@ -66,7 +66,7 @@ pub proof fn covered_jobs_are_not_missed(
   no_covered_job_falls_due(scheduler, harvest, coming)
   work_is_for_ready_jobs(scheduler, harvest)
   sources_after_work(scheduler.after_lazy_work(harvest), unfinished, scheduler.accepted)
-  misses_are_due(unfinished, scheduler.unfinished_anyway(), funds, scheduler.now() + 1)
+  misses_are_due(unfinished, scheduler.unlimited_unfinished(), funds, scheduler.now() + 1)
 }
 
 // And it's still so after the tick.

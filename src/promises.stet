@@ -21,18 +21,18 @@ pub proof fn deadlines_are_kept(scheduler: Scheduler, harvest: Energy) {
   prove every job in scheduler.unfinished(harvest) { job.deadline > scheduler.now() }
   misses_are_due(
     scheduler.unfinished(harvest),
-    scheduler.unfinished_anyway(),
+    scheduler.unlimited_unfinished(),
     scheduler.next_funds(harvest),
     scheduler.now() + 1,
   )
 }
 
-// Given ample sunlight, the real device does just what the one with full power does. So that one is
-// what unlimited energy would do, and a device that has always had plenty never blames energy.
+// Given ample sunlight, the real device does just what the device with unlimited sunlight does. So
+// that one is true to its name, and a device that has always had plenty never blames energy.
 pub proof fn ample_sunlight_is_enough(scheduler: Scheduler, harvest: Energy) {
   require harvest >= scheduler.capacity + scheduler.power
-  require scheduler.ready.jobs == scheduler.with_full_power.jobs
-  claim scheduler.unfinished(harvest) == scheduler.unfinished_anyway()
+  require scheduler.ready.jobs == scheduler.unlimited.queue.jobs
+  claim scheduler.unfinished(harvest) == scheduler.unlimited_unfinished()
   claim every event in scheduler.next_events(harvest) {
     event is not :missed(Miss { lacked: :energy, .. })
   }
@@ -89,7 +89,7 @@ pub proof fn stored_energy_is_never_blamed(scheduler: Scheduler, harvest: Energy
   work_is_for_ready_jobs(scheduler, harvest)
   misses_are_due(
     scheduler.unfinished(harvest),
-    scheduler.unfinished_anyway(),
+    scheduler.unlimited_unfinished(),
     scheduler.next_funds(harvest),
     scheduler.now() + 1,
   )

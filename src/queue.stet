@@ -27,9 +27,6 @@ pub type Queue {
   routine: Heap<Pending> = Heap(),
   aside: FixedHeap,
 
-  // Room for `keep_only` to work in, so that it needn't allocate each time.
-  keys_to_keep: Set<JobKey> = Set(),
-
   // The jobs of all three as a plain list, by deadline and then by arrival.
   pub readonly jobs: ProofOnly<List<Pending>> = proof_only([]),
 }
@@ -105,17 +102,16 @@ pub fn Queue.add(edit self, job: Pending) {
   @jobs = proof_only(with_job(@jobs, job))
 }
 
-// Drops the jobs that `other` doesn't have.
-pub fn Queue.keep_only(edit self, other: Queue) {
+// Drops the jobs that `other` doesn't have. `keys` is only room to work in, and is overwritten.
+pub fn Queue.keep_only(edit self, other: Queue, edit keys: Set<JobKey>) {
   claim @jobs == also_in(old @jobs, other.jobs) and @pace == old @pace
   claim @jobs.size <= other.jobs.size
 
   proof no_more_are_kept(@jobs, other.jobs)
-  other.list_keys(edit @keys_to_keep)
-  spec keys = @keys_to_keep
-  keep_listed(edit @critical, @keys_to_keep)
-  keep_listed(edit @routine, @keys_to_keep)
-  @aside.retain(job => @keys_to_keep.has(job.key()))
+  other.list_keys(edit keys)
+  keep_listed(edit @critical, keys)
+  keep_listed(edit @routine, keys)
+  @aside.retain(job => keys.has(job.key()))
   proof listed_are_kept(
     old self,
     other.jobs,
@@ -130,7 +126,7 @@ pub fn Queue.keep_only(edit self, other: Queue) {
 }
 
 // What tells a job from the others, however much it has left.
-type JobKey = (Tick, Int)
+pub type JobKey = (Tick, Int)
 
 fn Pending.key(self) -> JobKey { (@deadline, @serial) }
 
@@ -208,20 +204,8 @@ fn work_on_first(
   set_aside(edit waiting, edit aside, pace, kind)
 }
 
-// Runs a whole tick in which there's energy for all of the power.
-pub fn Queue.tick_at_full_power(edit self) {
-  proved require @pace.now < max_tick
-  proved require @all_due_after(@pace.now)
-  claim @jobs == after_full_power(old @jobs, old @pace) and @pace.follows(old @pace)
-
-  for_routine = @offer(:critical, @pace.power)
-  leftover = @offer(:routine, for_routine)
-  proof full_power_is_spent(old @jobs, @pace, for_routine, leftover, @jobs)
-  _ = @end_tick(leftover)
-}
-
 // Gives a kind's hopeful jobs as much of the energy as they can use, and returns the rest.
-inline fn Queue.offer(edit self, kind: Kind, energy: Energy) -> Energy {
+pub inline fn Queue.offer(edit self, kind: Kind, energy: Energy) -> Energy {
   spec used = min(energy, backlog_of(hopeful(old @jobs, old @pace, kind)))
   claim result == energy - used
   claim @jobs == after_hopeful_work(old @jobs, @pace, kind, used) and @pace == old @pace
@@ -339,7 +323,8 @@ pub fn Queue.skip_to(edit self, job: Pending) -> Bool {
   @aside.first() is some(other) and not comes_first(job, other)
 }
 
-pub fn Queue.drop_due(edit self) {
+// This is inlined, since it's called in every tick and seldom has anything to drop.
+pub inline fn Queue.drop_due(edit self) {
   claim @jobs == due_after(old @jobs, @pace.now) and @pace == old @pace
 
   while @pop_due() is not none {
@@ -439,16 +424,6 @@ pub spec fn after_hopeful_work(jobs: [Pending], pace: Pace, kind: Kind, energy: 
   }
 
   [Pending { ..job, left: job.left - energy }] + jobs[1..]
-}
-
-// The hopeful critical jobs get all the power that they can use, then the hopeful routine ones do,
-// and the hopeless jobs get the rest.
-pub spec fn after_full_power(jobs: [Pending], pace: Pace) -> [Pending] {
-  opaque
-  critical = min(pace.power, backlog_of(hopeful(jobs, pace, :critical)))
-  routine = min(pace.power - critical, backlog_of(hopeful(jobs, pace, :routine)))
-  rest = after_hopeful_work(jobs, pace, :critical, critical)
-  after_work(after_hopeful_work(rest, pace, :routine, routine), pace.power - critical - routine)
 }
 
 // It's among them, however much it has left there.

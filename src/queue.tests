@@ -44,14 +44,6 @@ test "jobs of both kinds fall due in one order" {
   expect due == [1, 2, 3, 0, 5]
 }
 
-test "at full power, critical jobs go ahead of routine ones that are due sooner" {
-  var queue = mixed_queue_of([2, 9, 3, 8], 4)
-  expect queue.first_hopeful(:critical)?.serial == 3
-  queue.tick_at_full_power()
-  expect queue.first_hopeful(:critical) is none
-  expect queue.first_hopeful(:routine) is some(Pending { serial: 0, left: 2, .. })
-}
-
 test "keeping another queue's jobs drops the rest, hopeless or not, and keeps the order" {
   left = each(5, 40, 1000)
   var queue = mixed_queue_of([7, 3, 3, 3, 9, 7], left), other = Queue.new(10), due = List<Int>()
@@ -59,7 +51,8 @@ test "keeping another queue's jobs drops the rest, hopeless or not, and keeps th
     other.add(Pending { deadline, serial, id: 0, left: 35, kind: Kind.all[serial % 2] })
   }
 
-  queue.keep_only(other)
+  var keys = Set<JobKey>()
+  queue.keep_only(other, edit keys)
   for _ in 0..9 { _ = queue.end_tick(0) }
   while queue.pop_due() is some(job) { due.push(job.serial) }
   expect due == [3, 0, 5]
@@ -73,6 +66,7 @@ test "a hopeless job doesn't come first when the one ahead of it is dropped" {
   queue.add(job)
   other.add(job)
   _ = queue.end_tick(0)
-  queue.keep_only(other)
+  var keys = Set<JobKey>()
+  queue.keep_only(other, edit keys)
   expect queue.first_hopeful(kind) is none and queue.size() == 1
 }

@@ -99,8 +99,9 @@ spec fn Scheduler.unfinished(self, harvest: Energy) -> [Pending] {
   after_work(@after_lazy_work(harvest), @energy_to_spare(harvest))
 }
 
-spec fn Scheduler.unfinished_anyway(self) -> [Pending] {
-  after_full_power(@with_full_power.jobs, @with_full_power.pace)
+// The same on the device with unlimited sunlight.
+spec fn Scheduler.unlimited_unfinished(self) -> [Pending] {
+  after_unlimited_work(@unlimited.queue.jobs, @unlimited.queue.pace)
 }
 
 spec fn Scheduler.lazy_work(self, harvest: Energy) -> [Event] {
@@ -115,7 +116,7 @@ spec fn Scheduler.next_work(self, harvest: Energy) -> [Event] {
 // What the next tick reports.
 pub spec fn Scheduler.next_events(self, harvest: Energy) -> [Event] {
   @next_work(harvest)
-    + miss_events(@unfinished(harvest), @unfinished_anyway(), @next_funds(harvest), @now() + 1)
+    + miss_events(@unfinished(harvest), @unlimited_unfinished(), @next_funds(harvest), @now() + 1)
 }
 
 // What's reported as `energy` is spent on each job in turn.
@@ -131,15 +132,16 @@ spec fn work_events(jobs: [Pending], energy: Int) -> [Event] {
     + work_events(jobs[1..], energy - job.left)
 }
 
-// What's reported of the unfinished jobs whose deadline has come. A miss lacks time if the device
-// with full power leaves that job unfinished `anyway`, or if the store can pay for the rest of it.
-spec fn miss_events(jobs: [Pending], anyway: [Pending], funds: Funds, now: Int) -> [Event] {
+// What's reported of the unfinished jobs whose deadline has come. A miss lacks time if the job is
+// among those that the device with `unlimited` sunlight leaves unfinished, or if the store can pay
+// for the rest of it.
+spec fn miss_events(jobs: [Pending], unlimited: [Pending], funds: Funds, now: Int) -> [Event] {
   opaque
   if jobs.size == 0 { return [] }
   job = jobs[0]
-  rest = miss_events(jobs[1..], anyway, funds, now)
+  rest = miss_events(jobs[1..], unlimited, funds, now)
   if job.deadline > now { return rest }
-  lacked = if has_job(anyway, job) or funds.can_pay(job) { Lack.time } else { Lack.energy }
+  lacked = if has_job(unlimited, job) or funds.can_pay(job) { Lack.time } else { Lack.energy }
   [Event.missed(Miss { id: job.id, energy_left: job.left, lacked })] + rest
 }
 

@@ -84,13 +84,13 @@ fn by_hope(world: World, left: [Int], now: Int) -> (List<Int>, List<Int>) {
   (critical + routine, hopeless)
 }
 
-// The energy that each job would still need if there were always enough, and the most jobs that
-// have really waited at once.
-data Unlimited { left: List<Int>, most_waiting: Int = 0 }
+// This model's own device with unlimited sunlight. It has the energy that each job still needs
+// there, and the most jobs that have really waited at once.
+data UnlimitedDevice { left: List<Int>, most_waiting: Int = 0 }
 
 // Whenever an arrival leaves more than twice that many waiting here, those that have really
 // finished count as finished here too.
-fn Unlimited.take_arrivals(edit self, world: World, really_left: [Int], now: Int) {
+fn UnlimitedDevice.take_arrivals(edit self, world: World, really_left: [Int], now: Int) {
   for newest, job in world.jobs {
     if job.release != now { continue }
 
@@ -102,7 +102,7 @@ fn Unlimited.take_arrivals(edit self, world: World, really_left: [Int], now: Int
   }
 }
 
-fn Unlimited.tick(edit self, world: World, now: Int) {
+fn UnlimitedDevice.tick(edit self, world: World, now: Int) {
   var power: Int = world.config.power
   (hopeful, hopeless) = by_hope(world, @left, now)
   for id in hopeful + hopeless {
@@ -114,11 +114,11 @@ fn Unlimited.tick(edit self, world: World, now: Int) {
 
 fn plain_steps(world: World) -> List<Step> {
   trace = world.trace.map(harvest => Int(harvest))
-  var left = world.jobs.map(job => Int(job.energy)), anyway = Unlimited { left }
+  var left = world.jobs.map(job => Int(job.energy)), unlimited = UnlimitedDevice { left }
   var charge: Int = world.config.initial_charge, steps = List<Step>()
   for now, harvest in trace {
-    anyway.take_arrivals(world, left, now)
-    anyway.tick(world, now)
+    unlimited.take_arrivals(world, left, now)
+    unlimited.tick(world, now)
 
     config = Config { ..world.config, capacity: world.capacity_at(now), initial_charge: 0 }
     var events = List<Event>(), power: Int = config.power
@@ -152,7 +152,7 @@ fn plain_steps(world: World) -> List<Step> {
           charge
         }
 
-        lacked = if anyway.left[id] > 0 or can_pay >= left[id] { Lack.time } else { Lack.energy }
+        lacked = if unlimited.left[id] > 0 or can_pay >= left[id] { Lack.time } else { Lack.energy }
         events.push(:missed(Miss { id, energy_left: left[id], lacked }))
       }
     }

@@ -82,7 +82,7 @@ pub proof fn backlog_splits(jobs: [Pending], pace: Pace) {
       + backlog_of(hopeless(jobs, pace))
 }
 
-proof fn only_hopeless_are_left(jobs: [Pending], pace: Pace) {
+pub proof fn only_hopeless_are_left(jobs: [Pending], pace: Pace) {
   require backlog_of(hopeful(jobs, pace, :critical)) == 0
   require backlog_of(hopeful(jobs, pace, :routine)) == 0
   claim every job in jobs { is_hopeless(job, pace) }
@@ -91,31 +91,6 @@ proof fn only_hopeless_are_left(jobs: [Pending], pace: Pace) {
 pub proof fn work_shrinks_backlog(jobs: [Pending], energy: Int) {
   require 0 <= energy <= backlog_of(jobs)
   claim backlog_of(after_work(jobs, energy)) == backlog_of(jobs) - energy
-}
-
-// Once each kind has been offered the power, any that's left has only hopeless jobs to go to.
-proof fn full_power_is_spent(
-  jobs: [Pending],
-  pace: Pace,
-  for_routine: Int,
-  leftover: Int,
-  rest: [Pending],
-) {
-  spec critical = min(pace.power, backlog_of(hopeful(jobs, pace, :critical)))
-  spec halfway = after_hopeful_work(jobs, pace, :critical, critical)
-  spec routine = min(for_routine, backlog_of(hopeful(halfway, pace, :routine)))
-
-  require for_routine == pace.power - critical, leftover == for_routine - routine
-  require rest == after_hopeful_work(halfway, pace, :routine, routine)
-
-  claim after_work(rest, leftover) == after_full_power(jobs, pace)
-  claim leftover == 0 or every job in rest { is_hopeless(job, pace) }
-
-  work_passes_over_others(jobs, pace, :critical, critical)
-  work_passes_over_others(halfway, pace, :routine, routine)
-  work_shrinks_backlog(hopeful(jobs, pace, :critical), critical)
-  work_shrinks_backlog(hopeful(jobs, pace, :routine), routine)
-  if leftover > 0 { only_hopeless_are_left(rest, pace) }
 }
 
 pub proof fn hopeful_work_keeps_order(jobs: [Pending], pace: Pace, kind: Kind, energy: Int) {

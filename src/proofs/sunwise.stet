@@ -63,24 +63,24 @@ proof fn first_job_runs(
   }
 }
 
-proof fn no_misses(jobs: [Pending], anyway: [Pending], funds: Funds, now: Int) {
+proof fn no_misses(jobs: [Pending], unlimited: [Pending], funds: Funds, now: Int) {
   require every job in jobs { job.deadline > now }
-  claim miss_events(jobs, anyway, funds, now).size == 0
+  claim miss_events(jobs, unlimited, funds, now).size == 0
 }
 
 // The causes of later misses don't depend on the jobs before `first`.
 proof fn first_is_missed(
   first: Pending,
   later: [Pending],
-  anyway: [Pending],
+  unlimited: [Pending],
   funds: Funds,
   now: Int,
 ) {
   require every job in later { queue.runs_before(first, job) }
-  claim miss_events(later, anyway, funds, now)
-    == miss_events(later, queue.not_before(anyway, first), funds, now)
+  claim miss_events(later, unlimited, funds, now)
+    == miss_events(later, queue.not_before(unlimited, first), funds, now)
 
-  if later.size > 0 { first_is_missed(first, later[1..], anyway, funds, now) }
+  if later.size > 0 { first_is_missed(first, later[1..], unlimited, funds, now) }
 }
 
 proof fn work_events_add_up(jobs: [Pending], energy: Int) {
@@ -93,18 +93,18 @@ proof fn work_events_add_up(jobs: [Pending], energy: Int) {
   }
 }
 
-proof fn miss_events_add_up(jobs: [Pending], anyway: [Pending], funds: Funds, now: Int) {
-  claim energy_given(miss_events(jobs, anyway, funds, now)) == 0
-  claim energy_missed(miss_events(jobs, anyway, funds, now))
+proof fn miss_events_add_up(jobs: [Pending], unlimited: [Pending], funds: Funds, now: Int) {
+  claim energy_given(miss_events(jobs, unlimited, funds, now)) == 0
+  claim energy_missed(miss_events(jobs, unlimited, funds, now))
     == backlog_of(jobs) - backlog_of(due_after(jobs, now))
 
-  if jobs.size > 0 { miss_events_add_up(jobs[1..], anyway, funds, now) }
+  if jobs.size > 0 { miss_events_add_up(jobs[1..], unlimited, funds, now) }
 }
 
 proof fn events_add_up(
   earlier: [Event],
   jobs: [Pending],
-  anyway: [Pending],
+  unlimited: [Pending],
   energy: Int,
   funds: Funds,
   now: Int,
@@ -112,14 +112,14 @@ proof fn events_add_up(
   require 0 <= energy <= backlog_of(jobs)
 
   spec unfinished = after_work(jobs, energy)
-  spec events = earlier + work_events(jobs, energy) + miss_events(unfinished, anyway, funds, now)
+  spec events = earlier + work_events(jobs, energy) + miss_events(unfinished, unlimited, funds, now)
   claim energy_given(events) == energy_given(earlier) + energy
   claim backlog_of(due_after(unfinished, now)) + energy_missed(events)
     == backlog_of(jobs) + energy_missed(earlier) - energy
 
   work_events_add_up(jobs, energy)
   queue.work_shrinks_backlog(jobs, energy)
-  miss_events_add_up(unfinished, anyway, funds, now)
+  miss_events_add_up(unfinished, unlimited, funds, now)
 }
 
 proof fn accounts_after_adding(
@@ -202,11 +202,11 @@ proof fn misses_keep_account(
   id: Int,
   events: [Event],
   jobs: [Pending],
-  anyway: [Pending],
+  unlimited: [Pending],
   funds: Funds,
   now: Int,
 ) {
-  spec later = events + miss_events(jobs, anyway, funds, now)
+  spec later = events + miss_events(jobs, unlimited, funds, now)
 
   decreases jobs.size
 
@@ -214,7 +214,7 @@ proof fn misses_keep_account(
   claim job_energy(id, later, due_after(jobs, now)) == job_energy(id, events, jobs)
 
   if jobs.size > 0 {
-    misses_keep_account(id, events, jobs[1..], anyway, funds, now)
+    misses_keep_account(id, events, jobs[1..], unlimited, funds, now)
   }
 }
 
@@ -222,20 +222,20 @@ proof fn accounts_after_misses(
   accepted: [Job],
   events: [Event],
   jobs: [Pending],
-  anyway: [Pending],
+  unlimited: [Pending],
   funds: Funds,
   now: Int,
 ) {
   require accounts_for(accepted, events, jobs)
 
-  spec later = events + miss_events(jobs, anyway, funds, now)
+  spec later = events + miss_events(jobs, unlimited, funds, now)
   claim accounts_for(accepted, later, due_after(jobs, now))
 
   prove every id: Int {
     job_count(id, later, due_after(jobs, now)) == job_count(id, events, jobs)
       and job_energy(id, later, due_after(jobs, now)) == job_energy(id, events, jobs)
   } by {
-    misses_keep_account(id, events, jobs, anyway, funds, now)
+    misses_keep_account(id, events, jobs, unlimited, funds, now)
   }
 }
 
@@ -247,18 +247,6 @@ proof fn sources_after_adding(jobs: [Pending], accepted: [Job], job: Job, added:
 proof fn sources_after_work(jobs: [Pending], rest: [Pending], accepted: [Job]) {
   require come_from(jobs, accepted), queue.is_no_more_than(rest, jobs)
   claim come_from(rest, accepted)
-}
-
-proof fn full_power_adds_no_job(jobs: [Pending], pace: Pace, submitted: Int) {
-  require every job in jobs { job.serial < submitted }
-  claim every job in after_full_power(jobs, pace) { job.serial < submitted }
-  claim after_full_power(jobs, pace).size <= jobs.size
-
-  // None of its three rounds of work does.
-  spec critical = min(pace.power, backlog_of(hopeful(jobs, pace, :critical)))
-  spec routine = min(pace.power - critical, backlog_of(hopeful(jobs, pace, :routine)))
-  spec rest = after_hopeful_work(jobs, pace, :critical, critical)
-  prove every job in after_hopeful_work(rest, pace, :routine, routine) { job.serial < submitted }
 }
 
 proof fn lazy_work_adds_no_job(start: Scheduler, harvest: Energy) {
@@ -273,17 +261,19 @@ proof fn lazy_work_adds_no_job(start: Scheduler, harvest: Energy) {
 
 proof fn tick_adds_no_job(start: Scheduler, harvest: Energy) {
   spec jobs = due_after(start.unfinished(harvest), start.now() + 1)
-  spec others = due_after(start.unfinished_anyway(), start.now() + 1)
+  spec unlimited = due_after(start.unlimited_unfinished(), start.now() + 1)
   claim come_from(jobs, start.accepted)
   claim every job in jobs { job.serial < start.submitted }
-  claim every job in others { job.serial < start.submitted }
-  claim jobs.size <= start.most_pending and others.size <= 2 * start.most_pending
+  claim every job in unlimited { job.serial < start.submitted }
+  claim jobs.size <= start.unlimited.most_pending
 
   // Without these steps, the proof can fail in a project that imports the package.
   spec rest = start.after_lazy_work(harvest)
   lazy_work_adds_no_job(start, harvest)
   sources_after_work(rest, start.unfinished(harvest), start.accepted)
-  full_power_adds_no_job(start.with_full_power.jobs, start.with_full_power.pace, start.submitted)
+  unlimited_device.unlimited_work_adds_no_job(
+    start.unlimited.queue.jobs, start.unlimited.queue.pace, start.submitted,
+  )
 }
 
 proof fn work_is_for_jobs(jobs: [Pending], energy: Int) {
@@ -304,14 +294,14 @@ proof fn work_is_for_ready_jobs(start: Scheduler, harvest: Energy) {
   work_is_for_jobs(start.hopeless(), start.energy_to_spare(harvest))
 }
 
-proof fn misses_are_due(jobs: [Pending], anyway: [Pending], funds: Funds, now: Int) {
-  claim every event in miss_events(jobs, anyway, funds, now) {
+proof fn misses_are_due(jobs: [Pending], unlimited: [Pending], funds: Funds, now: Int) {
+  claim every event in miss_events(jobs, unlimited, funds, now) {
     event is :missed(miss) and any job in jobs {
-      job.id == miss.id and job.deadline <= now and (miss.lacked == :time or not anyway.has(job))
+      job.id == miss.id and job.deadline <= now and (miss.lacked == :time or not unlimited.has(job))
     }
   }
 
-  claim every event in miss_events(jobs, anyway, funds, now) {
+  claim every event in miss_events(jobs, unlimited, funds, now) {
     if event is :missed(miss) and miss.lacked == :energy {
       any job in jobs {
         job.id == miss.id and job.left == miss.energy_left and not funds.can_pay(job)
@@ -319,7 +309,7 @@ proof fn misses_are_due(jobs: [Pending], anyway: [Pending], funds: Funds, now: I
     }
   }
 
-  if jobs.size > 0 { misses_are_due(jobs[1..], anyway, funds, now) }
+  if jobs.size > 0 { misses_are_due(jobs[1..], unlimited, funds, now) }
 }
 
 // The jobs get all that they can use, unless what's left fits in the store.
@@ -438,11 +428,11 @@ proof fn tick_adds_up(
   start: Scheduler,
   harvest: Energy,
   jobs: [Pending],
-  others: [Pending],
+  unlimited: [Pending],
   events: [Event],
 ) {
   require jobs == due_after(start.unfinished(harvest), start.now() + 1)
-  require others == due_after(start.unfinished_anyway(), start.now() + 1)
+  require unlimited == due_after(start.unlimited_unfinished(), start.now() + 1)
   require events == start.history + start.next_events(harvest)
 
   spec used = start.energy_to_use(harvest)
@@ -453,25 +443,25 @@ proof fn tick_adds_up(
     == start.backlog() + energy_missed(start.history) - used - spare
   claim accounts_for(start.accepted, events, jobs) and come_from(jobs, start.accepted)
   claim every job in jobs { job.serial < start.submitted }
-  claim every job in others { job.serial < start.submitted }
-  claim jobs.size <= start.most_pending and others.size <= 2 * start.most_pending
+  claim every job in unlimited { job.serial < start.submitted }
+  claim jobs.size <= start.unlimited.most_pending
 
   spec rest = start.after_lazy_work(harvest)
   spec worked = start.history + start.lazy_work(harvest)
   spec unfinished = start.unfinished(harvest)
-  spec anyway = start.unfinished_anyway()
+  spec unlimited_unfinished = start.unlimited_unfinished()
   spec funds = start.next_funds(harvest)
   leftover_goes_to_first(start, harvest)
   prove work_events(start.hopeless(), spare) == work_events(rest, spare)
   lazy_work_adds_up(start, harvest)
-  events_add_up(worked, rest, anyway, spare, funds, start.now() + 1)
+  events_add_up(worked, rest, unlimited_unfinished, spare, funds, start.now() + 1)
 
   accounts_after_work(start.accepted, worked, rest, spare)
   accounts_after_misses(
     start.accepted,
     worked + work_events(rest, spare),
     unfinished,
-    anyway,
+    unlimited_unfinished,
     funds,
     start.now() + 1,
   )
@@ -529,7 +519,7 @@ spec fn is_partway_through_work(
   claim if used == 0 and jobs == start.ready.jobs and events == start.history { result }
 
   // The scheduler is valid between jobs.
-  claim if result { jobs.size <= start.most_pending }
+  claim if result { jobs.size <= start.unlimited.most_pending }
   claim if result {
     come_from(jobs, start.accepted) and accounts_for(start.accepted, events, jobs)
   }
@@ -547,7 +537,7 @@ spec fn is_partway_through_work(
 
   pace = start.ready.pace
   in_order(jobs)
-    and jobs.size <= start.most_pending
+    and jobs.size <= start.unlimited.most_pending
     and come_from(jobs, start.accepted)
     and accounts_for(start.accepted, events, jobs)
     and every job in jobs {
@@ -683,7 +673,7 @@ proof fn work_ends(start: Scheduler, harvest: Energy, used: Int, jobs: [Pending]
   require start.is_next_share(none, jobs, harvest, used) or used == start.energy_to_use(harvest)
 
   claim used == start.energy_to_use(harvest)
-  claim jobs == start.after_lazy_work(harvest) and jobs.size <= start.most_pending
+  claim jobs == start.after_lazy_work(harvest) and jobs.size <= start.unlimited.most_pending
   claim events == start.history + start.lazy_work(harvest)
   claim come_from(jobs, start.accepted) and accounts_for(start.accepted, events, jobs)
   claim every job in jobs {
@@ -725,16 +715,16 @@ proof fn leftover_is_spent(
   leftover_goes_to_first(start, harvest)
 }
 
-spec data Dropping { ready: List<Pending>, anyway: List<Pending>, history: List<Event> }
+spec data Dropping { ready: List<Pending>, unlimited: List<Pending>, history: List<Event> }
 
 // Dropping the rest of the jobs that are due gives the same as dropping them all from `start`.
 spec fn Dropping.ends_as(self, start: Dropping, funds: Funds, now: Int) -> Bool {
   opaque
 
   due_after(@ready, now) == due_after(start.ready, now)
-    and due_after(@anyway, now) == due_after(start.anyway, now)
-    and @history + miss_events(@ready, @anyway, funds, now)
-      == start.history + miss_events(start.ready, start.anyway, funds, now)
+    and due_after(@unlimited, now) == due_after(start.unlimited, now)
+    and @history + miss_events(@ready, @unlimited, funds, now)
+      == start.history + miss_events(start.ready, start.unlimited, funds, now)
 }
 
 proof fn dropping_goes_on(
@@ -743,26 +733,26 @@ proof fn dropping_goes_on(
   now: Int,
   job: Pending,
   rest: [Pending],
-  anyway: [Pending],
+  unlimited: [Pending],
   history: [Event],
 ) {
-  require Dropping { ready: [job] + rest, anyway, history }.ends_as(start, funds, now)
+  require Dropping { ready: [job] + rest, unlimited, history }.ends_as(start, funds, now)
   require in_order([job] + rest), job.deadline <= now
 
   spec miss = Miss {
     id: job.id,
     energy_left: job.left,
-    lacked: if has_job(anyway, job) or funds.can_pay(job) { :time } else { :energy },
+    lacked: if has_job(unlimited, job) or funds.can_pay(job) { :time } else { :energy },
   }
 
   claim Dropping {
     ready: rest,
-    anyway: queue.not_before(anyway, job),
+    unlimited: queue.not_before(unlimited, job),
     history: history + [Event.missed(miss)],
   }.ends_as(start, funds, now)
 
-  queue.skipped_jobs_are_due(anyway, job, now)
-  first_is_missed(job, rest, anyway, funds, now)
+  queue.skipped_jobs_are_due(unlimited, job, now)
+  first_is_missed(job, rest, unlimited, funds, now)
 }
 
 proof fn dropping_ends(
@@ -770,14 +760,14 @@ proof fn dropping_ends(
   funds: Funds,
   now: Int,
   ready: [Pending],
-  anyway: [Pending],
+  unlimited: [Pending],
   history: [Event],
 ) {
-  require Dropping { ready, anyway, history }.ends_as(start, funds, now),
+  require Dropping { ready, unlimited, history }.ends_as(start, funds, now),
     every job in ready { job.deadline > now }
   claim ready == due_after(start.ready, now)
-  claim due_after(anyway, now) == due_after(start.anyway, now)
-  claim history == start.history + miss_events(start.ready, start.anyway, funds, now)
+  claim due_after(unlimited, now) == due_after(start.unlimited, now)
+  claim history == start.history + miss_events(start.ready, start.unlimited, funds, now)
 
-  no_misses(ready, anyway, funds, now)
+  no_misses(ready, unlimited, funds, now)
 }
