@@ -5,7 +5,8 @@
 pub module
 
 part src/replay, src/rules, src/promises, src/guarantee
-part src/proofs/sunwise, src/proofs/replay, src/proofs/kinds, src/proofs/starts
+part src/proofs/accounts, src/proofs/sources, src/proofs/spill, src/proofs/work_loop
+part src/proofs/miss_loop, src/proofs/replay, src/proofs/kinds, src/proofs/starts
 
 must only panic explicitly
 

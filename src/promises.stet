@@ -124,5 +124,3 @@ pub proof fn next_start_is_true(scheduler: Scheduler, next: Tick?, harvest: Ener
   kind_runs_at_its_start(scheduler, :critical, harvest)
   kind_runs_at_its_start(scheduler, :routine, harvest)
 }
-
-spec fn of_kind(jobs: [Pending], kind: Kind) -> [Pending] { jobs.filter(job => job.kind == kind) }

@@ -7,6 +7,8 @@ spec fn Job.as_pending(self, serial: Int) -> Pending {
   Pending { deadline: @deadline, serial, id: @id, left: @energy, kind: @kind }
 }
 
+spec fn of_kind(jobs: [Pending], kind: Kind) -> [Pending] { jobs.filter(job => job.kind == kind) }
+
 spec fn Scheduler.hopeful(self, kind: Kind) -> [Pending] { hopeful(@ready.jobs, @ready.pace, kind) }
 
 spec fn Scheduler.hopeless(self) -> [Pending] { hopeless(@ready.jobs, @ready.pace) }

@@ -1,0 +1,125 @@
+// Lemmas about spill: no job is held back from energy that the store can't keep, and what the
+// hopeful jobs leave of it goes to the first hopeless one.
+
+part of sunwise
+
+// The jobs get all that they can use, unless what's left fits in the store.
+proof fn nothing_is_held_back(
+  jobs: [Pending],
+  limits: Limits,
+  forecast: Forecast,
+  available: Int,
+  power: Int,
+) {
+  require power >= 0
+
+  spec used = lazy_energy(jobs, limits, forecast, available, power)
+  claim used <= power
+  claim used == min(power, backlog_of(jobs)) or available - used <= limits.capacity
+
+  if jobs.size > 0 {
+    spec spare = available - lazy.reserve_at(limits, forecast, forecast.now + 1, jobs[0].deadline)
+    spec share = max(min(min(spare, power), jobs[0].left), 0)
+    nothing_is_held_back(jobs[1..], limits, forecast, available - share, power - share)
+  }
+}
+
+// Each kind's work comes off its own hopeful jobs.
+proof fn lazy_work_shrinks_backlog(start: Scheduler, harvest: Energy) {
+  spec pace = start.ready.pace
+  spec rest = start.after_lazy_work(harvest)
+  spec critical = start.critical_energy(harvest)
+  spec routine = start.routine_energy(harvest)
+  claim backlog_of(hopeful(rest, pace, :critical))
+    == backlog_of(start.hopeful(:critical)) - critical
+  claim backlog_of(hopeful(rest, pace, :routine)) == backlog_of(start.hopeful(:routine)) - routine
+  claim hopeless(rest, pace) == start.hopeless()
+
+  queue.work_passes_over_others(start.ready.jobs, pace, :critical, critical)
+  queue.work_passes_over_others(start.after_critical_work(harvest), pace, :routine, routine)
+  queue.work_shrinks_backlog(start.hopeful(:critical), critical)
+  queue.work_shrinks_backlog(start.hopeful(:routine), routine)
+}
+
+// Each kind gets all that it can use, unless what it leaves fits in the store.
+proof fn neither_kind_is_held_back(start: Scheduler, harvest: Energy) {
+  spec critical = start.critical_energy(harvest)
+  spec routine = start.routine_energy(harvest)
+  spec overflow = start.store.charge + harvest - start.capacity
+  claim critical + routine <= start.power
+  claim critical == min(start.power, backlog_of(start.hopeful(:critical))) or overflow <= critical
+  claim routine == min(start.power - critical, backlog_of(start.hopeful(:routine)))
+    or overflow <= critical + routine
+
+  nothing_is_held_back(
+    start.hopeful(:critical),
+    start.limits(:critical),
+    start.forecast,
+    start.balance(:critical) + harvest,
+    start.power,
+  )
+  nothing_is_held_back(
+    start.hopeful(:routine),
+    start.limits(:routine),
+    start.forecast,
+    start.balance(:routine) + harvest - critical,
+    start.power - critical,
+  )
+}
+
+// Sunlight is only left over once all the jobs are hopeless, and then the first can use it all.
+proof fn leftover_goes_to_first(start: Scheduler, harvest: Energy) {
+  spec used = start.energy_to_use(harvest)
+  spec spare = start.energy_to_spare(harvest)
+  spec rest = start.after_lazy_work(harvest)
+  spec leftover = min(start.store.charge + harvest - used - start.capacity, start.power - used)
+
+  claim if leftover > 0 { rest == start.hopeless() }
+  claim if leftover > 0 and rest.size > 0 { spare == leftover < rest[0].left } else { spare == 0 }
+  claim backlog_of(rest) == start.backlog() - used and used <= start.power
+
+  neither_kind_is_held_back(start, harvest)
+  lazy_work_shrinks_backlog(start, harvest)
+  queue.backlog_splits(start.ready.jobs, start.ready.pace)
+  queue.backlog_splits(rest, start.ready.pace)
+  if leftover > 0 {
+    prove hopeful(rest, start.ready.pace, :critical).size == 0
+    prove hopeful(rest, start.ready.pace, :routine).size == 0
+    prove rest == hopeless(rest, start.ready.pace)
+    if rest.size > 0 {
+      prove is_hopeless(rest[0], start.ready.pace) and rest[0].deadline > start.ready.pace.now
+      prove rest[0].left > start.power
+    }
+  }
+}
+
+// What `end_tick` does with the leftover sunlight is the hopeless jobs' work by the plain rules.
+proof fn leftover_is_spent(
+  start: Scheduler,
+  harvest: Energy,
+  used: Int,
+  jobs: [Pending],
+  leftover: Int,
+) {
+  require used == start.energy_to_use(harvest)
+  require jobs == start.after_lazy_work(harvest)
+  require leftover
+    == min(max(start.store.charge + harvest - used - start.capacity, 0), start.power - used)
+
+  spec spare = start.energy_to_spare(harvest)
+  spec events = work_events(start.hopeless(), spare)
+  spec could_use = min(start.power, start.backlog())
+  claim leftover == 0 or every job in jobs { is_hopeless(job, start.ready.pace) }
+  claim after_work(jobs, leftover) == start.unfinished(harvest)
+  claim if leftover > 0 and jobs.first() is some(job) {
+    spare == leftover
+      and events == [Event.ran(Work { id: job.id, energy: leftover, is_finished: false })]
+  } else {
+    spare == 0 and events.size == 0
+  }
+
+  claim used + spare <= could_use
+  claim used + spare == could_use or start.store.charge + harvest - used - spare <= start.capacity
+
+  leftover_goes_to_first(start, harvest)
+}
