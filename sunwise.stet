@@ -415,7 +415,8 @@ pub inline fn Scheduler.tick(edit self, harvest: Energy, report: fn(Event)) {
     harvest,
   )
   drop_missed(edit @ready, edit @unlimited, @store.charge, @emergency_charge, edit @history, report)
-  proof tick_adds_up(old self, harvest, @ready.jobs, @unlimited.queue.jobs, @history)
+  proof tick_adds_up(old self, harvest, @ready.jobs, @history)
+  proof tick_adds_no_job(old self, harvest, @ready.jobs, @unlimited.queue.jobs)
 }
 
 // Gives each hopeful job in turn the energy that's above its reserve, and returns the total.

@@ -14,11 +14,8 @@ pub proof fn deadlines_are_kept(scheduler: Scheduler, harvest: Energy) {
     }
   }
 
-  spec rest = scheduler.after_lazy_work(harvest)
   work_is_for_ready_jobs(scheduler, harvest)
-  lazy_work_adds_no_job(scheduler, harvest)
-  sources_after_work(rest, scheduler.unfinished(harvest), scheduler.accepted)
-  prove every job in scheduler.unfinished(harvest) { job.deadline > scheduler.now() }
+  next_work_adds_no_job(scheduler, harvest)
   misses_are_due(
     scheduler.unfinished(harvest),
     scheduler.unlimited_unfinished(),

@@ -60,6 +60,10 @@ pub inline fn UnlimitedDevice.tick(edit self) {
   proved require @queue.pace.now < max_tick
   proved require @queue.all_due_after(@queue.pace.now)
 
+  // Without these repeats, a project that imports the package takes half as long again to prove.
+  claim @queue.jobs == after_unlimited_work(old @queue.jobs, old @queue.pace)
+  claim @queue.pace.follows(old @queue.pace)
+
   tick_queue(edit @queue)
 }
 

@@ -181,15 +181,8 @@ proof fn lazy_work_adds_up(start: Scheduler, harvest: Energy) {
 }
 
 // The plain rules for a whole tick keep the accounts.
-proof fn tick_adds_up(
-  start: Scheduler,
-  harvest: Energy,
-  jobs: [Pending],
-  unlimited: [Pending],
-  events: [Event],
-) {
+proof fn tick_adds_up(start: Scheduler, harvest: Energy, jobs: [Pending], events: [Event]) {
   require jobs == due_after(start.unfinished(harvest), start.now() + 1)
-  require unlimited == due_after(start.unlimited_unfinished(), start.now() + 1)
   require events == start.history + start.next_events(harvest)
 
   spec used = start.energy_to_use(harvest)
@@ -198,29 +191,25 @@ proof fn tick_adds_up(
   claim energy_given(events) == energy_given(start.history) + used + spare
   claim backlog_of(jobs) + energy_missed(events)
     == start.backlog() + energy_missed(start.history) - used - spare
-  claim accounts_for(start.accepted, events, jobs) and come_from(jobs, start.accepted)
-  claim every job in jobs { job.serial < start.submitted }
-  claim every job in unlimited { job.serial < start.submitted }
-  claim jobs.size <= start.unlimited.most_pending
+  claim accounts_for(start.accepted, events, jobs)
 
   spec rest = start.after_lazy_work(harvest)
   spec worked = start.history + start.lazy_work(harvest)
   spec unfinished = start.unfinished(harvest)
-  spec unlimited_unfinished = start.unlimited_unfinished()
+  spec unlimited = start.unlimited_unfinished()
   spec funds = start.next_funds(harvest)
   leftover_goes_to_first(start, harvest)
   prove work_events(start.hopeless(), spare) == work_events(rest, spare)
   lazy_work_adds_up(start, harvest)
-  events_add_up(worked, rest, unlimited_unfinished, spare, funds, start.now() + 1)
+  events_add_up(worked, rest, unlimited, spare, funds, start.now() + 1)
 
   accounts_after_work(start.accepted, worked, rest, spare)
   accounts_after_misses(
     start.accepted,
     worked + work_events(rest, spare),
     unfinished,
-    unlimited_unfinished,
+    unlimited,
     funds,
     start.now() + 1,
   )
-  tick_adds_no_job(start, harvest)
 }

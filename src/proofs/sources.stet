@@ -13,31 +13,45 @@ proof fn sources_after_work(jobs: [Pending], rest: [Pending], accepted: [Job]) {
   claim come_from(rest, accepted)
 }
 
-proof fn lazy_work_adds_no_job(start: Scheduler, harvest: Energy) {
-  spec rest = start.after_lazy_work(harvest)
-  claim come_from(rest, start.accepted)
-  claim every job in rest { job.serial < start.submitted and job.deadline > start.now() }
-
-  spec halfway = start.after_critical_work(harvest)
-  prove every job in halfway { job.serial < start.submitted and job.deadline > start.now() }
-  sources_after_work(start.ready.jobs, halfway, start.accepted)
+// What a Scheduler claims of its pending jobs, apart from their accounts: each was submitted and is
+// still to fall due, and there aren't too many.
+spec fn Scheduler.can_hold(self, jobs: [Pending]) -> Bool {
+  come_from(jobs, @accepted)
+    and jobs.size <= @unlimited.most_pending
+    and every job in jobs { job.serial < @submitted and job.deadline > @forecast.now }
 }
 
-proof fn tick_adds_no_job(start: Scheduler, harvest: Energy) {
-  spec jobs = due_after(start.unfinished(harvest), start.now() + 1)
-  spec unlimited = due_after(start.unlimited_unfinished(), start.now() + 1)
-  claim come_from(jobs, start.accepted)
-  claim every job in jobs { job.serial < start.submitted }
-  claim every job in unlimited { job.serial < start.submitted }
-  claim jobs.size <= start.unlimited.most_pending
+proof fn work_adds_no_job(start: Scheduler, jobs: [Pending], rest: [Pending]) {
+  require start.can_hold(jobs), queue.is_no_more_than(rest, jobs), rest.size <= jobs.size
+  claim start.can_hold(rest)
+
+  sources_after_work(jobs, rest, start.accepted)
+}
+
+proof fn next_work_adds_no_job(start: Scheduler, harvest: Energy) {
+  claim start.can_hold(start.unfinished(harvest))
 
   // Without these steps, the proof can fail in a project that imports the package.
-  spec rest = start.after_lazy_work(harvest)
-  lazy_work_adds_no_job(start, harvest)
-  sources_after_work(rest, start.unfinished(harvest), start.accepted)
-  unlimited_device.unlimited_work_adds_no_job(
-    start.unlimited.queue.jobs, start.unlimited.queue.pace, start.submitted,
-  )
+  work_adds_no_job(start, start.ready.jobs, start.after_critical_work(harvest))
+  work_adds_no_job(start, start.after_critical_work(harvest), start.after_lazy_work(harvest))
+  work_adds_no_job(start, start.after_lazy_work(harvest), start.unfinished(harvest))
+}
+
+proof fn tick_adds_no_job(
+  start: Scheduler,
+  harvest: Energy,
+  jobs: [Pending],
+  unlimited: [Pending],
+) {
+  require jobs == due_after(start.unfinished(harvest), start.now() + 1)
+  require unlimited == due_after(start.unlimited_unfinished(), start.now() + 1)
+  claim start.can_hold(jobs)
+  claim every job in unlimited { job.serial < start.submitted }
+
+  // Without these steps, the proof can fail in a project that imports the package.
+  spec before = start.unlimited.queue
+  next_work_adds_no_job(start, harvest)
+  unlimited_device.unlimited_work_adds_no_job(before.jobs, before.pace, start.submitted)
 }
 
 proof fn work_is_for_jobs(jobs: [Pending], energy: Int) {

@@ -39,7 +39,8 @@ spec fn Scheduler.is_next_share(
     and share.energy == @offer(kind, jobs, harvest, used)
 }
 
-// From `start`, the jobs have had `used` so far, which left `jobs` and `events`.
+// From `start`, the jobs have had `used` so far, which left `jobs` and `events`. A scheduler
+// with those is valid, as it has to be between jobs.
 spec fn is_partway_through_work(
   start: Scheduler,
   harvest: Energy,
@@ -51,18 +52,6 @@ spec fn is_partway_through_work(
 
   claim if used == 0 and jobs == start.ready.jobs and events == start.history { result }
 
-  // The scheduler is valid between jobs.
-  claim if result { jobs.size <= start.unlimited.most_pending }
-  claim if result {
-    come_from(jobs, start.accepted) and accounts_for(start.accepted, events, jobs)
-  }
-
-  claim if result {
-    every job in jobs {
-      job.serial < start.submitted and job.deadline > start.forecast.now
-    }
-  }
-
   // This is what each kind has yet to get.
   turn = start.critical_energy(harvest)
   critical = max(turn - used, 0)
@@ -70,12 +59,8 @@ spec fn is_partway_through_work(
 
   pace = start.ready.pace
   in_order(jobs)
-    and jobs.size <= start.unlimited.most_pending
-    and come_from(jobs, start.accepted)
+    and start.can_hold(jobs)
     and accounts_for(start.accepted, events, jobs)
-    and every job in jobs {
-      job.serial < start.submitted and job.deadline > start.forecast.now
-    }
     and critical == start.whole_offer(:critical, jobs, harvest, min(used, turn))
     and routine == start.whole_offer(:routine, jobs, harvest, max(used, turn))
     and after_hopeful_work(
@@ -246,11 +231,7 @@ proof fn work_goes_on(
   kinds_take_turns(start, harvest, used, jobs, events)
   spec pace = start.ready.pace
   spec rest = after_hopeful_work(jobs, pace, job.kind, energy)
-  prove every other in rest {
-    other.serial < start.submitted and other.deadline > start.forecast.now
-  }
-
-  sources_after_work(jobs, rest, start.accepted)
+  work_adds_no_job(start, jobs, rest)
   accounts_after_hopeful_work(start.accepted, events, jobs, pace, job.kind, energy)
   if job.kind == :critical {
     offer_is_taken(start, :critical, jobs, harvest, used)
@@ -267,12 +248,8 @@ proof fn work_ends(start: Scheduler, harvest: Energy, used: Int, jobs: [Pending]
   require start.is_next_share(none, jobs, harvest, used) or used == start.energy_to_use(harvest)
 
   claim used == start.energy_to_use(harvest)
-  claim jobs == start.after_lazy_work(harvest) and jobs.size <= start.unlimited.most_pending
+  claim jobs == start.after_lazy_work(harvest)
   claim events == start.history + start.lazy_work(harvest)
-  claim come_from(jobs, start.accepted) and accounts_for(start.accepted, events, jobs)
-  claim every job in jobs {
-    job.serial < start.submitted and job.deadline > start.forecast.now
-  }
 
   kinds_take_turns(start, harvest, used, jobs, events)
   offer_is_taken(start, :routine, jobs, harvest, used)
