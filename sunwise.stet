@@ -104,9 +104,10 @@ CapacityTooLarge is Shown {
 pub type Scheduler {
   pub readonly store: Store,
 
-  // The capacity from the next tick on, which every decision goes by. Until that tick, the store
-  // keeps its old one, and may hold more than this.
-  capacity: Energy,
+  // The capacity from the next tick on, which every decision goes by. `store.capacity` is that of
+  // the last tick, and only `book_tick` brings it up to date. Until then the store may hold more
+  // than this, so that the next tick's jobs can use the excess.
+  next_capacity: Energy,
   power: PositiveEnergy,
   emergency_charge: Energy,
   forecast: Forecast,
@@ -123,10 +124,10 @@ pub type Scheduler {
   history: ProofOnly<List<Event>>,
 }
   claim @store.harvested <= @forecast.now * max_energy
-  claim @emergency_charge <= @capacity
-  claim @critical_reserves.is_right(Limits { capacity: @capacity, power: @power }, @forecast)
+  claim @emergency_charge <= @next_capacity
+  claim @critical_reserves.is_right(Limits { capacity: @next_capacity, power: @power }, @forecast)
   claim @routine_reserves.is_right(
-    Limits { capacity: @capacity - @emergency_charge, power: @power },
+    Limits { capacity: @next_capacity - @emergency_charge, power: @power },
     @forecast,
   )
   claim every job in @ready.jobs { job.serial < @submitted }
@@ -152,14 +153,15 @@ pub fn Scheduler.new(config: Config) -> Scheduler {
   claim every slot, days in result.forecast.days_seen { days == guessed_days(config.guess, slot) }
 
   claim result.store.capacity == config.capacity and result.power == config.power
-  claim result.capacity == config.capacity and result.emergency_charge == config.emergency_charge
+  claim result.next_capacity == config.capacity
+    and result.emergency_charge == config.emergency_charge
   claim result.store.charge == config.initial_charge
   claim result.store.initial_charge == config.initial_charge
   claim result.store.harvested == 0 and result.store.used == 0 and result.store.spilled == 0
 
   Scheduler {
     store: Store.new(config.capacity, config.initial_charge),
-    capacity: config.capacity,
+    next_capacity: config.capacity,
     power: config.power,
     emergency_charge: config.emergency_charge,
     forecast: Forecast.new(config.slots, config.slot_ticks, config.memory_days, config.guess),
@@ -198,7 +200,7 @@ pub fn Scheduler.start_time(self, deadline: Tick, kind: Kind = :routine) -> Tick
   claim (result is none)
     == (deadline <= @now() or lazy.charge_by(@forecast, @store.charge, deadline) <= kept)
   claim if result is some(start) {
-    if @store.charge <= @capacity {
+    if @store.charge <= @next_capacity {
       lazy.waiting_is_free(@limits(kind), @forecast, @balance(kind), start, deadline)
     } else {
       start == @now()
@@ -278,7 +280,7 @@ pub fn Scheduler.submit(edit self, job: Job) fails TooLate {
 
   claim @now() == (old self).now() and identical(@store, old @store)
   claim identical(@forecast, old @forecast) and @power == old @power
-  claim @capacity == old @capacity and @emergency_charge == old @emergency_charge
+  claim @next_capacity == old @next_capacity and @emergency_charge == old @emergency_charge
   claim @events() == (old self).events()
   claim if succeeds { @jobs() == (old self).jobs() + [job] }
   claim @unlimited.most_pending == max(old @unlimited.most_pending, @pending())
@@ -313,13 +315,13 @@ pub fn Scheduler.set_capacity(edit self, capacity: Int) fails CapacityTooSmall |
     refused == capacity and capacity > max_energy
   }
 
-  claim if succeeds { @capacity == capacity }
-  claim if fails or capacity == old @capacity { identical(self, old self) }
+  claim if succeeds { @next_capacity == capacity }
+  claim if fails or capacity == old @next_capacity { identical(self, old self) }
 
   // Nothing else changes, and the type's claims keep the saved reserves right.
   claim identical(self, Scheduler {
     ..old self,
-    capacity: @capacity,
+    next_capacity: @next_capacity,
     critical_reserves: @critical_reserves,
     routine_reserves: @routine_reserves,
   })
@@ -332,8 +334,8 @@ pub fn Scheduler.set_capacity(edit self, capacity: Int) fails CapacityTooSmall |
   }
 
   if capacity > max_energy { fail CapacityTooLarge { capacity } }
-  if capacity == @capacity { return }
-  @capacity = capacity
+  if capacity == @next_capacity { return }
+  @next_capacity = capacity
 
   // The saved reserves were for the old capacity.
   @critical_reserves = ReserveCache.new()
@@ -350,8 +352,8 @@ pub inline fn Scheduler.tick(edit self, harvest: Energy, report: fn(Event)) {
   spec total = (old self).energy_to_use(harvest) + (old self).energy_to_spare(harvest)
 
   claim @now() == (old self).now() + 1 and @store.harvested == old @store.harvested + harvest
-  claim @store.capacity == @capacity and @power == old @power
-  claim @capacity == old @capacity and @emergency_charge == old @emergency_charge
+  claim @store.capacity == @next_capacity and @power == old @power
+  claim @next_capacity == old @next_capacity and @emergency_charge == old @emergency_charge
   claim @store.initial_charge == old @store.initial_charge and @jobs() == (old self).jobs()
   claim 0 <= @store.used - old @store.used <= could_use
   claim @unlimited.most_pending == old @unlimited.most_pending
@@ -366,7 +368,7 @@ pub inline fn Scheduler.tick(edit self, harvest: Energy, report: fn(Event)) {
 
   // Sunlight is spilled only if the store is full, and the jobs have had all that they could use.
   claim if @store.spilled != old @store.spilled {
-    @store.charge == @store.capacity and @store.used - old @store.used == could_use
+    @store.charge == @next_capacity and @store.used - old @store.used == could_use
   }
 
   // No job outlives its deadline, and one that isn't finished stays until then.
@@ -386,7 +388,7 @@ pub inline fn Scheduler.tick(edit self, harvest: Energy, report: fn(Event)) {
   var used = @run_jobs(harvest, report)
 
   // A hopeless job gets only the energy that would be spilled, within the power that's left.
-  would_spill = max(@store.charge + harvest - used - @capacity, 0)
+  would_spill = max(@store.charge + harvest - used - @next_capacity, 0)
   leftover = min(would_spill, @power - used)
   proof leftover_is_spent(old self, harvest, used, @ready.jobs, leftover)
   if @ready.end_tick(leftover) is some(job) {
@@ -396,7 +398,7 @@ pub inline fn Scheduler.tick(edit self, harvest: Energy, report: fn(Event)) {
 
   prove @history == old @history + (old self).next_work(harvest)
   @unlimited.tick()
-  @store.settle(harvest, used, @capacity)
+  store.book_tick(edit @store, harvest, used, @next_capacity)
 
   // This comes after the work, so that the reserves came from earlier ticks alone.
   @forecast.observe(harvest)
@@ -522,9 +524,10 @@ fn off_limits(kind: Kind, emergency_charge: Energy) -> Energy {
 // A job is scheduled as if the store were only the part that it may spend.
 fn Scheduler.limits(self, kind: Kind) -> Limits {
   claim result.power == @power
-  claim result.capacity == if kind == :critical { @capacity } else { @capacity - @emergency_charge }
+  claim result.capacity
+    == if kind == :critical { @next_capacity } else { @next_capacity - @emergency_charge }
 
-  Limits { capacity: @capacity - off_limits(kind, @emergency_charge), power: @power }
+  Limits { capacity: @next_capacity - off_limits(kind, @emergency_charge), power: @power }
 }
 
 fn Scheduler.balance(self, kind: Kind) -> Balance {

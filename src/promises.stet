@@ -27,7 +27,7 @@ pub proof fn deadlines_are_kept(scheduler: Scheduler, harvest: Energy) {
 // Given ample sunlight, the real device does just what the device with unlimited sunlight does. So
 // that one is true to its name, and a device that has always had plenty never blames energy.
 pub proof fn ample_sunlight_is_enough(scheduler: Scheduler, harvest: Energy) {
-  require harvest >= scheduler.capacity + scheduler.power
+  require harvest >= scheduler.next_capacity + scheduler.power
   require scheduler.ready.jobs == scheduler.unlimited.queue.jobs
   claim scheduler.unfinished(harvest) == scheduler.unlimited_unfinished()
   claim every event in scheduler.next_events(harvest) {
@@ -44,7 +44,8 @@ pub proof fn ample_sunlight_is_enough(scheduler: Scheduler, harvest: Energy) {
 // Take away the jobs that can no longer finish, and the store and the others fare just the same.
 pub proof fn hopeless_jobs_cost_nothing(scheduler: Scheduler, without: Scheduler, harvest: Energy) {
   require identical(without.store, scheduler.store) and without.power == scheduler.power
-  require identical(without.forecast, scheduler.forecast) and without.capacity == scheduler.capacity
+  require identical(without.forecast, scheduler.forecast)
+    and without.next_capacity == scheduler.next_capacity
   require without.emergency_charge == scheduler.emergency_charge
   require without.ready.jobs == scheduler.ready.jobs.filter(job => {
     job.left <= scheduler.power * (job.deadline - scheduler.now())
@@ -55,7 +56,8 @@ pub proof fn hopeless_jobs_cost_nothing(scheduler: Scheduler, without: Scheduler
 
   // Any more work comes from sunlight that neither the store nor another job had a use for.
   claim if scheduler.next_work(harvest) != without.next_work(harvest) {
-    scheduler.next_charge(harvest) == scheduler.capacity and without.unfinished(harvest).size == 0
+    scheduler.next_charge(harvest) == scheduler.next_capacity
+      and without.unfinished(harvest).size == 0
   }
 
   // The two have the same hopeful jobs of each kind.

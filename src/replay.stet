@@ -30,7 +30,7 @@ pub fn replay(config: Config, jobs: [PlannedJob], trace: [Energy]) -> Report use
 
   // It's the caller's device that's tried, and the trace can't reach it by way of the guess.
   claim before Scheduler.new(given) { identical(given, config) }
-  claim before Scheduler.tick(scheduler, _, _) { scheduler.capacity == config.capacity }
+  claim before Scheduler.tick(scheduler, _, _) { scheduler.next_capacity == config.capacity }
 
   // The scheduler is given a tick's sunlight only when it has reached that tick.
   claim before Scheduler.tick(scheduler, harvest, _) { harvest == trace[scheduler.now()] }
@@ -113,8 +113,8 @@ inline fn record_tick(edit scheduler: Scheduler, harvest: Energy, edit outcomes:
     and scheduler.jobs() == (old scheduler).jobs()
   claim scheduler.forecast.follows(old scheduler.forecast, harvest)
   claim scheduler.store.harvested == old scheduler.store.harvested + harvest
-  claim scheduler.store.capacity == scheduler.capacity
-    and scheduler.capacity == old scheduler.capacity
+  claim scheduler.store.capacity == scheduler.next_capacity
+    and scheduler.next_capacity == old scheduler.next_capacity
   claim scheduler.store.initial_charge == old scheduler.store.initial_charge
 
   now = scheduler.now()

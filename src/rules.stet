@@ -53,7 +53,7 @@ spec fn Scheduler.energy_to_use(self, harvest: Energy) -> Int {
 // What the hopeless jobs then get: the energy that would be spilled, within the power that's left.
 spec fn Scheduler.energy_to_spare(self, harvest: Energy) -> Int {
   used = @energy_to_use(harvest)
-  would_spill = max(@store.charge + harvest - used - @capacity, 0)
+  would_spill = max(@store.charge + harvest - used - @next_capacity, 0)
   min(min(would_spill, @power - used), backlog_of(@hopeless()))
 }
 
@@ -78,7 +78,7 @@ spec fn lazy_energy(
 
 // What the store holds at the end of the next tick.
 spec fn Scheduler.next_charge(self, harvest: Energy) -> Int {
-  min(@store.charge + harvest - @energy_to_use(harvest), @capacity)
+  min(@store.charge + harvest - @energy_to_use(harvest), @next_capacity)
 }
 
 spec fn Scheduler.next_funds(self, harvest: Energy) -> Funds {

@@ -175,6 +175,14 @@ test "the capacity can swing between nothing and the largest" {
   expect scheduler.store.spilled == i128(largest) * 20
 }
 
+test "a user can still settle a Store by hand, with or without a capacity" {
+  var store = sunwise.Store.new(10, 9)
+  store.settle(7, 4)
+  expect (store.capacity, store.charge, store.used, store.spilled) == (10, 10, 4, 2)
+  store.settle(1, 2, capacity: 5)
+  expect (store.capacity, store.charge, store.used, store.spilled) == (5, 5, 6, 6)
+}
+
 // A job that came sooner had more ticks in which ample sunlight could have saved it, so the cause
 // of its miss may differ.
 fn without_causes(events: [(Int, Event)]) -> List<(Int, Event)> {

@@ -45,7 +45,7 @@ proof fn lazy_work_shrinks_backlog(start: Scheduler, harvest: Energy) {
 proof fn neither_kind_is_held_back(start: Scheduler, harvest: Energy) {
   spec critical = start.critical_energy(harvest)
   spec routine = start.routine_energy(harvest)
-  spec overflow = start.store.charge + harvest - start.capacity
+  spec overflow = start.store.charge + harvest - start.next_capacity
   claim critical + routine <= start.power
   claim critical == min(start.power, backlog_of(start.hopeful(:critical))) or overflow <= critical
   claim routine == min(start.power - critical, backlog_of(start.hopeful(:routine)))
@@ -72,7 +72,7 @@ proof fn leftover_goes_to_first(start: Scheduler, harvest: Energy) {
   spec used = start.energy_to_use(harvest)
   spec spare = start.energy_to_spare(harvest)
   spec rest = start.after_lazy_work(harvest)
-  spec leftover = min(start.store.charge + harvest - used - start.capacity, start.power - used)
+  spec leftover = min(start.store.charge + harvest - used - start.next_capacity, start.power - used)
 
   claim if leftover > 0 { rest == start.hopeless() }
   claim if leftover > 0 and rest.size > 0 { spare == leftover < rest[0].left } else { spare == 0 }
@@ -104,7 +104,7 @@ proof fn leftover_is_spent(
   require used == start.energy_to_use(harvest)
   require jobs == start.after_lazy_work(harvest)
   require leftover
-    == min(max(start.store.charge + harvest - used - start.capacity, 0), start.power - used)
+    == min(max(start.store.charge + harvest - used - start.next_capacity, 0), start.power - used)
 
   spec spare = start.energy_to_spare(harvest)
   spec events = work_events(start.hopeless(), spare)
@@ -119,7 +119,8 @@ proof fn leftover_is_spent(
   }
 
   claim used + spare <= could_use
-  claim used + spare == could_use or start.store.charge + harvest - used - spare <= start.capacity
+  claim used + spare == could_use
+    or start.store.charge + harvest - used - spare <= start.next_capacity
 
   leftover_goes_to_first(start, harvest)
 }
