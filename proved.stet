@@ -1,11 +1,15 @@
-// This file is only here for its proofs, and the package's users can't import it. On `tick` itself,
-// these claims would cover each user's closure too, and stop it from allocating or printing.
+// Claims that need a caller of their own: about what `tick` gives a closure, about any call of
+// `set_capacity`, and about several calls in a row. This file is only here for its proofs, and the
+// package's users can't import it.
 
 import ./src/units { max_tick }
 import ./sunwise {
   Config, Energy, Event, Job, PlannedJob, Scheduler, critical_cost, critical_jobs_fit, energy_given,
   energy_missed, has_finished,
 }
+
+// The first three functions each give `tick` a closure. On `tick` itself, their claims would cover
+// each user's closure too, and stop it from allocating or printing.
 
 // Runs a tick, and returns the energy that its events gave to jobs.
 pub fn energy_reported(edit scheduler: Scheduler, harvest: Energy) -> i128 {

@@ -198,7 +198,7 @@ pub fn Scheduler.start_time(self, deadline: Tick, kind: Kind = :routine) -> Tick
   claim lazy.is_start_time(result, @limits(kind), @forecast, @balance(kind), deadline)
   claim result == @predicted_start(deadline, kind)
   claim (result is none)
-    == (deadline <= @now() or lazy.charge_by(@forecast, @store.charge, deadline) <= kept)
+    == (deadline <= @now() or lazy.balance_by(@forecast, @store.charge, deadline) <= kept)
   claim if result is some(start) {
     if @store.charge <= @next_capacity {
       lazy.waiting_is_free(@limits(kind), @forecast, @balance(kind), start, deadline)
@@ -349,7 +349,7 @@ pub inline fn Scheduler.tick(edit self, harvest: Energy, report: fn(Event)) {
   require @now() < max_tick
 
   spec could_use = min(old @power, (old self).backlog())
-  spec total = (old self).energy_to_use(harvest) + (old self).energy_to_spare(harvest)
+  spec total = (old self).energy_to_use(harvest) + (old self).hopeless_energy(harvest)
 
   claim @now() == (old self).now() + 1 and @store.harvested == old @store.harvested + harvest
   claim @store.capacity == @next_capacity and @power == old @power
@@ -389,11 +389,11 @@ pub inline fn Scheduler.tick(edit self, harvest: Energy, report: fn(Event)) {
 
   // A hopeless job gets only the energy that would be spilled, within the power that's left.
   would_spill = max(@store.charge + harvest - used - @next_capacity, 0)
-  leftover = min(would_spill, @power - used)
-  proof leftover_is_spent(old self, harvest, used, @ready.jobs, leftover)
-  if @ready.end_tick(leftover) is some(job) {
-    used += leftover
-    tell(:ran(Work { id: job.id, energy: leftover, is_finished: false }), edit @history, report)
+  for_hopeless = min(would_spill, @power - used)
+  proof spill_is_spent(old self, harvest, used, @ready.jobs, for_hopeless)
+  if @ready.end_tick(for_hopeless) is some(job) {
+    used += for_hopeless
+    tell(:ran(Work { id: job.id, energy: for_hopeless, is_finished: false }), edit @history, report)
   }
 
   prove @history == old @history + (old self).next_work(harvest)

@@ -106,7 +106,7 @@ test "a start time is found at once for the farthest deadline" {
   expect steady(max_energy, 0, expected: max_energy).start_time(max_tick) == 0
 }
 
-test "the next start is that of the most urgent job" {
+test "the next start is the earliest of the waiting jobs' starts" {
   var scheduler = steady(100, 20)
   expect scheduler.next_start() is none
   for deadline in [50, 30, 40] { scheduler.submit(Job { id: 0, energy: 1, deadline }) }

@@ -43,11 +43,11 @@ spec fn carried_back(limits: Limits, forecast: Forecast, from: Int, to: Int, lat
 spec fn within(n: Int, low: Int, high: Int) -> Int { max(low, min(n, high)) }
 
 // The work that a device which never holds back would get done in the ticks from..to.
-spec fn most_work(limits: Limits, forecast: Forecast, charge: Int, from: Int, to: Int) -> Int {
+spec fn most_work(limits: Limits, forecast: Forecast, balance: Int, from: Int, to: Int) -> Int {
   decreases to - from
 
   if from >= to { return 0 }
-  available = charge + forecast.expected_at(from)
+  available = balance + forecast.expected_at(from)
   used = within(available, 0, limits.power)
   used + most_work(limits, forecast, min(available - used, limits.capacity), from + 1, to)
 }
@@ -158,14 +158,15 @@ pub fn ReserveCache.after_this_tick(
 
 // Returns the first tick in which there would be energy above the reserve, if the forecast came
 // true and nothing were spent until then. Returns none if there'd be no energy by the deadline.
-pub fn start_time(limits: Limits, forecast: Forecast, charge: Balance, deadline: Tick) -> Tick? {
+pub fn start_time(limits: Limits, forecast: Forecast, balance: Balance, deadline: Tick) -> Tick? {
   claim if result is some(start) { forecast.now <= start < deadline }
-  claim is_start_time(result, limits, forecast, charge, deadline)
-  claim (result is none) == (deadline <= forecast.now or charge_by(forecast, charge, deadline) <= 0)
+  claim is_start_time(result, limits, forecast, balance, deadline)
+  claim (result is none)
+    == (deadline <= forecast.now or balance_by(forecast, balance, deadline) <= 0)
 
   // Waiting until then spills nothing, and allows as much work as starting now would.
-  claim if result is some(start) and charge <= limits.capacity {
-    waiting_is_free(limits, forecast, charge, start, deadline)
+  claim if result is some(start) and balance <= limits.capacity {
+    waiting_is_free(limits, forecast, balance, start, deadline)
   }
 
   total_so_far = forecast.total_before(forecast.now)
@@ -175,27 +176,27 @@ pub fn start_time(limits: Limits, forecast: Forecast, charge: Balance, deadline:
   while low < high {
     invariant forecast.now <= low and high <= deadline
     invariant every tick in forecast.now..low {
-      not has_spare(limits, forecast, charge, tick, deadline)
+      not is_above_reserve(limits, forecast, balance, tick, deadline)
     }
 
-    invariant high == deadline or has_spare(limits, forecast, charge, high, deadline)
+    invariant high == deadline or is_above_reserve(limits, forecast, balance, high, deadline)
     decreases high - low
 
     tick = low + (high - low) / 2
-    available = forecast.total_before(tick + 1) - total_so_far + charge
+    available = forecast.total_before(tick + 1) - total_so_far + balance
     if available > reserve(limits, forecast, tick + 1, deadline) {
       high = tick
     } else {
-      proof no_spare_earlier(limits, forecast, charge, tick, deadline)
+      proof within_reserve_earlier(limits, forecast, balance, tick, deadline)
       low = tick + 1
     }
   }
 
   proof if low < deadline {
-    spare_needs_energy(limits, forecast, charge, low, deadline)
-    if charge <= limits.capacity { waits_for_free(limits, forecast, charge, low, deadline) }
+    start_needs_energy(limits, forecast, balance, low, deadline)
+    if balance <= limits.capacity { waits_for_free(limits, forecast, balance, low, deadline) }
   } else if forecast.now < deadline {
-    spare_needs_energy(limits, forecast, charge, deadline - 1, deadline)
+    start_needs_energy(limits, forecast, balance, deadline - 1, deadline)
   }
 
   if low < deadline { low } else { none }
@@ -205,42 +206,46 @@ pub fn start_time(limits: Limits, forecast: Forecast, charge: Balance, deadline:
 pub fn starts_by(
   limits: Limits,
   forecast: Forecast,
-  charge: Balance,
+  balance: Balance,
   tick: Tick,
   deadline: Tick,
 ) -> Bool {
   require forecast.now <= tick < deadline
-  claim result
-    == any start in forecast.now..=tick { has_spare(limits, forecast, charge, start, deadline) }
+  claim result == any start in forecast.now..=tick {
+    is_above_reserve(limits, forecast, balance, start, deadline)
+  }
 
-  available = forecast.total_before(tick + 1) - forecast.total_before(forecast.now) + charge
-  is_spare = available > reserve(limits, forecast, tick + 1, deadline)
-  proof if not is_spare { no_spare_earlier(limits, forecast, charge, tick, deadline) }
-  is_spare
+  available = forecast.total_before(tick + 1) - forecast.total_before(forecast.now) + balance
+  has_started = available > reserve(limits, forecast, tick + 1, deadline)
+  proof if not has_started {
+    within_reserve_earlier(limits, forecast, balance, tick, deadline)
+  }
+
+  has_started
 }
 
-// It's the first tick with energy to spare, or none if there's no such tick.
+// It's the first tick with energy above the reserve, or none if there's no such tick.
 pub spec fn is_start_time(
   start: Tick?,
   limits: Limits,
   forecast: Forecast,
-  charge: Int,
+  balance: Int,
   deadline: Int,
 ) -> Bool {
-  if start is some(tick) and not has_spare(limits, forecast, charge, tick, deadline) {
+  if start is some(tick) and not is_above_reserve(limits, forecast, balance, tick, deadline) {
     return false
   }
 
   every tick in forecast.now..(start else deadline) {
-    not has_spare(limits, forecast, charge, tick, deadline)
+    not is_above_reserve(limits, forecast, balance, tick, deadline)
   }
 }
 
-// The first tick with energy to spare, of those in from..deadline.
-pub spec fn first_spare(
+// The first tick with energy above the reserve, of those in from..deadline.
+pub spec fn first_above_reserve(
   limits: Limits,
   forecast: Forecast,
-  charge: Int,
+  balance: Int,
   from: Tick,
   deadline: Tick,
 ) -> Tick? {
@@ -248,45 +253,45 @@ pub spec fn first_spare(
 
   decreases deadline - from
   claim if result is some(start) {
-    from <= start < deadline and has_spare(limits, forecast, charge, start, deadline)
+    from <= start < deadline and is_above_reserve(limits, forecast, balance, start, deadline)
   }
 
   claim every tick in from..(result else deadline) {
-    not has_spare(limits, forecast, charge, tick, deadline)
+    not is_above_reserve(limits, forecast, balance, tick, deadline)
   }
 
   if from >= deadline { return none }
-  if has_spare(limits, forecast, charge, from, deadline) { return from }
-  first_spare(limits, forecast, charge, from + 1, deadline)
+  if is_above_reserve(limits, forecast, balance, from, deadline) { return from }
+  first_above_reserve(limits, forecast, balance, from + 1, deadline)
 }
 
-// The charge at the start of a tick, if the forecast came true and nothing were spent or spilled.
-pub spec fn charge_by(forecast: Forecast, charge: Int, tick: Int) -> Int {
-  charge + forecast.expected_between(forecast.now, tick)
+// The balance at the start of a tick, if the forecast came true and nothing were spent or spilled.
+pub spec fn balance_by(forecast: Forecast, balance: Int, tick: Int) -> Int {
+  balance + forecast.expected_between(forecast.now, tick)
 }
 
-// By the end of this tick, that charge would be above the reserve.
-pub spec fn has_spare(
+// By the end of this tick, that balance would be above the reserve.
+pub spec fn is_above_reserve(
   limits: Limits,
   forecast: Forecast,
-  charge: Int,
+  balance: Int,
   tick: Int,
   deadline: Int,
 ) -> Bool {
-  charge_by(forecast, charge, tick + 1) > reserve_at(limits, forecast, tick + 1, deadline)
+  balance_by(forecast, balance, tick + 1) > reserve_at(limits, forecast, tick + 1, deadline)
 }
 
 pub spec fn waiting_is_free(
   limits: Limits,
   forecast: Forecast,
-  charge: Int,
+  balance: Int,
   start: Int,
   deadline: Int,
 ) -> Bool {
-  saved = charge_by(forecast, charge, start)
+  saved = balance_by(forecast, balance, start)
   saved <= limits.capacity
     and most_work(limits, forecast, saved, start, deadline)
-      == most_work(limits, forecast, charge, forecast.now, deadline)
+      == most_work(limits, forecast, balance, forecast.now, deadline)
 }
 
 // How the reserve at the start of some ticks follows from the one at their end. Any number of the

@@ -1,5 +1,5 @@
-// What must never happen, stated without the rules. `tick` is proved to report `next_events`, and
-// to leave `next_charge` in the store.
+// The harms that a tick must never do. `tick` is proved to follow the plain rules in rules.stet,
+// such as `next_events` and `next_charge`, and these claims show that those rules do no such harm.
 
 part of sunwise
 
@@ -35,7 +35,7 @@ pub proof fn ample_sunlight_is_enough(scheduler: Scheduler, harvest: Energy) {
   }
 
   neither_kind_is_held_back(scheduler, harvest)
-  leftover_goes_to_first(scheduler, harvest)
+  spill_goes_to_first(scheduler, harvest)
   work_is_for_ready_jobs(scheduler, harvest)
   spec unfinished = scheduler.unfinished(harvest)
   misses_are_due(unfinished, unfinished, scheduler.next_funds(harvest), scheduler.now() + 1)
@@ -67,7 +67,7 @@ pub proof fn hopeless_jobs_cost_nothing(scheduler: Scheduler, without: Scheduler
   prove without.hopeful(:routine) == scheduler.hopeful(:routine) and without.hopeless().size == 0
   prove without.critical_energy(harvest) == scheduler.critical_energy(harvest)
   prove without.energy_to_use(harvest) == scheduler.energy_to_use(harvest)
-  leftover_goes_to_first(without, harvest)
+  spill_goes_to_first(without, harvest)
 }
 
 // Nobody is sent to buy a larger panel by a miss that the store could have paid for.
@@ -107,7 +107,7 @@ pub proof fn emergency_charge_is_kept(scheduler: Scheduler, harvest: Energy) {
 
   spec critical = scheduler.critical_energy(harvest)
   routine_work_is_from_the_rest(scheduler, harvest)
-  prove scheduler.routine_energy(harvest) == 0 and scheduler.energy_to_spare(harvest) <= 0
+  prove scheduler.routine_energy(harvest) == 0 and scheduler.hopeless_energy(harvest) <= 0
   other_kind_is_untouched(scheduler.ready.jobs, scheduler.ready.pace, :critical, critical)
   work_is_for_jobs(scheduler.hopeful(:critical), critical)
 }

@@ -205,7 +205,7 @@ fn work_on_first(
 }
 
 // Gives a kind's hopeful jobs as much of the energy as they can use, and returns the rest.
-pub inline fn Queue.offer(edit self, kind: Kind, energy: Energy) -> Energy {
+pub inline fn Queue.spend_on(edit self, kind: Kind, energy: Energy) -> Energy {
   spec used = min(energy, backlog_of(hopeful(old @jobs, old @pace, kind)))
   claim result == energy - used
   claim @jobs == after_hopeful_work(old @jobs, @pace, kind, used) and @pace == old @pace
@@ -233,21 +233,21 @@ pub inline fn Queue.offer(edit self, kind: Kind, energy: Energy) -> Energy {
 
 // Moves on to the next tick. Any energy that the hopeful jobs had no use for goes to the first
 // hopeless one, which is returned. That needs more than a tick's power, so it takes it all.
-pub inline fn Queue.end_tick(edit self, leftover: Energy) -> Pending? {
+pub inline fn Queue.end_tick(edit self, for_hopeless: Energy) -> Pending? {
   proved require @pace.now < max_tick
-  proved require leftover <= @pace.power and @all_due_after(@pace.now)
-  proved require leftover == 0 or every job in @jobs { is_hopeless(job, @pace) }
-  claim result == if leftover > 0 { (old @jobs).first() } else { none }
-  claim @jobs == after_work(old @jobs, leftover) and @pace.follows(old @pace)
+  proved require for_hopeless <= @pace.power and @all_due_after(@pace.now)
+  proved require for_hopeless == 0 or every job in @jobs { is_hopeless(job, @pace) }
+  claim result == if for_hopeless > 0 { (old @jobs).first() } else { none }
+  claim @jobs == after_work(old @jobs, for_hopeless) and @pace.follows(old @pace)
 
   proof aside_is_first(self)
-  served = if leftover > 0 { @aside.first() } else { none }
+  served = if for_hopeless > 0 { @aside.first() } else { none }
   if served is some(job) {
-    @aside.replace_first(Pending { ..job, left: job.left - leftover })
+    @aside.replace_first(Pending { ..job, left: job.left - for_hopeless })
   }
 
-  proof work_keeps_order(@jobs, leftover)
-  @jobs = proof_only(after_work(@jobs, leftover))
+  proof work_keeps_order(@jobs, for_hopeless)
+  @jobs = proof_only(after_work(@jobs, for_hopeless))
   prove is_permutation(@critical.items() + @routine.items() + @aside.items(), @jobs)
   @pace.now += 1
   set_aside(edit @critical, edit @aside, @pace, proof_only(:critical))

@@ -15,7 +15,7 @@ spec fn Scheduler.hopeless(self) -> [Pending] { hopeless(@ready.jobs, @ready.pac
 
 // What `start_time` returns.
 spec fn Scheduler.predicted_start(self, deadline: Tick, kind: Kind) -> Tick? {
-  lazy.first_spare(@limits(kind), @forecast, @balance(kind), @now(), deadline)
+  lazy.first_above_reserve(@limits(kind), @forecast, @balance(kind), @now(), deadline)
 }
 
 // A job's predicted start, unless it will be hopeless as that tick begins.
@@ -51,7 +51,7 @@ spec fn Scheduler.energy_to_use(self, harvest: Energy) -> Int {
 }
 
 // What the hopeless jobs then get: the energy that would be spilled, within the power that's left.
-spec fn Scheduler.energy_to_spare(self, harvest: Energy) -> Int {
+spec fn Scheduler.hopeless_energy(self, harvest: Energy) -> Int {
   used = @energy_to_use(harvest)
   would_spill = max(@store.charge + harvest - used - @next_capacity, 0)
   min(min(would_spill, @power - used), backlog_of(@hopeless()))
@@ -71,8 +71,8 @@ spec fn lazy_energy(
   claim 0 <= result <= backlog_of(jobs)
 
   if jobs.size == 0 { return 0 }
-  spare = available - lazy.reserve_at(limits, forecast, forecast.now + 1, jobs[0].deadline)
-  share = max(min(min(spare, power), jobs[0].left), 0)
+  above_reserve = available - lazy.reserve_at(limits, forecast, forecast.now + 1, jobs[0].deadline)
+  share = max(min(min(above_reserve, power), jobs[0].left), 0)
   share + lazy_energy(jobs[1..], limits, forecast, available - share, power - share)
 }
 
@@ -95,10 +95,10 @@ spec fn Scheduler.after_lazy_work(self, harvest: Energy) -> [Pending] {
   after_hopeful_work(rest, @ready.pace, :routine, @routine_energy(harvest))
 }
 
-// What's left of the jobs after the next tick's work. There's only energy to spare once the hopeful
-// ones have all finished.
+// What's left of the jobs after the next tick's work. The hopeless ones get energy only once the
+// hopeful ones have all finished.
 spec fn Scheduler.unfinished(self, harvest: Energy) -> [Pending] {
-  after_work(@after_lazy_work(harvest), @energy_to_spare(harvest))
+  after_work(@after_lazy_work(harvest), @hopeless_energy(harvest))
 }
 
 // The same on the device with unlimited sunlight.
@@ -112,7 +112,7 @@ spec fn Scheduler.lazy_work(self, harvest: Energy) -> [Event] {
 }
 
 spec fn Scheduler.next_work(self, harvest: Energy) -> [Event] {
-  @lazy_work(harvest) + work_events(@hopeless(), @energy_to_spare(harvest))
+  @lazy_work(harvest) + work_events(@hopeless(), @hopeless_energy(harvest))
 }
 
 // What the next tick reports.

@@ -75,10 +75,10 @@ fn tick_queue(edit waiting: Queue) {
   claim waiting.jobs == after_unlimited_work(old waiting.jobs, old waiting.pace)
   claim waiting.pace.follows(old waiting.pace)
 
-  for_routine = waiting.offer(:critical, waiting.pace.power)
-  leftover = waiting.offer(:routine, for_routine)
-  proof full_power_is_spent(old waiting.jobs, waiting.pace, for_routine, leftover, waiting.jobs)
-  _ = waiting.end_tick(leftover)
+  for_routine = waiting.spend_on(:critical, waiting.pace.power)
+  for_hopeless = waiting.spend_on(:routine, for_routine)
+  proof full_power_is_spent(old waiting.jobs, waiting.pace, for_routine, for_hopeless, waiting.jobs)
+  _ = waiting.end_tick(for_hopeless)
 }
 
 // Whether it misses a job that the real device has just missed. It drops the jobs before that one,

@@ -314,7 +314,7 @@ fn without_job(step: Step, id: Int, rivals: Set<Int>, is_hopeful: [Bool]) -> Ste
   Step { events, charge: step.charge, spilled: 0 }
 }
 
-test "a job that could never finish costs the store nothing, and others only their spare sunlight" {
+test "a job that could never finish costs the store nothing, and others only work from spill" {
   var rng = random.new(10)
   for _ in 0..3000 {
     world = random_world(edit rng, 30, 10)
@@ -327,7 +327,7 @@ test "a job that could never finish costs the store nothing, and others only the
     steps = world.steps()
     with_job = World { ..world, jobs: world.jobs + [job] }.steps()
 
-    // Other jobs that can't finish either share the spare sunlight with this one, by deadline.
+    // Other jobs that can't finish either share what would be spilled with this one, by deadline.
     var rivals = Set<Int>()
     for now, is_hopeful in can_finish(world, steps) {
       for event in steps[now].events {

@@ -186,11 +186,11 @@ proof fn tick_adds_up(start: Scheduler, harvest: Energy, jobs: [Pending], events
   require events == start.history + start.next_events(harvest)
 
   spec used = start.energy_to_use(harvest)
-  spec spare = start.energy_to_spare(harvest)
+  spec hopeless_energy = start.hopeless_energy(harvest)
 
-  claim energy_given(events) == energy_given(start.history) + used + spare
+  claim energy_given(events) == energy_given(start.history) + used + hopeless_energy
   claim backlog_of(jobs) + energy_missed(events)
-    == start.backlog() + energy_missed(start.history) - used - spare
+    == start.backlog() + energy_missed(start.history) - used - hopeless_energy
   claim accounts_for(start.accepted, events, jobs)
 
   spec rest = start.after_lazy_work(harvest)
@@ -198,15 +198,15 @@ proof fn tick_adds_up(start: Scheduler, harvest: Energy, jobs: [Pending], events
   spec unfinished = start.unfinished(harvest)
   spec unlimited = start.unlimited_unfinished()
   spec funds = start.next_funds(harvest)
-  leftover_goes_to_first(start, harvest)
-  prove work_events(start.hopeless(), spare) == work_events(rest, spare)
+  spill_goes_to_first(start, harvest)
+  prove work_events(start.hopeless(), hopeless_energy) == work_events(rest, hopeless_energy)
   lazy_work_adds_up(start, harvest)
-  events_add_up(worked, rest, unlimited, spare, funds, start.now() + 1)
+  events_add_up(worked, rest, unlimited, hopeless_energy, funds, start.now() + 1)
 
-  accounts_after_work(start.accepted, worked, rest, spare)
+  accounts_after_work(start.accepted, worked, rest, hopeless_energy)
   accounts_after_misses(
     start.accepted,
-    worked + work_events(rest, spare),
+    worked + work_events(rest, hopeless_energy),
     unfinished,
     unlimited,
     funds,

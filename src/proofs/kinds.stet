@@ -12,8 +12,9 @@ proof fn work_is_paid_for(
   claim lazy_energy(jobs, limits, forecast, available, power) <= max(available, 0)
 
   if jobs.size > 0 {
-    spec spare = available - lazy.reserve_at(limits, forecast, forecast.now + 1, jobs[0].deadline)
-    spec share = max(min(min(spare, power), jobs[0].left), 0)
+    spec above_reserve =
+      available - lazy.reserve_at(limits, forecast, forecast.now + 1, jobs[0].deadline)
+    spec share = max(min(min(above_reserve, power), jobs[0].left), 0)
     work_is_paid_for(jobs[1..], limits, forecast, available - share, power - share)
   }
 }
@@ -85,8 +86,8 @@ proof fn waiting_needs_a_reason(
 
   if jobs.size > 0 {
     spec deadline = jobs[0].deadline
-    spec spare = available - lazy.reserve_at(limits, forecast, forecast.now + 1, deadline)
-    spec share = max(min(min(spare, power), jobs[0].left), 0)
+    spec above_reserve = available - lazy.reserve_at(limits, forecast, forecast.now + 1, deadline)
+    spec share = max(min(min(above_reserve, power), jobs[0].left), 0)
 
     waiting_needs_a_reason(jobs[1..], limits, forecast, available - share, power - share, end)
   }
@@ -119,8 +120,8 @@ proof fn covered_jobs_work_in_turn(start: Scheduler, harvest: Energy, coming: [P
   covered_jobs_are_hopeful(start, coming)
   kind_works_in_turn(start.ready.jobs, pace, :critical, energy)
   other_kind_is_untouched(halfway, pace, :routine, start.routine_energy(harvest))
-  if start.energy_to_spare(harvest) > 0 {
-    leftover_goes_to_first(start, harvest)
+  if start.hopeless_energy(harvest) > 0 {
+    spill_goes_to_first(start, harvest)
     prove every job in start.after_lazy_work(harvest) { job.kind != :critical }
     prove every job in start.unfinished(harvest) { job.kind != :critical }
   }

@@ -142,59 +142,60 @@ pub proof fn cache_stays_right(
   claim cache.is_right(limits, after)
 }
 
-proof fn no_spare_earlier(
+proof fn within_reserve_earlier(
   limits: Limits,
   forecast: Forecast,
-  charge: Balance,
+  balance: Balance,
   tick: Int,
   deadline: Int,
 ) {
-  require forecast.now <= tick < deadline, not has_spare(limits, forecast, charge, tick, deadline)
+  require forecast.now <= tick < deadline,
+    not is_above_reserve(limits, forecast, balance, tick, deadline)
   decreases tick
   claim every earlier in forecast.now..=tick {
-    not has_spare(limits, forecast, charge, earlier, deadline)
+    not is_above_reserve(limits, forecast, balance, earlier, deadline)
   }
 
   if tick > forecast.now {
-    no_spare_earlier(limits, forecast, charge, tick - 1, deadline)
+    within_reserve_earlier(limits, forecast, balance, tick - 1, deadline)
   }
 }
 
-proof fn spare_needs_energy(
+proof fn start_needs_energy(
   limits: Limits,
   forecast: Forecast,
-  charge: Balance,
+  balance: Balance,
   tick: Int,
   deadline: Int,
 ) {
   require forecast.now <= tick < deadline
-  claim if has_spare(limits, forecast, charge, tick, deadline) {
-    charge_by(forecast, charge, deadline) > 0
+  claim if is_above_reserve(limits, forecast, balance, tick, deadline) {
+    balance_by(forecast, balance, deadline) > 0
   }
 
-  claim if not has_spare(limits, forecast, charge, deadline - 1, deadline) {
-    charge_by(forecast, charge, deadline) <= 0
+  claim if not is_above_reserve(limits, forecast, balance, deadline - 1, deadline) {
+    balance_by(forecast, balance, deadline) <= 0
   }
 }
 
 proof fn waits_for_free(
   limits: Limits,
   forecast: Forecast,
-  charge: Balance,
+  balance: Balance,
   start: Int,
   deadline: Int,
 ) {
-  require forecast.now <= start < deadline, charge <= limits.capacity
+  require forecast.now <= start < deadline, balance <= limits.capacity
   require every tick in forecast.now..start {
-    not has_spare(limits, forecast, charge, tick, deadline)
+    not is_above_reserve(limits, forecast, balance, tick, deadline)
   }
 
   decreases start
-  claim waiting_is_free(limits, forecast, charge, start, deadline)
+  claim waiting_is_free(limits, forecast, balance, start, deadline)
 
   if start > forecast.now {
-    waits_for_free(limits, forecast, charge, start - 1, deadline)
-    spec saved = charge_by(forecast, charge, start)
+    waits_for_free(limits, forecast, balance, start - 1, deadline)
+    spec saved = balance_by(forecast, balance, start)
     reserve_is_just_enough(limits, forecast, max(saved, 0), start, deadline)
   }
 }

@@ -69,7 +69,7 @@ proof fn work_is_for_ready_jobs(start: Scheduler, harvest: Energy) {
 
   work_is_for_jobs(start.hopeful(:critical), start.critical_energy(harvest))
   work_is_for_jobs(start.hopeful(:routine), start.routine_energy(harvest))
-  work_is_for_jobs(start.hopeless(), start.energy_to_spare(harvest))
+  work_is_for_jobs(start.hopeless(), start.hopeless_energy(harvest))
 }
 
 proof fn misses_are_due(jobs: [Pending], unlimited: [Pending], funds: Funds, now: Int) {

@@ -18,8 +18,9 @@ proof fn nothing_is_held_back(
   claim used == min(power, backlog_of(jobs)) or available - used <= limits.capacity
 
   if jobs.size > 0 {
-    spec spare = available - lazy.reserve_at(limits, forecast, forecast.now + 1, jobs[0].deadline)
-    spec share = max(min(min(spare, power), jobs[0].left), 0)
+    spec above_reserve =
+      available - lazy.reserve_at(limits, forecast, forecast.now + 1, jobs[0].deadline)
+    spec share = max(min(min(above_reserve, power), jobs[0].left), 0)
     nothing_is_held_back(jobs[1..], limits, forecast, available - share, power - share)
   }
 }
@@ -68,21 +69,27 @@ proof fn neither_kind_is_held_back(start: Scheduler, harvest: Energy) {
 }
 
 // Sunlight is only left over once all the jobs are hopeless, and then the first can use it all.
-proof fn leftover_goes_to_first(start: Scheduler, harvest: Energy) {
+proof fn spill_goes_to_first(start: Scheduler, harvest: Energy) {
   spec used = start.energy_to_use(harvest)
-  spec spare = start.energy_to_spare(harvest)
+  spec hopeless_energy = start.hopeless_energy(harvest)
   spec rest = start.after_lazy_work(harvest)
-  spec leftover = min(start.store.charge + harvest - used - start.next_capacity, start.power - used)
+  spec for_hopeless =
+    min(start.store.charge + harvest - used - start.next_capacity, start.power - used)
 
-  claim if leftover > 0 { rest == start.hopeless() }
-  claim if leftover > 0 and rest.size > 0 { spare == leftover < rest[0].left } else { spare == 0 }
+  claim if for_hopeless > 0 { rest == start.hopeless() }
+  claim if for_hopeless > 0 and rest.size > 0 {
+    hopeless_energy == for_hopeless < rest[0].left
+  } else {
+    hopeless_energy == 0
+  }
+
   claim backlog_of(rest) == start.backlog() - used and used <= start.power
 
   neither_kind_is_held_back(start, harvest)
   lazy_work_shrinks_backlog(start, harvest)
   queue.backlog_splits(start.ready.jobs, start.ready.pace)
   queue.backlog_splits(rest, start.ready.pace)
-  if leftover > 0 {
+  if for_hopeless > 0 {
     prove hopeful(rest, start.ready.pace, :critical).size == 0
     prove hopeful(rest, start.ready.pace, :routine).size == 0
     prove rest == hopeless(rest, start.ready.pace)
@@ -93,34 +100,35 @@ proof fn leftover_goes_to_first(start: Scheduler, harvest: Energy) {
   }
 }
 
-// What `end_tick` does with the leftover sunlight is the hopeless jobs' work by the plain rules.
-proof fn leftover_is_spent(
+// What `end_tick` does with `for_hopeless` is the hopeless jobs' work by the plain rules. They get
+// all of it, unless there's no such job.
+proof fn spill_is_spent(
   start: Scheduler,
   harvest: Energy,
   used: Int,
   jobs: [Pending],
-  leftover: Int,
+  for_hopeless: Int,
 ) {
   require used == start.energy_to_use(harvest)
   require jobs == start.after_lazy_work(harvest)
-  require leftover
+  require for_hopeless
     == min(max(start.store.charge + harvest - used - start.next_capacity, 0), start.power - used)
 
-  spec spare = start.energy_to_spare(harvest)
-  spec events = work_events(start.hopeless(), spare)
+  spec hopeless_energy = start.hopeless_energy(harvest)
+  spec events = work_events(start.hopeless(), hopeless_energy)
   spec could_use = min(start.power, start.backlog())
-  claim leftover == 0 or every job in jobs { is_hopeless(job, start.ready.pace) }
-  claim after_work(jobs, leftover) == start.unfinished(harvest)
-  claim if leftover > 0 and jobs.first() is some(job) {
-    spare == leftover
-      and events == [Event.ran(Work { id: job.id, energy: leftover, is_finished: false })]
+  claim for_hopeless == 0 or every job in jobs { is_hopeless(job, start.ready.pace) }
+  claim after_work(jobs, for_hopeless) == start.unfinished(harvest)
+  claim if for_hopeless > 0 and jobs.first() is some(job) {
+    hopeless_energy == for_hopeless
+      and events == [Event.ran(Work { id: job.id, energy: for_hopeless, is_finished: false })]
   } else {
-    spare == 0 and events.size == 0
+    hopeless_energy == 0 and events.size == 0
   }
 
-  claim used + spare <= could_use
-  claim used + spare == could_use
-    or start.store.charge + harvest - used - spare <= start.next_capacity
+  claim used + hopeless_energy <= could_use
+  claim used + hopeless_energy == could_use
+    or start.store.charge + harvest - used - hopeless_energy <= start.next_capacity
 
-  leftover_goes_to_first(start, harvest)
+  spill_goes_to_first(start, harvest)
 }

@@ -25,12 +25,19 @@ proof fn most_urgent_starts_first(scheduler: Scheduler, kind: Kind, first: Pendi
   }
 }
 
-proof fn some_job_has_spare(jobs: [Pending], limits: Limits, forecast: Forecast, available: Int) {
+proof fn work_needs_energy_above_reserve(
+  jobs: [Pending],
+  limits: Limits,
+  forecast: Forecast,
+  available: Int,
+) {
   claim (lazy_energy(jobs, limits, forecast, available, limits.power) > 0) == any job in jobs {
     available > lazy.reserve_at(limits, forecast, forecast.now + 1, job.deadline)
   }
 
-  if jobs.size > 0 { some_job_has_spare(jobs[1..], limits, forecast, available) }
+  if jobs.size > 0 {
+    work_needs_energy_above_reserve(jobs[1..], limits, forecast, available)
+  }
 }
 
 // With the expected harvest all to itself, a kind runs just if one of its jobs is to start now.
@@ -43,11 +50,11 @@ proof fn kind_runs_at_its_start(scheduler: Scheduler, kind: Kind, harvest: Energ
   spec limits = scheduler.limits(kind)
   spec available = scheduler.balance(kind) + harvest
   spec next = scheduler.now() + 1
-  prove lazy.charge_by(scheduler.forecast, scheduler.balance(kind), next) == available
+  prove lazy.balance_by(scheduler.forecast, scheduler.balance(kind), next) == available
   prove every job in scheduler.hopeful(kind) {
     (scheduler.start_of(job) == scheduler.now())
       == (available > lazy.reserve_at(limits, scheduler.forecast, next, job.deadline))
   }
 
-  some_job_has_spare(scheduler.hopeful(kind), limits, scheduler.forecast, available)
+  work_needs_energy_above_reserve(scheduler.hopeful(kind), limits, scheduler.forecast, available)
 }

@@ -5,14 +5,20 @@
 part of sunwise
 
 // What the first hopeful job of a kind among `jobs` may have, once others have had `used`.
-spec fn Scheduler.offer(self, kind: Kind, jobs: [Pending], harvest: Energy, used: Int) -> Int {
+spec fn Scheduler.energy_for_first(
+  self,
+  kind: Kind,
+  jobs: [Pending],
+  harvest: Energy,
+  used: Int,
+) -> Int {
   job = hopeful(jobs, @ready.pace, kind).first() else return 0
   reserve = lazy.reserve_at(@limits(kind), @forecast, @forecast.now + 1, job.deadline)
   max(min(min(@balance(kind) + harvest - reserve, @power) - used, job.left), 0)
 }
 
 // The same for all of that kind's hopeful jobs together.
-spec fn Scheduler.whole_offer(
+spec fn Scheduler.energy_for_all(
   self,
   kind: Kind,
   jobs: [Pending],
@@ -32,11 +38,16 @@ spec fn Scheduler.is_next_share(
 ) -> Bool {
   opaque
 
-  kind = if @offer(:critical, jobs, harvest, used) > 0 { Kind.critical } else { Kind.routine }
-  share = next else return @offer(kind, jobs, harvest, used) == 0
+  kind = if @energy_for_first(:critical, jobs, harvest, used) > 0 {
+    Kind.critical
+  } else {
+    Kind.routine
+  }
+
+  share = next else return @energy_for_first(kind, jobs, harvest, used) == 0
   share.job.kind == kind
     and hopeful(jobs, @ready.pace, kind).first() == share.job
-    and share.energy == @offer(kind, jobs, harvest, used)
+    and share.energy == @energy_for_first(kind, jobs, harvest, used)
 }
 
 // From `start`, the jobs have had `used` so far, which left `jobs` and `events`. A scheduler
@@ -61,8 +72,8 @@ spec fn is_partway_through_work(
   in_order(jobs)
     and start.can_hold(jobs)
     and accounts_for(start.accepted, events, jobs)
-    and critical == start.whole_offer(:critical, jobs, harvest, min(used, turn))
-    and routine == start.whole_offer(:routine, jobs, harvest, max(used, turn))
+    and critical == start.energy_for_all(:critical, jobs, harvest, min(used, turn))
+    and routine == start.energy_for_all(:routine, jobs, harvest, max(used, turn))
     and after_hopeful_work(
       after_hopeful_work(jobs, pace, :critical, critical),
       pace,
@@ -106,9 +117,10 @@ proof fn first_job_runs(
 ) {
   require jobs.size > 0, in_order(jobs)
 
-  spec spare = available - lazy.reserve_at(limits, forecast, forecast.now + 1, jobs[0].deadline)
+  spec above_reserve =
+    available - lazy.reserve_at(limits, forecast, forecast.now + 1, jobs[0].deadline)
 
-  require energy == min(min(spare, power), jobs[0].left)
+  require energy == min(min(above_reserve, power), jobs[0].left)
 
   claim lazy_energy(jobs, limits, forecast, available, power)
     == if energy < jobs[0].left {
@@ -137,16 +149,22 @@ proof fn first_job_runs(
 }
 
 // A kind's work is its first job's, and then the same again for what that leaves.
-proof fn offer_is_taken(start: Scheduler, kind: Kind, jobs: [Pending], harvest: Energy, used: Int) {
+proof fn first_share_is_taken(
+  start: Scheduler,
+  kind: Kind,
+  jobs: [Pending],
+  harvest: Energy,
+  used: Int,
+) {
   require in_order(jobs)
 
   spec pace = start.ready.pace
   spec waiting = hopeful(jobs, pace, kind)
-  spec energy = start.offer(kind, jobs, harvest, used)
-  spec total = start.whole_offer(kind, jobs, harvest, used)
+  spec energy = start.energy_for_first(kind, jobs, harvest, used)
+  spec total = start.energy_for_all(kind, jobs, harvest, used)
   spec rest = after_hopeful_work(jobs, pace, kind, energy)
   claim if energy == 0 or energy < waiting[0].left { total == energy }
-  claim total == energy + start.whole_offer(kind, rest, harvest, used + energy)
+  claim total == energy + start.energy_for_all(kind, rest, harvest, used + energy)
   claim in_order(rest) and hopeful(rest, pace, kind.other()) == hopeful(jobs, pace, kind.other())
   claim after_hopeful_work(rest, pace, kind, total - energy)
     == after_hopeful_work(jobs, pace, kind, total)
@@ -198,9 +216,10 @@ proof fn kinds_take_turns(
 ) {
   require is_partway_through_work(start, harvest, used, jobs, events)
   claim in_order(jobs)
-  claim (start.offer(:critical, jobs, harvest, used) > 0) == (used < start.critical_energy(harvest))
+  claim (start.energy_for_first(:critical, jobs, harvest, used) > 0)
+    == (used < start.critical_energy(harvest))
 
-  offer_is_taken(start, :critical, jobs, harvest, min(used, start.critical_energy(harvest)))
+  first_share_is_taken(start, :critical, jobs, harvest, min(used, start.critical_energy(harvest)))
 }
 
 proof fn work_goes_on(
@@ -234,12 +253,12 @@ proof fn work_goes_on(
   work_adds_no_job(start, jobs, rest)
   accounts_after_hopeful_work(start.accepted, events, jobs, pace, job.kind, energy)
   if job.kind == :critical {
-    offer_is_taken(start, :critical, jobs, harvest, used)
+    first_share_is_taken(start, :critical, jobs, harvest, used)
   } else {
     // The critical jobs have nothing more to get, before or after.
     prove after_hopeful_work(jobs, pace, :critical, 0) == jobs
       and after_hopeful_work(rest, pace, :critical, 0) == rest
-    offer_is_taken(start, :routine, jobs, harvest, used)
+    first_share_is_taken(start, :routine, jobs, harvest, used)
   }
 }
 
@@ -252,5 +271,5 @@ proof fn work_ends(start: Scheduler, harvest: Energy, used: Int, jobs: [Pending]
   claim events == start.history + start.lazy_work(harvest)
 
   kinds_take_turns(start, harvest, used, jobs, events)
-  offer_is_taken(start, :routine, jobs, harvest, used)
+  first_share_is_taken(start, :routine, jobs, harvest, used)
 }
