@@ -229,10 +229,23 @@ pub fn Scheduler.next_start(self) -> Tick? {
 fn Scheduler.next_start_of(self, kind: Kind) -> Tick? {
   claim @is_earliest_start(result, @hopeful(kind))
 
+  // This is only a shortcut. The first job usually starts, and then the rest needn't be searched.
   first = try @ready.first_hopeful(kind)
   if @start_time(first.deadline, kind) is some(start) and start <= first.latest_start(@power) {
     proof most_urgent_starts_first(self, kind, first)
     return start
+  }
+
+  job = try @most_urgent_that_starts(kind)
+  proof most_urgent_starts_first(self, kind, job)
+  @start_time(job.deadline, kind)
+}
+
+// This goes through all of a kind's jobs, since their heap puts only the first in its place.
+fn Scheduler.most_urgent_that_starts(self, kind: Kind) -> Pending? {
+  claim if result is some(job) { @hopeful(kind).has(job) and @start_of(job) is not none }
+  claim every other in @hopeful(kind) {
+    @start_of(other) is none or (result is some(job) and job.deadline <= other.deadline)
   }
 
   var soonest: Pending? = none
@@ -247,9 +260,7 @@ fn Scheduler.next_start_of(self, kind: Kind) -> Tick? {
     if @will_start(job) { soonest = job }
   }
 
-  job = try soonest
-  proof most_urgent_starts_first(self, kind, job)
-  @start_time(job.deadline, kind)
+  soonest
 }
 
 // This is quicker than finding its start time, since it asks about just one tick.
@@ -445,7 +456,9 @@ fn Scheduler.run_jobs(edit self, harvest: Energy, report: fn(Event)) -> Energy {
     used += energy
     tell(:ran(Work { id: job.id, energy, is_finished: energy == job.left }), edit @history, report)
 
-    // A later deadline never has a smaller reserve, so no other job could run either.
+    // This only saves asking for another share. A job that's left unfinished stops the rest of its
+    // kind, since a later deadline never has a smaller reserve. After a routine job, that's all of
+    // them. After a critical one, a routine job that's due sooner may still run.
     if job.kind == :routine and energy < job.left { break }
   }
 

@@ -24,9 +24,11 @@ pub type Forecast {
   pub readonly ticks_left: SlotTicks,
   slot_harvest: i128,
 
-  // How many days the current slot has had, up to `memory_days`, and each slot's total over those
-  // first days.
+  // How many days the current slot has had, up to `memory_days`. The slots end in turn, so one
+  // count serves them all, and it goes up when the last of them ends.
   first_days: Tick,
+
+  // Each slot's total over its first `memory_days` days.
   first_totals: List<i128>,
   pub readonly memory_days: Days,
 
@@ -42,6 +44,8 @@ pub type Forecast {
   claim @ticks_left == @slot_ticks - @now % @slot_ticks
   claim @past.size == @now and @slot_harvest == @past[@now - @now % @slot_ticks..].sum()
   claim @days_seen.size == @expected.size and @first_totals.size == @expected.size
+  // The slots before the current one have ended today, so they've had a day that `first_days`
+  // doesn't count yet.
   claim every slot, days in @days_seen {
     @first_days == min(days.size - Int(slot < @slot), @memory_days)
       and (days.size > @memory_days or @first_totals[slot] == days.sum())
