@@ -35,23 +35,9 @@
     such tick.
 
 ## Other rules
-- A job can use the ticks before its deadline, and not that tick itself. It needs at least one unit
-  of energy.
 - Jobs arrive in the order they were submitted. In a replay that's by release, and then by position
   in the list.
 - Misses in the same tick are reported in order of arrival, whatever their kind.
-- A tick's own sunlight may pay for that tick's work, and can start a job even if the store isn't
-  full. How much charge to hold back is decided from earlier ticks alone.
-- A job can be paused and slowed, to as little as one unit in a tick. One that has to run in a
-  single burst can't be declared.
-- Apart from the emergency charge, nothing is kept in case the forecast is too high. Before a
-  morning that's expected to fill the store, a routine job with days to spare may spend all the
-  rest, and a critical one may empty the store.
-- A slot of the forecast expects nothing until it has been seen, unless there's a guess.
-- Slot 0 begins at tick 0, whatever the time of day. A saved table is a good guess only for a run
-  that starts at the same time of day.
-- The store has no leak and no charging loss.
+- A tick's own sunlight can start a job even if the store isn't full.
 - Only the last capacity that's accepted before a tick counts, so lowering it and raising it again
   between two ticks loses no charge.
-- In a replay, a job that's due by its release is missed for lack of time, and a job that the trace
-  doesn't settle is `open`.

@@ -22,8 +22,8 @@ check_example() {
   printf '%s\n' "$2" | diff - "$work/printed"
 }
 
-check_example 1 '[finished(7), finished(2), missed(energy), missed(time)]'
-check_example 2 'starts at 28
+check_example 1 'starts at 28
 give job 7 600 mJ
 give job 7 300 mJ'
+check_example 2 '[finished(7), finished(2), missed(energy), missed(time)]'
 check_example 3 '[missed(energy), finished(4)]'

@@ -65,6 +65,9 @@ test "a saved table has to be turned to match the time of day of a restart" {
   config = Config { ..device(capacity: 30), slots: 2, slot_ticks: 5, guess: [0, 10] }
   expect run(config, [needs(50, 5)], [10; 5]).events
     == [(3, ran(0, 10)), (4, ran(0, 10)), (4, missed(0, 30, :time))]
-  expect run(Config { ..config, guess: [10, 0] }, [needs(50, 5)], [10; 5]).events
+
+  turned = Config { ..config, guess: config.guess[1..] + config.guess[..1] }
+  expect turned.guess == [10, 0]
+  expect run(turned, [needs(50, 5)], [10; 5]).events
     == [(0, ran(0, 10)), (1, ran(0, 10)), (2, ran(0, 10)), (3, ran(0, 10)), (4, finished(0, 10))]
 }
