@@ -251,6 +251,7 @@ fn Scheduler.most_urgent_that_starts(self, kind: Kind) -> Pending? {
   var soonest: Pending? = none
   jobs = @ready.unordered(kind)
   for at, job in jobs {
+    // `soonest` will start, and no job so far that will is due before it.
     invariant if soonest is some(best) { jobs.has(best) and @start_of(best) is not none }
     invariant every other in jobs[..at] {
       @start_of(other) is none or (soonest is some(best) and best.deadline <= other.deadline)

@@ -24,8 +24,6 @@ spec fn Scheduler.can_hold(self, jobs: [Pending]) -> Bool {
 proof fn work_adds_no_job(start: Scheduler, jobs: [Pending], rest: [Pending]) {
   require start.can_hold(jobs), queue.is_no_more_than(rest, jobs), rest.size <= jobs.size
   claim start.can_hold(rest)
-
-  sources_after_work(jobs, rest, start.accepted)
 }
 
 proof fn next_work_adds_no_job(start: Scheduler, harvest: Energy) {
@@ -34,6 +32,8 @@ proof fn next_work_adds_no_job(start: Scheduler, harvest: Energy) {
   // Without these steps, the proof can fail in a project that imports the package.
   work_adds_no_job(start, start.ready.jobs, start.after_critical_work(harvest))
   work_adds_no_job(start, start.after_critical_work(harvest), start.after_lazy_work(harvest))
+
+  // The hopeless jobs' work comes last.
   work_adds_no_job(start, start.after_lazy_work(harvest), start.unfinished(harvest))
 }
 
