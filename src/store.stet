@@ -47,7 +47,9 @@ pub fn book_tick(edit store: Store, harvest: Energy, used: Energy, capacity: Ene
 pub fn Store.settle(edit self, harvest: Energy, used: Energy, capacity: Energy? = none) {
   require used <= @charge + harvest
   proved require @harvested <= max_energy * max_tick
-  claim @capacity == (capacity else old @capacity)
+  claim @harvested == old @harvested + harvest and @used == old @used + used
+  claim @charge == min(old @charge + harvest - used, @capacity)
+  claim @capacity == (capacity else old @capacity) and @initial_charge == old @initial_charge
 
   book_tick(edit self, harvest, used, capacity else @capacity)
 }
